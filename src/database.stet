@@ -1,0 +1,23 @@
+// The tables, and the rules that the database itself keeps.
+import server/db
+
+pub type Migrations {}
+
+// At startup the server runs any of these that it hasn't run before. To change a table, add a step
+// at the end, and never edit one that has run.
+pub Migrations is db.Schema {
+  steps = [
+    db.app_id("468a3b83910e9ce0"),
+    db.step(
+      "create_division",
+      """
+        create table division (
+          id bigserial primary key,
+          question text not null,
+          opened_at timestamptz not null,
+          closes_at timestamptz not null,
+          constraint window_has_length check (closes_at > opened_at))
+        """,
+    ),
+  ]
+}

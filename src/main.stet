@@ -1,0 +1,38 @@
+// Runs a hybrid chamber's divisions. Any number of copies can share the database. NOTES.md lists
+// the rules that must always hold.
+
+import cores
+import settings
+import system
+import server/auth
+import server/config
+import server/db { Db }
+import server/http
+import ./database
+import ./divisions
+
+fn add_routes(edit router: http.Router<()>) {
+  divisions.add_routes(edit router)
+  router.health("/healthz", () => true)
+}
+
+fn main() {
+  system.private_file_modes()
+  host = settings.host("HOST") else "127.0.0.1"
+  port = settings.port("PORT") else 8080
+  http_config = http.Config { max_body: 65_536 }
+
+  // Check the settings first, since a migration can't be undone.
+  http_config.validate(host)
+
+  // A whole chamber writes to one division at once. At this level its votes queue for the
+  // division's lock, where serializable transactions would keep failing and starting again.
+  var opened = db.open_from_settings(db.all_read_committed())
+  opened.migrate<database.Migrations>()
+
+  cores.each(config.core_count(port), _ => {
+    with Db = opened {
+      http.serve(host, port, http_config, auth.no_sign_in, http.json_errors, add_routes)
+    }
+  })
+}
