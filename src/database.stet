@@ -1,5 +1,8 @@
 // The tables, and the rules that the database itself keeps.
 import server/db
+import server/idempotency_sql
+import server/members_sql
+import server/session_sql
 
 pub type Migrations {}
 
@@ -17,6 +20,20 @@ pub Migrations is db.Schema {
           opened_at timestamptz not null,
           closes_at timestamptz not null,
           constraint window_has_length check (closes_at > opened_at))
+        """,
+    ),
+    members_sql.create_table,
+    session_sql.create_table,
+    idempotency_sql.create_table,
+    db.step(
+      "create_person",
+      """
+        create table person (
+          id bigserial primary key,
+          name text not null,
+          email text not null unique,
+          role text not null check (role in ('member', 'teller', 'clerk')),
+          account_id text unique references st_member)
         """,
     ),
   ]

@@ -7,7 +7,7 @@ import server/owned
 import server/verbs { Verbs }
 import ./access
 
-pub fn add_routes(edit router: http.Router<()>) { router.read("GET /divisions", list_divisions) }
+pub fn add_routes(edit router: http.Router<Text>) { router.read("GET /divisions", list_divisions) }
 
 data Summary is Json, Row { id: Int, question: Text, opened_at: Moment, closes_at: Moment }
 

@@ -4,20 +4,28 @@
 import cores
 import settings
 import system
-import server/auth
+import server/account
 import server/config
 import server/db { Db }
 import server/http
+import server/session
+import server/session_sql
+import ./accounts
 import ./database
 import ./divisions
+import ./roll
 
-fn add_routes(edit router: http.Router<()>) {
+fn add_routes(edit router: http.Router<Text>) {
+  accounts.add_routes(edit router)
+  roll.add_routes(edit router)
   divisions.add_routes(edit router)
   router.health("/healthz", () => true)
 }
 
-fn main() {
+pub fn main() {
   system.private_file_modes()
+  session.bearer_only()
+  account.reserve_hash_memory()
   host = settings.host("HOST") else "127.0.0.1"
   port = settings.port("PORT") else 8080
   http_config = http.Config { max_body: 65_536 }
@@ -29,10 +37,11 @@ fn main() {
   // division's lock, where serializable transactions would keep failing and starting again.
   var opened = db.open_from_settings(db.all_read_committed())
   opened.migrate<database.Migrations>()
+  with Db = opened { accounts.add_first_clerk() }
 
   cores.each(config.core_count(port), _ => {
-    with Db = opened {
-      http.serve(host, port, http_config, auth.no_sign_in, http.json_errors, add_routes)
+    with Db = opened, session.Sessions = session_sql.in_db() {
+      http.serve(host, port, http_config, accounts.sign_in, http.json_errors, add_routes)
     }
   })
 }
