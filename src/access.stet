@@ -20,9 +20,13 @@ pub Role is Row
 // The caller's entry on the roll.
 pub data Identity is Row { id: Int, name: Text, role: Role }
 
+pub fn not_on_roll() -> error.Error {
+  error.forbidden("You aren't on the roll.", code: "not_on_roll")
+}
+
 fn identify(edit tx: Tx, by: SignedIn<Text>, allowed: [Role]) -> Identity {
   person = tx.one<Identity>("select id, name, role from {People.rows()} where account_id = {by.id}")
-    else fail error.forbidden("You aren't on the roll.", code: "not_on_roll")
+    else fail not_on_roll()
 
   if not allowed.has(person.role) {
     fail error.forbidden("Your role doesn't allow that.", code: "wrong_role")

@@ -1,18 +1,43 @@
-// How people on the roll sign in and out.
+// How people on the roll confirm their address, and sign in. An account is only made as its address
+// is confirmed, and its owner chooses the password. So no clerk ever holds a member's password, and
+// no stranger can sign up with a member's address first.
+import error
 import json { Json }
+import sql { Row }
 import server/account { Password }
 import server/auth
+import server/db
+import server/email_codes
 import server/http { Anyone, NoLimit, Request, Response, SignedIn }
 import server/members
 import server/members_sql
 import server/verbs { Verbs }
-import ./access { Role }
+import ./access { People, Role }
+import ./account_mail { Mailer }
 
-const accounts = members_sql.Accounts { options: members.Options { names: :confirmed_emails } }
+// A whole chamber may join within an hour, from the one address of its building.
+const max_hourly_per_ip = 5_000
 
-pub fn add_routes(edit router: http.Router<Text>) {
-  router.with(members.slow, group => group.write("POST /login", log_in))
+const accounts = members_sql.Accounts {
+  options: members.Options {
+    names: :confirmed_emails,
+    max_hourly_sign_ups_per_ip: max_hourly_per_ip,
+  },
+}
+
+pub fn add_routes(edit router: http.Router<Text>, mailer: Mailer) {
+  from mailer
+
+  router.write("POST /join/code", request_confirmation_code)
   router.write("POST /logout", log_out)
+  router.with(members.slow, group => {
+    group.write("POST /join", join)
+    group.write("POST /login", log_in)
+  })
+
+  router.background(() => email_codes.send_codes(accounts, (address, code) => {
+    if is_expected_to_join(address.as_str()) { mailer.send_confirmation_code(address, code) }
+  }))
 }
 
 pub fn sign_in(request: http.SignInRequest) -> auth.SignIn<Text> {
@@ -28,6 +53,49 @@ pub fn add_first_clerk() {
       """)
   })
 }
+
+// ## Joining
+
+data CodeRequest is Json { email: Text }
+
+// The roll is only looked at when the mail is due, so the reply can't show who is on it.
+fn request_confirmation_code(_: Anyone<NoLimit>, request: Request, form: CodeRequest) -> Response {
+  email_codes.request(request, form.email, accounts, max_hourly_per_ip)
+  http.empty(202)
+}
+
+// The entry that this address may still claim, if there is one.
+fn unclaimed_entry(email: Str) -> sql.Writable<People, sql.Everyone> {
+  access.roll_for_accounts().where("email = {email.lower_ascii()} and account_id is null")
+}
+
+fn is_expected_to_join(email: Str) -> Bool {
+  db.one<Int>("select id from {unclaimed_entry(email)}") is not none
+}
+
+data Join is Json { email: Text, code: Text, password: Password }
+data Joined is Json, Row { id: Int, name: Text, role: Role }
+
+fn join(_: Anyone<NoLimit>, request: Request, form: Join) -> Response {
+  // This comes first, or the sign-up's 409 would tell anyone who has joined.
+  if not email_codes.is_valid(form.email, form.code, accounts) {
+    fail error.forbidden("That code is wrong, or has expired.", code: "bad_code")
+  }
+
+  login = members.Login(form.email, form.password)
+  members.sign_up_and_log_in(request, login, accounts, (tx, new) => {
+    email_codes.confirm(edit tx, new.owner(), form.code, accounts)
+    person = tx.execute_one<Joined>("""
+      update {unclaimed_entry(form.email)} set account_id = {new.id}, confirmed_at = now()
+      returning *
+      """)
+      else fail access.not_on_roll()
+
+    http.json(201, json.encode(person))
+  })
+}
+
+// ## Signing in
 
 data Login is Json { email: Text, password: Password }
 

@@ -1,6 +1,7 @@
 // The tables, and the rules that the database itself keeps.
 import server/db
 import server/idempotency_sql
+import server/jobs_sql
 import server/members_sql
 import server/session_sql
 
@@ -36,5 +37,8 @@ pub Migrations is db.Schema {
           account_id text unique references st_member)
         """,
     ),
+    jobs_sql.create_calls_table,
+    members_sql.create_email_code_table,
+    db.step("add_person_confirmed_at", "alter table person add column confirmed_at timestamptz"),
   ]
 }

@@ -10,13 +10,16 @@ import server/db { Db }
 import server/http
 import server/session
 import server/session_sql
+import ./account_mail { Mailer }
 import ./accounts
 import ./database
 import ./divisions
 import ./roll
 
-fn add_routes(edit router: http.Router<Text>) {
-  accounts.add_routes(edit router)
+fn add_routes(edit router: http.Router<Text>, mailer: Mailer) {
+  from mailer
+
+  accounts.add_routes(edit router, mailer)
   roll.add_routes(edit router)
   divisions.add_routes(edit router)
   router.health("/healthz", () => true)
@@ -32,6 +35,7 @@ pub fn main() {
 
   // Check the settings first, since a migration can't be undone.
   http_config.validate(host)
+  _ = Mailer.from_settings()
 
   // A whole chamber writes to one division at once. At this level its votes queue for the
   // division's lock, where serializable transactions would keep failing and starting again.
@@ -40,8 +44,16 @@ pub fn main() {
   with Db = opened { accounts.add_first_clerk() }
 
   cores.each(config.core_count(port), _ => {
+    mailer = Mailer.from_settings()
     with Db = opened, session.Sessions = session_sql.in_db() {
-      http.serve(host, port, http_config, accounts.sign_in, http.json_errors, add_routes)
+      http.serve(
+        host,
+        port,
+        http_config,
+        accounts.sign_in,
+        http.json_errors,
+        (edit router: http.Router<Text>) => add_routes(edit router, mailer),
+      )
     }
   })
 }

@@ -16,8 +16,14 @@ test "anyone can list the divisions, newest first" {
     values ('First', now(), now() + '8 min'), ('Second', now(), now() + '8 min')
     """
 
-  test_db.run(main, database.Migrations.steps, inserts: [two_divisions], () => {
-    page = anonymous().get("/divisions")
-    expect page.int_at("items.size") == 2 and page.text_at("items.0.question") == "Second"
-  })
+  test_db.run(
+    main,
+    database.Migrations.steps,
+    settings: ["SMTP=log", "MAIL_FROM=divisions@chamber.example"],
+    inserts: [two_divisions],
+    () => {
+      page = anonymous().get("/divisions")
+      expect page.int_at("items.size") == 2 and page.text_at("items.0.question") == "Second"
+    },
+  )
 }

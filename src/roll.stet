@@ -23,7 +23,14 @@ type Email = Text
   where account.is_email(it) and smtp.Address.parse_international(it) is not none,
     "isn't a mail address"
 
-data Person is Json, Row { id: Id<People>, name: Text, email: Text, role: Role }
+data Person is Json, Row {
+  id: Id<People>,
+  name: Text,
+  email: Text,
+  role: Role,
+  confirmed_at: Moment?,
+}
+
 data NewPerson is Json { name: Name, email: Email, role: Role }
 
 fn add_person(clerk: Clerk, edit tx: Tx, new: NewPerson) -> Created<Person> {

@@ -2,15 +2,27 @@
 // and clock.
 import json
 import server/db { Schema }
-import server/scenarios { Reply, TestClient, anonymous, as_user }
+import server/scenarios {
+  Reply, TestClient, anonymous, as_user, becomes_true, checkpoint, last_as_reply,
+  mail_relay_address,
+}
 import server/test_db
 import ./access { Role }
 import ./database
 import ./main
 
 pub fn with_server(scene: fn()) {
-  settings = ["CLERK_EMAIL={email_of("clerk")}", "CLERK_PASSWORD={password_of("clerk")}"]
-  test_db.run(main.main, database.Migrations.steps, settings: [settings[0], settings[1]], scene)
+  test_db.run(
+    main.main,
+    database.Migrations.steps,
+    settings: [
+      "CLERK_EMAIL={email_of("clerk")}",
+      "CLERK_PASSWORD={password_of("clerk")}",
+      "MAIL_FROM=divisions@chamber.example",
+      "SMTP={mail_relay_address("smtp")}",
+    ],
+    scene,
+  )
 }
 
 pub fn email_of(name: Str) -> Text { "{name}@chamber.example" }
@@ -34,6 +46,30 @@ pub fn try_enrol(clerk: TestClient, name: Str, email: Str, role: Role) -> Reply 
 // Returns their id on the roll.
 pub fn enrol(clerk: TestClient, name: Str, role: Role = :member) -> Int {
   try_enrol(clerk, name, email_of(name), role).int_at("id")
+}
+
+pub fn ask_for_code(email: Str, path: Str = "/join/code") -> Reply {
+  anonymous().post(path, json.object().put("email", email).finish())
+}
+
+// Asks for a code, and reads it from the mail.
+pub fn mailed_code(email: Str, path: Str = "/join/code") -> Text {
+  since = checkpoint()
+  expect ask_for_code(email, path).status() == 202
+  expect becomes_true(20s, () => not since.outgoing_calls("MAIL").is_empty())
+  mail = last_as_reply(since.outgoing_calls("MAIL {email.lower_ascii()}"))
+  mail.body.cut('\n').0.trim()
+}
+
+pub fn try_join(email: Str, code: Str, password: Str) -> Reply {
+  form = json.object().put("email", email).put("code", code).put("password", password)
+  anonymous().post("/join", form.finish())
+}
+
+// Confirms the address of someone who has been enrolled, and returns them signed in.
+pub fn confirmed(name: Str) -> TestClient {
+  email = email_of(name)
+  as_user(name).with_login(try_join(email, mailed_code(email), password_of(name)))
 }
 
 pub fn is_refused(reply: Reply, status: Int, code: Str) -> Bool {
