@@ -66,7 +66,18 @@ pub fn roll_for_accounts() -> sql.Writable<People, sql.Everyone> { People.rows()
 // ## Divisions
 
 pub type Divisions {}
-Divisions is tables.Shared { name = "division" }
+
+Divisions is tables.Shared {
+  name = "division"
+  fixed = ["question", "opened_at", "closes_at", "opened_by"]
+}
+
+pub Divisions is row_ids.Table {
+  Key = Int
+  fn column() -> row_ids.Column { Divisions.whole().ids_in("id") }
+}
 
 // Anyone may see which divisions have been called.
 pub fn divisions() -> sql.Rows<Divisions> { Divisions.rows().read_only() }
+
+pub fn divisions_to_open(_: Clerk) -> sql.Writable<Divisions, sql.Everyone> { Divisions.rows() }

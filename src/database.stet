@@ -40,5 +40,9 @@ pub Migrations is db.Schema {
     jobs_sql.create_calls_table,
     members_sql.create_email_code_table,
     db.step("add_person_confirmed_at", "alter table person add column confirmed_at timestamptz"),
+    db.step(
+      "add_division_opened_by",
+      "alter table division add column opened_by bigint not null references person",
+    ),
   ]
 }

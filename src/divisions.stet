@@ -1,16 +1,63 @@
 // The routes that open divisions and show them.
+import error
 import json { Json }
 import sql { Row }
-import server/db { Page }
-import server/http { Anyone }
+import server/db { Page, Tx }
+import server/http { Anyone, Created }
 import server/owned
+import server/row
+import server/row_ids { Id }
 import server/verbs { Verbs }
-import ./access
+import ./access { Clerk, Divisions }
 
-pub fn add_routes(edit router: http.Router<Text>) { router.read("GET /divisions", list_divisions) }
+pub fn add_routes(edit router: http.Router<Text>) {
+  router.change("POST /divisions", open_division)
+  router.query("GET /divisions", list_divisions)
+  router.query("GET /divisions/:id", show_division)
+}
 
-data Summary is Json, Row { id: Int, question: Text, opened_at: Moment, closes_at: Moment }
+type State = open | closed
+State is Row
 
-fn list_divisions(_: Anyone, paging: owned.Wanted<100>) -> Page<Summary> {
-  db.page<Summary>(access.divisions(), "id desc", paging.page())
+data Summary is Json, Row {
+  id: Id<Divisions>,
+  question: Text,
+  state: State,
+  opened_at: Moment,
+  closes_at: Moment,
+}
+
+// Nothing has to run for a window to close, since a division's state follows from the time.
+fn summaries() -> sql.Rows<Summary> {
+  """
+    select id, question, opened_at, closes_at,
+      case when now() < closes_at then 'open' else 'closed' end as state
+    from {access.divisions()}
+    """
+}
+
+type Question = Text
+  where not it.is_blank() and it.char_count() <= 10_000, "needs 1 to 10,000 characters"
+
+const seconds_in_a_week = 604_800
+type WindowSeconds = Int where 1 <= it <= seconds_in_a_week
+
+data NewDivision is Json { question: Question, window_seconds: WindowSeconds }
+
+fn open_division(clerk: Clerk, edit tx: Tx, new: NewDivision) -> Created<Summary> {
+  window = Duration.from_seconds(new.window_seconds)
+  id = row.required(tx.execute_one<Int>("""
+    insert into {access.divisions_to_open(clerk)} (question, opened_at, closes_at, opened_by)
+    values ({new.question}, now(), now() + {window}, {clerk.person.id}) returning id
+    """))
+
+  Created(row.required(tx.find<Summary>(summaries(), id)))
+}
+
+fn list_divisions(_: Anyone, edit tx: Tx, paging: owned.Wanted<100>) -> Page<Summary> {
+  tx.page<Summary>(summaries(), "id desc", paging.page())
+}
+
+fn show_division(_: Anyone, edit tx: Tx, id: Int) -> Summary {
+  error.found(tx.find<Summary>(summaries(), id))
 }

@@ -72,6 +72,16 @@ pub fn confirmed(name: Str) -> TestClient {
   as_user(name).with_login(try_join(email, mailed_code(email), password_of(name)))
 }
 
+pub fn try_open(clerk: TestClient, question: Str, window_seconds: Int) -> Reply {
+  body = json.object().put("question", question).put("window_seconds", window_seconds)
+  clerk.post("/divisions", body.finish())
+}
+
+// Opens a window of eight minutes, and returns the division's path.
+pub fn call_division(clerk: TestClient) -> Text {
+  "/divisions/{try_open(clerk, "That the Bill be read a second time", 480).int_at("id")}"
+}
+
 pub fn is_refused(reply: Reply, status: Int, code: Str) -> Bool {
   reply.status() == status and reply.text_at("code") == code
 }
