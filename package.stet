@@ -8,4 +8,4 @@ limits src/main.stet
   // One file says which rows a statement can reach. Plain SQL can reach any (stet doc POSTGRES).
   only src/access may use server/tables
   only src/accounts may use src/access.roll_for_accounts
-  nobody may use db.unchecked
+  only src/ledger may use db.unchecked, server/db_group.update  // A group's key can name any row.

@@ -8,6 +8,7 @@ import server/http { SignedIn }
 import server/row_ids
 import server/tables
 import server/verbs
+import ./ballots { Actor }
 
 // ## Callers
 // No role includes another, so a clerk can neither vote nor record votes. That's why roles are kept
@@ -17,25 +18,36 @@ pub type Role = member | teller | clerk
 pub Role is Json
 pub Role is Row
 
-// The caller's entry on the roll.
-pub data Identity is Row { id: Int, name: Text, role: Role }
-
 pub fn not_on_roll() -> error.Error {
   error.forbidden("You aren't on the roll.", code: "not_on_roll")
 }
 
-fn identify(edit tx: Tx, by: SignedIn<Text>, allowed: [Role]) -> Identity {
-  person = tx.one<Identity>("select id, name, role from {People.rows()} where account_id = {by.id}")
+data Entry is Row { person: Actor, role: Role }
+
+fn identify(edit tx: Tx, by: SignedIn<Text>, allowed: [Role]) -> Actor {
+  entry = tx.one<Entry>("""
+    select id, name, role, confirmed_at is not null as is_confirmed
+    from {People.rows()} where account_id = {by.id}
+    """)
     else fail not_on_roll()
 
-  if not allowed.has(person.role) {
+  if not allowed.has(entry.role) {
     fail error.forbidden("Your role doesn't allow that.", code: "wrong_role")
   }
 
-  person
+  entry.person
 }
 
-pub check Clerk { pub readonly person: Identity }
+pub check Member { pub readonly person: Actor }
+
+pub Member is verbs.Caller<Text> {
+  checks = ["member"]
+  fn admit(take by: SignedIn<Text>, _: (), edit tx: Tx) -> Member {
+    Member { person: identify(edit tx, by, [:member]) }
+  }
+}
+
+pub check Clerk { pub readonly person: Actor }
 
 pub Clerk is verbs.Caller<Text> {
   checks = ["clerk"]
@@ -81,3 +93,25 @@ pub Divisions is row_ids.Table {
 pub fn divisions() -> sql.Rows<Divisions> { Divisions.rows().read_only() }
 
 pub fn divisions_to_open(_: Clerk) -> sql.Writable<Divisions, sql.Everyone> { Divisions.rows() }
+
+// Fails with 404 if there's no such division.
+pub fn require_division(edit tx: Tx, id: Int) {
+  _ = error.found(tx.one<Int>("select id from {divisions()} where id = {id}"))
+}
+
+// The same, and waits until no other transaction is changing its votes.
+pub fn lock_division(edit tx: Tx, id: Int) {
+  _ = error.found(tx.one<Int>("select id from {Divisions.rows()} where id = {id} for update"))
+}
+
+// ## Votes
+// These can only be read here. ledger.stet writes them.
+
+pub type RemoteVotes {}
+RemoteVotes is tables.Shared { name = "remote_vote" }
+
+pub fn remote_votes(_: Clerk) -> sql.Rows<RemoteVotes> { RemoteVotes.rows().read_only() }
+
+pub fn own_remote_votes(member: Member) -> sql.Rows<RemoteVotes> {
+  RemoteVotes.rows().where("member_id = {member.person.id}").read_only()
+}

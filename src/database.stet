@@ -1,5 +1,6 @@
 // The tables, and the rules that the database itself keeps.
 import server/db
+import server/db_group
 import server/idempotency_sql
 import server/jobs_sql
 import server/members_sql
@@ -43,6 +44,19 @@ pub Migrations is db.Schema {
     db.step(
       "add_division_opened_by",
       "alter table division add column opened_by bigint not null references person",
+    ),
+    db_group.create_table,
+    db.step(
+      "create_remote_vote",
+      """
+        create table remote_vote (
+          division_id bigint not null references division,
+          member_id bigint not null references person,
+          name text not null,
+          side text not null check (side in ('aye', 'no', 'abstain')),
+          cast_at timestamptz not null,
+          primary key (division_id, member_id))
+        """,
     ),
   ]
 }

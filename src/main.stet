@@ -14,6 +14,7 @@ import ./account_mail { Mailer }
 import ./accounts
 import ./database
 import ./divisions
+import ./remote_votes
 import ./roll
 
 fn add_routes(edit router: http.Router<Text>, mailer: Mailer) {
@@ -22,6 +23,7 @@ fn add_routes(edit router: http.Router<Text>, mailer: Mailer) {
   accounts.add_routes(edit router, mailer)
   roll.add_routes(edit router)
   divisions.add_routes(edit router)
+  remote_votes.add_routes(edit router)
   router.health("/healthz", () => true)
 }
 

@@ -1,6 +1,7 @@
 // Helpers for the tests that run the real server beside an empty database, on a simulated network
 // and clock.
 import json
+import sql
 import server/db { Schema }
 import server/scenarios {
   Reply, TestClient, anonymous, as_user, becomes_true, checkpoint, last_as_reply,
@@ -8,6 +9,7 @@ import server/scenarios {
 }
 import server/test_db
 import ./access { Role }
+import ./ballots { Side }
 import ./database
 import ./main
 
@@ -72,6 +74,13 @@ pub fn confirmed(name: Str) -> TestClient {
   as_user(name).with_login(try_join(email, mailed_code(email), password_of(name)))
 }
 
+pub data Joined { id: Int, client: TestClient }
+
+pub fn joined(clerk: TestClient, name: Str, role: Role = :member) -> Joined {
+  id = enrol(clerk, name, role)
+  Joined { id, client: confirmed(name) }
+}
+
 pub fn try_open(clerk: TestClient, question: Str, window_seconds: Int) -> Reply {
   body = json.object().put("question", question).put("window_seconds", window_seconds)
   clerk.post("/divisions", body.finish())
@@ -80,6 +89,17 @@ pub fn try_open(clerk: TestClient, question: Str, window_seconds: Int) -> Reply 
 // Opens a window of eight minutes, and returns the division's path.
 pub fn call_division(clerk: TestClient) -> Text {
   "/divisions/{try_open(clerk, "That the Bill be read a second time", 480).int_at("id")}"
+}
+
+pub fn vote(member: TestClient, division: Str, side: Side) -> Reply {
+  member.put("{division}/vote", json.object().put("side", side).finish())
+}
+
+// Sends a statement straight to the database, as another program might.
+pub fn run_sql(statement: Sql) {
+  with db.Pool = db.new_pool(), db.Db = test_db.of_scene() {
+    db.transaction(tx => tx.execute(db.unchecked(statement)))
+  }
 }
 
 pub fn is_refused(reply: Reply, status: Int, code: Str) -> Bool {

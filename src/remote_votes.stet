@@ -1,0 +1,48 @@
+// The routes by which members vote from wherever they are.
+import error
+import json { Json }
+import sql { Row }
+import server/db { Tx }
+import server/http
+import server/verbs { Verbs }
+import ./access { Clerk, Member }
+import ./ballots { Side }
+import ./ledger
+
+pub fn add_routes(edit router: http.Router<Text>) {
+  router.change("PUT /divisions/:id/vote", cast_vote)
+  router.query("GET /divisions/:id/vote", show_own_vote)
+  router.query("GET /divisions/:id/remote-votes", list_remote_votes)
+}
+
+data Choice is Json { side: Side }
+data OwnVote is Row { remote: Side? }
+OwnVote is Json { writes_null = true }
+
+fn cast_vote(member: Member, edit tx: Tx, id: Int, choice: Choice) -> OwnVote {
+  ledger.update(edit tx, id, member.person, (division, actor, now) => {
+    division.cast_remotely(actor, choice.side, now)
+  })
+
+  show_own_vote(member, edit tx, id)
+}
+
+fn show_own_vote(member: Member, edit tx: Tx, id: Int) -> OwnVote {
+  error.found(tx.one<OwnVote>("""
+    select (select side from {access.own_remote_votes(member)} where division_id = {id}) as remote
+    from {access.divisions()} where id = {id}
+    """))
+}
+
+data CastVote is Json, Row { member_id: Int, name: Text, side: Side, cast_at: Moment }
+data CastVotes is Json { items: List<CastVote> }
+
+// This includes the votes that the lobbies overrode, so that a clerk can answer a challenge.
+fn list_remote_votes(clerk: Clerk, edit tx: Tx, id: Int) -> CastVotes {
+  access.require_division(edit tx, id)
+  CastVotes {
+    items: tx.all<CastVote>(
+      "select * from {access.remote_votes(clerk)} where division_id = {id} order by member_id"
+    ),
+  }
+}
