@@ -56,6 +56,25 @@ pub Clerk is verbs.Caller<Text> {
   }
 }
 
+// A teller or a clerk.
+pub check Officer { pub readonly person: Actor }
+
+pub Officer is verbs.Caller<Text> {
+  checks = ["officer"]
+  fn admit(take by: SignedIn<Text>, _: (), edit tx: Tx) -> Officer {
+    Officer { person: identify(edit tx, by, [:teller, :clerk]) }
+  }
+}
+
+pub check Teller { pub readonly officer: Officer }
+
+pub Teller is verbs.Caller<Text> {
+  checks = ["officer", "teller"]
+  fn admit(take by: SignedIn<Text>, _: (), edit tx: Tx) -> Teller {
+    Teller { officer: Officer { person: identify(edit tx, by, [:teller]) } }
+  }
+}
+
 // ## The roll
 
 pub type People {}
@@ -71,6 +90,11 @@ pub People is row_ids.Table {
 }
 
 pub fn roll(_: Clerk) -> sql.Writable<People, sql.Everyone> { People.rows() }
+
+// Those who may be counted in a division.
+pub fn members(_: Officer) -> sql.Rows<People> {
+  People.rows().where("role = {Role.member}").read_only()
+}
 
 // The roll, for code that runs before its person can sign in. package.stet says who may call this.
 pub fn roll_for_accounts() -> sql.Writable<People, sql.Everyone> { People.rows() }
@@ -114,4 +138,13 @@ pub fn remote_votes(_: Clerk) -> sql.Rows<RemoteVotes> { RemoteVotes.rows().read
 
 pub fn own_remote_votes(member: Member) -> sql.Rows<RemoteVotes> {
   RemoteVotes.rows().where("member_id = {member.person.id}").read_only()
+}
+
+pub type LobbyVotes {}
+LobbyVotes is tables.Shared { name = "lobby_vote" }
+
+pub fn lobby_votes(_: Officer) -> sql.Rows<LobbyVotes> { LobbyVotes.rows().read_only() }
+
+pub fn own_lobby_votes(member: Member) -> sql.Rows<LobbyVotes> {
+  LobbyVotes.rows().where("member_id = {member.person.id}").read_only()
 }

@@ -58,5 +58,18 @@ pub Migrations is db.Schema {
           primary key (division_id, member_id))
         """,
     ),
+    db.step(
+      "create_lobby_vote",
+      """
+        create table lobby_vote (
+          division_id bigint not null references division,
+          member_id bigint not null references person,
+          name text not null,
+          side text not null check (side in ('aye', 'no', 'abstain')),
+          teller_id bigint not null references person,
+          recorded_at timestamptz not null,
+          primary key (division_id, member_id))
+        """,
+    ),
   ]
 }

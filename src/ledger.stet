@@ -35,6 +35,7 @@ pub fn update(
 fn tables(edit ballots: Ballots, edit group: db_group.Tables) {
   group.required_row("division (id)", edit ballots.window)
   group.rows("remote_vote (division_id, member_id)", edit ballots.remote)
+  group.rows("lobby_vote (division_id, member_id)", edit ballots.lobby)
 }
 
 fn keep_rules(
@@ -55,11 +56,13 @@ fn keep_rules(
   }
 
   // A new table won't compile until it's listed here. Decide what its rules are then.
-  Ballots { window: _, remote: _ } = ballots
+  Ballots { window: _, remote: _, lobby: _ } = ballots
   change(edit ballots, actor, now)
 }
 
 table explain(refusal: Refusal) -> error.Error {
-  :unconfirmed   => error.forbidden("Your address isn't confirmed.", code: "unconfirmed")
-  :window_closed => error.conflict("The window has closed.", code: "window_closed")
+  :unconfirmed        => error.forbidden("Your address isn't confirmed.", code: "unconfirmed")
+  :window_closed      => error.conflict("The window has closed.", code: "window_closed")
+  :recorded_otherwise => error.conflict("That member is recorded on another side.", code: "recorded_otherwise")
+  :not_recorded       => error.new(404, "That member isn't recorded.", code: "not_recorded")
 }

@@ -14,6 +14,7 @@ import ./account_mail { Mailer }
 import ./accounts
 import ./database
 import ./divisions
+import ./lobby_votes
 import ./remote_votes
 import ./roll
 
@@ -24,6 +25,7 @@ fn add_routes(edit router: http.Router<Text>, mailer: Mailer) {
   roll.add_routes(edit router)
   divisions.add_routes(edit router)
   remote_votes.add_routes(edit router)
+  lobby_votes.add_routes(edit router)
   router.health("/healthz", () => true)
 }
 

@@ -6,7 +6,7 @@ import server/db { Tx }
 import server/http
 import server/verbs { Verbs }
 import ./access { Clerk, Member }
-import ./ballots { Side }
+import ./ballots { Choice, Side }
 import ./ledger
 
 pub fn add_routes(edit router: http.Router<Text>) {
@@ -15,8 +15,8 @@ pub fn add_routes(edit router: http.Router<Text>) {
   router.query("GET /divisions/:id/remote-votes", list_remote_votes)
 }
 
-data Choice is Json { side: Side }
-data OwnVote is Row { remote: Side? }
+// A member sees what the tellers recorded for them too, since that is what will count.
+data OwnVote is Row { remote: Side?, in_person: Side? }
 OwnVote is Json { writes_null = true }
 
 fn cast_vote(member: Member, edit tx: Tx, id: Int, choice: Choice) -> OwnVote {
@@ -29,7 +29,9 @@ fn cast_vote(member: Member, edit tx: Tx, id: Int, choice: Choice) -> OwnVote {
 
 fn show_own_vote(member: Member, edit tx: Tx, id: Int) -> OwnVote {
   error.found(tx.one<OwnVote>("""
-    select (select side from {access.own_remote_votes(member)} where division_id = {id}) as remote
+    select
+      (select side from {access.own_remote_votes(member)} where division_id = {id}) as remote,
+      (select side from {access.own_lobby_votes(member)} where division_id = {id}) as in_person
     from {access.divisions()} where id = {id}
     """))
 }
@@ -40,9 +42,6 @@ data CastVotes is Json { items: List<CastVote> }
 // This includes the votes that the lobbies overrode, so that a clerk can answer a challenge.
 fn list_remote_votes(clerk: Clerk, edit tx: Tx, id: Int) -> CastVotes {
   access.require_division(edit tx, id)
-  CastVotes {
-    items: tx.all<CastVote>(
-      "select * from {access.remote_votes(clerk)} where division_id = {id} order by member_id"
-    ),
-  }
+  votes = access.remote_votes(clerk).where("division_id = {id}")
+  CastVotes { items: tx.all<CastVote>("select * from {votes} order by member_id") }
 }

@@ -95,6 +95,14 @@ pub fn vote(member: TestClient, division: Str, side: Side) -> Reply {
   member.put("{division}/vote", json.object().put("side", side).finish())
 }
 
+pub fn record(teller: TestClient, division: Str, member_id: Int, side: Side) -> Reply {
+  teller.put("{division}/lobby-votes/{member_id}", json.object().put("side", side).finish())
+}
+
+pub fn strike(teller: TestClient, division: Str, member_id: Int) -> Reply {
+  teller.delete("{division}/lobby-votes/{member_id}")
+}
+
 // Sends a statement straight to the database, as another program might.
 pub fn run_sql(statement: Sql) {
   with db.Pool = db.new_pool(), db.Db = test_db.of_scene() {

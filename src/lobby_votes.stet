@@ -1,0 +1,55 @@
+// The routes by which tellers record the members who pass through the lobbies.
+import error
+import json { Json }
+import sql { Row }
+import server/db { Page, Tx }
+import server/http
+import server/owned
+import server/verbs { Verbs }
+import ./access { Officer, Teller }
+import ./ballots { Choice, Side }
+import ./ledger
+
+pub fn add_routes(edit router: http.Router<Text>) {
+  router.query("GET /members", list_members)
+  router.change("PUT /divisions/:id/lobby-votes/:member_id", record_vote)
+  router.change("DELETE /divisions/:id/lobby-votes/:member_id", strike_vote)
+  router.query("GET /divisions/:id/lobby-votes", list_lobby_votes)
+}
+
+data MemberName is Json, Row { id: Int, name: Text }
+
+fn list_members(officer: Officer, edit tx: Tx, paging: owned.Wanted<1_000>) -> Page<MemberName> {
+  tx.page<MemberName>(access.members(officer), "id", paging.page())
+}
+
+// The teller has seen the member, so it doesn't matter whether their address is confirmed.
+fn record_vote(teller: Teller, edit tx: Tx, id: Int, member_id: Int, choice: Choice) {
+  member = error.found(tx.find<MemberName>(access.members(teller.officer), member_id))
+  ledger.update(edit tx, id, teller.officer.person, (division, actor, now) => {
+    division.record_in_person(actor, member_id, member.name, choice.side, now)
+  })
+}
+
+// The record is deleted, so the log keeps who struck it out.
+fn strike_vote(teller: Teller, edit tx: Tx, id: Int, member_id: Int) {
+  person = teller.officer.person
+  ledger.update(edit tx, id, person, (division, _, _) => division.strike_out(member_id))
+  tx.log_after_commit("teller {person.id} struck out member {member_id} in division {id}")
+}
+
+data RecordedVote is Json, Row {
+  member_id: Int,
+  name: Text,
+  side: Side,
+  teller_id: Int,
+  recorded_at: Moment,
+}
+
+data RecordedVotes is Json { items: List<RecordedVote> }
+
+fn list_lobby_votes(officer: Officer, edit tx: Tx, id: Int) -> RecordedVotes {
+  access.require_division(edit tx, id)
+  votes = access.lobby_votes(officer).where("division_id = {id}")
+  RecordedVotes { items: tx.all<RecordedVote>("select * from {votes} order by member_id") }
+}

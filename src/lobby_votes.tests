@@ -1,0 +1,74 @@
+import keys { FakeKeys }
+import tasks
+import server/scenarios { checkpoint, move_clock }
+import ./scenes {
+  call_division, enrol, is_refused, joined, record, signed_in, strike, vote, with_server,
+}
+
+with scenarios, Keys, KeyChecks = FakeKeys.with_keys([("DATABASE_URL", "".bytes)])
+
+test "a teller records a member who has never joined, even after the window has closed" {
+  with_server(() => {
+    clerk = signed_in("clerk")
+    (teller, ann) = (joined(clerk, "tess", :teller), enrol(clerk, "ann"))
+    division = call_division(clerk)
+    move_clock(10m)
+    expect record(teller.client, division, ann, :no).status() == 204
+
+    votes = clerk.get("{division}/lobby-votes")
+    expect votes.int_at("items.size") == 1 and votes.text_at("items.0.name") == "ann"
+    expect votes.text_at("items.0.side") == "no" and votes.int_at("items.0.teller_id") == teller.id
+    expect clerk.get("{call_division(clerk)}/lobby-votes").int_at("items.size") == 0
+  })
+}
+
+test "a mistake has to be struck out before the member is recorded on another side" {
+  with_server(() => {
+    clerk = signed_in("clerk")
+    (teller, ann) = (joined(clerk, "tess", :teller).client, joined(clerk, "ann"))
+    division = call_division(clerk)
+    for _ in 0..2 {
+      expect record(teller, division, ann.id, :aye).status() == 204
+    }
+
+    expect is_refused(record(teller, division, ann.id, :no), 409, "recorded_otherwise")
+    expect vote(ann.client, division, :abstain).text_at("in_person") == "aye"
+
+    since = checkpoint()
+    expect strike(teller, division, ann.id).status() == 204
+    expect since.was_logged("teller 2 struck out member {ann.id} in division 1")
+    expect is_refused(strike(teller, division, ann.id), 404, "not_recorded")
+    expect record(teller, division, ann.id, :no).status() == 204
+    expect ann.client.get("{division}/vote").body == `{"remote":"abstain","in_person":"no"}`
+  })
+}
+
+test "when two tellers record a member on different sides at once, one of them is told" {
+  with_server(() => {
+    clerk = signed_in("clerk")
+    tellers = [joined(clerk, "tess", :teller), joined(clerk, "tom", :teller)]
+    (ann, division) = (enrol(clerk, "ann"), call_division(clerk))
+    statuses = simulate(only: [], () => {
+      tasks.map_index(2, i => record(tellers[i].client, division, ann, Side.all[i]).status())
+    })
+
+    expect statuses.sorted() == [204, 409]
+    first = statuses.find(204) else panic("one was recorded")
+    expect clerk.get("{division}/lobby-votes").text_at("items.0.side") == Side.all[first].name
+  })
+}
+
+test "only members can be recorded, and tellers see just their ids and names" {
+  with_server(() => {
+    clerk = signed_in("clerk")
+    (teller, ann) = (joined(clerk, "tess", :teller), enrol(clerk, "ann"))
+    division = call_division(clerk)
+    expect teller.client.get("/members").json_at("items") == "[\{\"id\":{ann},\"name\":\"ann\"}]"
+    for id in [1, teller.id, 99] {
+      expect record(teller.client, division, id, :aye).status() == 404
+    }
+
+    expect record(teller.client, "/divisions/99", ann, :aye).status() == 404
+    expect teller.client.get("/divisions/99/lobby-votes").status() == 404
+  })
+}
