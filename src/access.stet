@@ -148,3 +148,16 @@ pub fn lobby_votes(_: Officer) -> sql.Rows<LobbyVotes> { LobbyVotes.rows().read_
 pub fn own_lobby_votes(member: Member) -> sql.Rows<LobbyVotes> {
   LobbyVotes.rows().where("member_id = {member.person.id}").read_only()
 }
+
+// ## The official record
+// Anyone may read it, and ledger.stet writes it.
+
+pub type Results {}
+Results is tables.Shared { name = "result" }
+
+pub fn results() -> sql.Rows<Results> { Results.rows().read_only() }
+
+pub type ListedVotes {}
+ListedVotes is tables.Shared { name = "listed_vote" }
+
+pub fn listed_votes() -> sql.Rows<ListedVotes> { ListedVotes.rows().read_only() }

@@ -21,25 +21,53 @@ pub RemoteVote is Row
 pub data LobbyVote { name: Text, side: Side, teller_id: Int, recorded_at: Moment }
 pub LobbyVote is Row
 
+pub type Manner = in_person | remotely
+pub Manner is Json
+pub Manner is Row
+
+// The vote that counted.
+pub data ListedVote { name: Text, side: Side, manner: Manner }
+pub ListedVote is Row
+
+pub data Totals { ayes: Int, noes: Int, abstentions: Int }
+pub Totals is Json
+pub Totals is Row
+
+pub data Publication { totals: Totals, published_by: Int, published_at: Moment }
+pub Publication is Row
+
 // Each Map's keys are members' ids on the roll.
 pub data Ballots {
   window: Window = Window { closes_at: Moment.epoch() },
   remote: Map<Int, RemoteVote> = Map(),
   lobby: Map<Int, LobbyVote> = Map(),
+  publication: Publication? = none,
+  list: Map<Int, ListedVote> = Map(),  // It's empty until the result is published.
 }
 
 // Whoever is making a change.
 pub data Actor { id: Int, name: Text, is_confirmed: Bool }
 pub Actor is Row
 
-pub type Refusal = unconfirmed | window_closed | recorded_otherwise | not_recorded
+pub type Refusal =
+  | unconfirmed
+  | window_closed
+  | recorded_otherwise
+  | not_recorded
+  | window_open
+  | published
+
+fn Ballots.require_unpublished(self) {
+  if @publication is not none { fail Refusal.published }
+}
 
 // A later vote replaces the member's earlier one.
 pub fn Ballots.cast_remotely(edit self, member: Actor, side: Side, now: Moment) {
   // A confirmed member can always vote while the window is open, and their vote is kept as cast.
-  claim succeeds == (member.is_confirmed and now < @window.closes_at)
+  claim succeeds == (member.is_confirmed and now < @window.closes_at and @publication is none)
   claim if succeeds { @remote.get(member.id) is some(vote) and vote.side == side }
 
+  @require_unpublished()
   if not member.is_confirmed { fail Refusal.unconfirmed }
   if now >= @window.closes_at { fail Refusal.window_closed }
   @remote[member.id] = RemoteVote { name: member.name, side, cast_at: now }
@@ -56,6 +84,7 @@ pub fn Ballots.record_in_person(
 ) {
   claim if succeeds { @lobby.get(member_id) is some(vote) and vote.side == side }
 
+  @require_unpublished()
   if @lobby.get(member_id) is some(earlier) {
     if earlier.side != side { fail Refusal.recorded_otherwise }
     return
@@ -66,5 +95,62 @@ pub fn Ballots.record_in_person(
 
 // Undoes a teller's mistake. The member's remote vote, if they cast one, then counts again.
 pub fn Ballots.strike_out(edit self, member_id: Int) {
+  @require_unpublished()
   _ = @lobby.swap_remove(member_id) else fail Refusal.not_recorded
+}
+
+pub fn Ballots.publish(edit self, clerk: Actor, now: Moment) {
+  // A division whose window has closed can always be published, once.
+  claim succeeds == ((old @publication) is none and now >= @window.closes_at)
+  claim if succeeds { @publication is not none }
+
+  @require_unpublished()
+  if now < @window.closes_at { fail Refusal.window_open }
+
+  @list = @counted_votes()
+  totals = Totals { ayes: @total(:aye), noes: @total(:no), abstentions: @total(:abstain) }
+  @publication = Publication { totals, published_by: clerk.id, published_at: now }
+}
+
+fn Ballots.counted_votes(self) -> Map<Int, ListedVote> {
+  claim every member: Int {
+    result.get(member) == if @lobby.has(member) { @as_recorded(member) } else { @as_cast(member) }
+  }
+
+  var counted = Map<Int, ListedVote>()
+  for member_id, vote in @remote {
+    invariant every member: Int {
+      counted.get(member) == if _rest.has(member) { none } else { @as_cast(member) }
+    }
+
+    counted[member_id] = ListedVote { name: vote.name, side: vote.side, manner: :remotely }
+  }
+
+  // These come second, so that each replaces its member's remote vote.
+  for member_id, vote in @lobby {
+    invariant every member: Int {
+      counted.get(member)
+        == if @lobby.has(member) and not _rest.has(member) {
+          @as_recorded(member)
+        } else {
+          @as_cast(member)
+        }
+    }
+
+    counted[member_id] = ListedVote { name: vote.name, side: vote.side, manner: :in_person }
+  }
+
+  counted
+}
+
+fn Ballots.total(self, side: Side) -> Int { @list.count((_, vote) => vote.side == side) }
+
+spec fn Ballots.as_cast(self, member: Int) -> ListedVote? {
+  vote = try @remote.get(member)
+  ListedVote { name: vote.name, side: vote.side, manner: :remotely }
+}
+
+spec fn Ballots.as_recorded(self, member: Int) -> ListedVote? {
+  vote = try @lobby.get(member)
+  ListedVote { name: vote.name, side: vote.side, manner: :in_person }
 }

@@ -71,5 +71,24 @@ pub Migrations is db.Schema {
           primary key (division_id, member_id))
         """,
     ),
+    db.step(
+      "create_result",
+      """
+        create table result (
+          division_id bigint primary key references division,
+          ayes bigint not null,
+          noes bigint not null,
+          abstentions bigint not null,
+          published_by bigint not null references person,
+          published_at timestamptz not null);
+        create table listed_vote (
+          division_id bigint not null references result,
+          member_id bigint not null references person,
+          name text not null,
+          side text not null check (side in ('aye', 'no', 'abstain')),
+          manner text not null check (manner in ('in_person', 'remotely')),
+          primary key (division_id, member_id))
+        """,
+    ),
   ]
 }

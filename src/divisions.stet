@@ -16,7 +16,7 @@ pub fn add_routes(edit router: http.Router<Text>) {
   router.query("GET /divisions/:id", show_division)
 }
 
-type State = open | closed
+type State = open | closed | published
 State is Row
 
 data Summary is Json, Row {
@@ -31,8 +31,12 @@ data Summary is Json, Row {
 fn summaries() -> sql.Rows<Summary> {
   """
     select id, question, opened_at, closes_at,
-      case when now() < closes_at then 'open' else 'closed' end as state
-    from {access.divisions()}
+      case
+        when published_at is not null then 'published'
+        when now() < closes_at then 'open'
+        else 'closed'
+      end as state
+    from {access.divisions()} left join {access.results()} on result.division_id = division.id
     """
 }
 

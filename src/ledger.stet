@@ -1,11 +1,12 @@
 // The one way to change a division's votes. The claims on `keep_rules` are proved for every change
 // that the program passes to `update`, including those of routes that are added later.
 import error
+import maps
 import server/db { Tx }
 import server/db_group
 import server/row
 import ./access
-import ./ballots { Actor, Ballots, Refusal }
+import ./ballots { Actor, Ballots, Refusal, Side }
 
 // Locks the division, applies `change` as `actor` at the present time, and saves the difference.
 pub fn update(
@@ -20,22 +21,47 @@ pub fn update(
   now = row.required(tx.one<Moment>("select clock_timestamp()"))
 
   key = db_group.key(["{division_id}"])
-  _ = db_group.update(
-    edit tx,
-    key,
-    Ballots {},
-    tables,
-    _ => true,
-    ballots => {
-      keep_rules(edit ballots, actor, now, change) catch refusal { fail explain(refusal) }
-    },
-  )
+  _ = db_group.update(edit tx, key, Ballots {}, tables, adds_up, ballots => {
+    keep_rules(edit ballots, actor, now, change) catch refusal { fail explain(refusal) }
+  })
 }
 
 fn tables(edit ballots: Ballots, edit group: db_group.Tables) {
   group.required_row("division (id)", edit ballots.window)
   group.rows("remote_vote (division_id, member_id)", edit ballots.remote)
   group.rows("lobby_vote (division_id, member_id)", edit ballots.lobby)
+  group.row("result (division_id)", edit ballots.publication)
+  group.rows("listed_vote (division_id, member_id)", edit ballots.list)
+}
+
+// Each side's total is the number of names listed under it.
+fn adds_up(ballots: Ballots) -> Bool {
+  publication = ballots.publication else return ballots.list.is_empty()
+  publication.totals.ayes == names_under(ballots, :aye)
+    and publication.totals.noes == names_under(ballots, :no)
+    and publication.totals.abstentions == names_under(ballots, :abstain)
+}
+
+fn names_under(ballots: Ballots, side: Side) -> i128 {
+  maps.count(ballots.list, vote => vote.side == side)
+}
+
+// A member whom the tellers recorded is listed with that vote, and anyone else with their remote
+// vote. A member who cast neither isn't listed.
+spec fn is_listed_rightly(ballots: Ballots, member: Int) -> Bool {
+  if ballots.lobby.get(member) is some(vote) {
+    ballots.list.get(member) is some(listed)
+      and listed.name == vote.name
+      and listed.side == vote.side
+      and listed.manner == :in_person
+  } else if ballots.remote.get(member) is some(vote) {
+    ballots.list.get(member) is some(listed)
+      and listed.name == vote.name
+      and listed.side == vote.side
+      and listed.manner == :remotely
+  } else {
+    not ballots.list.has(member)
+  }
 }
 
 fn keep_rules(
@@ -55,8 +81,21 @@ fn keep_rules(
     }
   }
 
+  // A published result never changes, and nor do the votes behind it.
+  claim if (old ballots).publication is not none { ballots == old ballots }
+
+  claim if adds_up(old ballots) { adds_up(ballots) }
+
+  // A result is published only once the window has closed, and its list is the votes as they stood.
+  claim if (old ballots).publication is none and ballots.publication is not none {
+    now >= ballots.window.closes_at
+      and ballots.remote == (old ballots).remote
+      and ballots.lobby == (old ballots).lobby
+      and every member: Int { is_listed_rightly(ballots, member) }
+  }
+
   // A new table won't compile until it's listed here. Decide what its rules are then.
-  Ballots { window: _, remote: _, lobby: _ } = ballots
+  Ballots { window: _, remote: _, lobby: _, publication: _, list: _ } = ballots
   change(edit ballots, actor, now)
 }
 
@@ -65,4 +104,6 @@ table explain(refusal: Refusal) -> error.Error {
   :window_closed      => error.conflict("The window has closed.", code: "window_closed")
   :recorded_otherwise => error.conflict("That member is recorded on another side.", code: "recorded_otherwise")
   :not_recorded       => error.new(404, "That member isn't recorded.", code: "not_recorded")
+  :window_open        => error.conflict("The window is still open.", code: "window_open")
+  :published          => error.conflict("The result has been published.", code: "published")
 }

@@ -16,6 +16,7 @@ import ./database
 import ./divisions
 import ./lobby_votes
 import ./remote_votes
+import ./results
 import ./roll
 
 fn add_routes(edit router: http.Router<Text>, mailer: Mailer) {
@@ -26,6 +27,7 @@ fn add_routes(edit router: http.Router<Text>, mailer: Mailer) {
   divisions.add_routes(edit router)
   remote_votes.add_routes(edit router)
   lobby_votes.add_routes(edit router)
+  results.add_routes(edit router)
   router.health("/healthz", () => true)
 }
 

@@ -103,6 +103,10 @@ pub fn strike(teller: TestClient, division: Str, member_id: Int) -> Reply {
   teller.delete("{division}/lobby-votes/{member_id}")
 }
 
+pub fn try_publish(clerk: TestClient, division: Str) -> Reply {
+  clerk.post("{division}/result", "")
+}
+
 // Sends a statement straight to the database, as another program might.
 pub fn run_sql(statement: Sql) {
   with db.Pool = db.new_pool(), db.Db = test_db.of_scene() {

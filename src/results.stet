@@ -1,0 +1,72 @@
+// The routes that publish a division's result, and show it to anyone.
+import error
+import json { Json }
+import sql { Row }
+import unicode
+import server/db { Tx }
+import server/http { Anyone, Created }
+import server/row
+import server/verbs { Verbs }
+import ./access { Clerk }
+import ./ballots { Manner, Side, Totals }
+import ./ledger
+
+pub fn add_routes(edit router: http.Router<Text>) {
+  router.change("POST /divisions/:id/result", publish)
+  router.query("GET /divisions/:id/result", show_result)
+}
+
+fn publish(clerk: Clerk, edit tx: Tx, id: Int) -> Created<Totals> {
+  ledger.update(edit tx, id, clerk.person, (division, actor, now) => division.publish(actor, now))
+  Created(row.required(tx.one<Totals>("select * from {access.results()} where division_id = {id}")))
+}
+
+data ListedMember is Json, Row { member_id: Int, name: Text, manner: Manner }
+data SideList is Json { total: Int, members: List<ListedMember> }
+
+data DivisionList is Json {
+  division_id: Int,
+  question: Text,
+  published_at: Moment,
+  ayes: SideList,
+  noes: SideList,
+  abstentions: SideList,
+}
+
+data Heading is Row { question: Text, published_at: Moment, totals: Totals }
+
+// This reads what was stored at publication, and counts nothing again. So a later change to the
+// rules of counting can't alter the record.
+fn show_result(_: Anyone, edit tx: Tx, id: Int) -> DivisionList {
+  access.require_division(edit tx, id)
+  heading = tx.one<Heading>("""
+    select question, published_at, ayes, noes, abstentions
+    from {access.divisions()} join {access.results()} on result.division_id = division.id
+    where division.id = {id}
+    """)
+    else fail error.new(404, "The result hasn't been published.", code: "not_published")
+
+  totals = heading.totals
+  DivisionList {
+    division_id: id,
+    question: heading.question,
+    published_at: heading.published_at,
+    ayes: SideList { total: totals.ayes, members: listed_under(edit tx, id, :aye) },
+    noes: SideList { total: totals.noes, members: listed_under(edit tx, id, :no) },
+    abstentions: SideList {
+      total: totals.abstentions,
+      members: listed_under(edit tx, id, :abstain),
+    },
+  }
+}
+
+fn listed_under(edit tx: Tx, division_id: Int, side: Side) -> List<ListedMember> {
+  votes = access.listed_votes().where("division_id = {division_id} and side = {side}")
+  members = tx.all<ListedMember>("select * from {votes} order by member_id")
+  members.sorted_by(member => alphabetical_key(member.name))
+}
+
+// Ignores case and accents. The database's own order would vary with how it was installed.
+fn alphabetical_key(name: Str) -> List<Char> {
+  unicode.nfd(unicode.lower(name)).char_list().filter(c => c is not '\u{300}'..='\u{36f}')
+}

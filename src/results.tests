@@ -1,0 +1,99 @@
+import keys { FakeKeys }
+import server/scenarios { Reply, anonymous, kill, move_clock, start }
+import ./scenes {
+  call_division, enrol, is_refused, joined, record, signed_in, strike, try_enrol, try_publish, vote,
+  with_server,
+}
+
+with scenarios, Keys, KeyChecks = FakeKeys.with_keys([("DATABASE_URL", "".bytes)])
+
+// Returns the names under one side, each with how it was cast, and checks the side's total.
+fn names_under(list: Reply, side: Str) -> List<Text> {
+  size = list.int_at("{side}.members.size")
+  expect list.int_at("{side}.total") == size
+  List.filled_by(size, i => {
+    "{list.text_at("{side}.members.{i}.name")} {list.text_at("{side}.members.{i}.manner")}"
+  })
+}
+
+test "each member counts once, and the lobby wins whether it came before or after" {
+  with_server(() => {
+    clerk = signed_in("clerk")
+    teller = joined(clerk, "tess", :teller).client
+    (ann, bo, cy, di) =
+      (joined(clerk, "ann"), joined(clerk, "bo"), joined(clerk, "cy"), joined(clerk, "di"))
+    (ed, _absent) = (enrol(clerk, "ed"), enrol(clerk, "flo"))
+    division = call_division(clerk)
+
+    _ = vote(ann.client, division, :aye)
+    _ = record(teller, division, ann.id, :no)
+    _ = record(teller, division, bo.id, :no)
+    _ = vote(bo.client, division, :aye)
+    _ = vote(cy.client, division, :abstain)
+    _ = vote(di.client, division, :no)
+    _ = record(teller, division, di.id, :aye)
+    _ = strike(teller, division, di.id)
+    _ = record(teller, division, ed, :aye)
+    move_clock(8m)
+    expect try_publish(clerk, division).body == `{"ayes":1,"noes":3,"abstentions":1}`
+
+    list = anonymous().get("{division}/result")
+    expect names_under(list, "ayes") == ["ed in_person"]
+    expect names_under(list, "noes") == ["ann in_person", "bo in_person", "di remotely"]
+    expect names_under(list, "abstentions") == ["cy remotely"]
+  })
+}
+
+test "nothing is published or shown until the window has closed" {
+  with_server(() => {
+    clerk = signed_in("clerk")
+    division = call_division(clerk)
+    move_clock(479s)
+    expect is_refused(try_publish(clerk, division), 409, "window_open")
+    move_clock(1s)
+    expect is_refused(anonymous().get("{division}/result"), 404, "not_published")
+    expect try_publish(clerk, division).body == `{"ayes":0,"noes":0,"abstentions":0}`
+    expect anonymous().get(division).text_at("state") == "published"
+    expect anonymous().get(call_division(clerk)).text_at("state") == "open"
+    expect try_publish(clerk, "/divisions/99").status() == 404
+  })
+}
+
+test "a published result stays as it is, even if the clock is put back into the window" {
+  with_server(() => {
+    clerk = signed_in("clerk")
+    teller = joined(clerk, "tess", :teller).client
+    (ann, bo) = (joined(clerk, "ann"), enrol(clerk, "bo"))
+    division = call_division(clerk)
+    _ = record(teller, division, bo, :aye)
+    move_clock(8m)
+    _ = try_publish(clerk, division)
+    published = anonymous().get("{division}/result").body
+
+    move_clock(-5m)
+    expect is_refused(vote(ann.client, division, :no), 409, "published")
+    expect is_refused(record(teller, division, ann.id, :no), 409, "published")
+    expect is_refused(strike(teller, division, bo), 409, "published")
+    expect is_refused(try_publish(clerk, division), 409, "published")
+    kill()
+    start([])
+    expect anonymous().get("{division}/result").body == published
+  })
+}
+
+test "names are in alphabetical order, and two members of one name are both listed" {
+  with_server(() => {
+    clerk = signed_in("clerk")
+    teller = joined(clerk, "tess", :teller).client
+    division = call_division(clerk)
+    for i, name in ["Zola", "Ezra", "Émile", "de Wit", "Zola"] {
+      id = try_enrol(clerk, name, "member{i}@chamber.example", :member).int_at("id")
+      _ = record(teller, division, id, :aye)
+    }
+
+    move_clock(8m)
+    _ = try_publish(clerk, division)
+    names = names_under(anonymous().get("{division}/result"), "ayes")
+    expect names.join(", ").replace(" in_person", "") == "de Wit, Émile, Ezra, Zola, Zola"
+  })
+}
