@@ -1,4 +1,5 @@
 // The routes that publish a division's result, and show it to anyone.
+import csv
 import error
 import json { Json }
 import sql { Row }
@@ -6,6 +7,7 @@ import unicode
 import server/db { Tx }
 import server/http { Anyone, Created }
 import server/row
+import server/sheets
 import server/verbs { Verbs }
 import ./access { Clerk }
 import ./ballots { Manner, Side, Totals }
@@ -14,6 +16,7 @@ import ./ledger
 pub fn add_routes(edit router: http.Router<Text>) {
   router.change("POST /divisions/:id/result", publish)
   router.query("GET /divisions/:id/result", show_result)
+  router.query("GET /divisions/:id/result.csv", download_sheet)
 }
 
 fn publish(clerk: Clerk, edit tx: Tx, id: Int) -> Created<Totals> {
@@ -35,9 +38,11 @@ data DivisionList is Json {
 
 data Heading is Row { question: Text, published_at: Moment, totals: Totals }
 
+fn show_result(_: Anyone, edit tx: Tx, id: Int) -> DivisionList { published_list(edit tx, id) }
+
 // This reads what was stored at publication, and counts nothing again. So a later change to the
 // rules of counting can't alter the record.
-fn show_result(_: Anyone, edit tx: Tx, id: Int) -> DivisionList {
+fn published_list(edit tx: Tx, id: Int) -> DivisionList {
   access.require_division(edit tx, id)
   heading = tx.one<Heading>("""
     select question, published_at, ayes, noes, abstentions
@@ -69,4 +74,35 @@ fn listed_under(edit tx: Tx, division_id: Int, side: Side) -> List<ListedMember>
 // Ignores case and accents. The database's own order would vary with how it was installed.
 fn alphabetical_key(name: Str) -> List<Char> {
   unicode.nfd(unicode.lower(name)).char_list().filter(c => c is not '\u{300}'..='\u{36f}')
+}
+
+// The heading and the totals come first, and then a row for each member. Every row has four cells,
+// since some readers refuse a ragged file.
+fn download_sheet(_: Anyone, edit tx: Tx, id: Int) -> http.Response {
+  list = published_list(edit tx, id)
+  var sheet = csv.Writer.for_people(',', [:words, :words, :codes, :words])
+  sheet.write_row(["Division", "{list.division_id}", "", ""])
+  sheet.write_row(["Question", list.question, "", ""])
+  sheet.write_row(["Published", "{list.published_at}", "", ""])
+  sheet.write_row(["Ayes", "{list.ayes.total}", "", ""])
+  sheet.write_row(["Noes", "{list.noes.total}", "", ""])
+  sheet.write_row(["Abstentions", "{list.abstentions.total}", "", ""])
+  sheet.write_row(["", "", "", ""])
+
+  sheet.write_row(["Side", "Name", "Member", "Voted"])
+  write_members(edit sheet, :aye, list.ayes.members)
+  write_members(edit sheet, :no, list.noes.members)
+  write_members(edit sheet, :abstain, list.abstentions.members)
+  sheets.download("division-{id}.csv", sheet)
+}
+
+fn write_members(edit sheet: csv.Writer, side: Side, members: [ListedMember]) {
+  for member in members {
+    sheet.write_row([side.name, member.name, "{member.member_id}", in_words(member.manner)])
+  }
+}
+
+table in_words(manner: Manner) -> Str {
+  :in_person => "in person"
+  :remotely  => "remotely"
 }

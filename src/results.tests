@@ -1,3 +1,4 @@
+import csv
 import keys { FakeKeys }
 import server/scenarios { Reply, anonymous, kill, move_clock, start }
 import ./scenes {
@@ -95,5 +96,39 @@ test "names are in alphabetical order, and two members of one name are both list
     _ = try_publish(clerk, division)
     names = names_under(anonymous().get("{division}/result"), "ayes")
     expect names.join(", ").replace(" in_person", "") == "de Wit, Émile, Ezra, Zola, Zola"
+  })
+}
+
+test "anyone can download the list as a sheet, in which no name runs as a formula" {
+  with_server(() => {
+    clerk = signed_in("clerk")
+    (teller, ann) = (joined(clerk, "tess", :teller).client, joined(clerk, "ann").client)
+    division = call_division(clerk)
+    _ = vote(ann, division, :abstain)
+    for i, name in [`Bo "Jr", of Fife`, "=1+1", "Zoë"] {
+      id = try_enrol(clerk, name, "member{i}@chamber.example", :member).int_at("id")
+      _ = record(teller, division, id, if i == 0 { :aye } else { :no })
+    }
+
+    move_clock(8m)
+    expect is_refused(anonymous().get("{division}/result.csv"), 404, "not_published")
+    _ = try_publish(clerk, division)
+
+    sheet = anonymous().get("{division}/result.csv")
+    expect sheet.header("content-disposition").contains("division-1.csv")
+    expect csv.rows(sheet.body, ',').map(row => row.join("|")).join("\n") == """
+      Division|1||
+      Question|That the Bill be read a second time||
+      Published|{anonymous().get("{division}/result").text_at("published_at")}||
+      Ayes|1||
+      Noes|2||
+      Abstentions|1||
+      |||
+      Side|Name|Member|Voted
+      aye|Bo "Jr", of Fife|4|in person
+      no|'=1+1|5|in person
+      no|Zoë|6|in person
+      abstain|ann|3|remotely
+      """
   })
 }
