@@ -1,10 +1,17 @@
 // The tables, and the rules that the database itself keeps.
 import server/db
 import server/db_group
+import server/db_rules
 import server/idempotency_sql
 import server/jobs_sql
 import server/members_sql
 import server/session_sql
+
+// This is part of two steps, so it mustn't be edited either.
+const remote_vote_is_allowed: Literal = """
+  exists (select 1 from person where id = new.member_id and confirmed_at is not null)
+  and exists (select 1 from division where id = new.division_id and new.cast_at < closes_at)
+  """
 
 pub type Migrations {}
 
@@ -90,5 +97,26 @@ pub Migrations is db.Schema {
           primary key (division_id, member_id))
         """,
     ),
+
+    // ledger.stet's proofs don't cover other programs, or a statement that's typed by hand. So the
+    // database guards the record too.
+    db_rules.on_update("division_is_fixed", "division", "false"),
+    db_rules.on_update("result_is_final", "result", "false"),
+    db_rules.on_delete("result_is_kept", "result", "false"),
+    db_rules.on_update("listed_vote_is_final", "listed_vote", "false"),
+    db_rules.on_delete("listed_vote_is_kept", "listed_vote", "false"),
+    // With the totals final, this also stops a name from being added later.
+    db_rules.always(
+      "totals_match_list",
+      "result",
+      """
+        ayes = (select count(*) from listed_vote where division_id = result.division_id and side = 'aye')
+        and noes = (select count(*) from listed_vote where division_id = result.division_id and side = 'no')
+        and abstentions =
+          (select count(*) from listed_vote where division_id = result.division_id and side = 'abstain')
+        """,
+    ),
+    db_rules.on_insert("remote_vote_is_allowed", "remote_vote", remote_vote_is_allowed),
+    db_rules.on_update("changed_vote_is_allowed", "remote_vote", remote_vote_is_allowed),
   ]
 }

@@ -1,0 +1,64 @@
+// No route sends these statements, so the tests send them straight to the database.
+import keys { FakeKeys }
+import sql
+import server/scenarios { anonymous, move_clock }
+import ./scenes { call_division, enrol, joined, run_sql, signed_in, try_publish, vote, with_server }
+
+with scenarios, Keys, KeyChecks = FakeKeys.with_keys([("DATABASE_URL", "".bytes)])
+
+fn expect_to_break(rule: Str, statement: Sql) {
+  expect run_sql(statement) fails e and "{e}".contains(rule)
+}
+
+test "the database refuses to alter a published result" {
+  with_server(() => {
+    clerk = signed_in("clerk")
+    (ann, bo) = (joined(clerk, "ann"), enrol(clerk, "bo"))
+    division = call_division(clerk)
+    _ = vote(ann.client, division, :aye)
+    move_clock(8m)
+    _ = try_publish(clerk, division)
+    published = anonymous().get("{division}/result").body
+
+    expect_to_break("division_is_fixed", "update division set question = 'Another'")
+    expect_to_break("result_is_final", "update result set published_at = now() + '1 day'")
+    expect_to_break("listed_vote_is_final", "update listed_vote set name = 'bo'")
+    expect_to_break("listed_vote_is_kept", "delete from listed_vote")
+    for side in ["aye", "no", "abstain"] {
+      expect_to_break(
+        "totals_match_list",
+        "insert into listed_vote values (1, {bo}, 'bo', {side}, 'remotely')",
+      )
+    }
+
+    expect anonymous().get("{division}/result").body == published
+  })
+}
+
+test "the database refuses to delete a result, even one with no names" {
+  with_server(() => {
+    clerk = signed_in("clerk")
+    division = call_division(clerk)
+    move_clock(8m)
+    _ = try_publish(clerk, division)
+    expect_to_break("result_is_kept", "delete from result")
+  })
+}
+
+test "the database refuses a remote vote that's unconfirmed, or timed at the close or later" {
+  with_server(() => {
+    clerk = signed_in("clerk")
+    (ann, bo) = (joined(clerk, "ann").id, enrol(clerk, "bo"))
+    _ = call_division(clerk)
+    expect_to_break(
+      "remote_vote_is_allowed",
+      "insert into remote_vote values (1, {bo}, 'bo', 'aye', now())",
+    )
+    expect_to_break(
+      "remote_vote_is_allowed",
+      "insert into remote_vote select 1, {ann}, 'ann', 'aye', closes_at from division",
+    )
+    run_sql("insert into remote_vote values (1, {ann}, 'ann', 'aye', now())")
+    expect_to_break("changed_vote_is_allowed", "update remote_vote set cast_at = now() + '9 min'")
+  })
+}
