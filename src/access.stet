@@ -27,7 +27,7 @@ data Entry is Row { person: Actor, role: Role }
 fn identify(edit tx: Tx, by: SignedIn<Text>, allowed: [Role]) -> Actor {
   entry = tx.one<Entry>("""
     select id, name, role, confirmed_at is not null as is_confirmed
-    from {People.rows()} where account_id = {by.id}
+    from {People.rows()} where account_id = {by.id} and is_active
     """)
     else fail not_on_roll()
 
@@ -79,10 +79,7 @@ pub Teller is verbs.Caller<Text> {
 
 pub type People {}
 
-People is tables.Shared {
-  name = "person"
-  fixed = ["role"]
-}
+People is tables.Shared { name = "person" }
 
 pub People is row_ids.Table {
   Key = Int
@@ -93,7 +90,7 @@ pub fn roll(_: Clerk) -> sql.Writable<People, sql.Everyone> { People.rows() }
 
 // Those who may be counted in a division.
 pub fn members(_: Officer) -> sql.Rows<People> {
-  People.rows().where("role = {Role.member}").read_only()
+  People.rows().where("role = {Role.member} and is_active").read_only()
 }
 
 // The roll, for code that runs before its person can sign in. package.stet says who may call this.

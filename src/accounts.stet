@@ -66,7 +66,8 @@ fn request_confirmation_code(_: Anyone<NoLimit>, request: Request, form: CodeReq
 
 // The entry that this address may still claim, if there is one.
 fn unclaimed_entry(email: Str) -> sql.Writable<People, sql.Everyone> {
-  access.roll_for_accounts().where("email = {email.lower_ascii()} and account_id is null")
+  access.roll_for_accounts()
+    .where("email = {email.lower_ascii()} and is_active and account_id is null")
 }
 
 fn is_expected_to_join(email: Str) -> Bool {

@@ -118,5 +118,18 @@ pub Migrations is db.Schema {
     ),
     db_rules.on_insert("remote_vote_is_allowed", "remote_vote", remote_vote_is_allowed),
     db_rules.on_update("changed_vote_is_allowed", "remote_vote", remote_vote_is_allowed),
+    db.step(
+      "add_person_is_active",
+      "alter table person add column is_active boolean not null default true",
+    ),
+    db_rules.on_update(
+      "a_clerk_remains",
+      "person",
+      """
+        old.role <> 'clerk'
+        or exists (select 1 from person where role = 'clerk' and is_active and account_id is not null)
+        """,
+      message: "The chamber needs a clerk who can sign in.",
+    ),
   ]
 }

@@ -14,6 +14,7 @@ import ./access { Clerk, People, Role }
 pub fn add_routes(edit router: http.Router<Text>) {
   router.change("POST /people", add_person)
   router.query("GET /people", list_people)
+  router.change("PATCH /people/:id", amend_person)
 }
 
 type Name = Text where not it.is_blank() and it.char_count() <= 200, "needs 1 to 200 characters"
@@ -28,10 +29,15 @@ data Person is Json, Row {
   name: Text,
   email: Text,
   role: Role,
+  is_active: Bool,
   confirmed_at: Moment?,
 }
 
 data NewPerson is Json { name: Name, email: Email, role: Role }
+
+fn email_taken() -> error.Error {
+  error.conflict("That address is already on the roll.", code: "email_taken")
+}
 
 fn add_person(clerk: Clerk, edit tx: Tx, new: NewPerson) -> Created<Person> {
   person = tx.execute_one<Person>("""
@@ -39,11 +45,41 @@ fn add_person(clerk: Clerk, edit tx: Tx, new: NewPerson) -> Created<Person> {
     values ({new.name}, {new.email.lower_ascii()}, {new.role})
     on conflict (email) do nothing returning *
     """)
-    else fail error.conflict("That address is already on the roll.", code: "email_taken")
+    else fail email_taken()
 
   Created(person)
 }
 
 fn list_people(clerk: Clerk, edit tx: Tx, paging: owned.Wanted<1_000>) -> Page<Person> {
   tx.page<Person>(access.roll(clerk), "id", paging.page())
+}
+
+// An entry is never deleted. Someone who leaves is made inactive, and gets the same id if they come
+// back, so that no division can count them under two.
+data Amendment { name: Name?, email: Email?, role: Role?, is_active: Bool? }
+Amendment is Json { null_is_none = false }
+
+fn amend_person(clerk: Clerk, edit tx: Tx, id: Int, amendment: Amendment) -> Person {
+  roll = access.roll(clerk)
+  before = error.found(tx.find_for_update<Person>(roll, id))
+  after = Person {
+    ..copy before,
+    name: amendment.name else before.name,
+    email: amendment.email.map(email => email.lower_ascii()) else before.email,
+    role: amendment.role else before.role,
+    is_active: amendment.is_active else before.is_active,
+  }
+
+  if after.email != before.email {
+    if tx.one<Int>("select id from {roll} where id = {id} and account_id is not null") is not none {
+      fail error.conflict("They have already joined with their address.", code: "already_joined")
+    }
+
+    if tx.one<Int>("select id from {roll} where email = {after.email}") is not none {
+      fail email_taken()
+    }
+  }
+
+  tx.save(roll, before, after)
+  after
 }

@@ -1,6 +1,10 @@
 import keys { FakeKeys }
-import server/scenarios { anonymous }
-import ./scenes { enrol, is_refused, signed_in, try_enrol, with_server }
+import tasks
+import server/scenarios { anonymous, move_clock }
+import ./scenes {
+  call_division, email_of, enrol, is_refused, joined, mailed_code, password_of, record, signed_in,
+  try_enrol, try_join, try_publish, vote, with_server,
+}
 
 with scenarios, Keys, KeyChecks = FakeKeys.with_keys([("DATABASE_URL", "".bytes)])
 
@@ -34,5 +38,78 @@ test "an entry needs a name and an address that can be mailed" {
     for name in [" ".repeat(2), "a".repeat(201), "A\u{0}nn".repeat(1)] {
       expect try_enrol(clerk, name, "ann@chamber.example", :member).status() == 400
     }
+  })
+}
+
+test "an address can be corrected until it's confirmed, and the old one's code is then no use" {
+  with_server(() => {
+    clerk = signed_in("clerk")
+    entry = "/people/{enrol(clerk, "typo")}"
+    old_code = mailed_code(email_of("typo"))
+    expect is_refused(clerk.patch(entry, `{"email":"clerk@chamber.example"}`), 409, "email_taken")
+    expect clerk.patch(entry, `{"email":"Ann@chamber.example"}`).text_at("email") == email_of("ann")
+    expect is_refused(try_join(email_of("typo"), old_code, password_of("typo")), 403, "not_on_roll")
+
+    _ = scenes.confirmed("ann")
+    expect is_refused(clerk.patch(entry, `{"email":"eve@chamber.example"}`), 409, "already_joined")
+    expect clerk.patch("/people/99", `{}`).status() == 404
+  })
+}
+
+test "someone who has left can't join, vote or be recorded, and counts once if they come back" {
+  with_server(() => {
+    clerk = signed_in("clerk")
+    (teller, ann, bo) =
+      (joined(clerk, "tess", :teller).client, joined(clerk, "ann"), enrol(clerk, "bo"))
+    (division, code) = (call_division(clerk), mailed_code(email_of("bo")))
+    _ = vote(ann.client, division, :aye)
+    for id in [ann.id, bo] {
+      expect clerk.patch("/people/{id}", `{"is_active":false}`).status() == 200
+    }
+
+    expect is_refused(vote(ann.client, division, :no), 403, "not_on_roll")
+    expect record(teller, division, ann.id, :no).status() == 404
+    expect is_refused(try_join(email_of("bo"), code, password_of("bo")), 403, "not_on_roll")
+
+    _ = clerk.patch("/people/{ann.id}", `{"is_active":true}`)
+    expect vote(ann.client, division, :abstain).status() == 200
+    move_clock(8m)
+    expect try_publish(clerk, division).body == `{"ayes":0,"noes":0,"abstentions":1}`
+  })
+}
+
+test "a change to the roll doesn't reach a vote that has been cast" {
+  with_server(() => {
+    clerk = signed_in("clerk")
+    (ann, division) = (joined(clerk, "ann"), call_division(clerk))
+    _ = vote(ann.client, division, :aye)
+    expect clerk.patch("/people/{ann.id}", `{"role":"teller"}`).text_at("role") == "teller"
+    move_clock(8m)
+    expect try_publish(clerk, division).int_at("ayes") == 1
+
+    published = anonymous().get("{division}/result").body
+    amended = clerk.patch("/people/{ann.id}", `{"name":"Lady Ann","is_active":false}`)
+    expect amended.text_at("name") == "Lady Ann"
+    expect anonymous().get("{division}/result").body == published
+  })
+}
+
+test "a clerk remains, even if the last two remove each other at once" {
+  with_server(() => {
+    first = signed_in("clerk")
+    _ = enrol(first, "never-joins", :clerk)
+    expect first.patch("/people/1", `{"role":"member"}`).status() == 409
+
+    second = joined(first, "second", :clerk)
+    (by_first, by_second) = simulate(
+      only: [],
+      () => tasks.all(
+        () => first.patch("/people/{second.id}", `{"is_active":false}`).status(),
+        () => second.client.patch("/people/1", `{"is_active":false}`).status(),
+      ),
+    )
+
+    expect (by_first == 200) != (by_second == 200)
+    expect [first, second.client].count(clerk => clerk.get("/people").status() == 200) == 1
   })
 }
