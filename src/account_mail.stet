@@ -4,6 +4,8 @@ import smtp
 import server/config
 import server/jobs
 import server/mail
+import server/members_sql
+import server/password_reset
 
 pub type Mailer { relay: mail.Relay, sender: smtp.Address }
 
@@ -32,6 +34,17 @@ pub fn Mailer.send_confirmation_code(self, to: smtp.Address, code: Str) {
 
   // Each try has a new code, so there's no key by which a mailbox could hide it as a repeat.
   jobs.require_sent(mail.try_send_smtp(@relay, "", message))
+}
+
+// Runs until the server stops.
+pub fn Mailer.send_reset_codes(self, accounts: members_sql.Accounts) {
+  with mail.Transport = @relay {
+    password_reset.mail_codes(
+      @sender.as_str(),
+      accounts,
+      code => code_text(code, "choose a new password"),
+    )
+  }
 }
 
 fn code_text(code: Str, purpose: Str) -> Text {

@@ -11,6 +11,7 @@ import server/email_codes
 import server/http { Anyone, NoLimit, Request, Response, SignedIn }
 import server/members
 import server/members_sql
+import server/password_reset
 import server/verbs { Verbs }
 import ./access { People, Role }
 import ./account_mail { Mailer }
@@ -29,15 +30,19 @@ pub fn add_routes(edit router: http.Router<Text>, mailer: Mailer) {
   from mailer
 
   router.write("POST /join/code", request_confirmation_code)
+  router.write("POST /password/code", request_reset_code)
   router.write("POST /logout", log_out)
   router.with(members.slow, group => {
     group.write("POST /join", join)
     group.write("POST /login", log_in)
+    group.write("POST /password", reset_password)
   })
 
   router.background(() => email_codes.send_codes(accounts, (address, code) => {
     if is_expected_to_join(address.as_str()) { mailer.send_confirmation_code(address, code) }
   }))
+
+  router.background(() => mailer.send_reset_codes(accounts))
 }
 
 pub fn sign_in(request: http.SignInRequest) -> auth.SignIn<Text> {
@@ -108,4 +113,18 @@ fn log_in(_: Anyone<NoLimit>, request: Request, form: Login) -> Response {
 
 fn log_out(caller: SignedIn<Text>, request: Request) -> Response {
   members.log_out(request, caller, accounts)
+}
+
+// ## A forgotten password
+// Without this, a clerk would have to enrol the member again, under a second id.
+
+fn request_reset_code(_: Anyone<NoLimit>, request: Request, form: CodeRequest) -> Response {
+  password_reset.request_code(request, form.email, accounts, max_hourly_per_ip)
+  http.empty(202)
+}
+
+data NewPassword is Json { code: Text, password: Password }
+
+fn reset_password(_: Anyone<NoLimit>, request: Request, form: NewPassword) -> Response {
+  password_reset.finish(request, form.code, form.password, accounts, (_, _) => http.empty(204))
 }

@@ -1,5 +1,7 @@
 import keys { FakeKeys }
-import server/scenarios { becomes_true, checkpoint, consistently, move_clock, set_peer, wait }
+import server/scenarios {
+  anonymous, as_user, becomes_true, checkpoint, consistently, move_clock, set_peer, wait,
+}
 import ./scenes {
   ask_for_code, confirmed, email_of, enrol, is_refused, mailed_code, password_of, signed_in,
   try_enrol, try_join, try_login, with_server,
@@ -94,5 +96,21 @@ test "members and tellers can't read the roll, or add to it" {
       expect is_refused(caller.get("/people"), 403, "wrong_role")
       expect is_refused(try_enrol(caller, "Eve", email_of("eve"), :clerk), 403, "wrong_role")
     }
+  })
+}
+
+test "a mailed code replaces a forgotten password once, and ends the old sessions" {
+  with_server(() => {
+    clerk = signed_in("clerk")
+    (ann, division) = (scenes.joined(clerk, "ann").client, scenes.call_division(clerk))
+    code = mailed_code(email_of("ann"), "/password/code")
+    form = json.object().put("code", code).put("password", "her new password").finish()
+    expect anonymous().post("/password", form).status() == 204
+    expect anonymous().post("/password", form).status() == 403
+
+    expect scenes.vote(ann, division, :aye).status() == 401
+    expect try_login(email_of("ann"), password_of("ann")).status() == 401
+    again = as_user("ann").with_login(try_login(email_of("ann"), "her new password"))
+    expect scenes.vote(again, division, :aye).status() == 200
   })
 }

@@ -131,5 +131,6 @@ pub Migrations is db.Schema {
         """,
       message: "The chamber needs a clerk who can sign in.",
     ),
+    members_sql.create_reset_table,
   ]
 }
