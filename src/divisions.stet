@@ -11,7 +11,12 @@ import server/verbs { Verbs }
 import ./access { Clerk, Divisions }
 
 pub fn add_routes(edit router: http.Router<Text>) {
-  router.change("POST /divisions", open_division)
+  // The longest question fits even if JSON escapes each character, which can take 12 bytes.
+  router.with(
+    http.Options { max_body: 131_072 },
+    group => group.change("POST /divisions", open_division),
+  )
+
   router.query("GET /divisions", list_divisions)
   router.query("GET /divisions/:id", show_division)
 }

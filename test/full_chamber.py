@@ -1,0 +1,188 @@
+#!/usr/bin/env python3
+"""Takes a full chamber through a division, on two copies of the built server.
+
+It needs the program's path in PROGRAM, a free port in PORT and an empty database in DATABASE_URL.
+MEMBERS sets the chamber's size, and WINDOW the seconds that it has to vote. The names and the
+question are as long as they may be.
+"""
+import csv
+import email
+import email.policy
+import http.client
+import io
+import json
+import os
+import queue
+import socket
+import socketserver
+import subprocess
+import threading
+import time
+from collections import defaultdict
+from concurrent.futures import ThreadPoolExecutor
+from datetime import datetime
+
+MEMBERS = int(os.environ.get("MEMBERS", 650))
+WINDOW = int(os.environ.get("WINDOW", 30))  # The votes take about 5 s.
+PORTS = [int(os.environ["PORT"]), int(os.environ["PORT"]) + 1]
+PASSWORD = "a password for this test"
+QUESTION = "🏛" * 10_000
+SIDES = {"aye": "ayes", "no": "noes", "abstain": "abstentions"}
+
+inboxes = defaultdict(queue.Queue)
+
+
+class Relay(socketserver.StreamRequestHandler):
+    """Speaks just enough SMTP to put each mail in its recipient's inbox."""
+
+    def handle(self):
+        self.wfile.write(b"220 ready\r\n")
+        for line in self.rfile:
+            if line.startswith(b"QUIT"):
+                return self.wfile.write(b"221 bye\r\n")
+            if line.startswith(b"DATA"):
+                self.wfile.write(b"354 go on\r\n")
+                raw = b"".join(iter(self.rfile.readline, b".\r\n"))
+                mail = email.message_from_bytes(raw, policy=email.policy.default)
+                inboxes[str(mail["to"])].put(mail.get_content())
+            self.wfile.write(b"250 ok\r\n")
+
+
+class RelayServer(socketserver.ThreadingTCPServer):
+    daemon_threads = True
+    request_queue_size = 64
+
+
+def start(port, relay_port):
+    settings = {
+        "PORT": str(port),
+        "SMTP": f"127.0.0.1:{relay_port}",
+        "MAIL_FROM": "divisions@chamber.example",
+        "CLERK_EMAIL": "clerk@chamber.example",
+        "CLERK_PASSWORD": PASSWORD,
+    }
+    with open(f"server-{port}.log", "ab") as log:
+        server = subprocess.Popen([os.environ["PROGRAM"]], env={**os.environ, **settings}, stderr=log)
+    while server.poll() is None:
+        try:
+            socket.create_connection(("127.0.0.1", port)).close()
+            return server
+        except ConnectionRefusedError:
+            time.sleep(0.05)
+    raise AssertionError("the server didn't start: " + open(f"server-{port}.log").read())
+
+
+def call(method, path, body=None, token=None, status=200, copy=0):
+    headers = {"Content-Type": "application/json"}
+    if token:
+        headers["Authorization"] = f"Bearer {token}"
+    connection = http.client.HTTPConnection("127.0.0.1", PORTS[copy % 2], timeout=90)
+    connection.request(method, path, None if body is None else json.dumps(body), headers)
+    response = connection.getresponse()
+    text = response.read().decode("utf-8-sig")
+    connection.close()
+    assert response.status == status, (method, path, response.status, text)
+    return json.loads(text) if text.startswith("{") else text
+
+
+def at_once(label, work, items, clients=32):
+    started = time.time()
+    with ThreadPoolExecutor(clients) as pool:
+        results = list(pool.map(work, items))
+    print(f"{label}: {len(results)} in {time.time() - started:.1f} s", flush=True)
+    return results
+
+
+def join(clerk, number, role="member"):
+    address, name = f"{role}{number}@chamber.example", f"{number:05} ".ljust(200, "é")
+    inbox = inboxes[address]
+    call("POST", "/people", {"name": name, "email": address, "role": role}, clerk, 201)
+    call("POST", "/join/code", {"email": address}, status=202)
+    code = inbox.get(timeout=60).split()[0]
+    form = {"email": address, "code": code, "password": PASSWORD}
+    return call("POST", "/join", form, status=201, copy=number)
+
+
+def open_division(clerk, seconds):
+    """Returns the division's path, and when its window closes."""
+    division = call("POST", "/divisions", {"question": QUESTION, "window_seconds": seconds}, clerk, 201)
+    closes_at = datetime.fromisoformat(division["closes_at"].replace("Z", "+00:00"))
+    return f"/divisions/{division['id']}", closes_at.timestamp()
+
+
+def lock_newest_division():
+    """Returns a psql session that holds the lock."""
+    command = ["psql", "-qXt", "-v", "ON_ERROR_STOP=1", os.environ["DATABASE_URL"]]
+    session = subprocess.Popen(command, stdin=subprocess.PIPE, stdout=subprocess.PIPE, text=True)
+    session.stdin.write("begin; select 'held' from division order by id desc limit 1 for update;\n")
+    session.stdin.flush()
+    assert session.stdout.readline().strip() == "held"
+    return session
+
+
+def check_full_division(clerk, teller, members):
+    """Every member votes remotely, while every third is recorded on another side."""
+    path, closes_at = open_division(clerk, WINDOW)
+    sides = list(SIDES)
+    actions, expected = [], {}
+    for number, member in enumerate(members):
+        remote = sides[number % 7 % 3]
+        actions.append((f"{path}/vote", remote, member["token"], 200, number))
+        expected[member["id"]] = (remote, "remotely")
+        if number % 3 == 0:
+            lobby = "no" if remote == "aye" else "aye"
+            actions.append((f"{path}/lobby-votes/{member['id']}", lobby, teller, 204, number + 1))
+            expected[member["id"]] = (lobby, "in person")
+    at_once("votes", lambda a: call("PUT", a[0], {"side": a[1]}, *a[2:]), actions, clients=200)
+    assert len(call("GET", f"{path}/remote-votes", token=clerk)["items"]) == len(members)
+
+    time.sleep(max(closes_at - time.time(), 0) + 0.1)
+    [totals] = at_once("publications", lambda _: call("POST", f"{path}/result", None, clerk, 201), [0])
+
+    result = call("GET", f"{path}/result", copy=1)
+    for side, field in SIDES.items():
+        ids = [id for id, vote in expected.items() if vote[0] == side]
+        assert [listed["member_id"] for listed in result[field]["members"]] == ids
+        assert result[field]["total"] == totals[field] == len(ids)
+
+    [sheet] = at_once("sheets", lambda _: call("GET", f"{path}/result.csv"), [0])
+    rows = list(csv.reader(io.StringIO(sheet)))
+    assert rows[1][1] == QUESTION and len(rows) == 8 + len(members)
+    assert {int(id): (side, manner) for side, _, id, manner in rows[8:]} == expected
+    return path, sheet
+
+
+def check_vote_that_waits_past_the_close(clerk, member):
+    path, closes_at = open_division(clerk, 3)
+    holder = lock_newest_division()
+    with ThreadPoolExecutor(1) as pool:
+        late = pool.submit(call, "PUT", f"{path}/vote", {"side": "aye"}, member["token"], 409)
+        time.sleep(max(closes_at - time.time(), 0) + 0.2)
+        holder.communicate("commit;")
+        assert late.result()["code"] == "window_closed"
+
+
+def main():
+    relay = RelayServer(("127.0.0.1", 0), Relay)
+    threading.Thread(target=relay.serve_forever, daemon=True).start()
+    servers = []
+    try:
+        for port in PORTS:
+            servers.append(start(port, relay.server_address[1]))
+        clerk = call("POST", "/login", {"email": "clerk@chamber.example", "password": PASSWORD})["token"]
+        teller = join(clerk, 0, "teller")["token"]
+        members = at_once("joins", lambda number: join(clerk, number), range(MEMBERS))
+        path, sheet = check_full_division(clerk, teller, members)
+        check_vote_that_waits_past_the_close(clerk, members[0])
+
+        servers[0].kill()
+        servers[0].wait()
+        servers[0] = start(PORTS[0], relay.server_address[1])
+        assert call("GET", f"{path}/result.csv") == sheet
+    finally:
+        for server in servers:
+            server.kill()
+            server.wait()
+
+
+main()
