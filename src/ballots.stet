@@ -67,6 +67,9 @@ pub fn Ballots.cast_remotely(edit self, member: Actor, side: Side, now: Moment) 
   claim succeeds == (member.is_confirmed and now < @window.closes_at and @publication is none)
   claim if succeeds { @remote.get(member.id) is some(vote) and vote.side == side }
 
+  // Voting remotely never undoes what the tellers recorded.
+  claim @lobby == old @lobby
+
   @require_unpublished()
   if not member.is_confirmed { fail Refusal.unconfirmed }
   if now >= @window.closes_at { fail Refusal.window_closed }
@@ -82,7 +85,15 @@ pub fn Ballots.record_in_person(
   side: Side,
   now: Moment,
 ) {
+  // Nothing that the member cast remotely can stop the tellers from recording them.
+  claim if @publication is none and not (old @lobby).has(member_id) { succeeds }
   claim if succeeds { @lobby.get(member_id) is some(vote) and vote.side == side }
+  claim every other, vote in old @lobby { @lobby.get(other) == vote }
+  claim every other: Int {
+    other == member_id or @lobby.has(other) == (old @lobby).has(other)
+  }
+
+  claim @remote == old @remote
 
   @require_unpublished()
   if @lobby.get(member_id) is some(earlier) {
@@ -95,6 +106,13 @@ pub fn Ballots.record_in_person(
 
 // Undoes a teller's mistake. The member's remote vote, if they cast one, then counts again.
 pub fn Ballots.strike_out(edit self, member_id: Int) {
+  claim if succeeds { not @lobby.has(member_id) }
+  claim every other: Int {
+    other == member_id or @lobby.get(other) == (old @lobby).get(other)
+  }
+
+  claim @remote == old @remote
+
   @require_unpublished()
   _ = @lobby.swap_remove(member_id) else fail Refusal.not_recorded
 }
