@@ -6,8 +6,10 @@
   take longer to clear than the window lasts.
 - **May a member change a remote vote?** For now they may while the window is open, and the last
   one counts.
-- **Are tellers members?** For now each person has one role, and only members are counted. A member
-  who also acts as a teller needs a second entry on the roll, with another address.
+- **When is a remote vote made?** For now it's when the vote gets its turn at the division, by the
+  database's clock. So one that's sent just before the close, and is still queued then, is refused.
+- **Are tellers members?** For now each person has one role at a time, and only members can vote or
+  be recorded. A clerk can make a member a teller for a sitting, and a member again afterward.
 - **Does a result say whether the question was carried?** The spec gives no quorum, majority or
   casting vote. For now a result is the three totals and the list, and the chair declares the rest.
 
@@ -20,3 +22,26 @@
    changes a remote vote for someone else.
 5. No remote vote is accepted after the window has closed, and no result is published before then.
 6. A published result never changes.
+
+## Other rules
+- Several divisions may be open at once. A division's question and window can't be changed, and it
+  can't be withdrawn, so one that was opened by mistake is left unpublished.
+- Tellers may record an abstention, and may record a member who has never confirmed an address.
+- A member whom the tellers have recorded may still vote remotely. That vote counts only if the
+  record is struck out. A record that's struck out is deleted, and the log says who did it.
+- Recording a member again on the same side changes nothing.
+- A vote keeps the name that its member had when it was cast or recorded. It still counts if they
+  leave or change role before the result is published.
+- Each side's names are in alphabetical order, ignoring case and accents. Two members may have the
+  same name, and their ids tell them apart.
+- An entry on the roll is never deleted, and no two have the same address. Someone who is inactive
+  can't join, be recorded or use any role, and has the same id if they're made active again.
+- A code is mailed only to someone who is active on the roll and has yet to join, but everyone who
+  asks gets the same reply. It lasts an hour, and an address gets five an hour.
+- A clerk can correct an address only until its owner has joined. Clerks are trusted to enter the
+  right address, and to enter each person once.
+- The last active clerk who has joined can't be made inactive, or given another role.
+- The first clerk is named "Clerk" until that's amended. Their address comes from a setting and
+  isn't confirmed, so that account can never vote remotely.
+- A name has up to 200 characters, a question up to 10,000, and a window lasts from a second to a
+  week.

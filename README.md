@@ -1,4 +1,94 @@
 # Remote Division Ballots
 
-An HTTP service on Postgres for a chamber that votes partly in person and partly online. NOTES.md
-has the rules that it keeps.
+An HTTP service on Postgres for a chamber that votes partly in person and partly online. A clerk
+opens a division for a set time. Members with confirmed addresses vote remotely, while tellers record
+those in the lobbies, and the in-person vote wins. The clerk then publishes the result and the
+division list, which anyone can download. NOTES.md has the rules, and the open questions.
+
+## Running it
+
+It needs Postgres 14 or later. This builds it, and runs it on a development database, with each mail
+printed to the log:
+
+    stet build
+    export CLERK_EMAIL=clerk@chamber.example CLERK_PASSWORD='choose a long one'
+    SMTP=log MAIL_FROM=divisions@chamber.example kit/bin/with-database tmp/main
+
+| Setting | |
+|-|-|
+| `DATABASE_URL` | The chamber's database, which any number of copies may share |
+| `CLERK_EMAIL`, `CLERK_PASSWORD` | The first clerk, who is added once |
+| `SMTP`, `MAIL_FROM` | The mail relay's HOST:PORT, and the sender's address |
+| `SMTP_LOGIN` | user:password@HOST, if the relay needs a login |
+| `HOST`, `PORT`, `HOSTS` | Where it listens (127.0.0.1:8080), and the names that it answers to |
+
+In another shell, enrol a member, and have a code mailed to her:
+
+    api() { curl -s "127.0.0.1:8080$2" -X "$1" -H "Authorization: Bearer $3" ${4:+--json} ${4:+"$4"}; }
+    token() { sed 's/.*"token":"\([^"]*\)".*/\1/'; }
+    CLERK=$(api POST /login '' '{"email":"clerk@chamber.example","password":"choose a long one"}' | token)
+    api POST /people "$CLERK" '{"name":"Ann Abara","email":"ann@chamber.example","role":"member"}'
+    api POST /join/code '' '{"email":"ann@chamber.example"}'
+
+Set `CODE` to the code in the server's log, and hold a division:
+
+    ANN=$(api POST /join '' '{"email":"ann@chamber.example","code":"'"$CODE"'","password":"her own secret"}' | token)
+    api POST /divisions "$CLERK" '{"question":"That the Bill be read a second time","window_seconds":10}'
+    api PUT /divisions/1/vote "$ANN" '{"side":"aye"}'
+    sleep 10
+    api POST /divisions/1/result "$CLERK"
+    curl -s 127.0.0.1:8080/divisions/1/result.csv
+
+## Routes
+
+Bodies are JSON. A `side` is `aye`, `no` or `abstain`, and a `role` is `member`, `teller` or `clerk`.
+
+| Route | Who | What it does |
+|-|-|-|
+| `POST /join/code` | anyone | Mails a code to `email` |
+| `POST /join` | anyone | Confirms `email` by `code`, sets `password`, and returns a `token` |
+| `POST /login`, `POST /logout` | anyone | Returns a `token` for `email` and `password`, or ends the caller's |
+| `POST /password/code`, `POST /password` | anyone | Mails a code to `email`, or sets a new `password` by that `code` |
+| `POST /people`, `GET /people` | clerk | Enrols a `name`, `email` and `role`, or lists the roll |
+| `PATCH /people/:id` | clerk | Changes any of those, or `is_active` |
+| `GET /members` | teller, clerk | Lists the members' ids and names |
+| `POST /divisions` | clerk | Opens a division on `question` for `window_seconds` |
+| `GET /divisions`, `GET /divisions/:id` | anyone | Shows each as `open`, `closed` or `published` |
+| `PUT`, `GET /divisions/:id/vote` | member | Casts a `side` remotely, or shows the caller's own votes |
+| `PUT`, `DELETE /divisions/:id/lobby-votes/:member_id` | teller | Records a member's `side`, or strikes it out |
+| `GET /divisions/:id/lobby-votes` | teller, clerk | Lists what was recorded, when and by whom |
+| `GET /divisions/:id/remote-votes` | clerk | Lists the remote votes and their times, even those overridden |
+| `POST /divisions/:id/result` | clerk | Publishes the result, once the window has closed |
+| `GET /divisions/:id/result`, `…/result.csv` | anyone | Shows the totals and the list, as JSON or a sheet |
+
+A refusal has an `error`, and often a `code` such as `window_closed`. A member who is recorded on one
+side has to be struck out before they're recorded on another. The lists of people, members and
+divisions come in pages, so pass a page's `next` as `?after=`. A change to the roll or to a division
+is done only once if it's sent again with the same `idempotency-key` header.
+
+## What's proved
+
+These hold for every change that the program makes to a division's votes (src/ledger.stet and
+src/ballots.stet):
+
+- The list that's saved has one entry for each member who voted, and no others. It's the tellers'
+  record if there is one, and otherwise the remote vote. Voting remotely never alters a record.
+- Each total that's saved is the number of entries on its side.
+- A remote vote is cast or changed only by its own member, with a confirmed address, before the
+  window closes. Such a vote is never refused by these rules, unless the result is already published.
+- Nothing is published before the window closes, and after publication neither the result nor its
+  votes change.
+
+The proofs take as given who is calling, whether their address is confirmed, and the time.
+
+## What's only tested, or checked at run time
+
+- **Tested:** signing in, confirming an address, each route's roles, reading the time, locking and
+  saving a division, and reading the saved list back as JSON or a sheet. Tests also race callers,
+  crash the server, and compare divisions with a plain model.
+- **Checked by the database at each commit,** even another program's: no update or delete of a
+  published result, its list or its question, totals that match the list, and no remote vote that's
+  unconfirmed or timed after the close.
+- **Size:** test/full_chamber.py takes 650 members through a division on two copies of the server.
+  Votes take turns, and each loads the whole division. On four cores, 650 members voting at once
+  take about 5 seconds, and 3,000 about a minute.

@@ -163,6 +163,7 @@ fn Ballots.counted_votes(self) -> Map<Int, ListedVote> {
 
 fn Ballots.total(self, side: Side) -> Int { @list.count((_, vote) => vote.side == side) }
 
+// How a member would be listed by each kind of vote, for the proof of `counted_votes`.
 spec fn Ballots.as_cast(self, member: Int) -> ListedVote? {
   vote = try @remote.get(member)
   ListedVote { name: vote.name, side: vote.side, manner: :remotely }
