@@ -7,11 +7,14 @@ import server/jobs_sql
 import server/members_sql
 import server/session_sql
 
-// This is part of two steps, so it mustn't be edited either.
+// Each of these is part of several steps, so it mustn't be edited either.
 const remote_vote_is_allowed: Literal = """
   exists (select 1 from person where id = new.member_id and confirmed_at is not null)
   and exists (select 1 from division where id = new.division_id and new.cast_at < closes_at)
   """
+
+const is_unpublished: Literal =
+  "not exists (select 1 from result where division_id = new.division_id)"
 
 pub type Migrations {}
 
@@ -132,5 +135,23 @@ pub Migrations is db.Schema {
       message: "The chamber needs a clerk who can sign in.",
     ),
     members_sql.create_reset_table,
+
+    // The votes behind a published list are as final as the list. No route overwrites a teller's
+    // record or deletes a remote vote at any time.
+    db_rules.on_insert("record_precedes_result", "lobby_vote", is_unpublished),
+    db_rules.on_update("record_is_not_overwritten", "lobby_vote", "false"),
+    db_rules.on_delete(
+      "striking_out_precedes_result",
+      "lobby_vote",
+      "not exists (select 1 from result where division_id = old.division_id)",
+    ),
+    db_rules.on_insert("remote_vote_precedes_result", "remote_vote", is_unpublished),
+    db_rules.on_update("changed_vote_precedes_result", "remote_vote", is_unpublished),
+    db_rules.on_update(
+      "remote_vote_is_not_moved",
+      "remote_vote",
+      "new.division_id = old.division_id and new.member_id = old.member_id",
+    ),
+    db_rules.on_delete("remote_vote_is_kept", "remote_vote", "false"),
   ]
 }

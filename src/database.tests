@@ -2,7 +2,10 @@
 import keys { FakeKeys }
 import sql
 import server/scenarios { anonymous, move_clock }
-import ./scenes { call_division, enrol, joined, run_sql, signed_in, try_publish, vote, with_server }
+import ./ballots { Side }
+import ./scenes {
+  call_division, enrol, joined, record, run_sql, signed_in, strike, try_publish, vote, with_server,
+}
 
 with scenarios, Keys, KeyChecks = FakeKeys.with_keys([("DATABASE_URL", "".bytes)])
 
@@ -24,6 +27,7 @@ test "the database refuses to alter a published result" {
     expect_to_break("result_is_final", "update result set published_at = now() + '1 day'")
     expect_to_break("listed_vote_is_final", "update listed_vote set name = 'bo'")
     expect_to_break("listed_vote_is_kept", "delete from listed_vote")
+    expect run_sql("truncate result, listed_vote") fails _  // This refusal names no rule.
     for side in ["aye", "no", "abstain"] {
       expect_to_break(
         "totals_match_list",
@@ -32,6 +36,48 @@ test "the database refuses to alter a published result" {
     }
 
     expect anonymous().get("{division}/result").body == published
+  })
+}
+
+test "the database refuses to alter the votes behind a published result" {
+  with_server(() => {
+    clerk = signed_in("clerk")
+    (teller, ann, bo) = (joined(clerk, "tess", :teller), joined(clerk, "ann"), joined(clerk, "bo"))
+    (division, other) = (call_division(clerk), call_division(clerk))
+    _ = vote(ann.client, division, :aye)
+    _ = record(teller.client, division, bo.id, :no)
+    move_clock(8m)
+    _ = try_publish(clerk, division)
+    lists = ["{division}/lobby-votes", "{division}/remote-votes"]
+    published = lists.map(path => clerk.get(path).body)
+
+    move_clock(-5m)  // Now only the result stands in the way, and not the window.
+    expect_to_break(
+      "record_precedes_result",
+      "insert into lobby_vote values (1, {ann.id}, 'ann', 'no', {teller.id}, now())",
+    )
+    expect_to_break("record_is_not_overwritten", "update lobby_vote set side = 'aye'")
+    expect_to_break("record_is_not_overwritten", "update lobby_vote set division_id = 2")
+    expect_to_break("striking_out_precedes_result", "delete from lobby_vote")
+    expect_to_break(
+      "remote_vote_precedes_result",
+      "insert into remote_vote values (1, {bo.id}, 'bo', 'aye', now())",
+    )
+    expect_to_break("changed_vote_precedes_result", "update remote_vote set side = 'no'")
+    expect_to_break("remote_vote_is_not_moved", "update remote_vote set division_id = 2")
+    expect_to_break("remote_vote_is_kept", "delete from remote_vote")
+    expect run_sql("truncate lobby_vote") fails _
+    expect run_sql("truncate remote_vote") fails _
+    expect lists.map(path => clerk.get(path).body) == published
+
+    // A division that's unpublished is as free to change as it was.
+    for side in [Side.aye, Side.no] { expect vote(ann.client, other, side).status() == 200 }
+    expect record(teller.client, other, bo.id, :no).status() == 204
+    expect strike(teller.client, other, bo.id).status() == 204
+    expect_to_break(
+      "remote_vote_is_not_moved",
+      "update remote_vote set member_id = {bo.id} where division_id = 2",
+    )
   })
 }
 
