@@ -7,14 +7,21 @@ import server/jobs_sql
 import server/members_sql
 import server/session_sql
 
-// Each of these is part of several steps, so it mustn't be edited either.
+// Each of these is part of two steps, so it mustn't be edited either.
 const remote_vote_is_allowed: Literal = """
   exists (select 1 from person where id = new.member_id and confirmed_at is not null)
   and exists (select 1 from division where id = new.division_id and new.cast_at < closes_at)
   """
 
-const is_unpublished: Literal =
-  "not exists (select 1 from result where division_id = new.division_id)"
+// `now()` stops a vote from being backdated. It's when the transaction began, so a vote that's
+// timed in the window can still commit just after it.
+const remote_vote_is_in_order: Literal = """
+  exists (select 1 from person where id = new.member_id and confirmed_at is not null)
+  and exists (
+    select 1 from division
+    where id = new.division_id and new.cast_at < closes_at and now() < closes_at)
+  and not exists (select 1 from result where division_id = new.division_id)
+  """
 
 pub type Migrations {}
 
@@ -138,20 +145,68 @@ pub Migrations is db.Schema {
 
     // The votes behind a published list are as final as the list. No route overwrites a teller's
     // record or deletes a remote vote at any time.
-    db_rules.on_insert("record_precedes_result", "lobby_vote", is_unpublished),
+    db_rules.on_insert(
+      "record_precedes_result",
+      "lobby_vote",
+      "not exists (select 1 from result where division_id = new.division_id)",
+    ),
     db_rules.on_update("record_is_not_overwritten", "lobby_vote", "false"),
     db_rules.on_delete(
       "striking_out_precedes_result",
       "lobby_vote",
       "not exists (select 1 from result where division_id = old.division_id)",
     ),
-    db_rules.on_insert("remote_vote_precedes_result", "remote_vote", is_unpublished),
-    db_rules.on_update("changed_vote_precedes_result", "remote_vote", is_unpublished),
     db_rules.on_update(
       "remote_vote_is_not_moved",
       "remote_vote",
       "new.division_id = old.division_id and new.member_id = old.member_id",
     ),
     db_rules.on_delete("remote_vote_is_kept", "remote_vote", "false"),
+
+    // Every record is listed as it was made, every remote voter is listed, and anyone who's listed
+    // without a record cast that vote. The rules above then keep both the list and the votes.
+    db_rules.on_insert(
+      "list_matches_votes",
+      "result",
+      """
+        not exists (
+          select 1 from lobby_vote vote where vote.division_id = new.division_id
+          and not exists (
+            select 1 from listed_vote listed
+            where listed.division_id = new.division_id and listed.member_id = vote.member_id
+            and listed.name = vote.name and listed.side = vote.side and listed.manner = 'in_person'))
+        and not exists (
+          select 1 from remote_vote vote where vote.division_id = new.division_id
+          and not exists (
+            select 1 from listed_vote listed
+            where listed.division_id = new.division_id and listed.member_id = vote.member_id))
+        and not exists (
+          select 1 from listed_vote listed where listed.division_id = new.division_id
+          and not exists (
+            select 1 from lobby_vote vote
+            where vote.division_id = new.division_id and vote.member_id = listed.member_id)
+          and not exists (
+            select 1 from remote_vote vote
+            where vote.division_id = new.division_id and vote.member_id = listed.member_id
+            and vote.name = listed.name and vote.side = listed.side and listed.manner = 'remotely'))
+        """,
+    ),
+
+    // A statement can give a row any time, so this goes by the clock too.
+    db_rules.on_insert(
+      "result_follows_window",
+      "result",
+      """
+        exists (
+          select 1 from division
+          where id = new.division_id and closes_at <= new.published_at and closes_at <= clock_timestamp())
+        """,
+    ),
+
+    // Each rule is paid for while the division is locked, so a remote vote has just one.
+    db_rules.on_insert("remote_vote_is_in_order", "remote_vote", remote_vote_is_in_order),
+    db_rules.on_update("changed_vote_is_in_order", "remote_vote", remote_vote_is_in_order),
+    db_rules.drop("remote_vote_is_allowed"),
+    db_rules.drop("changed_vote_is_allowed"),
   ]
 }

@@ -60,10 +60,10 @@ test "the database refuses to alter the votes behind a published result" {
     expect_to_break("record_is_not_overwritten", "update lobby_vote set division_id = 2")
     expect_to_break("striking_out_precedes_result", "delete from lobby_vote")
     expect_to_break(
-      "remote_vote_precedes_result",
+      "remote_vote_is_in_order",
       "insert into remote_vote values (1, {bo.id}, 'bo', 'aye', now())",
     )
-    expect_to_break("changed_vote_precedes_result", "update remote_vote set side = 'no'")
+    expect_to_break("changed_vote_is_in_order", "update remote_vote set side = 'no'")
     expect_to_break("remote_vote_is_not_moved", "update remote_vote set division_id = 2")
     expect_to_break("remote_vote_is_kept", "delete from remote_vote")
     expect run_sql("truncate lobby_vote") fails _
@@ -97,14 +97,91 @@ test "the database refuses a remote vote that's unconfirmed, or timed at the clo
     (ann, bo) = (joined(clerk, "ann").id, enrol(clerk, "bo"))
     _ = call_division(clerk)
     expect_to_break(
-      "remote_vote_is_allowed",
+      "remote_vote_is_in_order",
       "insert into remote_vote values (1, {bo}, 'bo', 'aye', now())",
     )
     expect_to_break(
-      "remote_vote_is_allowed",
+      "remote_vote_is_in_order",
       "insert into remote_vote select 1, {ann}, 'ann', 'aye', closes_at from division",
     )
     run_sql("insert into remote_vote values (1, {ann}, 'ann', 'aye', now())")
-    expect_to_break("changed_vote_is_allowed", "update remote_vote set cast_at = now() + '9 min'")
+    expect_to_break("changed_vote_is_in_order", "update remote_vote set cast_at = now() + '9 min'")
+  })
+}
+
+test "the database refuses a remote vote that's cast or changed after the close, and backdated" {
+  with_server(() => {
+    clerk = signed_in("clerk")
+    (ann, bo) = (joined(clerk, "ann"), joined(clerk, "bo").id)
+    _ = vote(ann.client, call_division(clerk), :aye)
+    move_clock(8m)
+    expect_to_break(
+      "remote_vote_is_in_order",
+      "insert into remote_vote select 1, {bo}, 'bo', 'aye', opened_at from division",
+    )
+    expect_to_break("changed_vote_is_in_order", "update remote_vote set side = 'no'")
+  })
+}
+
+// Publishes division 1 with these rows as its list, and totals that match them.
+fn publish_by_hand(list: Sql, published_at: Sql = "now()") {
+  run_sql("""
+    with list (member_id, name, side, manner) as ({list}),
+    totals as (
+      insert into result
+      select 1, count(*) filter (where side = 'aye'), count(*) filter (where side = 'no'),
+        count(*) filter (where side = 'abstain'), 1, {published_at}
+      from list)
+    insert into listed_vote select 1, * from list
+    """)
+}
+
+fn expect_to_mismatch(list: Sql) {
+  expect publish_by_hand(list) fails e and "{e}".contains("list_matches_votes")
+}
+
+test "the database refuses a result that's early, or whose list isn't the votes" {
+  with_server(() => {
+    clerk = signed_in("clerk")
+    (teller, ann, bo) = (joined(clerk, "tess", :teller), joined(clerk, "ann"), joined(clerk, "bo"))
+    cy = enrol(clerk, "cy")
+    (division, other) = (call_division(clerk), call_division(clerk))
+    for member in [ann, bo] { _ = vote(member.client, division, :aye) }
+    _ = record(teller.client, division, ann.id, :no)
+    _ = record(teller.client, other, cy, :no)
+
+    ann_recorded: Sql = "select {ann.id}::bigint, 'ann', 'no', 'in_person'"
+    bo_cast: Sql = "select {bo.id}::bigint, 'bo', 'aye', 'remotely'"
+    right: Sql = "{ann_recorded} union {bo_cast}"
+    expect publish_by_hand(right, "now() + '1 day'") fails early
+      and "{early}".contains("result_follows_window")
+    move_clock(8m)
+    expect publish_by_hand(right, "now() - interval '1 min'") fails backdated
+      and "{backdated}".contains("result_follows_window")
+
+    expect_to_mismatch(bo_cast)
+    for (name, side, manner) in [
+      ("ann", "aye", "remotely"),
+      ("ann", "aye", "in_person"),
+      ("ann", "no", "remotely"),
+      ("eve", "no", "in_person"),
+    ] {
+      wrong: Sql = "select {ann.id}, {name}, {side}, {manner}"
+      expect_to_mismatch("{bo_cast} union {wrong}")
+    }
+
+    expect_to_mismatch(ann_recorded)
+    for (name, side, manner) in [
+      ("bo", "no", "remotely"),
+      ("bo", "aye", "in_person"),
+      ("eve", "aye", "remotely"),
+    ] {
+      wrong: Sql = "select {bo.id}, {name}, {side}, {manner}"
+      expect_to_mismatch("{ann_recorded} union {wrong}")
+    }
+
+    expect_to_mismatch("{right} union select {cy}, 'cy', 'no', 'in_person'")
+    publish_by_hand(right)
+    expect anonymous().get("{division}/result").int_at("noes.members.0.member_id") == ann.id
   })
 }
