@@ -8,7 +8,6 @@ import server/http { SignedIn }
 import server/row_ids
 import server/tables
 import server/verbs
-import ./ballots { Actor }
 
 // ## Callers
 // No role includes another, so a clerk can neither vote nor record votes. That's why roles are kept
@@ -22,7 +21,20 @@ pub fn not_on_roll() -> error.Error {
   error.forbidden("You aren't on the roll.", code: "not_on_roll")
 }
 
-data Entry is Row { person: Actor, role: Role }
+pub fn wrong_role() -> error.Error {
+  error.forbidden("Your role doesn't allow that.", code: "wrong_role")
+}
+
+// Whoever is making a request. Only `identify` makes one, so no route can pass its caller off as
+// someone else, or give them another role.
+pub check Actor {
+  pub readonly id: Int,
+  pub readonly name: Text,
+  pub readonly role: Role,
+  pub readonly is_confirmed: Bool,
+}
+
+data Entry is Row { id: Int, name: Text, role: Role, is_confirmed: Bool }
 
 fn identify(edit tx: Tx, by: SignedIn<Text>, allowed: [Role]) -> Actor {
   entry = tx.one<Entry>("""
@@ -31,11 +43,8 @@ fn identify(edit tx: Tx, by: SignedIn<Text>, allowed: [Role]) -> Actor {
     """)
     else fail not_on_roll()
 
-  if not allowed.has(entry.role) {
-    fail error.forbidden("Your role doesn't allow that.", code: "wrong_role")
-  }
-
-  entry.person
+  if not allowed.has(entry.role) { fail wrong_role() }
+  Actor { id: entry.id, name: entry.name, role: entry.role, is_confirmed: entry.is_confirmed }
 }
 
 pub check Member { pub readonly person: Actor }
@@ -43,6 +52,8 @@ pub check Member { pub readonly person: Actor }
 pub Member is verbs.Caller<Text> {
   checks = ["member"]
   fn admit(take by: SignedIn<Text>, _: (), edit tx: Tx) -> Member {
+    claim if succeeds { result.person.role == :member }
+
     Member { person: identify(edit tx, by, [:member]) }
   }
 }
@@ -52,16 +63,19 @@ pub check Clerk { pub readonly person: Actor }
 pub Clerk is verbs.Caller<Text> {
   checks = ["clerk"]
   fn admit(take by: SignedIn<Text>, _: (), edit tx: Tx) -> Clerk {
+    claim if succeeds { result.person.role == :clerk }
+
     Clerk { person: identify(edit tx, by, [:clerk]) }
   }
 }
 
-// A teller or a clerk.
 pub check Officer { pub readonly person: Actor }
 
 pub Officer is verbs.Caller<Text> {
   checks = ["officer"]
   fn admit(take by: SignedIn<Text>, _: (), edit tx: Tx) -> Officer {
+    claim if succeeds { result.person.role is :teller | :clerk }
+
     Officer { person: identify(edit tx, by, [:teller, :clerk]) }
   }
 }
@@ -71,6 +85,8 @@ pub check Teller { pub readonly officer: Officer }
 pub Teller is verbs.Caller<Text> {
   checks = ["officer", "teller"]
   fn admit(take by: SignedIn<Text>, _: (), edit tx: Tx) -> Teller {
+    claim if succeeds { result.officer.person.role == :teller }
+
     Teller { officer: Officer { person: identify(edit tx, by, [:teller]) } }
   }
 }

@@ -2,6 +2,7 @@
 // saves it.
 import json { Json }
 import sql { Row }
+import ./access { Actor, Role }
 
 pub type Side = aye | no | abstain
 pub Side is Json
@@ -45,17 +46,20 @@ pub data Ballots {
   list: Map<Int, ListedVote> = Map(),  // It's empty until the result is published.
 }
 
-// Whoever is making a change.
-pub data Actor { id: Int, name: Text, is_confirmed: Bool }
-pub Actor is Row
-
 pub type Refusal =
+  | wrong_role
   | unconfirmed
   | window_closed
   | recorded_otherwise
   | not_recorded
   | window_open
   | published
+
+// Today's routes have tested the role already. Testing it here too is what lets ledger.stet prove
+// who may make each change, whichever route asks.
+fn require_role(actor: Actor, role: Role) {
+  if actor.role != role { fail Refusal.wrong_role }
+}
 
 fn Ballots.require_unpublished(self) {
   if @publication is not none { fail Refusal.published }
@@ -64,12 +68,17 @@ fn Ballots.require_unpublished(self) {
 // A later vote replaces the member's earlier one.
 pub fn Ballots.cast_remotely(edit self, member: Actor, side: Side, now: Moment) {
   // A confirmed member can always vote while the window is open, and their vote is kept as cast.
-  claim succeeds == (member.is_confirmed and now < @window.closes_at and @publication is none)
+  claim succeeds
+    == (member.role == :member
+      and member.is_confirmed
+      and now < @window.closes_at
+      and @publication is none)
   claim if succeeds { @remote.get(member.id) is some(vote) and vote.side == side }
 
   // Voting remotely never undoes what the tellers recorded.
   claim @lobby == old @lobby
 
+  require_role(member, :member)
   @require_unpublished()
   if not member.is_confirmed { fail Refusal.unconfirmed }
   if now >= @window.closes_at { fail Refusal.window_closed }
@@ -86,7 +95,10 @@ pub fn Ballots.record_in_person(
   now: Moment,
 ) {
   // Nothing that the member cast remotely can stop the tellers from recording them.
-  claim if @publication is none and not (old @lobby).has(member_id) { succeeds }
+  claim if teller.role == :teller and @publication is none and not (old @lobby).has(member_id) {
+    succeeds
+  }
+
   claim if succeeds { @lobby.get(member_id) is some(vote) and vote.side == side }
   claim every other, vote in old @lobby { @lobby.get(other) == vote }
   claim every other: Int {
@@ -95,6 +107,7 @@ pub fn Ballots.record_in_person(
 
   claim @remote == old @remote
 
+  require_role(teller, :teller)
   @require_unpublished()
   if @lobby.get(member_id) is some(earlier) {
     if earlier.side != side { fail Refusal.recorded_otherwise }
@@ -105,7 +118,10 @@ pub fn Ballots.record_in_person(
 }
 
 // Undoes a teller's mistake. The member's remote vote, if they cast one, then counts again.
-pub fn Ballots.strike_out(edit self, member_id: Int) {
+pub fn Ballots.strike_out(edit self, teller: Actor, member_id: Int) {
+  // A teller can always correct a record until the result is published.
+  claim succeeds
+    == (teller.role == :teller and @publication is none and (old @lobby).has(member_id))
   claim if succeeds { not @lobby.has(member_id) }
   claim every other: Int {
     other == member_id or @lobby.get(other) == (old @lobby).get(other)
@@ -113,15 +129,18 @@ pub fn Ballots.strike_out(edit self, member_id: Int) {
 
   claim @remote == old @remote
 
+  require_role(teller, :teller)
   @require_unpublished()
   _ = @lobby.swap_remove(member_id) else fail Refusal.not_recorded
 }
 
 pub fn Ballots.publish(edit self, clerk: Actor, now: Moment) {
   // A division whose window has closed can always be published, once.
-  claim succeeds == ((old @publication) is none and now >= @window.closes_at)
+  claim succeeds
+    == (clerk.role == :clerk and (old @publication) is none and now >= @window.closes_at)
   claim if succeeds { @publication is not none }
 
+  require_role(clerk, :clerk)
   @require_unpublished()
   if now < @window.closes_at { fail Refusal.window_open }
 

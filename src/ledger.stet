@@ -5,8 +5,8 @@ import maps
 import server/db { Tx }
 import server/db_group
 import server/row
-import ./access
-import ./ballots { Actor, Ballots, Refusal, Side }
+import ./access { Actor }
+import ./ballots { Ballots, Refusal, Side }
 
 // Locks the division, applies `change` as `actor` at the present time, and saves the difference.
 pub fn update(
@@ -77,7 +77,30 @@ fn keep_rules(
   // window closes.
   claim every member: Int {
     if ballots.remote.get(member) != (old ballots).remote.get(member) {
-      member == actor.id and actor.is_confirmed and now < ballots.window.closes_at
+      member == actor.id
+        and actor.role == :member
+        and actor.is_confirmed
+        and now < ballots.window.closes_at
+    }
+  }
+
+  // A remote vote is never deleted, and a new one has its member's name and the time it was cast.
+  claim every member: Int {
+    if ballots.remote.get(member) != (old ballots).remote.get(member) {
+      ballots.remote.get(member) is some(vote) and vote.name == actor.name and vote.cast_at == now
+    }
+  }
+
+  // Only a teller makes a record, or strikes one out.
+  claim every member: Int {
+    if ballots.lobby.get(member) != (old ballots).lobby.get(member) { actor.role == :teller }
+  }
+
+  // A record is never overwritten, and a new one says who made it and when.
+  claim every member, record in ballots.lobby {
+    match (old ballots).lobby.get(member) {
+      some(earlier) => record == earlier
+      none => record.teller_id == actor.id and record.recorded_at == now
     }
   }
 
@@ -94,12 +117,20 @@ fn keep_rules(
       and every member: Int { is_listed_rightly(ballots, member) }
   }
 
+  // Only a clerk publishes, and the result says who did and when.
+  claim if (old ballots).publication is none and ballots.publication is some(publication) {
+    actor.role == :clerk
+      and publication.published_by == actor.id
+      and publication.published_at == now
+  }
+
   // A new table won't compile until it's listed here. Decide what its rules are then.
   Ballots { window: _, remote: _, lobby: _, publication: _, list: _ } = ballots
   change(edit ballots, actor, now)
 }
 
 table explain(refusal: Refusal) -> error.Error {
+  :wrong_role         => access.wrong_role()
   :unconfirmed        => error.forbidden("Your address isn't confirmed.", code: "unconfirmed")
   :window_closed      => error.conflict("The window has closed.", code: "window_closed")
   :recorded_otherwise => error.conflict("That member is recorded on another side.", code: "recorded_otherwise")

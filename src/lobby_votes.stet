@@ -34,7 +34,7 @@ fn record_vote(teller: Teller, edit tx: Tx, id: Int, member_id: Int, choice: Cho
 // The record is deleted, so the log keeps who struck it out.
 fn strike_vote(teller: Teller, edit tx: Tx, id: Int, member_id: Int) {
   person = teller.officer.person
-  ledger.update(edit tx, id, person, (division, _, _) => division.strike_out(member_id))
+  ledger.update(edit tx, id, person, (division, actor, _) => division.strike_out(actor, member_id))
   tx.log_after_commit("teller {person.id} struck out member {member_id} in division {id}")
 }
 
