@@ -10,6 +10,8 @@
   database's clock. So one that's sent just before the close, and is still queued then, is refused.
 - **Are tellers members?** For now each person has one role at a time, and only members can vote or
   be recorded. A clerk can make a member a teller for a sitting, and a member again afterward.
+- **May a teller change their own record?** A member can be made a teller after they were recorded.
+  For now they're refused with `own_record`, and another teller has to do it.
 - **Does a result say whether the question was carried?** The spec gives no quorum, majority or
   casting vote. For now a result is the three totals and the list, and the chair declares the rest.
 
@@ -17,11 +19,11 @@
 1. Nobody is on a division list twice, and nobody who voted is left off it.
 2. Each side's total is the number of names listed under it.
 3. A member whom the tellers recorded counts with that vote, whatever they cast remotely, and
-   whenever they cast it.
+   whenever they cast it. Only a teller makes or strikes out a record, and never their own.
 4. No remote vote is accepted from a member whose address isn't confirmed, and nobody casts or
    changes a remote vote for someone else.
 5. No remote vote is accepted after the window has closed, and no result is published before then.
-6. A published result never changes.
+6. Only a clerk publishes. A published result never changes, and nor do the votes behind it.
 
 ## Other rules
 - Several divisions may be open at once. A division's question and window can't be changed, and it

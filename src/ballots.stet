@@ -52,6 +52,7 @@ pub type Refusal =
   | window_closed
   | recorded_otherwise
   | not_recorded
+  | own_record
   | window_open
   | published
 
@@ -59,6 +60,12 @@ pub type Refusal =
 // who may make each change, whichever route asks.
 fn require_role(actor: Actor, role: Role) {
   if actor.role != role { fail Refusal.wrong_role }
+}
+
+// A member may be made a teller after they were recorded, and mustn't then undo their own record.
+fn require_teller_for(actor: Actor, member_id: Int) {
+  require_role(actor, :teller)
+  if actor.id == member_id { fail Refusal.own_record }
 }
 
 fn Ballots.require_unpublished(self) {
@@ -95,7 +102,10 @@ pub fn Ballots.record_in_person(
   now: Moment,
 ) {
   // Nothing that the member cast remotely can stop the tellers from recording them.
-  claim if teller.role == :teller and @publication is none and not (old @lobby).has(member_id) {
+  claim if teller.role == :teller
+      and teller.id != member_id
+      and @publication is none
+      and not (old @lobby).has(member_id) {
     succeeds
   }
 
@@ -107,7 +117,7 @@ pub fn Ballots.record_in_person(
 
   claim @remote == old @remote
 
-  require_role(teller, :teller)
+  require_teller_for(teller, member_id)
   @require_unpublished()
   if @lobby.get(member_id) is some(earlier) {
     if earlier.side != side { fail Refusal.recorded_otherwise }
@@ -119,9 +129,12 @@ pub fn Ballots.record_in_person(
 
 // Undoes a teller's mistake. The member's remote vote, if they cast one, then counts again.
 pub fn Ballots.strike_out(edit self, teller: Actor, member_id: Int) {
-  // A teller can always correct a record until the result is published.
+  // A teller can always correct someone else's record until the result is published.
   claim succeeds
-    == (teller.role == :teller and @publication is none and (old @lobby).has(member_id))
+    == (teller.role == :teller
+      and teller.id != member_id
+      and @publication is none
+      and (old @lobby).has(member_id))
   claim if succeeds { not @lobby.has(member_id) }
   claim every other: Int {
     other == member_id or @lobby.get(other) == (old @lobby).get(other)
@@ -129,7 +142,7 @@ pub fn Ballots.strike_out(edit self, teller: Actor, member_id: Int) {
 
   claim @remote == old @remote
 
-  require_role(teller, :teller)
+  require_teller_for(teller, member_id)
   @require_unpublished()
   _ = @lobby.swap_remove(member_id) else fail Refusal.not_recorded
 }

@@ -96,6 +96,9 @@ fn keep_rules(
     if ballots.lobby.get(member) != (old ballots).lobby.get(member) { actor.role == :teller }
   }
 
+  // Nobody can alter how they themselves were recorded, whatever role they have since been given.
+  claim ballots.lobby.get(actor.id) == (old ballots).lobby.get(actor.id)
+
   // A record is never overwritten, and a new one says who made it and when.
   claim every member, record in ballots.lobby {
     match (old ballots).lobby.get(member) {
@@ -135,6 +138,7 @@ table explain(refusal: Refusal) -> error.Error {
   :window_closed      => error.conflict("The window has closed.", code: "window_closed")
   :recorded_otherwise => error.conflict("That member is recorded on another side.", code: "recorded_otherwise")
   :not_recorded       => error.new(404, "That member isn't recorded.", code: "not_recorded")
+  :own_record         => error.forbidden("Another teller has to change your record.", code: "own_record")
   :window_open        => error.conflict("The window is still open.", code: "window_open")
   :published          => error.conflict("The result has been published.", code: "published")
 }

@@ -43,6 +43,19 @@ test "a mistake has to be struck out before the member is recorded on another si
   })
 }
 
+test "a member who is made a teller can't strike out their own record, but another teller can" {
+  with_server(() => {
+    clerk = signed_in("clerk")
+    (teller, ann) = (joined(clerk, "tess", :teller).client, joined(clerk, "ann"))
+    division = call_division(clerk)
+    _ = record(teller, division, ann.id, :no)
+    expect clerk.patch("/people/{ann.id}", `{"role":"teller"}`).status() == 200
+    expect is_refused(strike(ann.client, division, ann.id), 403, "own_record")
+    expect clerk.get("{division}/lobby-votes").int_at("items.size") == 1
+    expect strike(teller, division, ann.id).status() == 204
+  })
+}
+
 test "when two tellers record a member on different sides at once, one of them is told" {
   with_server(() => {
     clerk = signed_in("clerk")
