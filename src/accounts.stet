@@ -91,14 +91,15 @@ fn join(_: Anyone<NoLimit>, request: Request, form: Join) -> Response {
   login = members.Login(form.email, form.password)
   members.sign_up_and_log_in(request, login, accounts, (tx, new) => {
     email_codes.confirm(edit tx, new.owner(), form.code, accounts)
-    person = tx.execute_one<Joined>("""
-      update {unclaimed_entry(form.email)} set account_id = {new.id}, confirmed_at = now()
-      returning *
-      """)
-      else fail access.not_on_roll()
-
-    http.json(201, json.encode(person))
+    http.json(201, json.encode(claim_entry(edit tx, form.email, new.id)))
   })
+}
+
+fn claim_entry(edit tx: db.Tx, email: Str, account_id: Str) -> Joined {
+  tx.execute_one<Joined>("""
+    update {unclaimed_entry(email)} set account_id = {account_id}, confirmed_at = now() returning *
+    """)
+    else fail access.not_on_roll()
 }
 
 // ## Signing in

@@ -16,15 +16,25 @@ pub fn update(
   change: pure fn(edit Ballots, Actor, Moment) fails Refusal,
 ) {
   // The time is read once the lock is held, so a vote can't be judged by the time at which it began
-  // to wait. It's the database's, so that all copies of the server close a window together.
+  // to wait.
+  claim before database_time(_) { access.lock_division(id: division_id) returned _ }
+
+  // The rules are given that time, and the actor who was passed in.
+  claim before keep_rules(_, judged, judged_at, _) {
+    judged.id == actor.id and last database_time returned time and judged_at == time
+  }
+
   access.lock_division(edit tx, division_id)
-  now = row.required(tx.one<Moment>("select clock_timestamp()"))
+  now = database_time(edit tx)
 
   key = db_group.key(["{division_id}"])
   _ = db_group.update(edit tx, key, Ballots {}, tables, adds_up, ballots => {
     keep_rules(edit ballots, actor, now, change) catch refusal { fail explain(refusal) }
   })
 }
+
+// All copies of the server go by this clock, so they close a window together.
+fn database_time(edit tx: Tx) -> Moment { row.required(tx.one<Moment>("select clock_timestamp()")) }
 
 fn tables(edit ballots: Ballots, edit group: db_group.Tables) {
   group.required_row("division (id)", edit ballots.window)

@@ -7,6 +7,7 @@ import system
 import server/account
 import server/config
 import server/db { Db }
+import server/email_codes
 import server/http
 import server/session
 import server/session_sql
@@ -14,10 +15,25 @@ import ./account_mail { Mailer }
 import ./accounts
 import ./database
 import ./divisions
+import ./ledger
 import ./lobby_votes
 import ./remote_votes
 import ./results
 import ./roll
+
+// Only these functions write to the database, so a new route can't go round the ledger's rules
+// unless it's added here. The others write a division's question and window, and the roll.
+claim never uses Db.write except [
+  ledger.update,
+  divisions.open_division,
+  roll.add_person,
+  roll.amend_person,
+  accounts.claim_entry,
+  accounts.add_first_clerk,
+]
+
+// An address is marked as confirmed only once its code has been accepted, in that same request.
+claim before accounts.claim_entry(_, _, _) inside accounts.join { email_codes.confirm returned _ }
 
 fn add_routes(edit router: http.Router<Text>, mailer: Mailer) {
   from mailer
