@@ -1,5 +1,4 @@
 import keys { FakeKeys }
-import tasks
 import server/scenarios { checkpoint, move_clock }
 import ./scenes {
   call_division, enrol, is_refused, joined, record, signed_in, strike, vote, with_server,
@@ -53,21 +52,6 @@ test "a member who is made a teller can't strike out their own record, but anoth
     expect is_refused(strike(ann.client, division, ann.id), 403, "own_record")
     expect clerk.get("{division}/lobby-votes").int_at("items.size") == 1
     expect strike(teller, division, ann.id).status() == 204
-  })
-}
-
-test "when two tellers record a member on different sides at once, one of them is told" {
-  with_server(() => {
-    clerk = signed_in("clerk")
-    tellers = [joined(clerk, "tess", :teller), joined(clerk, "tom", :teller)]
-    (ann, division) = (enrol(clerk, "ann"), call_division(clerk))
-    statuses = simulate(only: [], () => {
-      tasks.map_index(2, i => record(tellers[i].client, division, ann, Side.all[i]).status())
-    })
-
-    expect statuses.sorted() == [204, 409]
-    first = statuses.find(204) else panic("one was recorded")
-    expect clerk.get("{division}/lobby-votes").text_at("items.0.side") == Side.all[first].name
   })
 }
 

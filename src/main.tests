@@ -1,78 +1,10 @@
-// Whole divisions, with several people acting at once or in any order.
+// Whole divisions, under faults and in any order.
 import keys { FakeKeys }
-import tasks
 import server/scenarios { Reply, TestClient, anonymous, move_clock, wait }
 import ./ballots { Side }
-import ./scenes {
-  Joined, call_division, joined, record, signed_in, strike, try_publish, vote, with_server,
-}
+import ./scenes { record, sit, strike, try_publish, vote, with_server }
 
 with scenarios, Keys, KeyChecks = FakeKeys.with_keys([("DATABASE_URL", "".bytes)])
-
-data Chamber { clerk: TestClient, teller: TestClient, members: List<Joined>, division: Text }
-
-fn sit() -> Chamber {
-  clerk = signed_in("clerk")
-  teller = joined(clerk, "tess", :teller).client
-  members = [joined(clerk, "ann"), joined(clerk, "bo")]
-  Chamber { clerk, teller, members: [members[0], members[1]], division: call_division(clerk) }
-}
-
-// Returns the side that each member is listed under, and checks the totals and that nobody is
-// listed twice.
-fn Chamber.listed_sides(self) -> Map<Int, Side> {
-  list = anonymous().get("{@division}/result")
-  var sides = Map<Int, Side>()
-  for (field, side) in [("ayes", Side.aye), ("noes", Side.no), ("abstentions", Side.abstain)] {
-    expect list.int_at("{field}.members.size") == list.int_at("{field}.total")
-    for i in 0..list.int_at("{field}.total") {
-      id = list.int_at("{field}.members.{i}.member_id")
-      expect not sides.has(id)
-      sides[id] = side
-    }
-  }
-
-  sides
-}
-
-test "the lobby wins when a member votes remotely just as they are recorded" {
-  with_server(() => {
-    chamber = sit()
-    (ann, bo) = (chamber.members[0], chamber.members[1])
-    statuses = simulate(
-      only: [],
-      () => tasks.all(
-        () => vote(ann.client, chamber.division, :aye).status(),
-        () => record(chamber.teller, chamber.division, ann.id, :no).status(),
-        () => vote(bo.client, chamber.division, :aye).status(),
-      ),
-    )
-
-    expect statuses == (200, 204, 200)
-    move_clock(8m)
-    _ = try_publish(chamber.clerk, chamber.division)
-    expect chamber.listed_sides() == Map.of_pairs([(ann.id, Side.no), (bo.id, Side.aye)])
-  })
-}
-
-test "a record that races the publication is either counted or refused" {
-  with_server(() => {
-    chamber = sit()
-    ann = chamber.members[0]
-    move_clock(8m)
-    (recorded, first, second) = simulate(
-      only: [],
-      () => tasks.all(
-        () => record(chamber.teller, chamber.division, ann.id, :no).status(),
-        () => try_publish(chamber.clerk, chamber.division).status(),
-        () => try_publish(chamber.clerk, chamber.division).status(),
-      ),
-    )
-
-    expect (first, second) is (201, 409) | (409, 201)
-    expect (recorded, chamber.listed_sides().get(ann.id)) is (204, some(:no)) | (409, none)
-  })
-}
 
 test "whatever fails, a vote that was acknowledged is counted, and a result is whole" {
   set_time_limit(5m)

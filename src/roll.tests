@@ -1,5 +1,4 @@
 import keys { FakeKeys }
-import tasks
 import server/scenarios { anonymous, move_clock }
 import ./scenes {
   call_division, email_of, enrol, is_refused, joined, mailed_code, password_of, record, signed_in,
@@ -94,22 +93,10 @@ test "a change to the roll doesn't reach a vote that has been cast" {
   })
 }
 
-test "a clerk remains, even if the last two remove each other at once" {
+test "the last clerk who has joined can't be given another role" {
   with_server(() => {
-    first = signed_in("clerk")
-    _ = enrol(first, "never-joins", :clerk)
-    expect first.patch("/people/1", `{"role":"member"}`).status() == 409
-
-    second = joined(first, "second", :clerk)
-    (by_first, by_second) = simulate(
-      only: [],
-      () => tasks.all(
-        () => first.patch("/people/{second.id}", `{"is_active":false}`).status(),
-        () => second.client.patch("/people/1", `{"is_active":false}`).status(),
-      ),
-    )
-
-    expect (by_first == 200) != (by_second == 200)
-    expect [first, second.client].count(clerk => clerk.get("/people").status() == 200) == 1
+    clerk = signed_in("clerk")
+    _ = enrol(clerk, "never-joins", :clerk)
+    expect clerk.patch("/people/1", `{"role":"member"}`).status() == 409
   })
 }

@@ -117,3 +117,59 @@ pub fn run_sql(statement: Sql) {
 pub fn is_refused(reply: Reply, status: Int, code: Str) -> Bool {
   reply.status() == status and reply.text_at("code") == code
 }
+
+// ## A chamber that's quick to set up
+// A simulation repeats its whole test for each case, and tries fewer cases if that's long. Most of
+// the time would go on waiting for mail.
+
+// Like `joined`, but writes the rows itself. They get the first clerk's password.
+// Call it before anyone else is enrolled.
+pub fn seated(people: [(Str, Role)]) -> List<Joined> {
+  (names, roles) = (people.map(person => "{person.0}"), people.map(person => person.1.name))
+  emails = names.map(name => email_of(name))
+  run_sql("""
+    with new (name, email, role) as (
+      select * from unnest({names}::text[], {emails}::text[], {roles}::text[])),
+    accounts as (
+      insert into st_member (id, name, login_name, confirmed_name, stamp)
+      select name, email, email, email, (select stamp from st_member) from new)
+    insert into person (name, email, role, account_id, confirmed_at)
+    select name, email, role, name, now() from new
+    """)
+
+  // The first clerk's id is 1.
+  List.filled_by(names.size, i => Joined {
+    id: i + 2,
+    client: as_user(names[i]).with_login(try_login(emails[i], password_of("clerk"))),
+  })
+}
+
+pub data Chamber { clerk: TestClient, teller: TestClient, members: List<Joined>, division: Text }
+
+pub fn sit() -> Chamber {
+  people = seated([("tess", :teller), ("ann", :member), ("bo", :member)])
+  clerk = signed_in("clerk")
+  Chamber {
+    clerk,
+    teller: people[0].client,
+    members: copy people[1..],
+    division: call_division(clerk),
+  }
+}
+
+// Returns the side that each member is listed under, and checks the totals and that nobody is
+// listed twice.
+pub fn Chamber.listed_sides(self) -> Map<Int, Side> {
+  list = anonymous().get("{@division}/result")
+  var sides = Map<Int, Side>()
+  for (field, side) in [("ayes", Side.aye), ("noes", Side.no), ("abstentions", Side.abstain)] {
+    expect list.int_at("{field}.members.size") == list.int_at("{field}.total")
+    for i in 0..list.int_at("{field}.total") {
+      id = list.int_at("{field}.members.{i}.member_id")
+      expect not sides.has(id)
+      sides[id] = side
+    }
+  }
+
+  sides
+}

@@ -1,0 +1,109 @@
+// Several people acting at once.
+import keys { FakeKeys }
+import tasks
+import server/scenarios { move_clock, wait }
+import ./ballots { Side }
+import ./scenes {
+  call_division, enrol, record, seated, signed_in, sit, try_publish, vote, with_server,
+}
+
+with scenarios, Keys, KeyChecks = FakeKeys.with_keys([("DATABASE_URL", "".bytes)])
+
+// A scene gets only about ten orders of its tasks. But each choice gets its own ten, so a race is
+// tried with many head starts, up to about the time that a whole call takes.
+fn each_lead() -> Duration { 8ms * each(-6..7) }
+
+// `first` starts `lead` before `second`, or after it if that's negative.
+fn race(
+  lead: Duration,
+  first: concurrent fn() -> Int,
+  second: concurrent fn() -> Int,
+) -> (Int, Int) {
+  simulate(only: [], () => tasks.all(() => after(-lead, first), () => after(lead, second)))
+}
+
+fn after(delay: Duration, call: fn() -> Int) -> Int {
+  if delay > 0s { wait(delay) }
+  call()
+}
+
+test "the lobby wins when a member votes remotely just as they are recorded" {
+  lead = each_lead()
+  with_server(() => {
+    chamber = sit()
+    (ann, bo) = (chamber.members[0], chamber.members[1])
+    statuses = simulate(
+      only: [],
+      () => tasks.all(
+        () => after(-lead, () => vote(ann.client, chamber.division, :aye).status()),
+        () => after(lead, () => record(chamber.teller, chamber.division, ann.id, :no).status()),
+        () => vote(bo.client, chamber.division, :aye).status(),
+      ),
+    )
+
+    expect statuses == (200, 204, 200)
+    move_clock(8m)
+    _ = try_publish(chamber.clerk, chamber.division)
+    expect chamber.listed_sides() == Map.of_pairs([(ann.id, Side.no), (bo.id, Side.aye)])
+  })
+}
+
+test "a record that races the publication is either counted or refused" {
+  lead = each_lead()
+  with_server(() => {
+    chamber = sit()
+    ann = chamber.members[0]
+    move_clock(8m)
+    (recorded, first, second) = simulate(
+      only: [],
+      () => tasks.all(
+        () => after(-lead, () => record(chamber.teller, chamber.division, ann.id, :no).status()),
+        () => after(lead, () => try_publish(chamber.clerk, chamber.division).status()),
+        () => after(lead, () => try_publish(chamber.clerk, chamber.division).status()),
+      ),
+    )
+
+    expect (first, second) is (201, 409) | (409, 201)
+    side = chamber.listed_sides().get(ann.id)
+
+    // With an expect for each ending, the summary says so if no run reaches one.
+    if recorded == 204 { expect side == :no } else { expect recorded == 409 and side is none }
+  })
+}
+
+test "when two tellers record a member on different sides at once, one of them is told" {
+  lead = each_lead()
+  with_server(() => {
+    people = seated([("tess", :teller), ("tom", :teller), ("ann", :member)])
+    clerk = signed_in("clerk")
+    (ann, division) = (people[2].id, call_division(clerk))
+    statuses = race(
+      lead,
+      () => record(people[0].client, division, ann, :aye).status(),
+      () => record(people[1].client, division, ann, :no).status(),
+    )
+
+    side = clerk.get("{division}/lobby-votes").text_at("items.0.side")
+    if side == "aye" {
+      expect statuses == (204, 409)
+    } else {
+      expect side == "no" and statuses == (409, 204)
+    }
+  })
+}
+
+test "a clerk remains, even if the last two remove each other at once" {
+  lead = each_lead()
+  with_server(() => {
+    (first, second) = (signed_in("clerk"), seated([("second", :clerk)])[0])
+    _ = enrol(first, "never-joins", :clerk)
+    (by_first, by_second) = race(
+      lead,
+      () => first.patch("/people/{second.id}", `{"is_active":false}`).status(),
+      () => second.client.patch("/people/1", `{"is_active":false}`).status(),
+    )
+
+    expect (by_first == 200) != (by_second == 200)
+    expect [first, second.client].count(clerk => clerk.get("/people").status() == 200) == 1
+  })
+}
