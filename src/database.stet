@@ -190,6 +190,7 @@ pub Migrations is db.Schema {
             where vote.division_id = new.division_id and vote.member_id = listed.member_id
             and vote.name = listed.name and vote.side = listed.side and listed.manner = 'remotely'))
         """,
+      message: "The votes no longer match the list. Publish it again.",
     ),
 
     // A statement can give a row any time, so this goes by the clock too.

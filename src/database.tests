@@ -137,7 +137,7 @@ fn publish_by_hand(list: Sql, published_at: Sql = "now()") {
 }
 
 fn expect_to_mismatch(list: Sql) {
-  expect publish_by_hand(list) fails e and "{e}".contains("list_matches_votes")
+  expect publish_by_hand(list) fails e and "{e}".contains("no longer match the list")
 }
 
 test "the database refuses a result that's early, or whose list isn't the votes" {

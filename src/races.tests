@@ -4,7 +4,8 @@ import tasks
 import server/scenarios { move_clock, wait }
 import ./ballots { Side }
 import ./scenes {
-  call_division, enrol, record, seated, signed_in, sit, try_publish, vote, with_server,
+  call_division, email_of, enrol, mailed_code, password_of, record, run_sql, seated, signed_in, sit,
+  strike, try_join, try_login, try_publish, vote, with_server,
 }
 
 with scenarios, Keys, KeyChecks = FakeKeys.with_keys([("DATABASE_URL", "".bytes)])
@@ -105,5 +106,101 @@ test "a clerk remains, even if the last two remove each other at once" {
 
     expect (by_first == 200) != (by_second == 200)
     expect [first, second.client].count(clerk => clerk.get("/people").status() == 200) == 1
+  })
+}
+
+test "a record that's struck out as the result is published is in both or neither" {
+  lead = each_lead()
+  with_server(() => {
+    chamber = sit()
+    ann = chamber.members[0]
+    _ = vote(ann.client, chamber.division, :aye)
+    _ = record(chamber.teller, chamber.division, ann.id, :no)
+    move_clock(8m)
+    statuses = race(
+      lead,
+      () => strike(chamber.teller, chamber.division, ann.id).status(),
+      () => try_publish(chamber.clerk, chamber.division).status(),
+    )
+
+    records = chamber.clerk.get("{chamber.division}/lobby-votes").int_at("items.size")
+    side = chamber.listed_sides().get(ann.id)
+    if records == 0 {
+      expect statuses == (204, 201) and side == :aye
+    } else {
+      expect statuses == (409, 201) and side == :no
+    }
+  })
+}
+
+test "a vote that races the close and the publication is either counted or refused" {
+  lead = each_lead()
+  with_server(() => {
+    chamber = sit()
+    ann = chamber.members[0]
+    (voted, published) = race(
+      lead,
+      () => vote(ann.client, chamber.division, :aye).status(),
+      () => {
+        move_clock(8m)
+        try_publish(chamber.clerk, chamber.division).status()
+      },
+    )
+
+    expect published == 201
+    side = chamber.listed_sides().get(ann.id)
+    if voted == 200 { expect side == :aye } else { expect voted == 409 and side is none }
+  })
+}
+
+// A delete takes no lock on the division, so only the database's rules keep these two apart.
+test "a record that's deleted by hand during the publication can't leave the list unsupported" {
+  lead = each_lead() - 48ms  // The delete is much the quicker, so it always starts second.
+  with_server(() => {
+    chamber = sit()
+    ann = chamber.members[0]
+    _ = record(chamber.teller, chamber.division, ann.id, :no)
+    move_clock(8m)
+    statuses = race(
+      lead,
+      () => {
+        run_sql("delete from lobby_vote") catch _ { return 500 }
+        204
+      },
+      () => try_publish(chamber.clerk, chamber.division).status(),
+    )
+
+    if statuses.1 == 409 {
+      expect try_publish(chamber.clerk, chamber.division).status() == 201
+    }
+
+    side = chamber.listed_sides().get(ann.id)
+    if chamber.clerk.get("{chamber.division}/lobby-votes").int_at("items.size") == 0 {
+      expect statuses is (204, 201) | (204, 409) and side is none
+    } else {
+      expect statuses == (500, 201) and side == :no
+    }
+  })
+}
+
+test "an address that's corrected as its owner joins is never taken as confirmed" {
+  lead = each_lead()
+  with_server(() => {
+    clerk = signed_in("clerk")
+    entry = "/people/{enrol(clerk, "ann")}"
+    code = mailed_code(email_of("ann"))
+    statuses = race(
+      lead,
+      () => try_join(email_of("ann"), code, password_of("ann")).status(),
+      () => clerk.patch(entry, `{"email":"bo@chamber.example"}`).status(),
+    )
+
+    roll = clerk.get("/people")
+    if roll.contains("confirmed_at") {
+      expect statuses == (201, 409) and roll.text_at("items.1.email") == email_of("ann")
+    } else {
+      expect statuses == (403, 200)
+        and try_login(email_of("ann"), password_of("ann")).status() == 401
+    }
   })
 }
