@@ -1,18 +1,30 @@
 // Whole divisions, under faults and in any order.
 import keys { FakeKeys }
+import sim
 import server/scenarios { Reply, TestClient, anonymous, move_clock, wait }
 import ./ballots { Side }
 import ./scenes { record, sit, strike, try_publish, vote, with_server }
 
 with scenarios, Keys, KeyChecks = FakeKeys.with_keys([("DATABASE_URL", "".bytes)])
 
+// One simulation has time for only some of its faults, but each choice gets its own share. So each
+// kind is tried alone, and then all of them together.
+fn each_set_of_faults() -> List<sim.FaultKind> {
+  // These can't happen to a server that writes no files, and only calls out over connections.
+  absent: List<sim.FaultKind> = [:error, :disk_full, :late_request]
+  alone: List<List<sim.FaultKind>> =
+    sim.FaultKind.all.filter(kind => not absent.has(kind)).map(kind => [kind])
+  each(alone + [copy sim.FaultKind.all])
+}
+
 test "whatever fails, a vote that was acknowledged is counted, and a result is whole" {
   set_time_limit(5m)
+  kinds = each_set_of_faults()
   with_server(() => {
     chamber = sit()
     (ann, bo) = (chamber.members[0], chamber.members[1])
     _ = record(chamber.teller, chamber.division, bo.id, :no)
-    (voted, published) = simulate(() => {
+    (voted, published) = simulate(only: kinds, () => {
       reply = vote(ann.client, chamber.division, :aye)
       move_clock(8m)
       (reply, try_publish(chamber.clerk, chamber.division))
@@ -23,6 +35,26 @@ test "whatever fails, a vote that was acknowledged is counted, and a result is w
     sides = chamber.listed_sides()
     expect sides.get(bo.id) == :no
     if voted.end is :status(200) { expect sides.get(ann.id) == :aye }
+  })
+}
+
+test "whatever fails, a record that was acknowledged is kept, and overrides the remote vote" {
+  set_time_limit(5m)
+  kinds = each_set_of_faults()
+  with_server(() => {
+    chamber = sit()
+    ann = chamber.members[0]
+    _ = vote(ann.client, chamber.division, :aye)
+    recorded = simulate(only: kinds, () => record(chamber.teller, chamber.division, ann.id, :no))
+
+    move_clock(8m)
+    expect try_publish(chamber.clerk, chamber.division).status() == 201
+    side = chamber.listed_sides().get(ann.id)
+    if chamber.clerk.get("{chamber.division}/lobby-votes").int_at("items.size") == 1 {
+      expect side == :no
+    } else {
+      expect side == :aye and recorded.end is not :status(204)
+    }
   })
 }
 
