@@ -12,7 +12,7 @@ with scenarios, Keys, KeyChecks = FakeKeys.with_keys([("DATABASE_URL", "".bytes)
 
 // A scene gets only about ten orders of its tasks. But each choice gets its own ten, so a race is
 // tried with many head starts, up to about the time that a whole call takes.
-fn each_lead() -> Duration { 8ms * each(-6..7) }
+fn each_lead() -> Duration { 12ms * each(-8..9) }
 
 // `first` starts `lead` before `second`, or after it if that's negative.
 fn race(
@@ -155,7 +155,7 @@ test "a vote that races the close and the publication is either counted or refus
 
 // A delete takes no lock on the division, so only the database's rules keep these two apart.
 test "a record that's deleted by hand during the publication can't leave the list unsupported" {
-  lead = each_lead() - 48ms  // The delete is much the quicker, so it always starts second.
+  lead = each_lead()
   with_server(() => {
     chamber = sit()
     ann = chamber.members[0]
