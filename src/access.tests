@@ -1,25 +1,44 @@
 import keys { FakeKeys }
-import server/scenarios { anonymous }
-import ./scenes { call_division, joined, signed_in, with_server }
+import server/scenarios { anonymous, served_routes }
+import server/two_worlds
+import ./scenes {
+  ask_for_code, call_division, email_of, joined, record, signed_in, sit, try_enrol, try_join,
+  try_login, vote, with_server,
+}
 
 with scenarios, Keys, KeyChecks = FakeKeys.with_keys([("DATABASE_URL", "".bytes)])
 
 // `status` is what those roles get, for a request with no body.
-data Route { method: Text, path: Text, roles: List<Role>, status: Int }
+data Route { method: Text, pattern: Text, roles: List<Role>, status: Int }
 
 const private_routes: List<Route> = [
-  Route { method: "POST", path: "/people", roles: [:clerk], status: 400 },
-  Route { method: "GET", path: "/people", roles: [:clerk], status: 200 },
-  Route { method: "PATCH", path: "/people/2", roles: [:clerk], status: 400 },
-  Route { method: "GET", path: "/members", roles: [:teller, :clerk], status: 200 },
-  Route { method: "POST", path: "/divisions", roles: [:clerk], status: 400 },
-  Route { method: "PUT", path: "/divisions/1/vote", roles: [:member], status: 400 },
-  Route { method: "GET", path: "/divisions/1/vote", roles: [:member], status: 200 },
-  Route { method: "GET", path: "/divisions/1/remote-votes", roles: [:clerk], status: 200 },
-  Route { method: "PUT", path: "/divisions/1/lobby-votes/2", roles: [:teller], status: 400 },
-  Route { method: "DELETE", path: "/divisions/1/lobby-votes/2", roles: [:teller], status: 404 },
-  Route { method: "GET", path: "/divisions/1/lobby-votes", roles: [:teller, :clerk], status: 200 },
-  Route { method: "POST", path: "/divisions/1/result", roles: [:clerk], status: 409 },
+  Route { method: "POST", pattern: "/people", roles: [:clerk], status: 400 },
+  Route { method: "GET", pattern: "/people", roles: [:clerk], status: 200 },
+  Route { method: "PATCH", pattern: "/people/:id", roles: [:clerk], status: 400 },
+  Route { method: "GET", pattern: "/members", roles: [:teller, :clerk], status: 200 },
+  Route { method: "POST", pattern: "/divisions", roles: [:clerk], status: 400 },
+  Route { method: "PUT", pattern: "/divisions/:id/vote", roles: [:member], status: 400 },
+  Route { method: "GET", pattern: "/divisions/:id/vote", roles: [:member], status: 200 },
+  Route { method: "GET", pattern: "/divisions/:id/remote-votes", roles: [:clerk], status: 200 },
+  Route {
+    method: "PUT",
+    pattern: "/divisions/:id/lobby-votes/:member_id",
+    roles: [:teller],
+    status: 400,
+  },
+  Route {
+    method: "DELETE",
+    pattern: "/divisions/:id/lobby-votes/:member_id",
+    roles: [:teller],
+    status: 404,
+  },
+  Route {
+    method: "GET",
+    pattern: "/divisions/:id/lobby-votes",
+    roles: [:teller, :clerk],
+    status: 200,
+  },
+  Route { method: "POST", pattern: "/divisions/:id/result", roles: [:clerk], status: 409 },
 ]
 
 test "each route that isn't public admits its own roles, and nobody else" {
@@ -28,11 +47,77 @@ test "each route that isn't public admits its own roles, and nobody else" {
     callers = Role.all.map(role => (role, joined(clerk, "a-{role.name}", role).client))
     _ = call_division(clerk)
     for route in private_routes {
-      expect anonymous().call(route.method, route.path, "").status() == 401
+      path = route.pattern.replace(":id", "1").replace(":member_id", "2")
+      expect anonymous().call(route.method, path, "").status() == 401
       for (role, caller) in callers {
-        status = caller.call(route.method, route.path, "").status()
+        status = caller.call(route.method, path, "").status()
         expect status == if route.roles.has(role) { route.status } else { 403 }
       }
     }
+  })
+}
+
+// The routes that need no role. /logout needs only a session.
+const open_routes: List<Text> = [
+  "POST /join/code",
+  "POST /join",
+  "POST /login",
+  "POST /logout",
+  "POST /password/code",
+  "POST /password",
+  "GET /divisions",
+  "GET /divisions/:id",
+  "GET /divisions/:id/result",
+  "GET /divisions/:id/result.csv",
+  "GET /healthz",
+]
+
+test "a new route has to be listed here, as open or with its roles" {
+  with_server(() => {
+    private = private_routes.map(route => "{route.method} {route.pattern}")
+    served = served_routes().map(((method, pattern)) => "{method} {pattern}")
+    expect served.sorted() == (open_routes + private).sorted()
+  })
+}
+
+test "until it's published, only a member and the clerks can tell that they voted remotely" {
+  set_time_limit(5m)
+  two_worlds.run(with_server, worlds => {
+    chamber = sit()
+    (ann, bo) = (chamber.members[0].client, chamber.members[1].client)
+    _ = worlds.secretly(
+      owner: ann,
+      outsiders: [bo, chamber.teller, anonymous()],
+      () => vote(ann, chamber.division, :aye),
+    )
+  })
+}
+
+test "until it's published, other members and strangers can't tell that a member was recorded" {
+  set_time_limit(5m)
+  two_worlds.run(with_server, worlds => {
+    chamber = sit()
+    (ann, bo) = (chamber.members[0], chamber.members[1].client)
+    _ = worlds.secretly(
+      owner: ann.client,
+      outsiders: [bo, anonymous()],
+      () => record(chamber.teller, chamber.division, ann.id, :no),
+    )
+  })
+}
+
+test "a stranger can't tell whether an address is on the roll" {
+  set_time_limit(5m)
+  two_worlds.run(with_server, worlds => {
+    clerk = signed_in("clerk")
+    email = email_of("ann")
+    _ = worlds.secretly(
+      owner: clerk,
+      outsiders: [anonymous()],
+      () => try_enrol(clerk, "ann", email, :member),
+    )
+    for path in ["/join/code", "/password/code"] { _ = ask_for_code(email, path) }
+    _ = try_login(email, "a guess at it")
+    _ = try_join(email, "k7qm-2x9d-ht4b", "a guess at it")
   })
 }

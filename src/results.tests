@@ -132,3 +132,30 @@ test "anyone can download the list as a sheet, in which no name runs as a formul
       """
   })
 }
+
+test "two divisions that are open together each show only their own votes" {
+  with_server(() => {
+    clerk = signed_in("clerk")
+    (teller, ann, bo) =
+      (joined(clerk, "tess", :teller).client, joined(clerk, "ann"), joined(clerk, "bo"))
+    (first, second) = (call_division(clerk), call_division(clerk))
+    _ = vote(ann.client, first, :aye)
+    _ = record(teller, first, bo.id, :no)
+    _ = vote(bo.client, second, :abstain)
+    expect ann.client.get("{first}/vote").body == `{"remote":"aye","in_person":null}`
+    expect bo.client.get("{first}/vote").body == `{"remote":null,"in_person":"no"}`
+    expect bo.client.get("{second}/vote").body == `{"remote":"abstain","in_person":null}`
+
+    move_clock(8m)
+    expect try_publish(clerk, first).body == `{"ayes":1,"noes":1,"abstentions":0}`
+    expect is_refused(anonymous().get("{second}/result"), 404, "not_published")
+    expect record(teller, second, ann.id, :no).status() == 204
+    expect try_publish(clerk, second).body == `{"ayes":0,"noes":1,"abstentions":1}`
+
+    lists = [first, second].map(division => anonymous().get("{division}/result"))
+    expect lists.map(list => names_under(list, "ayes").join("")) == ["ann remotely", ""]
+    expect lists.map(list => names_under(list, "noes").join(""))
+      == ["bo in_person", "ann in_person"]
+    expect lists.map(list => names_under(list, "abstentions").join("")) == ["", "bo remotely"]
+  })
+}
