@@ -31,6 +31,11 @@
 - Tellers may record an abstention, and may record a member who has never confirmed an address.
 - A member whom the tellers have recorded may still vote remotely. That vote counts only if the
   record is struck out. A record that's struck out is deleted, and the log says who did it.
+- A remote vote can be changed but not withdrawn.
+- Until the result is published, a remote vote is seen only by its member and the clerks, and a
+  record only by its member, the tellers and the clerks.
+- If another program changes a division's votes just as it's being published, the clerk may get a 409,
+  and has to publish it again.
 - Recording a member again on the same side changes nothing.
 - A vote keeps the name that its member had when it was cast or recorded. It still counts if they
   leave or change role before the result is published.

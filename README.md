@@ -68,27 +68,59 @@ is done only once if it's sent again with the same `idempotency-key` header.
 
 ## What's proved
 
-These hold for every change that the program makes to a division's votes (src/ledger.stet and
-src/ballots.stet):
+These hold for every change that the program makes to a division's votes, including those of a route
+that's added later (src/ledger.stet):
 
 - The list that's saved has one entry for each member who voted, and no others. It's the tellers'
-  record if there is one, and otherwise the remote vote. Voting remotely never alters a record.
+  record if there is one, and otherwise the remote vote.
 - Each total that's saved is the number of entries on its side.
 - A remote vote is cast or changed only by its own member, with a confirmed address, before the
-  window closes. Such a vote is never refused by these rules, unless the result is already published.
-- Nothing is published before the window closes, and after publication neither the result nor its
+  window closes. It's never deleted.
+- Only a teller makes or strikes out a record, and never their own. A record is never overwritten,
+  and it says which teller made it and when.
+- Only a clerk publishes, and not before the window closes. After that, neither the result nor its
   votes change.
+- The time by which a change is judged is read after the division has been locked.
 
-The proofs take as given who is calling, whether their address is confirmed, and the time.
+These hold too (src/ballots.stet, src/access.stet and src/main.stet):
 
-## What's only tested, or checked at run time
+- Until the result is published, those rules never refuse a confirmed member's vote in the window, a
+  teller's first record of someone else or its striking out, or a clerk's publication after the close.
+- A route that's for a member, a teller or a clerk admits only a caller whose entry has that role.
+- Joining marks an entry as confirmed only after a mailed code has been accepted.
+- Apart from the library's own writes, such as sessions, only the six functions that src/main.stet
+  lists write to the database. The compiler checks that.
 
-- **Tested:** signing in, confirming an address, each route's roles, reading the time, locking and
-  saving a division, and reading the saved list back as JSON or a sheet. Tests also race callers,
-  crash the server, and compare divisions with a plain model.
-- **Checked by the database at each commit,** even another program's: no update or delete of a
-  published result, its list or its question, totals that match the list, and no remote vote that's
-  unconfirmed or timed after the close.
+**Where the proofs stop.** They don't see what a SQL statement does. So they take as given the entry
+that's read for the caller, the database's time, and that a division is locked, loaded and saved as
+asked. They don't show that a route passes on the member, name and side that were meant, that a code
+is for the address that's being confirmed, or anything about a reply.
+
+## What the database checks
+
+It checks these at each commit, even another program's or one that's typed by hand
+(src/database.stet):
+
+- A result isn't published before the close. Its list matches the votes, and its totals the list.
+- Nothing is added to, changed in or deleted from a published result, its list or the votes behind
+  it. A division's question and window never change.
+- No remote vote is cast or changed for an unconfirmed member, or by a transaction that began after
+  the close. None is deleted or moved, and no teller's record is overwritten.
+
+The database doesn't know who is calling. So someone who can write to it can still add or delete a
+record before publication, or cast a confirmed member's vote in the window, and the tables' owner can
+drop a rule. The rules on votes look only at changes, and not at rows that were there before them.
+
+## What's only tested
+
+- **Routes:** signing in, confirming an address, which roles each route is for, and reading the saved
+  list back as JSON or a sheet. Generated divisions are compared with a plain model.
+- **Privacy:** before publication, no reply shows a remote vote to anyone but its member and the
+  clerks, or a record to other members or strangers. None tells a stranger who is on the roll.
+- **Races:** eight scenes, in src/races.tests, each run in over 200 timings by `--thorough`.
+- **Faults:** a vote, a record and a publication each meet every single fault that the simulator
+  offers for them, under `--thorough`. Faults in combination are only sampled.
+- **The lock and the clock:** test/full_chamber.py holds a vote at the lock until after the close.
 - **Size:** test/full_chamber.py takes 650 members through a division on two copies of the server.
   Votes take turns, and each loads the whole division. On four cores, 650 members voting at once
   take about 5 seconds, and 3,000 about a minute.

@@ -32,7 +32,7 @@ claim never uses Db.write except [
   accounts.add_first_clerk,
 ]
 
-// An address is marked as confirmed only once its code has been accepted, in that same request.
+// Joining marks an entry as confirmed only once a code has been accepted, in that same request.
 claim before accounts.claim_entry(_, _, _) inside accounts.join { email_codes.confirm returned _ }
 
 fn add_routes(edit router: http.Router<Text>, mailer: Mailer) {
