@@ -94,7 +94,8 @@ These hold too (src/ballots.stet, src/access.stet and src/main.stet):
 **Where the proofs stop.** They don't see what a SQL statement does. So they take as given the entry
 that's read for the caller, the database's time, and that a division is locked, loaded and saved as
 asked. They don't show that a route passes on the member, name and side that were meant, that a code
-is for the address that's being confirmed, or anything about a reply.
+is for the address that's being confirmed, or anything about a reply. The proof about joining also
+trusts the accounts library to work as its authors say.
 
 ## What the database checks
 
