@@ -4,8 +4,9 @@ import tasks
 import server/scenarios { move_clock, wait }
 import ./ballots { Side }
 import ./scenes {
-  call_division, email_of, enrol, mailed_code, password_of, record, run_sql, seated, signed_in, sit,
-  strike, try_join, try_login, try_publish, vote, with_server,
+  call_division, email_of, enrol, is_refused, mailed_code, password_of, record, run_sql,
+  run_sql_slowly, seated, signed_in, sit, strike, try_join, try_login, try_publish, vote,
+  with_server,
 }
 
 with scenarios, Keys, KeyChecks = FakeKeys.with_keys([("DATABASE_URL", "".bytes)])
@@ -202,5 +203,40 @@ test "an address that's corrected as its owner joins is never taken as confirmed
       expect statuses == (403, 200)
         and try_login(email_of("ann"), password_of("ann")).status() == 401
     }
+  })
+}
+
+test "a clerk who is dismissed can't make themselves active again" {
+  lead = each_lead()
+  with_server(() => {
+    (first, second) = (signed_in("clerk"), seated([("second", :clerk)])[0])
+    entry = "/people/{second.id}"
+    (dismissed, _) = race(
+      lead,
+      () => first.patch(entry, `{"is_active":false}`).status(),
+      () => second.client.patch(entry, `{"is_active":true}`).status(),
+    )
+
+    expect dismissed == 200
+    expect is_refused(second.client.get("/people"), 403, "not_on_roll")
+  })
+}
+
+test "once a teller or a member has been made inactive, a record that was queued doesn't appear" {
+  with_server(() => {
+    chamber = sit()
+    (ann, records) = (chamber.members[0].id, "{chamber.division}/lobby-votes")
+    (teller, clerk) = (2, chamber.clerk)
+    leaver = each(teller, ann)
+    (_, _, seen) = tasks.all(
+      () => run_sql_slowly("select id from division for update"),
+      () => after(500ms, () => record(chamber.teller, chamber.division, ann, :no).status()),
+      () => after(1s, () => {
+        expect clerk.patch("/people/{leaver}", `{"is_active":false}`).status() == 200
+        clerk.get(records).int_at("items.size")
+      }),
+    )
+
+    expect clerk.get(records).int_at("items.size") == seen
   })
 }

@@ -5,7 +5,7 @@ import sql
 import server/db { Schema }
 import server/scenarios {
   Reply, TestClient, anonymous, as_user, becomes_true, checkpoint, last_as_reply,
-  mail_relay_address,
+  mail_relay_address, wait,
 }
 import server/test_db
 import ./access { Role }
@@ -111,6 +111,16 @@ pub fn try_publish(clerk: TestClient, division: Str) -> Reply {
 pub fn run_sql(statement: Sql) {
   with db.Pool = db.new_pool(), db.Db = test_db.of_scene() {
     db.transaction(tx => tx.execute(db.unchecked(statement)))
+  }
+}
+
+// Like `run_sql`, but keeps its locks for two seconds before it commits, as a slow request would.
+pub fn run_sql_slowly(statement: Sql) {
+  with db.Pool = db.new_pool(), db.Db = test_db.of_scene() {
+    db.transaction_no_retry(tx => {
+      _ = tx.execute_and_count(db.unchecked(statement))
+      wait(2s)
+    })
   }
 }
 
