@@ -1,23 +1,48 @@
 import keys { FakeKeys }
-import server/scenarios { anonymous, served_routes }
+import tasks
+import server/scenarios { anonymous, served_routes, wait }
 import server/two_worlds
 import ./scenes {
-  ask_for_code, call_division, email_of, joined, record, signed_in, sit, try_enrol, try_join,
-  try_login, vote, with_server,
+  ask_for_code, call_division, email_of, is_refused, joined, record, run_sql_slowly, seated,
+  signed_in, sit, try_enrol, try_join, try_login, vote, with_server,
 }
 
 with scenarios, Keys, KeyChecks = FakeKeys.with_keys([("DATABASE_URL", "".bytes)])
 
-// `status` is what those roles get, for a request with no body.
-data Route { method: Text, pattern: Text, roles: List<Role>, status: Int }
+// `status` is what those roles get, for a request with no body. `body` is one that the route takes.
+data Route { method: Text, pattern: Text, roles: List<Role>, status: Int, body: Text = "" }
 
 const private_routes: List<Route> = [
-  Route { method: "POST", pattern: "/people", roles: [:clerk], status: 400 },
+  Route {
+    method: "POST",
+    pattern: "/people",
+    roles: [:clerk],
+    status: 400,
+    body: `{"name":"Eve","email":"eve@chamber.example","role":"clerk"}`,
+  },
   Route { method: "GET", pattern: "/people", roles: [:clerk], status: 200 },
-  Route { method: "PATCH", pattern: "/people/:id", roles: [:clerk], status: 400 },
+  Route {
+    method: "PATCH",
+    pattern: "/people/:id",
+    roles: [:clerk],
+    status: 400,
+    body: `{"role":"clerk"}`,
+  },
   Route { method: "GET", pattern: "/members", roles: [:teller, :clerk], status: 200 },
-  Route { method: "POST", pattern: "/divisions", roles: [:clerk], status: 400 },
-  Route { method: "PUT", pattern: "/divisions/:id/vote", roles: [:member], status: 400 },
+  Route {
+    method: "POST",
+    pattern: "/divisions",
+    roles: [:clerk],
+    status: 400,
+    body: `{"question":"Q","window_seconds":60}`,
+  },
+  Route {
+    method: "PUT",
+    pattern: "/divisions/:id/vote",
+    roles: [:member],
+    status: 400,
+    body: `{"side":"aye"}`,
+  },
   Route { method: "GET", pattern: "/divisions/:id/vote", roles: [:member], status: 200 },
   Route { method: "GET", pattern: "/divisions/:id/remote-votes", roles: [:clerk], status: 200 },
   Route {
@@ -25,6 +50,7 @@ const private_routes: List<Route> = [
     pattern: "/divisions/:id/lobby-votes/:member_id",
     roles: [:teller],
     status: 400,
+    body: `{"side":"aye"}`,
   },
   Route {
     method: "DELETE",
@@ -54,6 +80,28 @@ test "each route that isn't public admits its own roles, and nobody else" {
         expect status == if route.roles.has(role) { route.status } else { 403 }
       }
     }
+  })
+}
+
+// The request is admitted by the entry as it was, since the loss has yet to be committed.
+test "no route makes a change for a caller who is losing the right to it" {
+  route = each(private_routes.filter(route => route.method != "GET"))
+  (role, stays_active) = (each(route.roles), each(false, true))
+  with_server(() => {
+    caller = seated([("ann", :member), ("caller", role)])[1]
+    _ = call_division(signed_in("clerk"))
+    path = route.pattern.replace(":id", "1").replace(":member_id", "2")
+    next_role = each(Role.all.filter(other => (other != role) == stays_active))
+    _ = tasks.all(
+      () => run_sql_slowly(
+        "update person set role = {next_role}, is_active = {stays_active} where id = {caller.id}"
+      ),
+      () => {
+        wait(1s)
+        reply = caller.client.call(route.method, path, route.body)
+        expect is_refused(reply, 403, if stays_active { "wrong_role" } else { "not_on_roll" })
+      },
+    )
   })
 }
 
