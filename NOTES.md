@@ -24,6 +24,8 @@
    changes a remote vote for someone else.
 5. No remote vote is accepted after the window has closed, and no result is published before then.
 6. Only a clerk publishes. A published result never changes, and nor do the votes behind it.
+7. Once a clerk has been told that someone is inactive, or has another role, nothing more is changed
+   by their old role, and they aren't recorded by it. The clerk waits for a change that's under way.
 
 ## Other rules
 - Several divisions may be open at once. A division's question and window can't be changed, and it

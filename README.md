@@ -80,7 +80,8 @@ that's added later (src/ledger.stet):
   and it says which teller made it and when.
 - Only a clerk publishes, and not before the window closes. After that, neither the result nor its
   votes change.
-- The time by which a change is judged is read after the division has been locked.
+- The caller's entry is checked again and held, the division is locked, and only then is the time
+  read by which the change is judged.
 
 These hold too (src/ballots.stet, src/access.stet and src/main.stet):
 
@@ -118,7 +119,9 @@ drop a rule. The rules on votes look only at changes, and not at rows that were 
   list back as JSON or a sheet. Generated divisions are compared with a plain model.
 - **Privacy:** before publication, no reply shows a remote vote to anyone but its member and the
   clerks, or a record to other members or strangers. None tells a stranger who is on the roll.
-- **Races:** eight scenes, in src/races.tests, each run in over 200 timings by `--thorough`.
+- **Races:** nine scenes, in src/races.tests, each run in over 200 timings by `--thorough`.
+- **Dismissal:** each route that writes refuses a caller who is just then being made inactive, or
+  given another role. A record that's queued can't appear once its teller or member is inactive.
 - **Faults:** a vote, a record and a publication each meet every single fault that the simulator
   offers for them, under `--thorough`. Faults in combination are only sampled.
 - **The lock and the clock:** test/full_chamber.py holds a vote at the lock until after the close.

@@ -47,6 +47,17 @@ fn identify(edit tx: Tx, by: SignedIn<Text>, allowed: [Role]) -> Actor {
   Actor { id: entry.id, name: entry.name, role: entry.role, is_confirmed: entry.is_confirmed }
 }
 
+// A caller is admitted without a lock, so a clerk may be dismissing them just then. This checks
+// their entry again before they change anything, and keeps it as it is until the commit. The lock
+// is exclusive, since a stream of shared ones could keep that clerk waiting for ever.
+pub fn hold_entry(edit tx: Tx, actor: Actor) {
+  role = tx.one<Role>(
+    "select role from {People.rows()} where id = {actor.id} and is_active for no key update"
+  ) else fail not_on_roll()
+
+  if role != actor.role { fail wrong_role() }
+}
+
 pub check Member { pub readonly person: Actor }
 
 pub Member is verbs.Caller<Text> {
@@ -102,11 +113,28 @@ pub People is row_ids.Table {
   fn column() -> row_ids.Column { People.whole().ids_in("id") }
 }
 
-pub fn roll(_: Clerk) -> sql.Writable<People, sql.Everyone> { People.rows() }
+pub fn roll(_: Clerk) -> sql.Rows<People> { People.rows().read_only() }
+
+// Clerks take turns at the roll. Otherwise two who amended each other would deadlock.
+pub fn roll_to_change(edit tx: Tx, clerk: Clerk) -> sql.Writable<People, sql.Everyone> {
+  _ = tx.all<Int>(
+    "select id from {People.rows()} where role = {Role.clerk} order by id for no key update"
+  )
+  hold_entry(edit tx, clerk.person)
+  People.rows()
+}
 
 // Those who may be counted in a division.
-pub fn members(_: Officer) -> sql.Rows<People> {
-  People.rows().where("role = {Role.member} and is_active").read_only()
+fn active_members() -> sql.Writable<People, sql.Everyone> {
+  People.rows().where("role = {Role.member} and is_active")
+}
+
+pub fn members(_: Officer) -> sql.Rows<People> { active_members().read_only() }
+
+// Returns a member's name, and keeps their entry as it is until the commit. Fails with 404 if they
+// may not be counted.
+pub fn hold_member(edit tx: Tx, _: Teller, id: Int) -> Text {
+  error.found(tx.one<Text>("select name from {active_members()} where id = {id} for no key update"))
 }
 
 // The roll, for code that runs before its person can sign in. package.stet says who may call this.
@@ -129,7 +157,10 @@ pub Divisions is row_ids.Table {
 // Anyone may see which divisions have been called.
 pub fn divisions() -> sql.Rows<Divisions> { Divisions.rows().read_only() }
 
-pub fn divisions_to_open(_: Clerk) -> sql.Writable<Divisions, sql.Everyone> { Divisions.rows() }
+pub fn divisions_to_open(edit tx: Tx, clerk: Clerk) -> sql.Writable<Divisions, sql.Everyone> {
+  hold_entry(edit tx, clerk.person)
+  Divisions.rows()
+}
 
 // Fails with 404 if there's no such division.
 pub fn require_division(edit tx: Tx, id: Int) {

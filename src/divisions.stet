@@ -54,10 +54,14 @@ type WindowSeconds = Int where 1 <= it <= seconds_in_a_week
 data NewDivision is Json { question: Question, window_seconds: WindowSeconds }
 
 fn open_division(clerk: Clerk, edit tx: Tx, new: NewDivision) -> Created<Summary> {
+  divisions = access.divisions_to_open(edit tx, clerk)
+
+  // That may have waited, so a window that began with the transaction would be short.
   window = Duration.from_seconds(new.window_seconds)
   id = row.required(tx.execute_one<Int>("""
-    insert into {access.divisions_to_open(clerk)} (question, opened_at, closes_at, opened_by)
-    values ({new.question}, now(), now() + {window}, {clerk.person.id}) returning id
+    insert into {divisions} (question, opened_at, closes_at, opened_by)
+    values ({new.question}, statement_timestamp(), statement_timestamp() + {window}, {clerk.person.id})
+    returning id
     """))
 
   Created(row.required(tx.find<Summary>(summaries(), id)))

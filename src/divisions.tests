@@ -1,6 +1,7 @@
 import keys { FakeKeys }
-import server/scenarios { anonymous, move_clock }
-import ./scenes { call_division, signed_in, try_open, with_server }
+import tasks
+import server/scenarios { anonymous, move_clock, wait }
+import ./scenes { call_division, run_sql_slowly, signed_in, try_open, with_server }
 
 with scenarios, Keys, KeyChecks = FakeKeys.with_keys([("DATABASE_URL", "".bytes)])
 
@@ -40,5 +41,21 @@ test "a clerk's retry doesn't open a second division, even if a reply is lost" {
     _ = simulate(only: [:lost_reply], () => try_open(clerk, "Q", 480))
     expect try_open(clerk, "Q", 480).status() == 201
     expect anonymous().get("/divisions").int_at("items.size") == 1
+  })
+}
+
+test "a window isn't cut short by the time that its clerk had to wait" {
+  with_server(() => {
+    clerk = signed_in("clerk")
+    (_, division) = tasks.all(
+      () => run_sql_slowly("select id from person for update"),
+      () => {
+        wait(100ms)
+        call_division(clerk)
+      },
+    )
+
+    move_clock(479s)
+    expect anonymous().get(division).text_at("state") == "open"
   })
 }

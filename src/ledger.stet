@@ -19,11 +19,17 @@ pub fn update(
   // to wait.
   claim before database_time(_) { access.lock_division(id: division_id) returned _ }
 
+  // The actor's entry is held, so they can't have lost their role during that wait.
+  claim before access.lock_division(_, _) {
+    any access.hold_entry(_, held) returned _ { held.id == actor.id }
+  }
+
   // The rules are given that time, and the actor who was passed in.
   claim before keep_rules(_, judged, judged_at, _) {
     judged.id == actor.id and last database_time returned time and judged_at == time
   }
 
+  access.hold_entry(edit tx, actor)
   access.lock_division(edit tx, division_id)
   now = database_time(edit tx)
 

@@ -1,5 +1,4 @@
 // The routes by which tellers record the members who pass through the lobbies.
-import error
 import json { Json }
 import sql { Row }
 import server/db { Page, Tx }
@@ -25,9 +24,9 @@ fn list_members(officer: Officer, edit tx: Tx, paging: owned.Wanted<1_000>) -> P
 
 // The teller has seen the member, so it doesn't matter whether their address is confirmed.
 fn record_vote(teller: Teller, edit tx: Tx, id: Int, member_id: Int, choice: Choice) {
-  member = error.found(tx.find<MemberName>(access.members(teller.officer), member_id))
+  name = access.hold_member(edit tx, teller, member_id)
   ledger.update(edit tx, id, teller.officer.person, (division, actor, now) => {
-    division.record_in_person(actor, member_id, member.name, choice.side, now)
+    division.record_in_person(actor, member_id, name, choice.side, now)
   })
 }
 

@@ -40,8 +40,9 @@ fn email_taken() -> error.Error {
 }
 
 fn add_person(clerk: Clerk, edit tx: Tx, new: NewPerson) -> Created<Person> {
+  roll = access.roll_to_change(edit tx, clerk)
   person = tx.execute_one<Person>("""
-    insert into {access.roll(clerk)} (name, email, role)
+    insert into {roll} (name, email, role)
     values ({new.name}, {new.email.lower_ascii()}, {new.role})
     on conflict (email) do nothing returning *
     """)
@@ -60,7 +61,7 @@ data Amendment { name: Name?, email: Email?, role: Role?, is_active: Bool? }
 Amendment is Json { null_is_none = false }
 
 fn amend_person(clerk: Clerk, edit tx: Tx, id: Int, amendment: Amendment) -> Person {
-  roll = access.roll(clerk)
+  roll = access.roll_to_change(edit tx, clerk)
   before = error.found(tx.find_for_update<Person>(roll, id))
   after = Person {
     ..copy before,
