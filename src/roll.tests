@@ -100,3 +100,13 @@ test "the last clerk who has joined can't be given another role" {
     expect clerk.patch("/people/1", `{"role":"member"}`).status() == 409
   })
 }
+
+test "one mailbox can't be enrolled twice, with its domain in another case or in punycode" {
+  with_server(() => {
+    clerk = signed_in("clerk")
+    expect try_enrol(clerk, "Ann", "ann@müller.example", :member).status() == 201
+    for email in ["ann@MÜLLER.example", "ann@xn--mller-kva.example"] {
+      expect is_refused(try_enrol(clerk, "Ann", email, :member), 409, "email_taken")
+    }
+  })
+}
