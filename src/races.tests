@@ -5,7 +5,7 @@ import server/scenarios { move_clock, wait }
 import ./ballots { Side }
 import ./scenes {
   call_division, email_of, enrol, is_refused, mailed_code, password_of, record, run_sql,
-  run_sql_slowly, seated, signed_in, sit, strike, try_join, try_login, try_publish, vote,
+  run_sql_slowly, seated, signed_in, sit, strike, try_enrol, try_join, try_login, try_publish, vote,
   with_server,
 }
 
@@ -238,5 +238,19 @@ test "once a teller or a member has been made inactive, a record that was queued
     )
 
     expect clerk.get(records).int_at("items.size") == seen
+  })
+}
+
+test "when two clerks enrol two spellings of an address at once, one of them is told" {
+  lead = each_lead()
+  with_server(() => {
+    (first, second) = (signed_in("clerk"), seated([("second", :clerk)])[0].client)
+    statuses = race(
+      lead,
+      () => try_enrol(first, "Ann", "ann@müller.example", :member).status(),
+      () => try_enrol(second, "Ann", "ann@MÜLLER.example", :member).status(),
+    )
+
+    expect statuses is (201, 409) | (409, 201)
   })
 }

@@ -1,5 +1,5 @@
 import keys { FakeKeys }
-import server/scenarios { anonymous, move_clock }
+import server/scenarios { Reply, TestClient, anonymous, kill, move_clock, start }
 import ./scenes {
   call_division, email_of, enrol, is_refused, joined, mailed_code, password_of, record, signed_in,
   try_enrol, try_join, try_publish, vote, with_server,
@@ -108,5 +108,44 @@ test "one mailbox can't be enrolled twice, with its domain in another case or in
     for email in ["ann@MÜLLER.example", "ann@xn--mller-kva.example"] {
       expect is_refused(try_enrol(clerk, "Ann", email, :member), 409, "email_taken")
     }
+  })
+}
+
+// Every way to write one address.
+fn spellings() -> List<Text> {
+  names: List<Text> = ["émile", "Émile", "ÉMILE", "e\u{301}mile"]
+  hosts: List<Text> = ["müller", "MÜLLER", "mu\u{308}ller", "xn--mller-kva", "XN--MLLER-KVA"]
+  names.flat_map(name => hosts.map(host => "{name}@{host}.example"))
+}
+
+fn try_readdress(clerk: TestClient, id: Int, email: Str) -> Reply {
+  clerk.patch("/people/{id}", json.object().put("email", email).finish())
+}
+
+test "however an address is spelled, only one entry can have it" {
+  first = each(spellings())
+  with_server(() => {
+    clerk = signed_in("clerk")
+    (owner, other) = (try_enrol(clerk, "Émile", first, :member).int_at("id"), enrol(clerk, "bo"))
+    for email in spellings() {
+      expect is_refused(try_enrol(clerk, "Émile", email, :member), 409, "email_taken")
+      expect is_refused(try_readdress(clerk, other, email), 409, "email_taken")
+    }
+
+    // Its own entry can be respelled, and an accent makes another address.
+    expect try_readdress(clerk, owner, "Émile@xn--mller-kva.example").status() == 200
+    expect try_readdress(clerk, other, "emile@müller.example").status() == 200
+    expect try_enrol(clerk, "Émile", "émile@muller.example", :member).status() == 201
+  })
+}
+
+test "a clerk from the settings isn't added with an address that's on the roll" {
+  with_server(() => {
+    _ = try_enrol(signed_in("clerk"), "Ann", "ann@müller.example", :member)
+    email = each("ann@müller.example", "ann@xn--mller-kva.example", "bo@müller.example")
+    kill()
+    start(["CLERK_EMAIL={email}"])
+    expect signed_in("clerk").get("/people").int_at("items.size")
+      == if email.starts_with("bo") { 3 } else { 2 }
   })
 }
