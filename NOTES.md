@@ -43,8 +43,10 @@
   leave or change role before the result is published.
 - Each side's names are in alphabetical order, ignoring case and accents. Two members may have the
   same name, and their ids tell them apart.
-- An entry on the roll is never deleted, and no two have the same address. Someone who is inactive
-  can't join, be recorded or use any role, and has the same id if they're made active again.
+- An entry on the roll is never deleted. Someone who is inactive can't join, be recorded or use any
+  role, and has the same id if they're made active again.
+- An address is refused if it's on the roll already, even in another case, with its accents encoded
+  another way, or with its domain in punycode. An alias such as ann+1@ is another address.
 - A code is mailed only to someone who is active on the roll and has yet to join, but everyone who
   asks gets the same reply. It lasts an hour, and an address gets five an hour.
 - A clerk can correct an address only until its owner has joined. Clerks are trusted to enter the

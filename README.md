@@ -117,9 +117,10 @@ drop a rule. The rules on votes look only at changes, and not at rows that were 
 
 - **Routes:** signing in, confirming an address, which roles each route is for, and reading the saved
   list back as JSON or a sheet. Generated divisions are compared with a plain model.
+- **Addresses:** no two entries on the roll get different spellings of one address.
 - **Privacy:** before publication, no reply shows a remote vote to anyone but its member and the
   clerks, or a record to other members or strangers. None tells a stranger who is on the roll.
-- **Races:** nine scenes, in src/races.tests, each run in over 200 timings by `--thorough`.
+- **Races:** ten scenes, in src/races.tests, each run in over 200 timings by `--thorough`.
 - **Dismissal:** each route that writes refuses a caller who is just then being made inactive, or
   given another role. A record that's queued can't appear once its teller or member is inactive.
 - **Faults:** a vote, a record and a publication each meet every single fault that the simulator

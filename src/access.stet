@@ -115,7 +115,8 @@ pub People is row_ids.Table {
 
 pub fn roll(_: Clerk) -> sql.Rows<People> { People.rows().read_only() }
 
-// Clerks take turns at the roll. Otherwise two who amended each other would deadlock.
+// Clerks take turns at the roll, so what one has checked stays true, and two who amend each other
+// don't deadlock.
 pub fn roll_to_change(edit tx: Tx, clerk: Clerk) -> sql.Writable<People, sql.Everyone> {
   _ = tx.all<Int>(
     "select id from {People.rows()} where role = {Role.clerk} order by id for no key update"

@@ -15,6 +15,7 @@ import server/password_reset
 import server/verbs { Verbs }
 import ./access { People, Role }
 import ./account_mail { Mailer }
+import ./roll
 
 // A whole chamber may join within an hour, from the one address of its building.
 const max_hourly_per_ip = 5_000
@@ -52,6 +53,7 @@ pub fn sign_in(request: http.SignInRequest) -> auth.SignIn<Text> {
 // Somebody has to enrol the others, so the first clerk comes from the settings.
 pub fn add_first_clerk() {
   members.add_admin_from_env_with("CLERK_EMAIL", "CLERK_PASSWORD", accounts, 1, (tx, clerk) => {
+    roll.require_free_address(edit tx, access.roll_for_accounts().read_only(), clerk.name)
     tx.must_change("""
       insert into {access.roll_for_accounts()} (name, email, role, account_id)
       values ('Clerk', {clerk.name.lower_ascii()}, {Role.clerk}, {clerk.id})

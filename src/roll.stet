@@ -3,10 +3,12 @@ import error
 import json { Json }
 import smtp
 import sql { Row }
+import unicode
 import server/account
 import server/db { Page, Tx }
 import server/http { Created }
 import server/owned
+import server/row
 import server/row_ids { Id }
 import server/verbs { Verbs }
 import ./access { Clerk, People, Role }
@@ -35,20 +37,35 @@ data Person is Json, Row {
 
 data NewPerson is Json { name: Name, email: Email, role: Role }
 
-fn email_taken() -> error.Error {
-  error.conflict("That address is already on the roll.", code: "email_taken")
+// Fails if one of `entries` has this address, in any spelling. The table's unique index only finds
+// the same spelling.
+pub fn require_free_address(edit tx: Tx, entries: sql.Rows<People>, email: Str) {
+  wanted = mailbox(email)
+  if tx.all<Text>("select email from {entries}").any(other => mailbox(other) == wanted) {
+    fail error.conflict("That address is already on the roll.", code: "email_taken")
+  }
+}
+
+// A key for comparing addresses. It ignores case, how an accent is encoded, and whether the domain
+// is in punycode.
+fn mailbox(email: Str) -> Text {
+  (name, domain) = email.cut_last('@')
+  unicode.fold_simple(unicode.nfc("{name}@{in_punycode(domain else "")}"))
+}
+
+// smtp only converts the domain of an address whose name is ASCII, so this makes one up.
+fn in_punycode(domain: Str) -> Text {
+  address = smtp.Address.parse_international("x@{domain}") else return domain
+  address.with_ascii_domain().as_str().trim_prefix("x@")
 }
 
 fn add_person(clerk: Clerk, edit tx: Tx, new: NewPerson) -> Created<Person> {
   roll = access.roll_to_change(edit tx, clerk)
-  person = tx.execute_one<Person>("""
+  require_free_address(edit tx, roll.read_only(), new.email)
+  Created(row.required(tx.execute_one<Person>("""
     insert into {roll} (name, email, role)
-    values ({new.name}, {new.email.lower_ascii()}, {new.role})
-    on conflict (email) do nothing returning *
-    """)
-    else fail email_taken()
-
-  Created(person)
+    values ({new.name}, {new.email.lower_ascii()}, {new.role}) returning *
+    """)))
 }
 
 fn list_people(clerk: Clerk, edit tx: Tx, paging: owned.Wanted<1_000>) -> Page<Person> {
@@ -76,9 +93,7 @@ fn amend_person(clerk: Clerk, edit tx: Tx, id: Int, amendment: Amendment) -> Per
       fail error.conflict("They have already joined with their address.", code: "already_joined")
     }
 
-    if tx.one<Int>("select id from {roll} where email = {after.email}") is not none {
-      fail email_taken()
-    }
+    require_free_address(edit tx, roll.where("id <> {id}").read_only(), after.email)
   }
 
   tx.save(roll, before, after)

@@ -139,6 +139,15 @@ test "however an address is spelled, only one entry can have it" {
   })
 }
 
+test "addresses that only look alike are different people's" {
+  with_server(() => {
+    clerk = signed_in("clerk")
+    for email in ["strauß@a.example", "strauss@a.example", "b@weiß.example", "b@weiss.example"] {
+      expect try_enrol(clerk, "Strauss", email, :member).status() == 201
+    }
+  })
+}
+
 test "a clerk from the settings isn't added with an address that's on the roll" {
   with_server(() => {
     _ = try_enrol(signed_in("clerk"), "Ann", "ann@müller.example", :member)
