@@ -88,6 +88,7 @@ These hold too (src/ballots.stet, src/access.stet and src/main.stet):
 - Until the result is published, those rules never refuse a confirmed member's vote in the window, a
   teller's first record of someone else or its striking out, or a clerk's publication after the close.
 - A route that's for a member, a teller or a clerk admits only a caller whose entry has that role.
+  The rules are given the id, name, role and confirmation that were read from that entry.
 - Joining marks an entry as confirmed only after a mailed code has been accepted.
 - Apart from the library's own writes, such as sessions, only the six functions that src/main.stet
   lists write to the database. The compiler checks that.

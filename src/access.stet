@@ -37,6 +37,15 @@ pub check Actor {
 data Entry is Row { id: Int, name: Text, role: Role, is_confirmed: Bool }
 
 fn identify(edit tx: Tx, by: SignedIn<Text>, allowed: [Role]) -> Actor {
+  // The actor is who their entry says, and is confirmed only if it is.
+  claim if succeeds {
+    last Tx.one<Entry> returned some(found)
+      and result.id == found.id
+      and result.name == found.name
+      and result.role == found.role
+      and result.is_confirmed == found.is_confirmed
+  }
+
   entry = tx.one<Entry>("""
     select id, name, role, confirmed_at is not null as is_confirmed
     from {People.rows()} where account_id = {by.id} and is_active
@@ -51,6 +60,8 @@ fn identify(edit tx: Tx, by: SignedIn<Text>, allowed: [Role]) -> Actor {
 // their entry again before they change anything, and keeps it as it is until the commit. The lock
 // is exclusive, since a stream of shared ones could keep that clerk waiting for ever.
 pub fn hold_entry(edit tx: Tx, actor: Actor) {
+  claim if succeeds { last Tx.one<Role> returned some(held) and held == actor.role }
+
   role = tx.one<Role>(
     "select role from {People.rows()} where id = {actor.id} and is_active for no key update"
   ) else fail not_on_roll()

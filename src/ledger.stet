@@ -15,19 +15,22 @@ pub fn update(
   actor: Actor,
   change: pure fn(edit Ballots, Actor, Moment) fails Refusal,
 ) {
-  // The time is read once the lock is held, so a vote can't be judged by the time at which it began
-  // to wait.
-  claim before database_time(_) { access.lock_division(id: division_id) returned _ }
-
-  // The actor's entry is held, so they can't have lost their role during that wait.
+  // The actor's entry is held, so they can't have lost their role while they wait for the division.
   claim before access.lock_division(_, _) {
     any access.hold_entry(_, held) returned _ { held.id == actor.id }
   }
+
+  // The time is read once the lock is held, so a vote can't be judged by the time at which it began
+  // to wait.
+  claim before database_time(_) { access.lock_division(id: division_id) returned _ }
 
   // The rules are given that time, and the actor who was passed in.
   claim before keep_rules(_, judged, judged_at, _) {
     judged.id == actor.id and last database_time returned time and judged_at == time
   }
+
+  // There's one save, so no second one can go round the rules.
+  claim db_group.update.calls.size <= 1
 
   access.hold_entry(edit tx, actor)
   access.lock_division(edit tx, division_id)
@@ -35,6 +38,12 @@ pub fn update(
 
   key = db_group.key(["{division_id}"])
   _ = db_group.update(edit tx, key, Ballots {}, tables, adds_up, ballots => {
+    // The rules see the votes as they were loaded, and what they leave is what's saved.
+    claim before keep_rules(given, _, _, _) { given == old ballots }
+    claim if succeeds {
+      any keep_rules(left, _, _, _) returned _ { left == ballots }
+    }
+
     keep_rules(edit ballots, actor, now, change) catch refusal { fail explain(refusal) }
   })
 }
