@@ -14,6 +14,22 @@
   For now they're refused with `own_record`, and another teller has to do it.
 - **Does a result say whether the question was carried?** The spec gives no quorum, majority or
   casting vote. For now a result is the three totals and the list, and the chair declares the rest.
+- **May tellers record someone who has stopped being a member since the division opened?** For now
+  they can't, even after striking out a wrong record, so that person's remote vote counts unless a
+  clerk restores them first. The alternative is to fix each division's members as it opens.
+- **Should one clerk be able to change a member's address?** For now they can until the member has
+  joined, so a clerk could join and vote in that member's name. Once anyone has joined, nobody can
+  change the address. The alternatives are a second clerk's approval, and a way to confirm anew.
+- **Should the first clerk be able to vote remotely, if they become a member?** For now they can't,
+  since their address comes from a setting, and no route confirms it.
+- **Must an address be typed as it is on the roll?** For now it must when joining, apart from the
+  case of A to Z. So ÖZ@ is mailed no code if öz@ is typed, until a clerk respells the entry. The
+  alternative is to accept any spelling, and mail the roll's.
+- **Is the order of the names part of the published result?** For now they're sorted at each
+  download, so a new order would change old lists. That's why Ø and Ł still come after Z. The
+  alternative is to save the order at publication.
+- **Does anything but this service write to the database?** For now whatever does is trusted, within
+  the limits in README.md. The alternative is a database role that only the service has.
 
 ## Rules that must always hold
 1. Nobody is on a division list twice, and nobody who voted is left off it.
@@ -41,8 +57,8 @@
 - Recording a member again on the same side changes nothing.
 - A vote keeps the name that its member had when it was cast or recorded. It still counts if they
   leave or change role before the result is published.
-- Each side's names are in alphabetical order, ignoring case and accents. Two members may have the
-  same name, and their ids tell them apart.
+- Each side's names are in alphabetical order, ignoring case and accents such as those of é and ö.
+  Two members may have the same name, and their ids tell them apart.
 - An entry on the roll is never deleted. Someone who is inactive can't join, be recorded or use any
   role, and has the same id if they're made active again.
 - An address is refused if it's on the roll already, even in another case, with its accents encoded
@@ -52,7 +68,7 @@
 - A clerk can correct an address only until its owner has joined. Clerks are trusted to enter the
   right address, and to enter each person once.
 - The last active clerk who has joined can't be made inactive, or given another role.
-- The first clerk is named "Clerk" until that's amended. Their address comes from a setting and
-  isn't confirmed, so that account can never vote remotely.
+- The first clerk is named "Clerk" until that's amended. A clerk from the settings isn't added if
+  their address is on the roll already.
 - A name has up to 200 characters, a question up to 10,000, and a window lasts from a second to a
   week.

@@ -94,10 +94,11 @@ These hold too (src/ballots.stet, src/access.stet and src/main.stet):
   lists write to the database. The compiler checks that.
 
 **Where the proofs stop.** They don't see what a SQL statement does. So they take as given the entry
-that's read for the caller, the database's time, and that a division is locked, loaded and saved as
-asked. They don't show that a route passes on the member, name and side that were meant, that a code
-is for the address that's being confirmed, or anything about a reply. The proof about joining also
-trusts the accounts library to work as its authors say.
+that's read for the caller, the database's time, that a lock is really taken, and that the division
+that's loaded and saved is the one that was locked. They don't show that a route passes on the
+member, name and side that were meant, that a code is for the address that's being confirmed, or
+anything about a reply. The proof about joining also trusts the accounts library to work as its
+authors say.
 
 ## What the database checks
 
@@ -111,8 +112,9 @@ It checks these at each commit, even another program's or one that's typed by ha
   the close. None is deleted or moved, and no teller's record is overwritten.
 
 The database doesn't know who is calling. So someone who can write to it can still add or delete a
-record before publication, or cast a confirmed member's vote in the window, and the tables' owner can
-drop a rule. The rules on votes look only at changes, and not at rows that were there before them.
+record before publication, or cast a confirmed member's vote in the window. By holding a transaction
+open from then, they can cast it at any time until publication. The tables' owner can drop a rule.
+The rules on votes look only at changes, and not at rows that were there before them.
 
 ## What's only tested
 
@@ -129,4 +131,4 @@ drop a rule. The rules on votes look only at changes, and not at rows that were 
 - **The lock and the clock:** test/full_chamber.py holds a vote at the lock until after the close.
 - **Size:** test/full_chamber.py takes 650 members through a division on two copies of the server.
   Votes take turns, and each loads the whole division. On four cores, 650 members voting at once
-  take about 5 seconds, and 3,000 about a minute.
+  take about 6 seconds, and 3,000 about 75, with a third of them being recorded too.
