@@ -1,8 +1,8 @@
 import keys { FakeKeys }
-import server/scenarios { Reply, TestClient, anonymous, kill, move_clock, start }
+import server/scenarios { anonymous, kill, move_clock, start }
 import ./scenes {
   call_division, email_of, enrol, is_refused, joined, mailed_code, password_of, record, signed_in,
-  try_enrol, try_join, try_publish, vote, with_server,
+  try_enrol, try_join, try_publish, try_readdress, vote, with_server,
 }
 
 with scenarios, Keys, KeyChecks = FakeKeys.with_keys([("DATABASE_URL", "".bytes)])
@@ -116,10 +116,6 @@ fn spellings() -> List<Text> {
   names: List<Text> = ["émile", "Émile", "ÉMILE", "e\u{301}mile"]
   hosts: List<Text> = ["müller", "MÜLLER", "mu\u{308}ller", "xn--mller-kva", "XN--MLLER-KVA"]
   names.flat_map(name => hosts.map(host => "{name}@{host}.example"))
-}
-
-fn try_readdress(clerk: TestClient, id: Int, email: Str) -> Reply {
-  clerk.patch("/people/{id}", json.object().put("email", email).finish())
 }
 
 test "however an address is spelled, only one entry can have it" {

@@ -50,6 +50,10 @@ pub fn enrol(clerk: TestClient, name: Str, role: Role = :member) -> Int {
   try_enrol(clerk, name, email_of(name), role).int_at("id")
 }
 
+pub fn try_readdress(clerk: TestClient, id: Int, email: Str) -> Reply {
+  clerk.patch("/people/{id}", json.object().put("email", email).finish())
+}
+
 pub fn ask_for_code(email: Str, path: Str = "/join/code") -> Reply {
   anonymous().post(path, json.object().put("email", email).finish())
 }
@@ -66,6 +70,10 @@ pub fn mailed_code(email: Str, path: Str = "/join/code") -> Text {
 pub fn try_join(email: Str, code: Str, password: Str) -> Reply {
   form = json.object().put("email", email).put("code", code).put("password", password)
   anonymous().post("/join", form.finish())
+}
+
+pub fn try_reset(code: Str, password: Str) -> Reply {
+  anonymous().post("/password", json.object().put("code", code).put("password", password).finish())
 }
 
 // Confirms the address of someone who has been enrolled, and returns them signed in.

@@ -1,0 +1,84 @@
+// Changing the address of someone who has joined.
+import keys { FakeKeys }
+import server/scenarios {
+  TestClient, anonymous, as_user, becomes_true, checkpoint, kill, move_clock, start,
+}
+import ./scenes {
+  call_division, confirmed, email_of, enrol, joined, mailed_code, password_of, signed_in, try_enrol,
+  try_join, try_login, try_publish, try_readdress, try_reset, vote, with_server,
+}
+
+with scenarios, Keys, KeyChecks = FakeKeys.with_keys([("DATABASE_URL", "".bytes)])
+
+// Waits for the notice, so that it can't be mistaken for a later mail.
+fn readdress(clerk: TestClient, id: Int, old_email: Str, new_email: Str) {
+  since = checkpoint()
+  entry = try_readdress(clerk, id, new_email)
+  expect entry.status() == 200 and entry.int_at("id") == id and entry.text_at("email") == new_email
+  expect not entry.contains("confirmed_at")
+  expect becomes_true(20s, () => since.outgoing_calls("MAIL {old_email}").size == 1)
+}
+
+test "a wrong address is put right after its owner has voted, and the member is listed once" {
+  with_server(() => {
+    (clerk, wrong, password) = (signed_in("clerk"), "bea@elsewhere.example", password_of("other"))
+    id = try_enrol(clerk, "Bea Brown", wrong, :member).int_at("id")
+    other = as_user("other").with_login(try_join(wrong, mailed_code(wrong), password))
+    division = call_division(clerk)
+    expect vote(other, division, :aye).status() == 200
+    reset_code = mailed_code(wrong, "/password/code")
+
+    since = checkpoint()
+    readdress(clerk, id, wrong, email_of("bea"))
+    expect since.was_logged(
+      "clerk 1 changed the address of entry {id} from \"{wrong}\" to \"bea@chamber.example\""
+    )
+    expect vote(other, division, :abstain).status() == 401
+    expect other.get("{division}/vote").status() == 401
+    for email in [wrong, email_of("bea")] { expect try_login(email, password).status() == 401 }
+    expect try_reset(reset_code, "another password").status() == 403
+
+    expect vote(confirmed("bea"), division, :no).status() == 200
+    expect vote(other, division, :aye).status() == 401
+    move_clock(8m)
+    expect try_publish(clerk, division).body == `{"ayes":0,"noes":1,"abstentions":0}`
+    expect anonymous().get("{division}/result").int_at("noes.members.0.member_id") == id
+  })
+}
+
+test "a vote stands when its member's address changes, and stays with the entry" {
+  with_server(() => {
+    clerk = signed_in("clerk")
+    (cy, division) = (joined(clerk, "cy"), call_division(clerk))
+    _ = vote(cy.client, division, :aye)
+    readdress(clerk, cy.id, email_of("cy"), email_of("cyril"))
+    move_clock(8m)
+    expect try_publish(clerk, division).body == `{"ayes":1,"noes":0,"abstentions":0}`
+    expect anonymous().get("{division}/result").json_at("ayes.members")
+      == `[{"member_id":2,"name":"cy","manner":"remotely"}]`
+
+    id = try_enrol(clerk, "Di", email_of("cy"), :member).int_at("id")
+    di = try_join(email_of("cy"), mailed_code(email_of("cy")), password_of("di"))
+    expect di.int_at("id") == id and id != cy.id
+    expect as_user("di").with_login(di).get("{division}/vote").body
+      == `{"remote":null,"in_person":null}`
+  })
+}
+
+test "the first clerk can vote by a new address, and the settings don't bring back the old one" {
+  with_server(() => {
+    first = signed_in("clerk")
+    _ = enrol(first, "second", :clerk)
+    expect try_readdress(first, 1, email_of("flo")).status() == 409
+    expect first.get("/people").text_at("items.0.email") == email_of("clerk")
+
+    second = confirmed("second")
+    readdress(second, 1, email_of("clerk"), email_of("flo"))
+    expect second.patch("/people/1", `{"role":"member"}`).status() == 200
+    kill()
+    start([])
+    expect try_login(email_of("clerk"), password_of("clerk")).status() == 401
+    expect second.get("/people").int_at("items.size") == 2
+    expect vote(confirmed("flo"), call_division(second), :aye).status() == 200
+  })
+}
