@@ -3,8 +3,8 @@ import tasks
 import server/scenarios { anonymous, served_routes, wait }
 import server/two_worlds
 import ./scenes {
-  ask_for_code, call_division, email_of, is_refused, joined, record, run_sql_slowly, seated,
-  signed_in, sit, try_enrol, try_join, try_login, vote, with_server,
+  ask_for_code, call_division, email_of, is_refused, joined, record, run_sql, run_sql_slowly,
+  seated, signed_in, sit, try_enrol, try_join, try_login, try_readdress, vote, with_server,
 }
 
 with scenarios, Keys, KeyChecks = FakeKeys.with_keys([("DATABASE_URL", "".bytes)])
@@ -102,6 +102,38 @@ test "no route makes a change for a caller who is losing the right to it" {
         expect is_refused(reply, 403, if stays_active { "wrong_role" } else { "not_on_roll" })
       },
     )
+  })
+}
+
+// The entry has the same id and role throughout, and is confirmed both before and after.
+test "no route makes a change for a caller whose entry is passing to another account" {
+  route = each(private_routes.filter(route => route.method != "GET"))
+  role = each(route.roles)
+  with_server(() => {
+    caller = seated([("ann", :member), ("caller", role)])[1]
+    _ = call_division(signed_in("clerk"))
+    path = route.pattern.replace(":id", "1").replace(":member_id", "2")
+    run_sql("insert into st_member (id, name, login_name, stamp) values ('heir', 'h', 'h', '')")
+    _ = tasks.all(
+      () => run_sql_slowly("update person set account_id = 'heir' where id = {caller.id}"),
+      () => {
+        wait(1s)
+        expect is_refused(caller.client.call(route.method, path, route.body), 403, "not_on_roll")
+      },
+    )
+  })
+}
+
+test "no route serves a sign-in whose address has been changed" {
+  role = each(Role.all)
+  with_server(() => {
+    (caller, clerk) = (seated([("ann", :member), ("caller", role)])[1], signed_in("clerk"))
+    _ = call_division(clerk)
+    expect try_readdress(clerk, caller.id, email_of("heir")).status() == 200
+    for route in private_routes {
+      path = route.pattern.replace(":id", "1").replace(":member_id", "2")
+      expect caller.client.call(route.method, path, route.body).status() == 401
+    }
   })
 }
 

@@ -209,5 +209,12 @@ pub Migrations is db.Schema {
     db_rules.on_update("changed_vote_is_in_order", "remote_vote", remote_vote_is_in_order),
     db_rules.drop("remote_vote_is_allowed"),
     db_rules.drop("changed_vote_is_allowed"),
+
+    // A confirmation and an account belong to the address that they were made for.
+    db_rules.on_update(
+      "new_address_is_unclaimed",
+      "person",
+      "new.email = old.email or (new.confirmed_at is null and new.account_id is null)",
+    ),
   ]
 }

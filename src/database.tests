@@ -123,6 +123,19 @@ test "the database refuses a remote vote that's cast or changed after the close,
   })
 }
 
+test "the database refuses a new address that keeps the old one's confirmation or account" {
+  with_server(() => {
+    ann = joined(signed_in("clerk"), "ann").id
+    cleared: List<Sql> = ["confirmed_at = null", "account_id = null"]
+    for column in cleared {
+      expect_to_break(
+        "new_address_is_unclaimed",
+        "update person set email = 'bo@chamber.example', {column} where id = {ann}",
+      )
+    }
+  })
+}
+
 // Publishes division 1 with these rows as its list, and totals that match them.
 fn publish_by_hand(list: Sql, published_at: Sql = "now()") {
   run_sql("""

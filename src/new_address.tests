@@ -1,11 +1,14 @@
 // Changing the address of someone who has joined.
 import keys { FakeKeys }
 import server/scenarios {
-  TestClient, anonymous, as_user, becomes_true, checkpoint, kill, move_clock, start,
+  TestClient, anonymous, as_user, becomes_true, checkpoint, consistently, kill, move_clock,
+  set_peer, start, wait,
 }
+import ./access { Role }
 import ./scenes {
-  call_division, confirmed, email_of, enrol, joined, mailed_code, password_of, signed_in, try_enrol,
-  try_join, try_login, try_publish, try_readdress, try_reset, vote, with_server,
+  call_division, confirmed, email_of, enrol, is_refused, joined, mailed_code, password_of,
+  signed_in, try_enrol, try_join, try_login, try_publish, try_readdress, try_reset, vote,
+  with_server,
 }
 
 with scenarios, Keys, KeyChecks = FakeKeys.with_keys([("DATABASE_URL", "".bytes)])
@@ -80,5 +83,91 @@ test "the first clerk can vote by a new address, and the settings don't bring ba
     expect try_login(email_of("clerk"), password_of("clerk")).status() == 401
     expect second.get("/people").int_at("items.size") == 2
     expect vote(confirmed("flo"), call_division(second), :aye).status() == 200
+  })
+}
+
+test "the old sessions, password and codes stay ended when the address comes back to the roll" {
+  (role, is_same_entry) = (each(Role.all), each(true, false))
+  with_server(() => {
+    (clerk, email, password) = (signed_in("clerk"), email_of("ann"), password_of("ann"))
+    id = enrol(clerk, "ann", role)
+    (used_code, spare_code) = (mailed_code(email), mailed_code(email))
+    joining = try_join(email, used_code, password)
+    sessions = [joining, try_login(email, password)].map(login => as_user("ann").with_login(login))
+    reset_code = mailed_code(email, "/password/code")
+
+    readdress(clerk, id, email, email_of("bo"))
+    back = if is_same_entry {
+      try_readdress(clerk, id, email)
+    } else {
+      try_enrol(clerk, "Another", email, role)
+    }
+
+    for code in [used_code, spare_code] {
+      expect is_refused(try_join(email, code, password), 403, "bad_code")
+    }
+
+    expect try_join(email, mailed_code(email), "a new password").int_at("id") == back.int_at("id")
+    expect is_refused(try_reset(reset_code, password), 403, "bad_code")
+    expect try_login(email, password).status() == 401
+    for session in sessions { expect session.get("/members").status() == 401 }
+  })
+}
+
+test "a code that went to an entry's earlier address is no use when that comes back to the roll" {
+  is_same_entry = each(true, false)
+  with_server(() => {
+    (clerk, email) = (signed_in("clerk"), email_of("typo"))
+    id = enrol(clerk, "typo")
+    code = mailed_code(email)
+    _ = try_readdress(clerk, id, email_of("ann"))
+    _ = confirmed("ann")
+    readdress(clerk, id, email_of("ann"), if is_same_entry { email } else { email_of("bo") })
+    if not is_same_entry { _ = enrol(clerk, "typo") }
+    expect is_refused(try_join(email, code, password_of("typo")), 403, "bad_code")
+  })
+}
+
+test "a clerk can change their own address while another has joined, and is signed out" {
+  with_server(() => {
+    first = signed_in("clerk")
+    _ = joined(first, "second", :clerk)
+    readdress(first.with_header("idempotency-key", "once"), 1, email_of("clerk"), email_of("flo"))
+    expect first.get("/people").status() == 401
+    expect confirmed("flo").get("/people").status() == 200
+  })
+}
+
+test "a change that's refused, or only a respelling, signs nobody out and mails no notice" {
+  with_server(() => {
+    (clerk, email) = (signed_in("clerk"), "mu@müller.example")
+    id = try_enrol(clerk, "Mu", email, :member).int_at("id")
+    mu = as_user("mu").with_login(try_join(email, mailed_code(email), password_of("mu")))
+    (entry, since) = (clerk.get("/people").json_at("items.1"), checkpoint())
+    for spelling in [email, "MU@müller.example", "mu@MÜLLER.example", "mu@xn--mller-kva.example"] {
+      expect try_readdress(clerk, id, spelling).body == entry
+    }
+
+    expect is_refused(try_readdress(clerk, id, email_of("clerk")), 409, "email_taken")
+    expect try_readdress(clerk, 1, email_of("flo")).status() == 409
+    expect vote(mu, call_division(clerk), :aye).status() == 200
+    expect consistently(5s, () => since.outgoing_calls("MAIL").is_empty())
+    expect not since.was_logged("changed the address")
+  })
+}
+
+test "the notice outlasts a relay that's down and a restart, and doesn't give the new address" {
+  with_server(() => {
+    clerk = signed_in("clerk")
+    ann = joined(clerk, "ann").id
+    set_peer("smtp", :down)
+    expect try_readdress(clerk, ann, email_of("heir")).status() == 200
+    wait(5s)
+    kill()
+    set_peer("smtp", :ok)
+    since = checkpoint()
+    start([])
+    expect becomes_true(1m, () => since.outgoing_calls("MAIL {email_of("ann")}").size == 1)
+    expect not since.outgoing_calls("MAIL").any(mail => mail.contains("heir"))
   })
 }

@@ -5,8 +5,8 @@ import server/scenarios { move_clock, wait }
 import ./ballots { Side }
 import ./scenes {
   call_division, email_of, enrol, is_refused, mailed_code, password_of, record, run_sql,
-  run_sql_slowly, seated, signed_in, sit, strike, try_enrol, try_join, try_login, try_publish, vote,
-  with_server,
+  run_sql_slowly, seated, signed_in, sit, strike, try_enrol, try_join, try_login, try_publish,
+  try_readdress, vote, with_server,
 }
 
 with scenarios, Keys, KeyChecks = FakeKeys.with_keys([("DATABASE_URL", "".bytes)])
@@ -252,5 +252,39 @@ test "when two clerks enrol two spellings of an address at once, one of them is 
     )
 
     expect statuses is (201, 409) | (409, 201)
+  })
+}
+
+test "once an address has been changed, a vote by its old sign-in doesn't appear" {
+  lead = each_lead()
+  with_server(() => {
+    chamber = sit()
+    (ann, votes) = (chamber.members[0], "{chamber.division}/remote-votes")
+    (voted, seen) = race(
+      lead,
+      () => vote(ann.client, chamber.division, :aye).status(),
+      () => {
+        expect try_readdress(chamber.clerk, ann.id, email_of("heir")).status() == 200
+        chamber.clerk.get(votes).int_at("items.size")
+      },
+    )
+
+    expect chamber.clerk.get(votes).int_at("items.size") == seen
+    if voted == 200 { expect seen == 1 } else { expect voted is 401 | 403 and seen == 0 }
+  })
+}
+
+test "a clerk can still sign in, even if the last two change each other's address at once" {
+  lead = each_lead()
+  with_server(() => {
+    (first, second) = (signed_in("clerk"), seated([("second", :clerk)])[0])
+    (by_first, by_second) = race(
+      lead,
+      () => try_readdress(first, second.id, email_of("ann")).status(),
+      () => try_readdress(second.client, 1, email_of("bo")).status(),
+    )
+
+    expect (by_first == 200) != (by_second == 200)
+    expect [first, second.client].count(clerk => clerk.get("/people").status() == 200) == 1
   })
 }
