@@ -17,11 +17,6 @@
 - **May tellers record someone who has stopped being a member since the division opened?** For now
   they can't, even after striking out a wrong record, so that person's remote vote counts unless a
   clerk restores them first. The alternative is to fix each division's members as it opens.
-- **Should one clerk be able to change a member's address?** For now they can until the member has
-  joined, so a clerk could join and vote in that member's name. Once anyone has joined, nobody can
-  change the address. The alternatives are a second clerk's approval, and a way to confirm anew.
-- **Should the first clerk be able to vote remotely, if they become a member?** For now they can't,
-  since their address comes from a setting, and no route confirms it.
 - **Must an address be typed as it is on the roll?** For now it must when joining, apart from the
   case of A to Z. So ÖZ@ is mailed no code if öz@ is typed, until a clerk respells the entry. The
   alternative is to accept any spelling, and mail the roll's.
@@ -36,12 +31,13 @@
 2. Each side's total is the number of names listed under it.
 3. A member whom the tellers recorded counts with that vote, whatever they cast remotely, and
    whenever they cast it. Only a teller makes or strikes out a record, and never their own.
-4. No remote vote is accepted from a member whose address isn't confirmed, and nobody casts or
+4. A remote vote is accepted only if its member's present address is confirmed, and nobody casts or
    changes a remote vote for someone else.
 5. No remote vote is accepted after the window has closed, and no result is published before then.
 6. Only a clerk publishes. A published result never changes, and nor do the votes behind it.
 7. Once a clerk has been told that someone is inactive, or has another role, nothing more is changed
    by their old role, and they aren't recorded by it. The clerk waits for a change that's under way.
+8. Once a clerk has been told that an address has changed, its old sign-in can do nothing more.
 
 ## Other rules
 - Several divisions may be open at once. A division's question and window can't be changed, and it
@@ -65,10 +61,18 @@
   another way, or with its domain in punycode. An alias such as ann+1@ is another address.
 - A code is mailed only to someone who is active on the roll and has yet to join, but everyone who
   asks gets the same reply. It lasts an hour, and an address gets five an hour.
-- A clerk can correct an address only until its owner has joined. Clerks are trusted to enter the
-  right address, and to enter each person once.
-- The last active clerk who has joined can't be made inactive, or given another role.
+- Any one clerk may change any address, even their own or the first clerk's, and the log gives the
+  clerk, the entry and both addresses. Clerks are trusted to enter the right address, and to enter
+  each person once.
+- An entry whose address changes keeps its id and its votes, and is unconfirmed until the new
+  address's owner joins. The old address is free for another entry, and its sessions, password and
+  codes never work again.
+- If the old address had joined, it's mailed a notice, which doesn't give the new one.
+- For someone who has joined, another spelling of their address changes nothing. Anyone else's entry
+  is respelled, and they have to ask for a new code.
+- The last active clerk who has joined can't be made inactive, or given another role or address.
 - The first clerk is named "Clerk" until that's amended. A clerk from the settings isn't added if
-  their address is on the roll already.
+  their address is on the roll already, or was theirs before a change. They vote remotely only by a
+  new address, since no route confirms the one from the settings.
 - A name has up to 200 characters, a question up to 10,000, and a window lasts from a second to a
   week.

@@ -50,7 +50,7 @@ Bodies are JSON. A `side` is `aye`, `no` or `abstain`, and a `role` is `member`,
 | `POST /login`, `POST /logout` | anyone | Returns a `token` for `email` and `password`, or ends the caller's |
 | `POST /password/code`, `POST /password` | anyone | Mails a code to `email`, or sets a new `password` by that `code` |
 | `POST /people`, `GET /people` | clerk | Enrols a `name`, `email` and `role`, or lists the roll |
-| `PATCH /people/:id` | clerk | Changes any of those, or `is_active` |
+| `PATCH /people/:id` | clerk | Changes any of those, or `is_active`. A new `email` signs the old one out, and has to join |
 | `GET /members` | teller, clerk | Lists the members' ids and names |
 | `POST /divisions` | clerk | Opens a division on `question` for `window_seconds` |
 | `GET /divisions`, `GET /divisions/:id` | anyone | Shows each as `open`, `closed` or `published` |
@@ -80,8 +80,8 @@ that's added later (src/ledger.stet):
   and it says which teller made it and when.
 - Only a clerk publishes, and not before the window closes. After that, neither the result nor its
   votes change.
-- The caller's entry is checked again and held, the division is locked, and only then is the time
-  read by which the change is judged.
+- The caller's entry is held, and checked to still have their account and role. Then the division is
+  locked, and only then is the time read by which the change is judged.
 
 These hold too (src/ballots.stet, src/access.stet and src/main.stet):
 
@@ -110,6 +110,7 @@ It checks these at each commit, even another program's or one that's typed by ha
   it. A division's question and window never change.
 - No remote vote is cast or changed for an unconfirmed member, or by a transaction that began after
   the close. None is deleted or moved, and no teller's record is overwritten.
+- An entry whose address changes loses its confirmation and its account.
 
 The database doesn't know who is calling. So someone who can write to it can still add or delete a
 record before publication, or cast a confirmed member's vote in the window. By holding a transaction
@@ -123,9 +124,12 @@ The rules on votes look only at changes, and not at rows that were there before 
 - **Addresses:** no two entries on the roll get different spellings of one address.
 - **Privacy:** before publication, no reply shows a remote vote to anyone but its member and the
   clerks, or a record to other members or strangers. None tells a stranger who is on the roll.
-- **Races:** ten scenes, in src/races.tests, each run in over 200 timings by `--thorough`.
+- **Races:** thirteen scenes, in src/races.tests, each run in over 200 timings by `--thorough`.
 - **Dismissal:** each route that writes refuses a caller who is just then being made inactive, or
   given another role. A record that's queued can't appear once its teller or member is inactive.
+- **A new address:** no route serves the old sign-in, even for a write that was already admitted, and
+  its password and codes stay ended. test/full_chamber.py changes an address during a flood of its
+  writes.
 - **Faults:** a vote, a record and a publication each meet every single fault that the simulator
   offers for them, under `--thorough`. Faults in combination are only sampled.
 - **The lock and the clock:** test/full_chamber.py holds a vote at the lock until after the close.

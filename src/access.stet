@@ -32,6 +32,7 @@ pub check Actor {
   pub readonly name: Text,
   pub readonly role: Role,
   pub readonly is_confirmed: Bool,
+  pub readonly account_id: Text,
 }
 
 data Entry is Row { id: Int, name: Text, role: Role, is_confirmed: Bool }
@@ -44,6 +45,7 @@ fn identify(edit tx: Tx, by: SignedIn<Text>, allowed: [Role]) -> Actor {
       and result.name == found.name
       and result.role == found.role
       and result.is_confirmed == found.is_confirmed
+      and result.account_id == by.id
   }
 
   entry = tx.one<Entry>("""
@@ -53,20 +55,36 @@ fn identify(edit tx: Tx, by: SignedIn<Text>, allowed: [Role]) -> Actor {
     else fail not_on_roll()
 
   if not allowed.has(entry.role) { fail wrong_role() }
-  Actor { id: entry.id, name: entry.name, role: entry.role, is_confirmed: entry.is_confirmed }
+  Actor {
+    id: entry.id,
+    name: entry.name,
+    role: entry.role,
+    is_confirmed: entry.is_confirmed,
+    account_id: by.id,
+  }
 }
 
-// A caller is admitted without a lock, so a clerk may be dismissing them just then. This checks
-// their entry again before they change anything, and keeps it as it is until the commit. The lock
-// is exclusive, since a stream of shared ones could keep that clerk waiting for ever.
+data Held is Row { role: Role, account_id: Text? }
+
+// A caller is admitted without a lock, so a clerk may be dismissing them or changing their address
+// just then. This checks their entry again before they change anything, and keeps it as it is until
+// the commit. The lock is exclusive, since a stream of shared ones could keep that clerk waiting
+// for ever.
 pub fn hold_entry(edit tx: Tx, actor: Actor) {
-  claim if succeeds { last Tx.one<Role> returned some(held) and held == actor.role }
+  claim if succeeds {
+    last Tx.one<Held> returned some(found)
+      and found.role == actor.role
+      and found.account_id == some(actor.account_id)
+  }
 
-  role = tx.one<Role>(
-    "select role from {People.rows()} where id = {actor.id} and is_active for no key update"
-  ) else fail not_on_roll()
+  held = tx.one<Held>("""
+    select role, account_id from {People.rows()} where id = {actor.id} and is_active
+    for no key update
+    """)
+    else fail not_on_roll()
 
-  if role != actor.role { fail wrong_role() }
+  if held.account_id != some(actor.account_id) { fail not_on_roll() }
+  if held.role != actor.role { fail wrong_role() }
 }
 
 pub check Member { pub readonly person: Actor }

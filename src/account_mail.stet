@@ -1,8 +1,11 @@
-// The mail that shows that an address is someone's.
+// The mail that shows that an address is someone's, or says that it has been taken off the roll.
+import error
 import settings
 import smtp
 import server/config
+import server/db { Tx }
 import server/jobs
+import server/jobs_sql
 import server/mail
 import server/members_sql
 import server/password_reset
@@ -25,15 +28,20 @@ fn relay_from_settings() -> mail.Relay {
 }
 
 pub fn Mailer.send_confirmation_code(self, to: smtp.Address, code: Str) {
+  // Each try has a new code, so there's no key by which a mailbox could hide it as a repeat.
+  subject = "Confirm your address for the chamber's divisions"
+  @send(to, subject, code_text(code, "confirm your address"), key: "")
+}
+
+fn Mailer.send(self, to: smtp.Address, subject: Str, text: Str, key: Str) {
   message = smtp.Mail {
     sender: smtp.Mailbox { name: "", address: @sender },
     to: [smtp.Mailbox { name: "", address: to }],
-    subject: "Confirm your address for the chamber's divisions",
-    text: code_text(code, "confirm your address"),
+    subject,
+    text,
   }
 
-  // Each try has a new code, so there's no key by which a mailbox could hide it as a repeat.
-  jobs.require_sent(mail.try_send_smtp(@relay, "", message))
+  jobs.require_sent(mail.try_send_smtp(@relay, key, message))
 }
 
 // Runs until the server stops.
@@ -49,4 +57,31 @@ pub fn Mailer.send_reset_codes(self, accounts: members_sql.Accounts) {
 
 fn code_text(code: Str, purpose: Str) -> Text {
   "{code}\n\nUse that code within an hour to {purpose}. If you didn't ask for it, ignore this mail.\n"
+}
+
+// ## The notice to an old address
+
+// A job's value is the address, since the roll no longer has it.
+type Notices {}
+Notices is jobs_sql.Queue<Text> { name = "address_notices" }
+
+// Its reader may be a stranger, so it gives neither the entry's name nor its new address.
+const notice_text = """
+  A clerk has changed the address of your entry on the chamber's roll. You can no longer sign in or
+  vote with this one. If you didn't expect that, tell the clerks.
+
+  """
+
+pub fn queue_notice(edit tx: Tx, entry_id: Int, old_email: Text) {
+  Notices {}.add(edit tx, "{entry_id}", old_email)
+}
+
+// Runs until the server stops.
+pub fn Mailer.send_notices(self) {
+  Notices {}.run_calls(:one_peer, (_: Text, job: jobs.Job<Text>) => {
+    to = smtp.Address.parse_international(job.value)
+      else fail jobs.give_up(error.other("the old address can't be mailed"))
+
+    @send(to, "Your address on the chamber's roll has changed", notice_text, job.idempotency_key)
+  })
 }

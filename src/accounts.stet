@@ -44,6 +44,7 @@ pub fn add_routes(edit router: http.Router<Text>, mailer: Mailer) {
   }))
 
   router.background(() => mailer.send_reset_codes(accounts))
+  router.background(() => mailer.send_notices())
 }
 
 pub fn sign_in(request: http.SignInRequest) -> auth.SignIn<Text> {
@@ -102,6 +103,32 @@ fn claim_entry(edit tx: db.Tx, email: Str, account_id: Str) -> Joined {
     update {unclaimed_entry(email)} set account_id = {account_id}, confirmed_at = now() returning *
     """)
     else fail access.not_on_roll()
+}
+
+// A code is kept by its address alone. So call this when an entry is given an address, or one that
+// was mailed for an earlier entry would claim it.
+pub fn end_joining_codes(edit tx: db.Tx, email: Str) {
+  email_codes.end_all(edit tx, email, accounts)
+}
+
+// ## Losing an address
+
+// Waits for the account's writes that are under way, and keeps out any more.
+pub fn end_sessions(edit tx: db.Tx, account_id: Str) {
+  members.end_sessions(
+    edit tx,
+    account_id,
+    members.allowed_by_app(),
+    accounts,
+  ) catch error.Error { status: 404, .. } {}  // Another clerk has just closed it.
+}
+
+// Ends an account's sessions, password and codes, frees its address, and tells its owner. Take it
+// off its entry first.
+pub fn close_account(edit tx: db.Tx, entry_id: Int, account_id: Str, email: Text) {
+  members.remove_account(edit tx, account_id, members.allowed_by_app(), accounts)
+  end_joining_codes(edit tx, email)
+  account_mail.queue_notice(edit tx, entry_id, email)
 }
 
 // ## Signing in

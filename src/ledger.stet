@@ -15,9 +15,12 @@ pub fn update(
   actor: Actor,
   change: pure fn(edit Ballots, Actor, Moment) fails Refusal,
 ) {
-  // The actor's entry is held, so they can't have lost their role while they wait for the division.
+  // The actor's entry is held, so they can't have lost it or its role while they wait for the
+  // division.
   claim before access.lock_division(_, _) {
-    any access.hold_entry(_, held) returned _ { held.id == actor.id }
+    any access.hold_entry(_, held) returned _ {
+      held.id == actor.id and held.account_id == actor.account_id
+    }
   }
 
   // The time is read once the lock is held, so a vote can't be judged by the time at which it began

@@ -142,7 +142,8 @@ test "a change that's refused, or only a respelling, signs nobody out and mails 
   with_server(() => {
     (clerk, email) = (signed_in("clerk"), "mu@müller.example")
     id = try_enrol(clerk, "Mu", email, :member).int_at("id")
-    mu = as_user("mu").with_login(try_join(email, mailed_code(email), password_of("mu")))
+    code = mailed_code(email, to: "mu@xn--mller-kva.example")
+    mu = as_user("mu").with_login(try_join(email, code, password_of("mu")))
     (entry, since) = (clerk.get("/people").json_at("items.1"), checkpoint())
     for spelling in [email, "MU@müller.example", "mu@MÜLLER.example", "mu@xn--mller-kva.example"] {
       expect try_readdress(clerk, id, spelling).body == entry

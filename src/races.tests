@@ -1,7 +1,7 @@
 // Several people acting at once.
 import keys { FakeKeys }
 import tasks
-import server/scenarios { move_clock, wait }
+import server/scenarios { checkpoint, move_clock, wait }
 import ./ballots { Side }
 import ./scenes {
   call_division, email_of, enrol, is_refused, mailed_code, password_of, record, run_sql,
@@ -197,12 +197,9 @@ test "an address that's corrected as its owner joins is never taken as confirmed
     )
 
     roll = clerk.get("/people")
-    if roll.contains("confirmed_at") {
-      expect statuses == (201, 409) and roll.text_at("items.1.email") == email_of("ann")
-    } else {
-      expect statuses == (403, 200)
-        and try_login(email_of("ann"), password_of("ann")).status() == 401
-    }
+    expect roll.text_at("items.1.email") == email_of("bo") and not roll.contains("confirmed_at")
+    expect try_login(email_of("ann"), password_of("ann")).status() == 401
+    if statuses.0 == 201 { expect statuses.1 == 200 } else { expect statuses == (403, 200) }
   })
 }
 
@@ -286,5 +283,23 @@ test "a clerk can still sign in, even if the last two change each other's addres
 
     expect (by_first == 200) != (by_second == 200)
     expect [first, second.client].count(clerk => clerk.get("/people").status() == 200) == 1
+  })
+}
+
+test "when two clerks change one member's address at once, both are done, and one notice is sent" {
+  lead = each_lead()
+  with_server(() => {
+    people = seated([("second", :clerk), ("ann", :member)])
+    (first, second, ann) = (signed_in("clerk"), people[0].client, people[1].id)
+    since = checkpoint()
+    statuses = race(
+      lead,
+      () => try_readdress(first, ann, email_of("bo")).status(),
+      () => try_readdress(second, ann, email_of("cy")).status(),
+    )
+
+    expect statuses == (200, 200)
+    wait(2s)
+    expect since.outgoing_calls("MAIL").size == 1
   })
 }

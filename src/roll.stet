@@ -12,6 +12,7 @@ import server/row
 import server/row_ids { Id }
 import server/verbs { Verbs }
 import ./access { Clerk, People, Role }
+import ./accounts
 
 pub fn add_routes(edit router: http.Router<Text>) {
   router.change("POST /people", add_person)
@@ -62,6 +63,7 @@ fn in_punycode(domain: Str) -> Text {
 fn add_person(clerk: Clerk, edit tx: Tx, new: NewPerson) -> Created<Person> {
   roll = access.roll_to_change(edit tx, clerk)
   require_free_address(edit tx, roll.read_only(), new.email)
+  accounts.end_joining_codes(edit tx, new.email)
   Created(row.required(tx.execute_one<Person>("""
     insert into {roll} (name, email, role)
     values ({new.name}, {new.email.lower_ascii()}, {new.role}) returning *
@@ -78,24 +80,58 @@ data Amendment { name: Name?, email: Email?, role: Role?, is_active: Bool? }
 Amendment is Json { null_is_none = false }
 
 fn amend_person(clerk: Clerk, edit tx: Tx, id: Int, amendment: Amendment) -> Person {
+  if amendment.email is some(email) { sign_out_before_change(clerk, edit tx, id, email) }
   roll = access.roll_to_change(edit tx, clerk)
+  if amendment.email is some(email) {
+    change_address(clerk, edit tx, roll, id, email.lower_ascii())
+  }
+
   before = error.found(tx.find_for_update<Person>(roll, id))
   after = Person {
     ..copy before,
     name: amendment.name else before.name,
-    email: amendment.email.map(email => email.lower_ascii()) else before.email,
     role: amendment.role else before.role,
     is_active: amendment.is_active else before.is_active,
   }
 
-  if after.email != before.email {
-    if tx.one<Int>("select id from {roll} where id = {id} and account_id is not null") is not none {
-      fail error.conflict("They have already joined with their address.", code: "already_joined")
-    }
-
-    require_free_address(edit tx, roll.where("id <> {id}").read_only(), after.email)
-  }
-
   tx.save(roll, before, after)
   after
+}
+
+data Holder is Row { id: Int, email: Text, account_id: Text? }
+
+// A write holds its caller's sessions, and then waits for their entry. This takes them in the same
+// order, or a sign-in that kept writing would deadlock every try at changing its address.
+fn sign_out_before_change(clerk: Clerk, edit tx: Tx, id: Int, email: Str) {
+  holder = error.found(tx.find<Holder>(access.roll(clerk), id))
+  if holder.account_id is some(account_id) and mailbox(email) != mailbox(holder.email) {
+    accounts.end_sessions(edit tx, account_id)
+  }
+}
+
+// The entry keeps its id and its votes, and waits for the new address's owner to join.
+fn change_address(
+  clerk: Clerk,
+  edit tx: Tx,
+  roll: sql.Writable<People, sql.Everyone>,
+  id: Int,
+  email: Str,
+) {
+  holder = error.found(tx.find_for_update<Holder>(roll, id))
+  if email == holder.email { return }
+  if holder.account_id is not none and mailbox(email) == mailbox(holder.email) { return }
+
+  require_free_address(edit tx, roll.where("id <> {id}").read_only(), email)
+  accounts.end_joining_codes(edit tx, email)
+  tx.must_change(
+    "update {roll} set email = {email}, account_id = null, confirmed_at = null where id = {id}"
+  )
+
+  if holder.account_id is some(account_id) {
+    accounts.close_account(edit tx, id, account_id, holder.email)
+  }
+
+  tx.log_after_commit(
+    "clerk {clerk.person.id} changed the address of entry {id} from {holder.email} to {email}"
+  )
 }

@@ -40,7 +40,7 @@ test "an entry needs a name and an address that can be mailed" {
   })
 }
 
-test "an address can be corrected until it's confirmed, and the old one's code is then no use" {
+test "an address can be corrected, and the old one's code is then no use" {
   with_server(() => {
     clerk = signed_in("clerk")
     entry = "/people/{enrol(clerk, "typo")}"
@@ -50,7 +50,7 @@ test "an address can be corrected until it's confirmed, and the old one's code i
     expect is_refused(try_join(email_of("typo"), old_code, password_of("typo")), 403, "not_on_roll")
 
     _ = scenes.confirmed("ann")
-    expect is_refused(clerk.patch(entry, `{"email":"eve@chamber.example"}`), 409, "already_joined")
+    expect clerk.patch(entry, `{"email":"eve@chamber.example"}`).text_at("email") == email_of("eve")
     expect clerk.patch("/people/99", `{}`).status() == 404
   })
 }

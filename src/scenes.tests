@@ -58,12 +58,13 @@ pub fn ask_for_code(email: Str, path: Str = "/join/code") -> Reply {
   anonymous().post(path, json.object().put("email", email).finish())
 }
 
-// Asks for a code, and reads it from the mail.
-pub fn mailed_code(email: Str, path: Str = "/join/code") -> Text {
+// Asks for a code, and reads it from the mail. Pass `to` if the envelope spells the address another
+// way, as it does when it can put the domain in punycode.
+pub fn mailed_code(email: Str, path: Str = "/join/code", to: Str? = none) -> Text {
   since = checkpoint()
   expect ask_for_code(email, path).status() == 202
   expect becomes_true(20s, () => not since.outgoing_calls("MAIL").is_empty())
-  mail = last_as_reply(since.outgoing_calls("MAIL {email.lower_ascii()}"))
+  mail = last_as_reply(since.outgoing_calls("MAIL {to else email.lower_ascii()}"))
   mail.body.cut('\n').0.trim()
 }
 

@@ -72,7 +72,8 @@ def start(port, relay_port):
     raise AssertionError("the server didn't start: " + open(f"server-{port}.log").read())
 
 
-def call(method, path, body=None, token=None, status=200, copy=0):
+def send(method, path, body, token, copy):
+    """Returns the reply's status and text."""
     headers = {"Content-Type": "application/json"}
     if token:
         headers["Authorization"] = f"Bearer {token}"
@@ -81,7 +82,12 @@ def call(method, path, body=None, token=None, status=200, copy=0):
     response = connection.getresponse()
     text = response.read().decode("utf-8-sig")
     connection.close()
-    assert response.status == status, (method, path, response.status, text)
+    return response.status, text
+
+
+def call(method, path, body=None, token=None, status=200, copy=0):
+    answered, text = send(method, path, body, token, copy)
+    assert answered == status, (method, path, answered, text)
     return json.loads(text) if text.startswith("{") else text
 
 
@@ -162,6 +168,37 @@ def check_vote_that_waits_past_the_close(clerk, member):
         assert late.result()["code"] == "window_closed"
 
 
+def check_address_that_changes_during_a_flood(clerk, person, method, path, body, listing):
+    """The old sign-in writes without a pause on both copies, and mustn't hold the clerk off."""
+    give_up_at = time.time() + 40
+
+    def write_until_refused(number):
+        while time.time() < give_up_at:
+            status, _ = send(method, path, body(number), person["token"], number)
+            if status != 200:
+                return status
+
+    with ThreadPoolExecutor(12) as pool:
+        refusals = pool.map(write_until_refused, range(12))
+        time.sleep(0.5)
+        change = {"email": f"heir{person['id']}@chamber.example"}
+        at_once("addresses", lambda _: call("PATCH", f"/people/{person['id']}", change, clerk), [0])
+        written = call("GET", listing, token=clerk)
+        assert set(refusals) <= {401, 403}
+    assert call("GET", listing, token=clerk) == written
+
+
+def check_new_addresses(clerk, member):
+    path, _ = open_division(clerk, 120)
+    vote = lambda number: {"side": list(SIDES)[number % 3]}
+    check_address_that_changes_during_a_flood(
+        clerk, member, "PUT", f"{path}/vote", vote, f"{path}/remote-votes")
+    rename = lambda number: {"name": f"Clerk {number}"}
+    check_address_that_changes_during_a_flood(
+        clerk, join(clerk, 0, "clerk"), "PATCH", "/people/1", rename, "/people")
+    assert not any("deadlock" in open(f"server-{port}.log").read() for port in PORTS)
+
+
 def main():
     relay = RelayServer(("127.0.0.1", 0), Relay)
     threading.Thread(target=relay.serve_forever, daemon=True).start()
@@ -174,6 +211,7 @@ def main():
         members = at_once("joins", lambda number: join(clerk, number), range(MEMBERS))
         path, sheet = check_full_division(clerk, teller, members)
         check_vote_that_waits_past_the_close(clerk, members[0])
+        check_new_addresses(clerk, members[0])
 
         servers[0].kill()
         servers[0].wait()
