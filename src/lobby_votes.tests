@@ -1,7 +1,8 @@
 import keys { FakeKeys }
-import server/scenarios { checkpoint, move_clock }
+import server/scenarios { anonymous, checkpoint, move_clock }
 import ./scenes {
-  call_division, enrol, is_refused, joined, record, signed_in, strike, vote, with_server,
+  call_division, enrol, is_refused, joined, record, signed_in, strike, try_publish, vote,
+  with_server,
 }
 
 with scenarios, Keys, KeyChecks = FakeKeys.with_keys([("DATABASE_URL", "".bytes)])
@@ -67,5 +68,41 @@ test "only members can be recorded, and tellers see just their ids and names" {
 
     expect record(teller.client, "/divisions/99", ann, :aye).status() == 404
     expect teller.client.get("/divisions/99/lobby-votes").status() == 404
+  })
+}
+
+test "a wrong record can be put right after its member has been made a teller" {
+  with_server(() => {
+    clerk = signed_in("clerk")
+    (tess, ann) = (joined(clerk, "tess", :teller).client, joined(clerk, "ann"))
+    division = call_division(clerk)
+    _ = vote(ann.client, division, :aye)
+    _ = record(tess, division, ann.id, :abstain)
+    _ = clerk.patch("/people/{ann.id}", `{"role":"teller"}`)
+
+    since = checkpoint()
+    expect strike(tess, division, ann.id).status() == 204
+    expect is_refused(record(ann.client, division, ann.id, :no), 403, "own_record")
+    expect record(tess, division, ann.id, :no).status() == 204
+    expect since.was_logged("struck out member {ann.id} in division 1, recorded as abstain")
+    expect record(tess, call_division(clerk), ann.id, :no).status() == 404
+
+    move_clock(8m)
+    expect try_publish(clerk, division).body == `{"ayes":0,"noes":1,"abstentions":0}`
+    expect anonymous().get("{division}/result").text_at("noes.members.0.manner") == "in_person"
+    expect is_refused(record(tess, division, ann.id, :no), 409, "published")
+  })
+}
+
+test "a member who has left can be recorded in a division that opened before, and no later one" {
+  with_server(() => {
+    clerk = signed_in("clerk")
+    (tess, ed) = (joined(clerk, "tess", :teller).client, enrol(clerk, "ed"))
+    earlier = call_division(clerk)
+    _ = clerk.patch("/people/{ed}", `{"is_active":false}`)
+    later = call_division(clerk)
+    expect record(tess, earlier, ed, :aye).status() == 204
+    expect record(tess, later, ed, :aye).status() == 404
+    for division in [earlier, later] { expect record(tess, division, 1, :aye).status() == 404 }
   })
 }
