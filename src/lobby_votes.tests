@@ -1,7 +1,8 @@
 import keys { FakeKeys }
 import server/scenarios { anonymous, checkpoint, move_clock }
+import ./access { Role }
 import ./scenes {
-  call_division, enrol, is_refused, joined, record, signed_in, strike, try_publish, vote,
+  call_division, enrol, is_refused, joined, record, seated, signed_in, strike, try_publish, vote,
   with_server,
 }
 
@@ -104,5 +105,49 @@ test "a member who has left can be recorded in a division that opened before, an
     expect record(tess, earlier, ed, :aye).status() == 204
     expect record(tess, later, ed, :aye).status() == 404
     for division in [earlier, later] { expect record(tess, division, 1, :aye).status() == 404 }
+  })
+}
+
+// ## A model of who may be recorded, written from NOTES.md
+
+type Event = become_member | give_role(Role) | set_active(Bool) | open_division | put_clock_back
+
+test "tellers may record just those who were active members at some time since a division opened" (
+  first_role: Role,
+  events: [Event; 10],
+) {
+  set_time_limit(5m)
+  with_server(() => {
+    (tess, clerk) = (seated([("tess", :teller)])[0].client, signed_in("clerk"))
+    var was_member = Map.of_pairs([(call_division(clerk), false)])
+    var role = first_role, is_active = true
+    id = enrol(clerk, "ann", role)
+    for event in events {
+      for _, edit has_been in was_member { has_been = has_been or (role == :member and is_active) }
+      var change = json.object()
+      match event {
+        :become_member => {
+          (role, is_active) = (Role.member, true)
+          change = change.put("role", role).put("is_active", true)
+        }
+        :give_role(next) => {
+          role = next
+          change = change.put("role", role)
+        }
+        :set_active(next) => {
+          is_active = next
+          change = change.put("is_active", is_active)
+        }
+        :open_division => was_member[call_division(clerk)] = false
+        :put_clock_back => move_clock(-1m)
+      }
+
+      expect clerk.patch("/people/{id}", change.finish()).status() == 200
+    }
+
+    for division, has_been in was_member {
+      is_allowed = has_been or (role == :member and is_active)
+      expect record(tess, division, id, :aye).status() == if is_allowed { 204 } else { 404 }
+    }
   })
 }

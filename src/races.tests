@@ -303,3 +303,20 @@ test "when two clerks change one member's address at once, both are done, and on
     expect since.outgoing_calls("MAIL").size == 1
   })
 }
+
+test "two members who were made tellers can record each other at once, without a deadlock" {
+  lead = each_lead()
+  with_server(() => {
+    chamber = sit()
+    (ann, bo) = (chamber.members[0], chamber.members[1])
+    for id in [ann.id, bo.id] { _ = chamber.clerk.patch("/people/{id}", `{"role":"teller"}`) }
+    since = checkpoint()
+    statuses = race(
+      lead,
+      () => record(ann.client, chamber.division, bo.id, :aye).status(),
+      () => record(bo.client, chamber.division, ann.id, :no).status(),
+    )
+
+    expect statuses == (204, 204) and not since.was_logged("deadlock")
+  })
+}

@@ -13,16 +13,24 @@ import ./ballots { Side }
 import ./database
 import ./main
 
-pub fn with_server(scene: fn()) {
+pub fn with_server(scene: fn()) { start_on(database.Migrations.steps, [], scene) }
+
+// Starts on the tables of the first release, with `rows` in them.
+pub fn with_upgraded_server(rows: [Sql], scene: fn()) {
+  start_on(database.Migrations.steps[..36], rows, scene)
+}
+
+fn start_on(migrations: [db.Step], inserts: [Sql], scene: fn()) {
   test_db.run(
     main.main,
-    database.Migrations.steps,
+    migrations,
     settings: [
       "CLERK_EMAIL={email_of("clerk")}",
       "CLERK_PASSWORD={password_of("clerk")}",
       "MAIL_FROM=divisions@chamber.example",
       "SMTP={mail_relay_address("smtp")}",
     ],
+    inserts: inserts,
     scene,
   )
 }
