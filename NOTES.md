@@ -8,15 +8,12 @@
   one counts.
 - **When is a remote vote made?** For now it's when the vote gets its turn at the division, by the
   database's clock. So one that's sent just before the close, and is still queued then, is refused.
-- **Are tellers members?** For now each person has one role at a time, and only members can vote or
-  be recorded. A clerk can make a member a teller for a sitting, and a member again afterward.
+- **Are tellers members?** For now each person has one role at a time, and only members can vote.
+  A clerk can make a member a teller for a sitting, and a member again afterward.
 - **May a teller change their own record?** A member can be made a teller after they were recorded.
   For now they're refused with `own_record`, and another teller has to do it.
 - **Does a result say whether the question was carried?** The spec gives no quorum, majority or
   casting vote. For now a result is the three totals and the list, and the chair declares the rest.
-- **May tellers record someone who has stopped being a member since the division opened?** For now
-  they can't, even after striking out a wrong record, so that person's remote vote counts unless a
-  clerk restores them first. The alternative is to fix each division's members as it opens.
 - **Must an address be typed as it is on the roll?** For now it must when joining, apart from the
   case of A to Z. So ÖZ@ is mailed no code if öz@ is typed, until a clerk respells the entry. The
   alternative is to accept any spelling, and mail the roll's.
@@ -36,15 +33,20 @@
 5. No remote vote is accepted after the window has closed, and no result is published before then.
 6. Only a clerk publishes. A published result never changes, and nor do the votes behind it.
 7. Once a clerk has been told that someone is inactive, or has another role, nothing more is changed
-   by their old role, and they aren't recorded by it. The clerk waits for a change that's under way.
+   by their old role, and they aren't recorded by it in a division that opens later. The clerk waits
+   for a change that's under way.
 8. Once a clerk has been told that an address has changed, its old sign-in can do nothing more.
 
 ## Other rules
 - Several divisions may be open at once. A division's question and window can't be changed, and it
   can't be withdrawn, so one that was opened by mistake is left unpublished.
+- Until publication, tellers may record anyone who has been an active member at any moment since the
+  division opened, whatever their entry says now. Anyone else gets 404, and so does someone who
+  stopped being a member under the first release, which didn't note when.
 - Tellers may record an abstention, and may record a member who has never confirmed an address.
 - A member whom the tellers have recorded may still vote remotely. That vote counts only if the
-  record is struck out. A record that's struck out is deleted, and the log says who did it.
+  record is struck out. A record that's struck out is deleted, and the log gives its side and who
+  did it.
 - A remote vote can be changed but not withdrawn.
 - Until the result is published, a remote vote is seen only by its member and the clerks, and a
   record only by its member, the tellers and the clerks.
@@ -55,8 +57,8 @@
   leave or change role before the result is published.
 - Each side's names are in alphabetical order, ignoring case and accents such as those of é and ö.
   Two members may have the same name, and their ids tell them apart.
-- An entry on the roll is never deleted. Someone who is inactive can't join, be recorded or use any
-  role, and has the same id if they're made active again.
+- An entry on the roll is never deleted. Someone who is inactive can't join or use any role, and has
+  the same id if they're made active again.
 - An address is refused if it's on the roll already, even in another case, with its accents encoded
   another way, or with its domain in punycode. An alias such as ann+1@ is another address.
 - A code is mailed only to someone who is active on the roll and has yet to join, but everyone who

@@ -121,12 +121,13 @@ The rules on votes look only at changes, and not at rows that were there before 
 
 - **Routes:** signing in, confirming an address, which roles each route is for, and reading the saved
   list back as JSON or a sheet. Generated divisions are compared with a plain model.
+- **Who may be recorded:** generated histories of an entry are compared with a plain model.
 - **Addresses:** no two entries on the roll get different spellings of one address.
 - **Privacy:** before publication, no reply shows a remote vote to anyone but its member and the
   clerks, or a record to other members or strangers. None tells a stranger who is on the roll.
-- **Races:** thirteen scenes, in src/races.tests, each run in over 200 timings by `--thorough`.
+- **Races:** fourteen scenes, in src/races.tests, each run in over 200 timings by `--thorough`.
 - **Dismissal:** each route that writes refuses a caller who is just then being made inactive, or
-  given another role. A record that's queued can't appear once its teller or member is inactive.
+  given another role. A dismissal waits for a queued record of that teller's, or of that member.
 - **A new address:** no route serves the old sign-in, even for a write that was already admitted, and
   its password and codes stay ended. test/full_chamber.py changes an address during a flood of its
   writes.

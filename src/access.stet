@@ -154,17 +154,25 @@ pub fn roll_to_change(edit tx: Tx, clerk: Clerk) -> sql.Writable<People, sql.Eve
   People.rows()
 }
 
-// Those who may be counted in a division.
-fn active_members() -> sql.Writable<People, sql.Everyone> {
-  People.rows().where("role = {Role.member} and is_active")
+fn is_active_member() -> sql.Fragment<People> { "role = {Role.member} and is_active" }
+
+pub fn members(_: Officer) -> sql.Rows<People> {
+  People.rows().where("{is_active_member()}").read_only()
 }
 
-pub fn members(_: Officer) -> sql.Rows<People> { active_members().read_only() }
+// Returns the name of someone who has been an active member since the division opened, and keeps
+// their entry as it is until the commit. Fails with 404 for anyone else.
+pub fn hold_member(edit tx: Tx, teller: Teller, division_id: Int, id: Int) -> Text {
+  // They may be a teller by now, and be recording this one. So tellers are locked last, and by id.
+  _ = tx.all<Int>("""
+    select id from {People.rows()} where id in ({id}, {teller.officer.person.id})
+    order by role = {Role.teller}, id for no key update
+    """)
 
-// Returns a member's name, and keeps their entry as it is until the commit. Fails with 404 if they
-// may not be counted.
-pub fn hold_member(edit tx: Tx, _: Teller, id: Int) -> Text {
-  error.found(tx.one<Text>("select name from {active_members()} where id = {id} for no key update"))
+  error.found(tx.one<Text>("""
+    select name from {People.rows()}
+    where id = {id} and (({is_active_member()}) or last_division_id >= {division_id})
+    """))
 }
 
 // The roll, for code that runs before its person can sign in. package.stet says who may call this.

@@ -128,7 +128,8 @@ pub fn Ballots.record_in_person(
 }
 
 // Undoes a teller's mistake. The member's remote vote, if they cast one, then counts again.
-pub fn Ballots.strike_out(edit self, teller: Actor, member_id: Int) {
+// Returns the side that was recorded.
+pub fn Ballots.strike_out(edit self, teller: Actor, member_id: Int) -> Side {
   // A teller can always correct someone else's record until the result is published.
   claim succeeds
     == (teller.role == :teller
@@ -136,6 +137,10 @@ pub fn Ballots.strike_out(edit self, teller: Actor, member_id: Int) {
       and @publication is none
       and (old @lobby).has(member_id))
   claim if succeeds { not @lobby.has(member_id) }
+  claim if succeeds {
+    (old @lobby).get(member_id) is some(vote) and vote.side == result
+  }
+
   claim every other: Int {
     other == member_id or @lobby.get(other) == (old @lobby).get(other)
   }
@@ -144,7 +149,8 @@ pub fn Ballots.strike_out(edit self, teller: Actor, member_id: Int) {
 
   require_teller_for(teller, member_id)
   @require_unpublished()
-  _ = @lobby.swap_remove(member_id) else fail Refusal.not_recorded
+  struck = @lobby.swap_remove(member_id) else fail Refusal.not_recorded
+  struck.side
 }
 
 pub fn Ballots.publish(edit self, clerk: Actor, now: Moment) {

@@ -216,5 +216,8 @@ pub Migrations is db.Schema {
       "person",
       "new.email = old.email or (new.confirmed_at is null and new.account_id is null)",
     ),
+
+    // The newest division there was when they last stopped being an active member.
+    db.step("add_person_last_division_id", "alter table person add column last_division_id bigint"),
   ]
 }

@@ -9,12 +9,13 @@ import ./access { Actor }
 import ./ballots { Ballots, Refusal, Side }
 
 // Locks the division, applies `change` as `actor` at the present time, and saves the difference.
-pub fn update(
+// Returns what `change` does.
+pub fn update<T: Owned>(
   edit tx: Tx,
   division_id: Int,
   actor: Actor,
-  change: pure fn(edit Ballots, Actor, Moment) fails Refusal,
-) {
+  change: pure fn(edit Ballots, Actor, Moment) -> T fails Refusal,
+) -> T {
   // The actor's entry is held, so they can't have lost it or its role while they wait for the
   // division.
   claim before access.lock_division(_, _) {
@@ -40,7 +41,7 @@ pub fn update(
   now = database_time(edit tx)
 
   key = db_group.key(["{division_id}"])
-  _ = db_group.update(edit tx, key, Ballots {}, tables, adds_up, ballots => {
+  (outcome, _) = db_group.update(edit tx, key, Ballots {}, tables, adds_up, ballots => {
     // The rules see the votes as they were loaded, and what they leave is what's saved.
     claim before keep_rules(given, _, _, _) { given == old ballots }
     claim if succeeds {
@@ -49,6 +50,8 @@ pub fn update(
 
     keep_rules(edit ballots, actor, now, change) catch refusal { fail explain(refusal) }
   })
+
+  outcome
 }
 
 // All copies of the server go by this clock, so they close a window together.
@@ -92,12 +95,12 @@ spec fn is_listed_rightly(ballots: Ballots, member: Int) -> Bool {
   }
 }
 
-fn keep_rules(
+fn keep_rules<T: Owned>(
   edit ballots: Ballots,
   actor: Actor,
   now: Moment,
-  change: pure fn(edit Ballots, Actor, Moment) fails Refusal,
-) {
+  change: pure fn(edit Ballots, Actor, Moment) -> T fails Refusal,
+) -> T {
   // A window is never moved.
   claim ballots.window == (old ballots).window
 

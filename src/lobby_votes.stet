@@ -24,17 +24,22 @@ fn list_members(officer: Officer, edit tx: Tx, paging: owned.Wanted<1_000>) -> P
 
 // The teller has seen the member, so it doesn't matter whether their address is confirmed.
 fn record_vote(teller: Teller, edit tx: Tx, id: Int, member_id: Int, choice: Choice) {
-  name = access.hold_member(edit tx, teller, member_id)
+  name = access.hold_member(edit tx, teller, id, member_id)
   ledger.update(edit tx, id, teller.officer.person, (division, actor, now) => {
     division.record_in_person(actor, member_id, name, choice.side, now)
   })
 }
 
-// The record is deleted, so the log keeps who struck it out.
+// The record is deleted, so the log keeps its side, and who struck it out.
 fn strike_vote(teller: Teller, edit tx: Tx, id: Int, member_id: Int) {
   person = teller.officer.person
-  ledger.update(edit tx, id, person, (division, actor, _) => division.strike_out(actor, member_id))
-  tx.log_after_commit("teller {person.id} struck out member {member_id} in division {id}")
+  side = ledger.update(edit tx, id, person, (division, actor, _) => {
+    division.strike_out(actor, member_id)
+  })
+
+  tx.log_after_commit(
+    "teller {person.id} struck out member {member_id} in division {id}, recorded as {side.name}"
+  )
 }
 
 data RecordedVote is Json, Row {

@@ -36,6 +36,8 @@ data Person is Json, Row {
   confirmed_at: Moment?,
 }
 
+fn Person.is_active_member(self) -> Bool { @role == :member and @is_active }
+
 data NewPerson is Json { name: Name, email: Email, role: Role }
 
 // Fails if one of `entries` has this address, in any spelling. The table's unique index only finds
@@ -92,6 +94,15 @@ fn amend_person(clerk: Clerk, edit tx: Tx, id: Int, amendment: Amendment) -> Per
     name: amendment.name else before.name,
     role: amendment.role else before.role,
     is_active: amendment.is_active else before.is_active,
+  }
+
+  // A clerk can't open a division while another has the roll, so ids tell which came first, even
+  // if the clock has been put back.
+  if before.is_active_member() and not after.is_active_member() {
+    tx.must_change("""
+      update {roll} set last_division_id = (select max(division.id) from {access.divisions()})
+      where id = {id}
+      """)
   }
 
   tx.save(roll, before, after)

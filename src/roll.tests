@@ -55,7 +55,7 @@ test "an address can be corrected, and the old one's code is then no use" {
   })
 }
 
-test "someone who has left can't join, vote or be recorded, and counts once if they come back" {
+test "someone who has left can't join, vote or be recorded in a later division, and counts once if they come back" {
   with_server(() => {
     clerk = signed_in("clerk")
     (teller, ann, bo) =
@@ -67,7 +67,7 @@ test "someone who has left can't join, vote or be recorded, and counts once if t
     }
 
     expect is_refused(vote(ann.client, division, :no), 403, "not_on_roll")
-    expect record(teller, division, ann.id, :no).status() == 404
+    expect record(teller, call_division(clerk), ann.id, :no).status() == 404
     expect is_refused(try_join(email_of("bo"), code, password_of("bo")), 403, "not_on_roll")
 
     _ = clerk.patch("/people/{ann.id}", `{"is_active":true}`)
