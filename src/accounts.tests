@@ -114,3 +114,30 @@ test "a mailed code replaces a forgotten password once, and ends the old session
     expect scenes.vote(again, division, :aye).status() == 200
   })
 }
+
+test "a code that's asked for in another case is mailed to the roll's address, and joins" {
+  with_server(() => {
+    id = try_enrol(signed_in("clerk"), "Öz", "ÖZ@chamber.example", :member).int_at("id")
+    code = mailed_code("öz@chamber.example", to: "Öz@chamber.example")
+    expect try_join("öz@chamber.example", code, password_of("öz")).int_at("id") == id
+    for email in ["öz@chamber.example", "ÖZ@chamber.example"] {
+      expect try_login(email, password_of("öz")).status() == 200
+    }
+  })
+}
+
+test "an address gets five codes an hour, however its domain is spelled" {
+  with_server(() => {
+    _ = try_enrol(signed_in("clerk"), "Mu", "mu@müller.example", :member)
+    since = checkpoint()
+    for email in ["mu@MÜLLER.example", "mu@xn--mller-kva.example"] {
+      for _ in 0..3 {
+        expect ask_for_code(email).status() == 202
+        wait(2s)  // Requests that arrive together may share a mail.
+      }
+    }
+
+    expect since.outgoing_calls("MAIL mu@xn--mller-kva.example").size == 5
+    expect since.outgoing_calls("MAIL").size == 5
+  })
+}
