@@ -2,7 +2,7 @@ import keys { FakeKeys }
 import server/scenarios { anonymous, kill, move_clock, start }
 import ./scenes {
   call_division, email_of, enrol, is_refused, joined, mailed_code, password_of, record, signed_in,
-  try_enrol, try_join, try_publish, try_readdress, vote, with_server,
+  spellings, try_enrol, try_join, try_publish, try_readdress, vote, with_server,
 }
 
 with scenarios, Keys, KeyChecks = FakeKeys.with_keys([("DATABASE_URL", "".bytes)])
@@ -109,13 +109,6 @@ test "one mailbox can't be enrolled twice, with its domain in another case or in
       expect is_refused(try_enrol(clerk, "Ann", email, :member), 409, "email_taken")
     }
   })
-}
-
-// Every way to write one address.
-fn spellings() -> List<Text> {
-  names: List<Text> = ["émile", "Émile", "ÉMILE", "e\u{301}mile"]
-  hosts: List<Text> = ["müller", "MÜLLER", "mu\u{308}ller", "xn--mller-kva", "XN--MLLER-KVA"]
-  names.flat_map(name => hosts.map(host => "{name}@{host}.example"))
 }
 
 test "however an address is spelled, only one entry can have it" {

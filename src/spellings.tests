@@ -1,0 +1,123 @@
+// Every spelling that the roll counts as one address is that address, on each route that takes one.
+import keys { FakeKeys }
+import server/scenarios { checkpoint, wait }
+import ./scenes {
+  ask_for_code, mailed_code, password_of, run_sql, signed_in, spellings, try_enrol, try_join,
+  try_login, try_reset, with_server,
+}
+
+with scenarios, Keys, KeyChecks = FakeKeys.with_keys([("DATABASE_URL", "".bytes)])
+
+// Returns the address as the roll has it.
+fn enrol_as(email: Str) -> Text {
+  try_enrol(signed_in("clerk"), "A member", email, :member).text_at("email")
+}
+
+fn check_every_route(typed: Str, mailed_to: Str) {
+  (first, second) = (password_of("first"), password_of("second"))
+  expect try_join(typed, mailed_code(typed, to: mailed_to), first).status() == 201
+  expect try_reset(mailed_code(typed, "/password/code", mailed_to), second).status() == 204
+  expect try_login(typed, first).status() == 401
+  expect try_login(typed, second).status() == 200
+}
+
+test "any spelling gets a code, joins, signs in and resets, and mail goes to the roll's" {
+  enrolled = each("Émile@müller.example", "e\u{301}mile@xn--mller-kva.example")
+  typed = each(spellings())
+  with_server(() => {
+    check_every_route(typed, mailed_to: enrol_as(enrolled))
+    for other in spellings() {
+      expect try_login(other, password_of("second")).status() == 200
+    }
+  })
+}
+
+// The Kelvin sign is a capital K.
+test "a spelling works whether or not it, or the roll's, is ASCII" {
+  names: List<Text> = ["kim", "KIM", "\u{212a}im"]
+  hosts: List<Text> = ["müller", "xn--mller-kva"]
+  (name, host, typed) = (each(names), each(hosts), "{each(names)}@{each(hosts)}.example")
+  with_server(() => {
+    on_roll = enrol_as("{name}@{host}.example")
+    check_every_route(typed, if name.is_ascii() { "kim@xn--mller-kva.example" } else { on_roll })
+  })
+}
+
+test "all the spellings share one limit on joining codes, and one on password codes" {
+  with_server(() => {
+    email = enrol_as("Émile@müller.example")
+    code = mailed_code(email)
+    for (path, allowed) in [("/join/code", 4), ("/password/code", 1)] {
+      since = checkpoint()
+      for typed in spellings() {
+        expect ask_for_code(typed, path).status() == 202
+        wait(1s)
+      }
+
+      expect since.outgoing_calls("MAIL").size == allowed
+      _ = try_join(email, code, password_of("émile"))
+    }
+  })
+}
+
+// Otherwise the delay would tell a stranger who is on the roll.
+test "guessing by one spelling slows down the others, whether or not it's on the roll" {
+  is_on_roll = each(true, false)
+  with_server(() => {
+    if is_on_roll { _ = enrol_as("Émile@müller.example") }
+    began = checkpoint().at
+    for typed in spellings() { expect try_login(typed, "a guess at it").status() == 401 }
+    expect checkpoint().at - began >= 14 * 1_500
+  })
+}
+
+test "an address that only looks like the roll's gets no mail, and doesn't sign in" {
+  with_server(() => {
+    (email, password) = (enrol_as("émile@müller.example"), password_of("émile"))
+    _ = try_join(email, mailed_code(email), password)
+    since = checkpoint()
+    for typed in ["emile@müller.example", "émile@muller.example", "émile+1@müller.example"] {
+      expect ask_for_code(typed, "/password/code").status() == 202
+      expect try_login(typed, password).status() == 401
+    }
+
+    wait(2s)
+    expect since.outgoing_calls("MAIL").is_empty()
+  })
+}
+
+test "what isn't an address is refused" {
+  with_server(() => {
+    for typed in ["clerk", "cl\u{0}erk@chamber.example", "a@b@chamber.example"] {
+      expect ask_for_code(typed).status() == 400
+      expect try_login(typed, password_of("clerk")).status() == 401
+    }
+  })
+}
+
+// No route saves such rows now.
+test "two entries that share a mailbox each still sign in by their own spelling" {
+  with_server(() => {
+    _ = enrol_as("mu@müller.example")
+    run_sql(
+      "insert into person (name, email, role) values ('Mu', 'mu@xn--mller-kva.example', 'member')"
+    )
+    to = "mu@xn--mller-kva.example"
+    for i, email in ["mu@müller.example", to] {
+      expect try_join(email, mailed_code(email, to: to), password_of("{i}")).int_at("id") == i + 2
+      expect try_login(email, password_of("{i}")).status() == 200
+    }
+  })
+}
+
+test "a password code goes to the roll's address, and not to what its owner typed when joining" {
+  with_server(() => {
+    email = enrol_as("ann@chamber.example")
+    _ = try_join(email, mailed_code(email), password_of("ann"))
+
+    // The first release named an account as it was typed.
+    typed = "ANN@Chamber.example"
+    run_sql("update st_member set name = {typed}, confirmed_name = {typed} where name = {email}")
+    expect try_reset(mailed_code(email, "/password/code"), "her new password").status() == 204
+  })
+}
