@@ -14,9 +14,6 @@
   For now they're refused with `own_record`, and another teller has to do it.
 - **Does a result say whether the question was carried?** The spec gives no quorum, majority or
   casting vote. For now a result is the three totals and the list, and the chair declares the rest.
-- **Must an address be typed as it is on the roll?** For now it must when joining, apart from the
-  case of A to Z. So ÖZ@ is mailed no code if öz@ is typed, until a clerk respells the entry. The
-  alternative is to accept any spelling, and mail the roll's.
 - **Is the order of the names part of the published result?** For now they're sorted at each
   download, so a new order would change old lists. That's why Ø and Ł still come after Z. The
   alternative is to save the order at publication.
@@ -61,6 +58,8 @@
   the same id if they're made active again.
 - An address is refused if it's on the roll already, even in another case, with its accents encoded
   another way, or with its domain in punycode. An alias such as ann+1@ is another address.
+- Any of those spellings works for asking for a code, joining, signing in and resetting a password,
+  and they all share the address's limits. Mail goes to the roll's address, never to what was typed.
 - A code is mailed only to someone who is active on the roll and has yet to join, but everyone who
   asks gets the same reply. It lasts an hour, and an address gets five an hour.
 - Any one clerk may change any address, even their own or the first clerk's, and the log gives the

@@ -7,8 +7,6 @@ import server/db { Tx }
 import server/jobs
 import server/jobs_sql
 import server/mail
-import server/members_sql
-import server/password_reset
 
 pub type Mailer { relay: mail.Relay, sender: smtp.Address }
 
@@ -27,16 +25,13 @@ fn relay_from_settings() -> mail.Relay {
   mail.relay_plain("SMTP") catch _ { mail.relay("SMTP") }
 }
 
-pub fn Mailer.send_confirmation_code(self, to: smtp.Address, code: Str) {
-  // Each try has a new code, so there's no key by which a mailbox could hide it as a repeat.
-  subject = "Confirm your address for the chamber's divisions"
-  @send(to, subject, code_text(code, "confirm your address"), key: "")
-}
+fn Mailer.send(self, to: Str, subject: Str, text: Str, key: Str) {
+  address = smtp.Address.parse_international(to)
+    else fail jobs.give_up(error.other("the address can't be mailed"))
 
-fn Mailer.send(self, to: smtp.Address, subject: Str, text: Str, key: Str) {
   message = smtp.Mail {
     sender: smtp.Mailbox { name: "", address: @sender },
-    to: [smtp.Mailbox { name: "", address: to }],
+    to: [smtp.Mailbox { name: "", address }],
     subject,
     text,
   }
@@ -44,15 +39,16 @@ fn Mailer.send(self, to: smtp.Address, subject: Str, text: Str, key: Str) {
   jobs.require_sent(mail.try_send_smtp(@relay, key, message))
 }
 
-// Runs until the server stops.
-pub fn Mailer.send_reset_codes(self, accounts: members_sql.Accounts) {
-  with mail.Transport = @relay {
-    password_reset.mail_codes(
-      @sender.as_str(),
-      accounts,
-      code => code_text(code, "choose a new password"),
-    )
-  }
+// ## Codes
+// Each try has a new code, so there's no key by which a mailbox could hide it as a repeat.
+
+pub fn Mailer.send_confirmation_code(self, to: Str, code: Str) {
+  subject = "Confirm your address for the chamber's divisions"
+  @send(to, subject, code_text(code, "confirm your address"), key: "")
+}
+
+pub fn Mailer.send_reset_code(self, to: Str, code: Str) {
+  @send(to, "Reset your password", code_text(code, "choose a new password"), key: "")
 }
 
 fn code_text(code: Str, purpose: Str) -> Text {
@@ -79,9 +75,7 @@ pub fn queue_notice(edit tx: Tx, entry_id: Int, old_email: Text) {
 // Runs until the server stops.
 pub fn Mailer.send_notices(self) {
   Notices {}.run_calls(:one_peer, (_: Text, job: jobs.Job<Text>) => {
-    to = smtp.Address.parse_international(job.value)
-      else fail jobs.give_up(error.other("the old address can't be mailed"))
-
-    @send(to, "Your address on the chamber's roll has changed", notice_text, job.idempotency_key)
+    subject = "Your address on the chamber's roll has changed"
+    @send(job.value, subject, notice_text, job.idempotency_key)
   })
 }

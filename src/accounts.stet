@@ -40,10 +40,16 @@ pub fn add_routes(edit router: http.Router<Text>, mailer: Mailer) {
   })
 
   router.background(() => email_codes.send_codes(accounts, (address, code) => {
-    if is_expected_to_join(address.as_str()) { mailer.send_confirmation_code(address, code) }
+    if is_expected_to_join(address.as_str()) {
+      mailer.send_confirmation_code(address.as_str(), code)
+    }
   }))
 
-  router.background(() => mailer.send_reset_codes(accounts))
+  router.background(
+    () => password_reset.send_codes(accounts, (account, code) => {
+      if address_of(account.id) is some(address) { mailer.send_reset_code(address, code) }
+    }, goes_to_name: true)
+  )
   router.background(() => mailer.send_notices())
 }
 
@@ -62,13 +68,19 @@ pub fn add_first_clerk() {
   })
 }
 
+// The library keeps codes, accounts and limits by an address's spelling, so it's only given this
+// one.
+fn on_roll(typed: Str) -> Text {
+  roll.usual_spelling(access.roll_for_accounts().read_only(), typed)
+}
+
 // ## Joining
 
 data CodeRequest is Json { email: Text }
 
-// The roll is only looked at when the mail is due, so the reply can't show who is on it.
+// Whether to mail a code is only decided when it's due, so the reply can't show who is on the roll.
 fn request_confirmation_code(_: Anyone<NoLimit>, request: Request, form: CodeRequest) -> Response {
-  email_codes.request(request, form.email, accounts, max_hourly_per_ip)
+  email_codes.request(request, on_roll(form.email), accounts, max_hourly_per_ip)
   http.empty(202)
 }
 
@@ -86,15 +98,17 @@ data Join is Json { email: Text, code: Text, password: Password }
 data Joined is Json, Row { id: Int, name: Text, role: Role }
 
 fn join(_: Anyone<NoLimit>, request: Request, form: Join) -> Response {
+  email = on_roll(form.email)
+
   // This comes first, or the sign-up's 409 would tell anyone who has joined.
-  if not email_codes.is_valid(form.email, form.code, accounts) {
+  if not email_codes.is_valid(email, form.code, accounts) {
     fail error.forbidden("That code is wrong, or has expired.", code: "bad_code")
   }
 
-  login = members.Login(form.email, form.password)
+  login = members.Login(email, form.password)
   members.sign_up_and_log_in(request, login, accounts, (tx, new) => {
     email_codes.confirm(edit tx, new.owner(), form.code, accounts)
-    http.json(201, json.encode(claim_entry(edit tx, form.email, new.id)))
+    http.json(201, json.encode(claim_entry(edit tx, email, new.id)))
   })
 }
 
@@ -137,7 +151,7 @@ data Login is Json { email: Text, password: Password }
 
 // The library adds the session's `token` to the reply, and slows down anyone who is guessing.
 fn log_in(_: Anyone<NoLimit>, request: Request, form: Login) -> Response {
-  login = members.Login(form.email, form.password)
+  login = members.Login(on_roll(form.email), form.password)
   members.log_in(request, login, accounts, (_, _) => http.json(200, json.object().finish()))
 }
 
@@ -149,8 +163,13 @@ fn log_out(caller: SignedIn<Text>, request: Request) -> Response {
 // Without this, a clerk would have to enrol the member again, under a second id.
 
 fn request_reset_code(_: Anyone<NoLimit>, request: Request, form: CodeRequest) -> Response {
-  password_reset.request_code(request, form.email, accounts, max_hourly_per_ip)
+  password_reset.request_code(request, on_roll(form.email), accounts, max_hourly_per_ip)
   http.empty(202)
+}
+
+// An old account's name may be in the case that its owner typed, and not the roll's.
+fn address_of(account_id: Str) -> Text? {
+  db.one<Text>("select email from {access.roll_for_accounts()} where account_id = {account_id}")
 }
 
 data NewPassword is Json { code: Text, password: Password }

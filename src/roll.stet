@@ -49,6 +49,24 @@ pub fn require_free_address(edit tx: Tx, entries: sql.Rows<People>, email: Str) 
   }
 }
 
+// Returns an address as `entries` spell it. One that they don't have gets a single spelling too, so
+// that a limit which its spellings share doesn't show who is on the roll.
+pub fn usual_spelling(entries: sql.Rows<People>, typed: Str) -> Text {
+  if Email.of(typed) is none { return typed }
+  wanted = mailbox(typed)
+
+  // Anyone can ask for this, so it doesn't read the whole roll. A name that's ASCII is stored just
+  // as it is in its key. An old roll may have one mailbox twice, which is what the order is for.
+  candidates = db.all<Text>("""
+    select email from {entries}, lateral (select split_part(person.email, '@', 1) as local_part) parts
+    where local_part = {wanted.cut('@').0} or octet_length(local_part) > length(local_part)
+    order by is_active desc, email = {typed.lower_ascii()} desc, id
+    """)
+
+  if candidates.first_where(email => mailbox(email) == wanted) is some(email) { return email }
+  if Email.of(wanted) is none { typed } else { wanted }
+}
+
 // A key for comparing addresses. It ignores case, how an accent is encoded, and whether the domain
 // is in punycode.
 fn mailbox(email: Str) -> Text {
