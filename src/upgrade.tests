@@ -1,8 +1,11 @@
 // The server on rows that the first release saved.
 import keys { FakeKeys }
 import sql
-import server/scenarios
-import ./scenes { joined, record, signed_in, with_upgraded_server }
+import server/scenarios { anonymous, move_clock }
+import ./scenes {
+  Joined, call_division, confirmed, joined, record, signed_in, try_publish, vote,
+  with_upgraded_server,
+}
 
 with scenarios, Keys, KeyChecks = FakeKeys.with_keys([("DATABASE_URL", "".bytes)])
 
@@ -27,5 +30,28 @@ test "in an old division, a member who leaves can be recorded, unless they left 
     }
 
     expect [1, 2, 3].map(id => record(tess, "/divisions/1", id, :aye).status()) == [404, 404, 204]
+  })
+}
+
+test "a name that would now be refused stays, and its owner can vote, be recorded and be amended" {
+  name = each("Ann\nAbara", "  Lead", "\u{3164}")
+  person: Sql =
+    "insert into person (name, email, role) values ({name}, 'ann@chamber.example', 'member')"
+
+  with_upgraded_server([person], () => {
+    clerk = signed_in("clerk")
+    (tess, ann) =
+      (joined(clerk, "tess", :teller).client, Joined { id: 1, client: confirmed("ann") })
+    division = call_division(clerk)
+    expect vote(ann.client, division, :aye).status() == 200
+    expect record(tess, division, ann.id, :no).status() == 204
+    for change in [`{"is_active":false}`, `{"role":"teller"}`, `{"email":"a@chamber.example"}`] {
+      expect clerk.patch("/people/{ann.id}", change).text_at("name") == name
+    }
+
+    move_clock(8m)
+    _ = try_publish(clerk, division)
+    expect anonymous().get("{division}/result").text_at("noes.members.0.name") == name
+    expect clerk.patch("/people/{ann.id}", `{"name":"Ann Abara"}`).text_at("name") == "Ann Abara"
   })
 }
