@@ -75,5 +75,8 @@
 - The first clerk is named "Clerk" until that's amended. A clerk from the settings isn't added if
   their address is on the roll already, or was theirs before a change. They vote remotely only by a
   new address, since no route confirms the one from the settings.
+- On enrolling or amending, white space is dropped from both ends of a name. It's then refused if it
+  has a control character, U+2028, U+2029, U+202A to U+202E or U+2066 to U+2069, or only white space
+  and Unicode's default ignorable characters. Names that were saved earlier stay as they are.
 - A name has up to 200 characters, a question up to 10,000, and a window lasts from a second to a
   week.

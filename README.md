@@ -124,6 +124,7 @@ The rules on votes look only at changes, and not at rows that were there before 
 - **Who may be recorded:** generated histories of an entry are compared with a plain model.
 - **Addresses:** no two entries on the roll get different spellings of one address. Each spelling
   works on every route that takes one, shares the others' limits, and has mail sent to the roll's.
+- **Names:** generated names are trimmed and saved, or refused, as NOTES.md says.
 - **Privacy:** before publication, no reply shows a remote vote to anyone but its member and the
   clerks, or a record to other members or strangers. None tells a stranger who is on the roll.
 - **Races:** fourteen scenes, in src/races.tests, each run in over 200 timings by `--thorough`.

@@ -13,14 +13,13 @@ import server/row_ids { Id }
 import server/verbs { Verbs }
 import ./access { Clerk, People, Role }
 import ./accounts
+import ./names { Name }
 
 pub fn add_routes(edit router: http.Router<Text>) {
   router.change("POST /people", add_person)
   router.query("GET /people", list_people)
   router.change("PATCH /people/:id", amend_person)
 }
-
-type Name = Text where not it.is_blank() and it.char_count() <= 200, "needs 1 to 200 characters"
 
 // Both the accounts and the mail have to accept it, or its owner could never confirm it.
 type Email = Text
@@ -109,7 +108,7 @@ fn amend_person(clerk: Clerk, edit tx: Tx, id: Int, amendment: Amendment) -> Per
   before = error.found(tx.find_for_update<Person>(roll, id))
   after = Person {
     ..copy before,
-    name: amendment.name else before.name,
+    name: amendment.name?.text else before.name,
     role: amendment.role else before.role,
     is_active: amendment.is_active else before.is_active,
   }

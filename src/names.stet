@@ -1,0 +1,29 @@
+// People's names, which are published for good.
+import unicode
+
+// A name for a new or an amended entry. Those that are saved already may be any text.
+pub type Name { pub readonly text: Text }
+
+pub Name is Shown {
+  fn text(self) -> Text { @text }
+}
+
+pub Name is FromText {
+  misfit = "needs 1 to 200 characters that can be read, on one line and with no direction overrides"
+
+  fn read(typed: Str) -> Name? {
+    text = unicode.trim(typed)
+    chars = text.char_list()
+    if chars.size > 200 or chars.any(is_disruptive) or chars.all(is_invisible) { return none }
+    Name { text }
+  }
+}
+
+// Control characters, line and paragraph separators, and those that turn the text's direction.
+fn is_disruptive(c: Char) -> Bool {
+  unicode.category(c) == :control
+    or c is '\u{2028}' | '\u{2029}' | '\u{202a}'..='\u{202e}' | '\u{2066}'..='\u{2069}'
+}
+
+// These are allowed beside others, since scripts such as Persian need them.
+fn is_invisible(c: Char) -> Bool { c.is_space() or unicode.is_default_ignorable(c) }
