@@ -2,8 +2,8 @@ import csv
 import keys { FakeKeys }
 import server/scenarios { Reply, anonymous, kill, move_clock, start }
 import ./scenes {
-  call_division, enrol, is_refused, joined, record, signed_in, strike, try_enrol, try_publish, vote,
-  with_server,
+  call_division, enrol, is_refused, joined, record, seated, signed_in, strike, try_enrol,
+  try_publish, vote, with_server,
 }
 
 with scenarios, Keys, KeyChecks = FakeKeys.with_keys([("DATABASE_URL", "".bytes)])
@@ -157,5 +157,30 @@ test "two divisions that are open together each show only their own votes" {
     expect lists.map(list => names_under(list, "noes").join(""))
       == ["bo in_person", "ann in_person"]
     expect lists.map(list => names_under(list, "abstentions").join("")) == ["", "bo remotely"]
+  })
+}
+
+// Records these as ayes, and returns their names as the list and the sheet both have them.
+fn published_order(names: [Text]) -> List<Text> {
+  (teller, clerk) = (seated([("tess", :teller)])[0].client, signed_in("clerk"))
+  division = call_division(clerk)
+  ids = List.filled_by(names.size, i => {
+    try_enrol(clerk, names[i], "member{i}@chamber.example", :member).int_at("id")
+  })
+
+  for id in reverse ids { _ = record(teller, division, id, :aye) }
+  move_clock(8m)
+  _ = try_publish(clerk, division)
+  listed = names_under(anonymous().get("{division}/result"), "ayes")
+    .map(name => name.replace(" in_person", ""))
+  sheet = csv.rows(anonymous().get("{division}/result.csv").body, ',')
+  expect sheet[8..].map(row => "{row[1]}") == listed
+  listed
+}
+
+test "Ørsted is listed among the Os, and Łukasz among the Ls" {
+  with_server(() => {
+    expect published_order(["Zed", "Ørsted", "Olsen", "Owen", "Łukasz", "Lund"]).join(", ")
+      == "Łukasz, Lund, Olsen, Ørsted, Owen, Zed"
   })
 }
