@@ -184,3 +184,51 @@ test "Ørsted is listed among the Os, and Łukasz among the Ls" {
       == "Łukasz, Lund, Olsen, Ørsted, Owen, Zed"
   })
 }
+
+// Each letter, and the capitals that it's sorted as.
+const letters: List<(Text, Text)> = [
+  ("Ø", "O"),
+  ("ø", "O"),
+  ("Ł", "L"),
+  ("ł", "L"),
+  ("Đ", "D"),
+  ("đ", "D"),
+  ("Ð", "D"),
+  ("ð", "D"),
+  ("ı", "I"),
+  ("İ", "I"),
+  ("Æ", "AE"),
+  ("æ", "AE"),
+  ("Œ", "OE"),
+  ("œ", "OE"),
+  ("Þ", "TH"),
+  ("þ", "TH"),
+  ("ẞ", "SS"),
+  ("ß", "SS"),
+  ("Ǿ", "O"),
+  ("ǣ", "AE"),
+  ("é", "E"),
+  ("o\u{308}", "O"),
+]
+
+// Equal names go by id, so a letter only stays between these two if it's equal to them.
+test "each letter is sorted as its plain spelling, wherever it is in a name" {
+  (letter, plain) = each(letters)
+  with_server(() => {
+    (first, last) = ([plain, letter, plain], ["Z{plain}", "Z{letter}", "Z{plain}"])
+    expect published_order(last[..] + first[..]) == first[..] + last[..]
+  })
+}
+
+type LetterIndex = Int where 0 <= it < 22
+
+test "a list is in the order of its names' plain spellings, and then of their ids" (
+  drawn: [[LetterIndex; 2]; 8],
+) {
+  set_time_limit(5m)
+  with_server(() => {
+    names = drawn.map(pair => letters[pair[0]].0 + letters[pair[1]].0)
+    places = List.filled_by(8, i => (letters[drawn[i][0]].1 + letters[drawn[i][1]].1, i)).sorted()
+    expect published_order(names) == places.map(place => names[place.1])
+  })
+}

@@ -1,4 +1,5 @@
 // The server on rows that the first release saved.
+import json
 import keys { FakeKeys }
 import sql
 import server/scenarios { anonymous, move_clock }
@@ -53,5 +54,42 @@ test "a name that would now be refused stays, and its owner can vote, be recorde
     _ = try_publish(clerk, division)
     expect anonymous().get("{division}/result").text_at("noes.members.0.name") == name
     expect clerk.patch("/people/{ann.id}", `{"name":"Ann Abara"}`).text_at("name") == "Ann Abara"
+  })
+}
+
+test "a list that the first release published downloads as it did, byte for byte" {
+  people: Sql = """
+    insert into person (name, email, role)
+    select name, id || '@chamber.example', 'member'
+    from unnest(array['Zed', 'Ørsted', 'Olsen', 'Owen', 'Łukasz', 'Lund']) with ordinality as new (name, id)
+    """
+
+  division: Sql = """
+    insert into division (question, opened_at, closes_at, opened_by)
+    values ('Q', '2027-01-04 10:00Z', '2027-01-04 10:08Z', 1)
+    """
+
+  records: Sql = "insert into lobby_vote select 1, id, name, 'aye', 1, now() from person"
+  publication: Sql = """
+    with totals as (insert into result values (1, 6, 0, 0, 1, '2027-01-04 10:10Z'))
+    insert into listed_vote select 1, id, name, 'aye', 'in_person' from person
+    """
+
+  with_upgraded_server([people, division, records, publication], () => {
+    listed = [(6, "Lund"), (3, "Olsen"), (4, "Owen"), (1, "Zed"), (2, "Ørsted"), (5, "Łukasz")]
+    members = listed.map(((id, name)) => {
+      json.object().put("member_id", id).put("name", name).put("manner", "in_person").finish()
+    })
+
+    expect anonymous().get("/divisions/1/result").body
+      == `{"division_id":1,"question":"Q","published_at":"2027-01-04T10:10:00.000Z",`
+        + `"ayes":{"total":6,"members":[`
+        + members.join(",")
+        + `]},`
+        + `"noes":{"total":0,"members":[]},"abstentions":{"total":0,"members":[]}}`
+    expect anonymous().get("/divisions/1/result.csv").body
+      == "\u{feff}Division,1,,\r\nQuestion,Q,,\r\nPublished,2027-01-04T10:10:00.000Z,,\r\n"
+        + "Ayes,6,,\r\nNoes,0,,\r\nAbstentions,0,,\r\n,,,\r\nSide,Name,Member,Voted\r\n"
+        + listed.map(((id, name)) => "aye,{name},{id},in person\r\n").join("")
   })
 }
