@@ -14,9 +14,6 @@
   For now they're refused with `own_record`, and another teller has to do it.
 - **Does a result say whether the question was carried?** The spec gives no quorum, majority or
   casting vote. For now a result is the three totals and the list, and the chair declares the rest.
-- **Is the order of the names part of the published result?** For now they're sorted at each
-  download, so a new order would change old lists. That's why Ø and Ł still come after Z. The
-  alternative is to save the order at publication.
 - **Does anything but this service write to the database?** For now whatever does is trusted, within
   the limits in README.md. The alternative is a database role that only the service has.
 
@@ -28,7 +25,8 @@
 4. A remote vote is accepted only if its member's present address is confirmed, and nobody casts or
    changes a remote vote for someone else.
 5. No remote vote is accepted after the window has closed, and no result is published before then.
-6. Only a clerk publishes. A published result never changes, and nor do the votes behind it.
+6. Only a clerk publishes. A published result never changes, and nor do the votes behind it. Its
+   list downloads the same for ever, byte for byte.
 7. Once a clerk has been told that someone is inactive, or has another role, nothing more is changed
    by their old role, and they aren't recorded by it in a division that opens later. The clerk waits
    for a change that's under way.
@@ -52,8 +50,8 @@
 - Recording a member again on the same side changes nothing.
 - A vote keeps the name that its member had when it was cast or recorded. It still counts if they
   leave or change role before the result is published.
-- Each side's names are in alphabetical order, ignoring case and accents such as those of é and ö.
-  Two members may have the same name, and their ids tell them apart.
+- Each side's names are in the order that README.md gives, which is saved as part of the result. Two
+  members may have the same name, and their ids tell them apart.
 - An entry on the roll is never deleted. Someone who is inactive can't join or use any role, and has
   the same id if they're made active again.
 - An address is refused if it's on the roll already, even in another case, with its accents encoded

@@ -22,6 +22,9 @@ printed to the log:
 | `SMTP_LOGIN` | user:password@HOST, if the relay needs a login |
 | `HOST`, `PORT`, `HOSTS` | Where it listens (127.0.0.1:8080), and the names that it answers to |
 
+Stop every copy of the first release before you start this one. An old copy would list names in its
+own order, and wouldn't note when someone stops being a member.
+
 In another shell, enrol a member, and have a code mailed to her:
 
     api() { curl -s "127.0.0.1:8080$2" -X "$1" -H "Authorization: Bearer $3" ${4:+--json} ${4:+"$4"}; }
@@ -65,6 +68,12 @@ A refusal has an `error`, and often a `code` such as `window_closed`. A member w
 side has to be struck out before they're recorded on another. The lists of people, members and
 divisions come in pages, so pass a page's `next` as `?after=`. A change to the roll or to a division
 is done only once if it's sent again with the same `idempotency-key` header.
+
+Each side's names are in alphabetical order, ignoring case and accents such as those of é and ö, and
+equal names go by id. Ø is sorted as O, Ł as L, Đ and Ð as D, ı as I, Æ as AE, Œ as OE, Þ as TH and ß
+as SS. That's as far as it goes: other letters, such as Ħ, Ŋ and those of other scripts, come after Z
+in Unicode's order. A list keeps the order that it was published in, so those of the first release
+still have Ø and the rest after Z.
 
 ## What's proved
 
@@ -125,6 +134,8 @@ The rules on votes look only at changes, and not at rows that were there before 
 - **Addresses:** no two entries on the roll get different spellings of one address. Each spelling
   works on every route that takes one, shares the others' limits, and has mail sent to the roll's.
 - **Names:** generated names are trimmed and saved, or refused, as NOTES.md says.
+- **Order:** generated lists are compared with a plain model, and one that the first release
+  published is compared byte for byte.
 - **Privacy:** before publication, no reply shows a remote vote to anyone but its member and the
   clerks, or a record to other members or strangers. None tells a stranger who is on the roll.
 - **Races:** fourteen scenes, in src/races.tests, each run in over 200 timings by `--thorough`.

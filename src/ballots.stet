@@ -3,6 +3,7 @@
 import json { Json }
 import sql { Row }
 import ./access { Actor, Role }
+import ./names
 
 pub type Side = aye | no | abstain
 pub Side is Json
@@ -34,7 +35,14 @@ pub data Totals { ayes: Int, noes: Int, abstentions: Int }
 pub Totals is Json
 pub Totals is Row
 
-pub data Publication { totals: Totals, published_by: Int, published_at: Moment }
+// `member_order` has the listed members' ids. The first release didn't save it.
+pub data Publication {
+  totals: Totals,
+  published_by: Int,
+  published_at: Moment,
+  member_order: json.AsText<List<Int>>?,
+}
+
 pub Publication is Row
 
 // Each Map's keys are members' ids on the roll.
@@ -165,7 +173,13 @@ pub fn Ballots.publish(edit self, clerk: Actor, now: Moment) {
 
   @list = @counted_votes()
   totals = Totals { ayes: @total(:aye), noes: @total(:no), abstentions: @total(:abstain) }
-  @publication = Publication { totals, published_by: clerk.id, published_at: now }
+  member_order = json.AsText(alphabetical_ids(@list))
+  @publication = Publication { totals, published_by: clerk.id, published_at: now, member_order }
+}
+
+// Equal names go by id.
+fn alphabetical_ids(list: Map<Int, ListedVote>) -> List<Int> {
+  list.map((id, vote) => (names.sort_key(vote.name), id)).sorted().map(keyed => keyed.1)
 }
 
 fn Ballots.counted_votes(self) -> Map<Int, ListedVote> {

@@ -219,5 +219,9 @@ pub Migrations is db.Schema {
 
     // The newest division there was when they last stopped being an active member.
     db.step("add_person_last_division_id", "alter table person add column last_division_id bigint"),
+
+    // An older build would sort a new list its own way, so it mustn't start.
+    db.step("add_result_member_order", "alter table result add column member_order jsonb")
+      .block_rollback(),
   ]
 }

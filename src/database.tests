@@ -25,6 +25,7 @@ test "the database refuses to alter a published result" {
 
     expect_to_break("division_is_fixed", "update division set question = 'Another'")
     expect_to_break("result_is_final", "update result set published_at = now() + '1 day'")
+    expect_to_break("result_is_final", "update result set member_order = null")
     expect_to_break("listed_vote_is_final", "update listed_vote set name = 'bo'")
     expect_to_break("listed_vote_is_kept", "delete from listed_vote")
     expect run_sql("truncate result, listed_vote") fails _  // This refusal names no rule.

@@ -27,3 +27,25 @@ fn is_disruptive(c: Char) -> Bool {
 
 // These are allowed beside others, since scripts such as Persian need them.
 fn is_invisible(c: Char) -> Bool { c.is_space() or unicode.is_default_ignorable(c) }
+
+// A key for alphabetical order, which ignores case and accents. The database's own order would vary
+// with how it was installed.
+pub fn sort_key(name: Str) -> Text {
+  var key = ""
+  for c in unicode.nfd(unicode.lower(name)).chars {
+    match c {
+      '\u{300}'..='\u{36f}' => {}
+      'ø' => key.add("o")
+      'ł' => key.add("l")
+      'đ' | 'ð' => key.add("d")
+      'ı' => key.add("i")
+      'æ' => key.add("ae")
+      'œ' => key.add("oe")
+      'þ' => key.add("th")
+      'ß' => key.add("ss")
+      else => key.push_char(c)
+    }
+  }
+
+  key
+}

@@ -36,43 +36,57 @@ data DivisionList is Json {
   abstentions: SideList,
 }
 
-data Heading is Row { question: Text, published_at: Moment, totals: Totals }
+data Heading is Row {
+  question: Text,
+  published_at: Moment,
+  totals: Totals,
+  member_order: json.AsText<List<Int>>?,
+}
 
 fn show_result(_: Anyone, edit tx: Tx, id: Int) -> DivisionList { published_list(edit tx, id) }
 
 // This reads what was stored at publication, and counts nothing again. So a later change to the
-// rules of counting can't alter the record.
+// rules of counting or sorting can't alter the record.
 fn published_list(edit tx: Tx, id: Int) -> DivisionList {
   access.require_division(edit tx, id)
   heading = tx.one<Heading>("""
-    select question, published_at, ayes, noes, abstentions
+    select question, published_at, ayes, noes, abstentions, member_order
     from {access.divisions()} join {access.results()} on result.division_id = division.id
     where division.id = {id}
     """)
     else fail error.new(404, "The result hasn't been published.", code: "not_published")
 
-  totals = heading.totals
+  (totals, order) = (heading.totals, heading.member_order?.value)
   DivisionList {
     division_id: id,
     question: heading.question,
     published_at: heading.published_at,
-    ayes: SideList { total: totals.ayes, members: listed_under(edit tx, id, :aye) },
-    noes: SideList { total: totals.noes, members: listed_under(edit tx, id, :no) },
+    ayes: SideList { total: totals.ayes, members: listed_under(edit tx, id, :aye, order) },
+    noes: SideList { total: totals.noes, members: listed_under(edit tx, id, :no, order) },
     abstentions: SideList {
       total: totals.abstentions,
-      members: listed_under(edit tx, id, :abstain),
+      members: listed_under(edit tx, id, :abstain, order),
     },
   }
 }
 
-fn listed_under(edit tx: Tx, division_id: Int, side: Side) -> List<ListedMember> {
+fn listed_under(
+  edit tx: Tx,
+  division_id: Int,
+  side: Side,
+  order: List<Int>?,
+) -> List<ListedMember> {
   votes = access.listed_votes().where("division_id = {division_id} and side = {side}")
   members = tx.all<ListedMember>("select * from {votes} order by member_id")
-  members.sorted_by(member => alphabetical_key(member.name))
+  ids = order else return members.sorted_by(member => first_release_key(member.name))
+
+  // Only another program could leave someone out of the order, and they'd still be listed.
+  places = Map.of_pairs(List.filled_by(ids.size, place => (ids[place], place)))
+  members.sorted_by(member => places.get(member.member_id) else ids.size)
 }
 
-// Ignores case and accents. The database's own order would vary with how it was installed.
-fn alphabetical_key(name: Str) -> List<Char> {
+// The order of the lists that were published with none saved, so it must never change.
+fn first_release_key(name: Str) -> List<Char> {
   unicode.nfd(unicode.lower(name)).char_list().filter(c => c is not '\u{300}'..='\u{36f}')
 }
 
