@@ -1,21 +1,8 @@
 # Notes
 
 ## Open questions
-- **May tellers record after the window has closed?** The spec closes the window only to remote
-  votes. For now tellers may record and correct until the clerk publishes, since the lobbies can
-  take longer to clear than the window lasts.
-- **May a member change a remote vote?** For now they may while the window is open, and the last
-  one counts.
-- **When is a remote vote made?** For now it's when the vote gets its turn at the division, by the
-  database's clock. So one that's sent just before the close, and is still queued then, is refused.
-- **Are tellers members?** For now each person has one role at a time, and only members can vote.
-  A clerk can make a member a teller for a sitting, and a member again afterward.
-- **May a teller change their own record?** A member can be made a teller after they were recorded.
-  For now they're refused with `own_record`, and another teller has to do it.
-- **Does a result say whether the question was carried?** The spec gives no quorum, majority or
-  casting vote. For now a result is the three totals and the list, and the chair declares the rest.
-- **Does anything but this service write to the database?** For now whatever does is trusted, within
-  the limits in README.md. The alternative is a database role that only the service has.
+- **Should `GET /members` list former members who may still be recorded?** For now it lists only
+  active members. So a teller gets a former member's id from an earlier record, or from a clerk.
 
 ## Rules that must always hold
 1. Nobody is on a division list twice, and nobody who voted is left off it.
@@ -35,16 +22,27 @@
 ## Other rules
 - Several divisions may be open at once. A division's question and window can't be changed, and it
   can't be withdrawn, so one that was opened by mistake is left unpublished.
+- Each person has one role at a time, and only members vote. A clerk can make a member a teller for a
+  sitting, and a member again afterward.
+- The window closes only to remote votes. Tellers may record and correct until the clerk publishes.
 - Until publication, tellers may record anyone who has been an active member at any moment since the
   division opened, whatever their entry says now. Anyone else gets 404, and so does someone who
   stopped being a member under the first release, which didn't note when.
+- A teller who tries to make or strike out their own record gets `own_record`, and another teller has
+  to do it.
 - Tellers may record an abstention, and may record a member who has never confirmed an address.
 - A member whom the tellers have recorded may still vote remotely. That vote counts only if the
   record is struck out. A record that's struck out is deleted, and the log gives its side and who
   did it.
-- A remote vote can be changed but not withdrawn.
+- A remote vote can be changed while the window is open, and the last one counts. It can't be
+  withdrawn.
+- A remote vote is made when it gets its turn at the division, by the database's clock. So one that's
+  sent just before the close, and is still queued then, is refused.
+- A result is the three totals and the list. It doesn't say whether the question was carried, which
+  the chair declares.
 - Until the result is published, a remote vote is seen only by its member and the clerks, and a
   record only by its member, the tellers and the clerks.
+- Anything else that writes to the database is trusted, within the limits in README.md.
 - If another program changes a division's votes just as it's being published, the clerk may get a 409,
   and has to publish it again.
 - Recording a member again on the same side changes nothing.
