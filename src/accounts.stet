@@ -45,11 +45,7 @@ pub fn add_routes(edit router: http.Router<Text>, mailer: Mailer) {
     }
   }))
 
-  router.background(
-    () => password_reset.send_codes(accounts, (account, code) => {
-      if address_of(account.id) is some(address) { mailer.send_reset_code(address, code) }
-    }, goes_to_name: true)
-  )
+  router.background(() => send_reset_codes(mailer))
   router.background(() => mailer.send_notices())
 }
 
@@ -129,12 +125,14 @@ pub fn end_joining_codes(edit tx: db.Tx, email: Str) {
 
 // Waits for the account's writes that are under way, and keeps out any more.
 pub fn end_sessions(edit tx: db.Tx, account_id: Str) {
+  // It's not found if another clerk has just closed it.
+  permission = members.allowed_by_app()
   members.end_sessions(
     edit tx,
     account_id,
-    members.allowed_by_app(),
+    permission,
     accounts,
-  ) catch error.Error { status: 404, .. } {}  // Another clerk has just closed it.
+  ) catch error.Error { status: 404, .. } {}
 }
 
 // Ends an account's sessions, password and codes, frees its address, and tells its owner. Take it
@@ -167,9 +165,14 @@ fn request_reset_code(_: Anyone<NoLimit>, request: Request, form: CodeRequest) -
   http.empty(202)
 }
 
-// An old account's name may be in the case that its owner typed, and not the roll's.
-fn address_of(account_id: Str) -> Text? {
-  db.one<Text>("select email from {access.roll_for_accounts()} where account_id = {account_id}")
+// Runs until the server stops. An old account's name is in the case that its owner typed, so this
+// mails the roll's address instead.
+fn send_reset_codes(mailer: Mailer) {
+  password_reset.send_codes(accounts, goes_to_name: true, (account, code) => {
+    entry = access.roll_for_accounts().where("account_id = {account.id}")
+    address = db.one<Text>("select email from {entry}") else return
+    mailer.send_reset_code(address, code)
+  })
 }
 
 data NewPassword is Json { code: Text, password: Password }

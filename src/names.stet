@@ -1,8 +1,13 @@
 // People's names, which are published for good.
 import unicode
 
+type Readable = Text
+  where it.char_count() <= 200
+    and not it.chars.any(is_disruptive)
+    and not it.chars.all(is_invisible)
+
 // A name for a new or an amended entry. Those that are saved already may be any text.
-pub type Name { pub readonly text: Text }
+pub type Name { pub readonly text: Readable }
 
 pub Name is Shown {
   fn text(self) -> Text { @text }
@@ -11,12 +16,7 @@ pub Name is Shown {
 pub Name is FromText {
   misfit = "needs 1 to 200 characters that can be read, on one line and with no direction overrides"
 
-  fn read(typed: Str) -> Name? {
-    text = unicode.trim(typed)
-    chars = text.char_list()
-    if chars.size > 200 or chars.any(is_disruptive) or chars.all(is_invisible) { return none }
-    Name { text }
-  }
+  fn read(typed: Str) -> Name? { Name { text: try Readable.of(unicode.trim(typed)) } }
 }
 
 // Control characters, line and paragraph separators, and those that turn the text's direction.
