@@ -1,8 +1,9 @@
 # Notes
 
 ## Open questions
-- **Should `GET /members` list former members who may still be recorded?** For now it lists only
-  active members. So a teller gets a former member's id from an earlier record, or from a clerk.
+- **Should someone who becomes a member after a division opens count toward its terms?** For now they
+  do, as they may vote in it, though they aren't one of its `seats`. So their vote can make a quorum
+  or an absolute majority, and a list can have more names than there are seats.
 
 ## Rules that must always hold
 1. Nobody is on a division list twice, and nobody who voted is left off it.
@@ -12,22 +13,28 @@
 4. A remote vote is accepted only if its member's present address is confirmed, and nobody casts or
    changes a remote vote for someone else.
 5. No remote vote is accepted after the window has closed, and no result is published before then.
-6. Only a clerk publishes. A published result never changes, and nor do the votes behind it. Its
-   list downloads the same for ever, byte for byte.
+6. Only a clerk publishes. A published result never changes, and nor do the votes behind it. Old or
+   new, it downloads the same for ever, byte for byte, with any outcome and certificates.
 7. Once a clerk has been told that someone is inactive, or has another role, nothing more is changed
    by their old role, and they aren't recorded by it in a division that opens later. The clerk waits
    for a change that's under way.
 8. Once a clerk has been told that an address has changed, its old sign-in can do nothing more.
+9. A result with terms is published only with enough certificates, from different tellers who aren't
+   on its list, each given since its records last changed.
+10. The published outcome is what the terms give for the published list, and a casting vote only ever
+    breaks a tie.
 
 ## Other rules
-- Several divisions may be open at once. A division's question and window can't be changed, and it
-  can't be withdrawn, so one that was opened by mistake is left unpublished.
+- Several divisions may be open at once. A division's question, window, terms and seats can't be
+  changed, and it can't be withdrawn, so one that was opened by mistake is left unpublished.
 - Each person has one role at a time, and only members vote. A clerk can make a member a teller for a
   sitting, and a member again afterward.
 - The window closes only to remote votes. Tellers may record and correct until the clerk publishes.
 - Until publication, tellers may record anyone who has been an active member at any moment since the
   division opened, whatever their entry says now. Anyone else gets 404, and so does someone who
   stopped being a member under the first release, which didn't note when.
+- `GET /members` lists only active members. So a teller gets a former member's id from an earlier
+  record, or from a clerk.
 - A teller who tries to make or strike out their own record gets `own_record`, and another teller has
   to do it.
 - Tellers may record an abstention, and may record a member who has never confirmed an address.
@@ -38,8 +45,17 @@
   withdrawn.
 - A remote vote is made when it gets its turn at the division, by the database's clock. So one that's
   sent just before the close, and is still queued then, is refused.
-- A result is the three totals and the list. It doesn't say whether the question was carried, which
-  the chair declares.
+- Without terms, a result is the three totals and the list. It doesn't say whether the question was
+  carried, which the chair declares.
+- Any new record or striking out ends all of that division's certificates, even if it's then undone.
+  Nothing else ends one: not its teller's leaving, a change of role, or sending other figures.
+- A certificate keeps the name that its teller had when they gave it, even if they send it again.
+- A teller may certify records that they made themselves, and more tellers may certify than the terms
+  ask for. Negative figures get `count_differs`, like any others that are wrong.
+- Someone whose certificate stands can't vote remotely in that division, and gets `window_closed`.
+  That only matters if they're made a member, and the clock is put back into the window.
+- `terms: null` gets 400, but `casting_vote: null` is no casting vote. With terms, a body for publishing
+  that can't be read gets 400. Without them, the body is ignored unless it has a `casting_vote`.
 - Until the result is published, a remote vote is seen only by its member and the clerks, and a
   record only by its member, the tellers and the clerks.
 - Anything else that writes to the database is trusted, within the limits in README.md.
