@@ -5,6 +5,7 @@ import json { Json }
 import sql { Row }
 import server/db { Tx }
 import server/http { SignedIn }
+import server/row
 import server/row_ids
 import server/tables
 import server/verbs
@@ -160,6 +161,10 @@ pub fn members(_: Officer) -> sql.Rows<People> {
   People.rows().where("{is_active_member()}").read_only()
 }
 
+pub fn count_members(edit tx: Tx, clerk: Clerk) -> Int {
+  row.required(tx.one<Int>("select count(*) from {roll(clerk)} where {is_active_member()}"))
+}
+
 // Returns the name of someone who has been an active member since the division opened, and keeps
 // their entry as it is until the commit. Fails with 404 for anyone else.
 pub fn hold_member(edit tx: Tx, teller: Teller, division_id: Int, id: Int) -> Text {
@@ -184,7 +189,7 @@ pub type Divisions {}
 
 Divisions is tables.Shared {
   name = "division"
-  fixed = ["question", "opened_at", "closes_at", "opened_by"]
+  fixed = ["question", "opened_at", "closes_at", "opened_by", "terms", "seats"]
 }
 
 pub Divisions is row_ids.Table {

@@ -223,5 +223,16 @@ pub Migrations is db.Schema {
     // An older build would sort a new list its own way, so it mustn't start.
     db.step("add_result_member_order", "alter table result add column member_order jsonb")
       .block_rollback(),
+
+    // An older build would publish and show a result as if it had no terms, so it mustn't start.
+    db.step(
+      "add_division_terms",
+      """
+        alter table division
+          add column terms jsonb,
+          add column seats bigint,
+          add constraint terms_have_seats check ((terms is null) = (seats is null))
+        """,
+    ).block_rollback(),
   ]
 }

@@ -9,6 +9,7 @@ import server/row
 import server/row_ids { Id }
 import server/verbs { Verbs }
 import ./access { Clerk, Divisions }
+import ./terms { Terms }
 
 pub fn add_routes(edit router: http.Router<Text>) {
   // The longest question fits even if JSON escapes each character, which can take 12 bytes.
@@ -30,12 +31,14 @@ data Summary is Json, Row {
   state: State,
   opened_at: Moment,
   closes_at: Moment,
+  terms: json.AsText<Terms>?,
+  seats: Int?,
 }
 
 // Nothing has to run for a window to close, since a division's state follows from the time.
 fn summaries() -> sql.Rows<Summary> {
   """
-    select id, question, opened_at, closes_at,
+    select id, question, opened_at, closes_at, terms, seats,
       case
         when published_at is not null then 'published'
         when now() < closes_at then 'open'
@@ -51,16 +54,24 @@ type Question = Text
 const seconds_in_a_week = 604_800
 type WindowSeconds = Int where 1 <= it <= seconds_in_a_week
 
-data NewDivision is Json { question: Question, window_seconds: WindowSeconds }
+data NewDivision { question: Question, window_seconds: WindowSeconds, terms: Terms? }
+NewDivision is Json { null_is_none = false }
 
 fn open_division(clerk: Clerk, edit tx: Tx, new: NewDivision) -> Created<Summary> {
   divisions = access.divisions_to_open(edit tx, clerk)
 
-  // That may have waited, so a window that began with the transaction would be short.
+  stored_terms = new.terms.map(given => json.AsText(given))
+
+  // The roll can't change while a clerk's entry is held, so these are the seats at the opening.
+  seats = if new.terms is none { none } else { access.count_members(edit tx, clerk) }
+
+  // Holding it may have waited, so a window that began with the transaction would be short.
   window = Duration.from_seconds(new.window_seconds)
   id = row.required(tx.execute_one<Int>("""
-    insert into {divisions} (question, opened_at, closes_at, opened_by)
-    values ({new.question}, statement_timestamp(), statement_timestamp() + {window}, {clerk.person.id})
+    insert into {divisions} (question, opened_at, closes_at, opened_by, terms, seats)
+    values (
+      {new.question}, statement_timestamp(), statement_timestamp() + {window}, {clerk.person.id},
+      {stored_terms}, {seats})
     returning id
     """))
 

@@ -12,6 +12,7 @@ import ./access { Role }
 import ./ballots { Side }
 import ./database
 import ./main
+import ./terms { Majority }
 
 pub fn with_server(scene: fn()) { start_on(database.Migrations.steps, [], scene) }
 
@@ -115,6 +116,21 @@ pub fn call_division(clerk: TestClient) -> Text {
   "/divisions/{try_open(clerk, "That the Bill be read a second time", 480).int_at("id")}"
 }
 
+pub fn try_open_on(clerk: TestClient, terms_json: Str) -> Reply {
+  clerk.post("/divisions", `{"question":"Q","window_seconds":480,"terms":` + terms_json + `}`)
+}
+
+// Like `call_division`, with terms.
+pub fn call_on_terms(
+  clerk: TestClient,
+  majority: Majority,
+  quorum: Int = 0,
+  certificates: Int = 0,
+) -> Text {
+  sent = json.object().put("majority", majority).put("quorum", quorum)
+  "/divisions/{try_open_on(clerk, sent.put("certificates", certificates).finish()).int_at("id")}"
+}
+
 pub fn vote(member: TestClient, division: Str, side: Side) -> Reply {
   member.put("{division}/vote", json.object().put("side", side).finish())
 }
@@ -206,4 +222,28 @@ pub fn Chamber.listed_sides(self) -> Map<Int, Side> {
   }
 
   sides
+}
+
+// ## A chamber of six members and two tellers
+
+pub data House {
+  clerk: TestClient,
+  ann: Joined,
+  bea: Joined,
+  cy: Joined,
+  di: Joined,
+  ed: Joined,
+  flo: Int,  // She hasn't joined.
+  tess: Joined,
+  tom: Joined,
+}
+
+pub fn convene() -> House {
+  members = ["ann", "bea", "cy", "di", "ed", "flo"].map(name => (name, Role.member))
+  [ann, bea, cy, di, ed, flo, tess, tom] =
+    seated(members + [("tess", :teller), ("tom", :teller)]) else panic("eight were seated")
+
+  run_sql("update person set name = initcap(name)")
+  run_sql("update person set account_id = null, confirmed_at = null where id = {flo.id}")
+  House { clerk: signed_in("clerk"), ann, bea, cy, di, ed, flo: flo.id, tess, tom }
 }
