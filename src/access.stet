@@ -210,7 +210,12 @@ pub fn require_division(edit tx: Tx, id: Int) {
   _ = error.found(tx.one<Int>("select id from {divisions()} where id = {id}"))
 }
 
-// The same, and waits until no other transaction is changing its votes.
+// The same, and returns whether it has terms, which never changes.
+pub fn has_terms(edit tx: Tx, id: Int) -> Bool {
+  error.found(tx.one<Bool>("select terms is not null from {divisions()} where id = {id}"))
+}
+
+// Like `require_division`, and waits until no other transaction is changing its votes.
 pub fn lock_division(edit tx: Tx, id: Int) {
   _ = error.found(tx.one<Int>("select id from {Divisions.rows()} where id = {id} for update"))
 }

@@ -4,6 +4,7 @@ import json { Json }
 import sql { Row }
 import ./access { Actor, Role }
 import ./names
+import ./terms { CastingVote, Outcome, Terms }
 
 pub type Side = aye | no | abstain
 pub Side is Json
@@ -13,8 +14,9 @@ pub Side is Row
 pub data Choice { side: Side }
 pub Choice is Json
 
-pub data Window { closes_at: Moment }
-pub Window is Row
+// What was fixed when the division opened. It has `seats` just if it has `terms`.
+pub data Opening { closes_at: Moment, terms: json.AsText<Terms>?, seats: Int? }
+pub Opening is Row
 
 // A vote keeps the member's name, so that the record doesn't depend on the roll afterward.
 pub data RemoteVote { name: Text, side: Side, cast_at: Moment }
@@ -35,19 +37,24 @@ pub data Totals { ayes: Int, noes: Int, abstentions: Int }
 pub Totals is Json
 pub Totals is Row
 
+// Only a division with terms has an outcome.
+pub data Count { totals: Totals, outcome: Outcome? }
+
 // `member_order` has the listed members' ids. The first release didn't save it.
 pub data Publication {
   totals: Totals,
   published_by: Int,
   published_at: Moment,
   member_order: json.AsText<List<Int>>?,
+  outcome: Outcome?,
+  casting_vote: CastingVote?,
 }
 
 pub Publication is Row
 
 // Each Map's keys are members' ids on the roll.
 pub data Ballots {
-  window: Window = Window { closes_at: Moment.epoch() },
+  opening: Opening = Opening { closes_at: Moment.epoch(), terms: none, seats: none },
   remote: Map<Int, RemoteVote> = Map(),
   lobby: Map<Int, LobbyVote> = Map(),
   publication: Publication? = none,
@@ -63,6 +70,9 @@ pub type Refusal =
   | own_record
   | window_open
   | published
+  | no_terms
+  | tied
+  | not_tied
 
 // Today's routes have tested the role already. Testing it here too is what lets ledger.stet prove
 // who may make each change, whichever route asks.
@@ -80,13 +90,17 @@ fn Ballots.require_unpublished(self) {
   if @publication is not none { fail Refusal.published }
 }
 
+fn Ballots.require_terms(self) {
+  if @opening.terms is none { fail Refusal.no_terms }
+}
+
 // A later vote replaces the member's earlier one.
 pub fn Ballots.cast_remotely(edit self, member: Actor, side: Side, now: Moment) {
   // A confirmed member can always vote while the window is open, and their vote is kept as cast.
   claim succeeds
     == (member.role == :member
       and member.is_confirmed
-      and now < @window.closes_at
+      and now < @opening.closes_at
       and @publication is none)
   claim if succeeds { @remote.get(member.id) is some(vote) and vote.side == side }
 
@@ -96,7 +110,7 @@ pub fn Ballots.cast_remotely(edit self, member: Actor, side: Side, now: Moment) 
   require_role(member, :member)
   @require_unpublished()
   if not member.is_confirmed { fail Refusal.unconfirmed }
-  if now >= @window.closes_at { fail Refusal.window_closed }
+  if now >= @opening.closes_at { fail Refusal.window_closed }
   @remote[member.id] = RemoteVote { name: member.name, side, cast_at: now }
 }
 
@@ -161,20 +175,60 @@ pub fn Ballots.strike_out(edit self, teller: Actor, member_id: Int) -> Side {
   struck.side
 }
 
-pub fn Ballots.publish(edit self, clerk: Actor, now: Moment) {
-  // A division whose window has closed can always be published, once.
+pub fn Ballots.publish(edit self, clerk: Actor, casting_vote: CastingVote?, now: Moment) {
+  // A division whose window has closed can always be published, once. That takes a casting vote if
+  // it's tied, and none otherwise.
   claim succeeds
-    == (clerk.role == :clerk and (old @publication) is none and now >= @window.closes_at)
-  claim if succeeds { @publication is not none }
+    == (clerk.role == :clerk
+      and (old @publication) is none
+      and now >= @opening.closes_at
+      and (casting_vote is not none)
+        == (@opening.count((old self).counted_votes()).outcome == :tied))
+  claim if succeeds {
+    @publication is some(saved) and saved.casting_vote == casting_vote
+  }
 
   require_role(clerk, :clerk)
+  if casting_vote is not none { @require_terms() }
   @require_unpublished()
-  if now < @window.closes_at { fail Refusal.window_open }
+  if now < @opening.closes_at { fail Refusal.window_open }
 
-  @list = @counted_votes()
-  totals = Totals { ayes: @total(:aye), noes: @total(:no), abstentions: @total(:abstain) }
-  member_order = json.AsText(alphabetical_ids(@list))
-  @publication = Publication { totals, published_by: clerk.id, published_at: now, member_order }
+  list = @counted_votes()
+  count = @opening.count(list)
+  @publication = Publication {
+    totals: count.totals,
+    published_by: clerk.id,
+    published_at: now,
+    member_order: json.AsText(alphabetical_ids(list)),
+    outcome: break_tie(count.outcome, casting_vote),
+    casting_vote,
+  }
+
+  @list = list
+}
+
+fn Opening.count(self, list: Map<Int, ListedVote>) -> Count {
+  totals = Totals {
+    ayes: total(list, :aye),
+    noes: total(list, :no),
+    abstentions: total(list, :abstain),
+  }
+
+  agreed = @terms else return Count { totals, outcome: none }
+  seats = @seats else panic("the table has seats wherever it has terms")
+  Count { totals, outcome: agreed.value.outcome(seats, list.size, totals.ayes, totals.noes) }
+}
+
+fn break_tie(counted: Outcome?, casting_vote: CastingVote?) -> Outcome? {
+  if counted != :tied {
+    if casting_vote is not none { fail Refusal.not_tied }
+    return counted
+  }
+
+  match (casting_vote else fail Refusal.tied) {
+    :aye => :carried
+    :no => :not_carried
+  }
 }
 
 // Equal names go by id.
@@ -213,7 +267,9 @@ fn Ballots.counted_votes(self) -> Map<Int, ListedVote> {
   counted
 }
 
-fn Ballots.total(self, side: Side) -> Int { @list.count((_, vote) => vote.side == side) }
+fn total(list: Map<Int, ListedVote>, side: Side) -> Int {
+  list.count((_, vote) => vote.side == side)
+}
 
 // How a member would be listed by each kind of vote, for the proof of `counted_votes`.
 spec fn Ballots.as_cast(self, member: Int) -> ListedVote? {

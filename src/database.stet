@@ -234,5 +234,13 @@ pub Migrations is db.Schema {
           add constraint terms_have_seats check ((terms is null) = (seats is null))
         """,
     ).block_rollback(),
+    db.step(
+      "add_result_outcome",
+      """
+        alter table result
+          add column outcome text check (outcome in ('carried', 'not_carried', 'no_quorum')),
+          add column casting_vote text check (casting_vote in ('aye', 'no'))
+        """,
+    ),
   ]
 }

@@ -58,7 +58,7 @@ pub fn update<T: Owned>(
 fn database_time(edit tx: Tx) -> Moment { row.required(tx.one<Moment>("select clock_timestamp()")) }
 
 fn tables(edit ballots: Ballots, edit group: db_group.Tables) {
-  group.required_row("division (id)", edit ballots.window)
+  group.required_row("division (id)", edit ballots.opening)
   group.rows("remote_vote (division_id, member_id)", edit ballots.remote)
   group.rows("lobby_vote (division_id, member_id)", edit ballots.lobby)
   group.row("result (division_id)", edit ballots.publication)
@@ -101,8 +101,8 @@ fn keep_rules<T: Owned>(
   now: Moment,
   change: pure fn(edit Ballots, Actor, Moment) -> T fails Refusal,
 ) -> T {
-  // A window is never moved.
-  claim ballots.window == (old ballots).window
+  // A window is never moved, and nor do the terms or the seats change.
+  claim ballots.opening == (old ballots).opening
 
   // A remote vote is cast or changed only by its own member, with a confirmed address, before the
   // window closes.
@@ -111,7 +111,7 @@ fn keep_rules<T: Owned>(
       member == actor.id
         and actor.role == :member
         and actor.is_confirmed
-        and now < ballots.window.closes_at
+        and now < ballots.opening.closes_at
     }
   }
 
@@ -145,7 +145,7 @@ fn keep_rules<T: Owned>(
 
   // A result is published only once the window has closed, and its list is the votes as they stood.
   claim if (old ballots).publication is none and ballots.publication is not none {
-    now >= ballots.window.closes_at
+    now >= ballots.opening.closes_at
       and ballots.remote == (old ballots).remote
       and ballots.lobby == (old ballots).lobby
       and every member: Int { is_listed_rightly(ballots, member) }
@@ -159,7 +159,7 @@ fn keep_rules<T: Owned>(
   }
 
   // A new table won't compile until it's listed here. Decide what its rules are then.
-  Ballots { window: _, remote: _, lobby: _, publication: _, list: _ } = ballots
+  Ballots { opening: _, remote: _, lobby: _, publication: _, list: _ } = ballots
   change(edit ballots, actor, now)
 }
 
@@ -172,4 +172,7 @@ table explain(refusal: Refusal) -> error.Error {
   :own_record         => error.forbidden("Another teller has to change your record.", code: "own_record")
   :window_open        => error.conflict("The window is still open.", code: "window_open")
   :published          => error.conflict("The result has been published.", code: "published")
+  :no_terms           => error.conflict("The division has no terms.", code: "no_terms")
+  :tied               => error.conflict("A tie needs the chair's casting vote.", code: "tied")
+  :not_tied           => error.conflict("There's no tie for a casting vote to break.", code: "not_tied")
 }

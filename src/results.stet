@@ -12,6 +12,7 @@ import server/verbs { Verbs }
 import ./access { Clerk }
 import ./ballots { Manner, Side, Totals }
 import ./ledger
+import ./terms { CastingVote, Outcome, Terms }
 
 pub fn add_routes(edit router: http.Router<Text>) {
   router.change("POST /divisions/:id/result", publish)
@@ -19,9 +20,36 @@ pub fn add_routes(edit router: http.Router<Text>) {
   router.query("GET /divisions/:id/result.csv", download_sheet)
 }
 
-fn publish(clerk: Clerk, edit tx: Tx, id: Int) -> Created<Totals> {
-  ledger.update(edit tx, id, clerk.person, (division, actor, now) => division.publish(actor, now))
-  Created(row.required(tx.one<Totals>("select * from {access.results()} where division_id = {id}")))
+data Declaration is Json { casting_vote: CastingVote? }
+data CountView is Json, Row { ayes: Int, noes: Int, abstentions: Int, outcome: Outcome? }
+
+fn publish(
+  clerk: Clerk,
+  edit tx: Tx,
+  id: Int,
+  body: http.Body,
+  declaration: http.Later<Declaration>,
+) -> Created<CountView> {
+  // Clients from before there were terms may send any body.
+  is_read = if access.has_terms(edit tx, id) {
+    not body.bytes.is_empty()
+  } else {
+    names_casting_vote(body)
+  }
+
+  casting_vote = if is_read { declaration.read().casting_vote } else { none }
+  ledger.update(edit tx, id, clerk.person, (division, actor, now) => {
+    division.publish(actor, casting_vote, now)
+  })
+
+  Created(
+    row.required(tx.one<CountView>("select * from {access.results()} where division_id = {id}"))
+  )
+}
+
+fn names_casting_vote(body: http.Body) -> Bool {
+  sent = json.parse(body.bytes) catch _ { return false }
+  sent.at("casting_vote").has_value()
 }
 
 data ListedMember is Json, Row { member_id: Int, name: Text, manner: Manner }
@@ -34,6 +62,11 @@ data DivisionList is Json {
   ayes: SideList,
   noes: SideList,
   abstentions: SideList,
+  // A division without terms has none of these.
+  outcome: Outcome?,
+  terms: Terms?,
+  seats: Int?,
+  casting_vote: CastingVote?,
 }
 
 data Heading is Row {
@@ -41,6 +74,10 @@ data Heading is Row {
   published_at: Moment,
   totals: Totals,
   member_order: json.AsText<List<Int>>?,
+  terms: json.AsText<Terms>?,
+  seats: Int?,
+  outcome: Outcome?,
+  casting_vote: CastingVote?,
 }
 
 fn show_result(_: Anyone, edit tx: Tx, id: Int) -> DivisionList { published_list(edit tx, id) }
@@ -50,7 +87,8 @@ fn show_result(_: Anyone, edit tx: Tx, id: Int) -> DivisionList { published_list
 fn published_list(edit tx: Tx, id: Int) -> DivisionList {
   access.require_division(edit tx, id)
   heading = tx.one<Heading>("""
-    select question, published_at, ayes, noes, abstentions, member_order
+    select question, published_at, ayes, noes, abstentions, member_order,
+      terms, seats, outcome, casting_vote
     from {access.divisions()} join {access.results()} on result.division_id = division.id
     where division.id = {id}
     """)
@@ -67,6 +105,10 @@ fn published_list(edit tx: Tx, id: Int) -> DivisionList {
       total: totals.abstentions,
       members: listed_under(edit tx, id, :abstain, order),
     },
+    outcome: heading.outcome,
+    terms: heading.terms?.value,
+    seats: heading.seats,
+    casting_vote: heading.casting_vote,
   }
 }
 
@@ -101,6 +143,7 @@ fn download_sheet(_: Anyone, edit tx: Tx, id: Int) -> http.Response {
   sheet.write_row(["Ayes", "{list.ayes.total}", "", ""])
   sheet.write_row(["Noes", "{list.noes.total}", "", ""])
   sheet.write_row(["Abstentions", "{list.abstentions.total}", "", ""])
+  write_decision(edit sheet, list)
   sheet.write_row(["", "", "", ""])
 
   sheet.write_row(["Side", "Name", "Member", "Voted"])
@@ -108,6 +151,15 @@ fn download_sheet(_: Anyone, edit tx: Tx, id: Int) -> http.Response {
   write_members(edit sheet, :no, list.noes.members)
   write_members(edit sheet, :abstain, list.abstentions.members)
   sheets.download("division-{id}.csv", sheet)
+}
+
+fn write_decision(edit sheet: csv.Writer, list: DivisionList) {
+  (some(outcome), some(agreed), some(seats)) = (list.outcome, list.terms, list.seats) else return
+  sheet.write_row(["Outcome", outcome.name, "", ""])
+  sheet.write_row(["Majority", agreed.majority.name, "", ""])
+  sheet.write_row(["Quorum", "{agreed.quorum}", "", ""])
+  sheet.write_row(["Seats", "{seats}", "", ""])
+  if list.casting_vote is some(vote) { sheet.write_row(["Casting vote", vote.name, "", ""]) }
 }
 
 fn write_members(edit sheet: csv.Writer, side: Side, members: [ListedMember]) {

@@ -147,6 +147,10 @@ pub fn try_publish(clerk: TestClient, division: Str) -> Reply {
   clerk.post("{division}/result", "")
 }
 
+pub fn try_publish_casting(clerk: TestClient, division: Str, casting_vote: Str) -> Reply {
+  clerk.post("{division}/result", json.object().put("casting_vote", casting_vote).finish())
+}
+
 // Sends a statement straight to the database, as another program might.
 pub fn run_sql(statement: Sql) {
   with db.Pool = db.new_pool(), db.Db = test_db.of_scene() {
@@ -246,4 +250,15 @@ pub fn convene() -> House {
   run_sql("update person set name = initcap(name)")
   run_sql("update person set account_id = null, confirmed_at = null where id = {flo.id}")
   House { clerk: signed_in("clerk"), ann, bea, cy, di, ed, flo: flo.id, tess, tom }
+}
+
+// Has Tess record the members in order, with the ayes first.
+pub fn House.divide(self, division: Str, ayes: Int, noes: Int, abstentions: Int) {
+  ids = [@ann.id, @bea.id, @cy.id, @di.id, @ed.id, @flo]
+  sides = List.filled(ayes, Side.aye)
+    + List.filled(noes, Side.no)
+    + List.filled(abstentions, Side.abstain)
+  for i, side in sides {
+    expect record(@tess.client, division, ids[i], side).status() == 204
+  }
 }

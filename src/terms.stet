@@ -1,5 +1,6 @@
-// The terms on which a division is decided.
+// The terms on which a division is decided, and the outcome that they give.
 import json { Json }
+import sql { Row }
 
 pub type Majority = simple | two_thirds | absolute
 pub Majority is Json
@@ -9,3 +10,26 @@ pub type CertificatesNeeded = Int where 0 <= it <= 4
 
 pub data Terms { majority: Majority, quorum: Quorum, certificates: CertificatesNeeded }
 pub Terms is Json
+
+// A count may be `tied`, but a published result never is.
+pub type Outcome = carried | not_carried | no_quorum | tied
+pub Outcome is Json
+pub Outcome is Row
+
+pub type CastingVote = aye | no
+pub CastingVote is Json
+pub CastingVote is Row
+
+// `names` is the size of the list, so it includes the abstentions.
+pub fn Terms.outcome(self, seats: Int, names: Int, ayes: Int, noes: Int) -> Outcome {
+  if names < @quorum { return :no_quorum }
+  if @majority == :simple and ayes == noes { return :tied }
+
+  is_carried = match @majority {
+    :simple => ayes > noes
+    :two_thirds => ayes >= 1 and ayes >= 2 * noes
+    :absolute => ayes > noes and 2 * ayes > seats
+  }
+
+  if is_carried { :carried } else { :not_carried }
+}
