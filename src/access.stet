@@ -121,6 +121,8 @@ pub Officer is verbs.Caller<Text> {
   }
 }
 
+pub fn Clerk.as_officer(self) -> Officer { Officer { person: @person } }
+
 pub check Teller { pub readonly officer: Officer }
 
 pub Teller is verbs.Caller<Text> {

@@ -64,6 +64,7 @@ const private_routes: List<Route> = [
     roles: [:teller, :clerk],
     status: 200,
   },
+  Route { method: "GET", pattern: "/divisions/:id/count", roles: [:clerk], status: 409 },
   Route { method: "POST", pattern: "/divisions/:id/result", roles: [:clerk], status: 409 },
 ]
 

@@ -182,8 +182,7 @@ pub fn Ballots.publish(edit self, clerk: Actor, casting_vote: CastingVote?, now:
     == (clerk.role == :clerk
       and (old @publication) is none
       and now >= @opening.closes_at
-      and (casting_vote is not none)
-        == (@opening.count((old self).counted_votes()).outcome == :tied))
+      and (casting_vote is not none) == ((old self).count().outcome == :tied))
   claim if succeeds {
     @publication is some(saved) and saved.casting_vote == casting_vote
   }
@@ -206,6 +205,9 @@ pub fn Ballots.publish(edit self, clerk: Actor, casting_vote: CastingVote?, now:
 
   @list = list
 }
+
+// What `publish` would save now, before any casting vote.
+pub fn Ballots.count(self) -> Count { @opening.count(@counted_votes()) }
 
 fn Opening.count(self, list: Map<Int, ListedVote>) -> Count {
   totals = Totals {

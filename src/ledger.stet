@@ -163,7 +163,7 @@ fn keep_rules<T: Owned>(
   change(edit ballots, actor, now)
 }
 
-table explain(refusal: Refusal) -> error.Error {
+pub table explain(refusal: Refusal) -> error.Error {
   :wrong_role         => access.wrong_role()
   :unconfirmed        => error.forbidden("Your address isn't confirmed.", code: "unconfirmed")
   :window_closed      => error.conflict("The window has closed.", code: "window_closed")

@@ -1,8 +1,10 @@
-// Publishing a division that has terms.
+// Counting and publishing a division, and the outcome that its terms give.
+import json
 import keys { FakeKeys }
 import server/scenarios { anonymous, move_clock }
 import ./scenes {
-  call_division, call_on_terms, convene, is_refused, try_publish, try_publish_casting, with_server,
+  call_division, call_on_terms, convene, is_refused, try_publish, try_publish_casting, record, vote,
+  with_server,
 }
 import ./terms { Majority }
 
@@ -31,8 +33,15 @@ test "the outcome is what the terms give, and a casting vote is refused unless t
     house.divide(division, ayes, noes, abstentions)
     move_clock(8m)
     expect is_refused(try_publish_casting(house.clerk, division, "aye"), 409, "not_tied")
-    expect try_publish(house.clerk, division).body
-      == "\{\"ayes\":{ayes},\"noes\":{noes},\"abstentions\":{abstentions},\"outcome\":\"{outcome}\"}"
+    count = json.object()
+      .put("ayes", ayes)
+      .put("noes", noes)
+      .put("abstentions", abstentions)
+      .put("outcome", outcome)
+      .finish()
+    expect house.clerk.get("{division}/count").body == count
+    expect try_publish(house.clerk, division).body == count
+    expect house.clerk.get("{division}/count").body == count
 
     result = anonymous().get("{division}/result")
     expect result.text_at("outcome") == outcome and not result.contains("casting_vote")
@@ -56,6 +65,7 @@ test "a tie is decided by the casting vote, which is in no total and puts nobody
     house.divide(division, each_side, each_side, abstentions)
     expect is_refused(try_publish_casting(house.clerk, division, casting_vote), 409, "window_open")
     move_clock(8m)
+    expect house.clerk.get("{division}/count").text_at("outcome") == "tied"
     for body in ["", `{}`, `{"casting_vote":null}`] {
       expect is_refused(house.clerk.post("{division}/result", body), 409, "tied")
     }
@@ -66,6 +76,7 @@ test "a tie is decided by the casting vote, which is in no total and puts nobody
 
     published = try_publish_casting(house.clerk, division, casting_vote)
     expect published.status() == 201 and published.text_at("outcome") == outcome
+    expect house.clerk.get("{division}/count").body == published.body
     expect is_refused(try_publish_casting(house.clerk, division, "no"), 409, "published")
 
     result = anonymous().get("{division}/result")
@@ -110,8 +121,32 @@ test "without terms, a casting vote is refused before any other 409, and any oth
     expect is_refused(try_publish_casting(house.clerk, division, "no"), 409, "no_terms")
     expect try_publish_casting(house.clerk, division, "abstain").status() == 400
 
+    expect house.clerk.get("{division}/count").body == `{"ayes":1,"noes":1,"abstentions":0}`
     published = house.clerk.post("{division}/result", body)
     expect published.status() == 201 and published.body == `{"ayes":1,"noes":1,"abstentions":0}`
     expect is_refused(try_publish_casting(house.clerk, division, "aye"), 409, "no_terms")
+  })
+}
+
+test "the count waits for the close, follows the records, and then stays as it was published" {
+  with_server(() => {
+    house = convene()
+    (division, other) = (call_on_terms(house.clerk, :simple), call_division(house.clerk))
+    count = "{division}/count"
+    for member in [house.ann, house.bea] { _ = vote(member.client, division, :aye) }
+    _ = vote(house.cy.client, other, :aye)
+    house.divide(other, 0, 0, 2)
+    move_clock(479s)
+    expect is_refused(house.clerk.get(count), 409, "window_open")
+    expect house.clerk.get("/divisions/99/count").status() == 404
+
+    move_clock(1s)
+    expect house.clerk.get(count).body == `{"ayes":2,"noes":0,"abstentions":0,"outcome":"carried"}`
+    _ = record(house.tess.client, division, house.bea.id, :no)
+    expect house.clerk.get(count).body == `{"ayes":1,"noes":1,"abstentions":0,"outcome":"tied"}`
+
+    published = try_publish_casting(house.clerk, division, "no").body
+    move_clock(-5m)
+    expect house.clerk.get(count).body == published
   })
 }

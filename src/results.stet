@@ -1,4 +1,4 @@
-// The routes that publish a division's result, and show it to anyone.
+// The routes that count a division, publish its result, and show it to anyone.
 import csv
 import error
 import json { Json }
@@ -10,18 +10,50 @@ import server/row
 import server/sheets
 import server/verbs { Verbs }
 import ./access { Clerk }
-import ./ballots { Manner, Side, Totals }
+import ./ballots { Ballots, LobbyVote, Manner, Opening, RemoteVote, Side, Totals }
 import ./ledger
 import ./terms { CastingVote, Outcome, Terms }
 
 pub fn add_routes(edit router: http.Router<Text>) {
+  router.query("GET /divisions/:id/count", show_count)
   router.change("POST /divisions/:id/result", publish)
   router.query("GET /divisions/:id/result", show_result)
   router.query("GET /divisions/:id/result.csv", download_sheet)
 }
 
-data Declaration is Json { casting_vote: CastingVote? }
 data CountView is Json, Row { ayes: Int, noes: Int, abstentions: Int, outcome: Outcome? }
+
+// The two kinds of vote, as they're read for a count.
+data Cast is Row { member_id: Int, vote: RemoteVote }
+data Recorded is Row { member_id: Int, vote: LobbyVote }
+
+// This locks nothing, and counts by the same code as publishing.
+fn show_count(clerk: Clerk, edit tx: Tx, id: Int) -> CountView {
+  if published_count(edit tx, id) is some(published) { return published }
+  opening = error.found(tx.one<Opening>("select * from {access.divisions()} where id = {id}"))
+  if row.required(tx.one<Moment>("select now()")) < opening.closes_at {
+    fail ledger.explain(:window_open)
+  }
+
+  remote = tx.all<Cast>("select * from {access.remote_votes(clerk)} where division_id = {id}")
+  lobby = tx.all<Recorded>(
+    "select * from {access.lobby_votes(clerk.as_officer())} where division_id = {id}"
+  )
+  count = Ballots {
+    opening,
+    remote: Map.of(remote, cast => (cast.member_id, cast.vote)),
+    lobby: Map.of(lobby, recorded => (recorded.member_id, recorded.vote)),
+  }.count()
+
+  Totals { ayes, noes, abstentions } = count.totals
+  CountView { ayes, noes, abstentions, outcome: count.outcome }
+}
+
+fn published_count(edit tx: Tx, id: Int) -> CountView? {
+  tx.one<CountView>("select * from {access.results()} where division_id = {id}")
+}
+
+data Declaration is Json { casting_vote: CastingVote? }
 
 fn publish(
   clerk: Clerk,
@@ -42,9 +74,7 @@ fn publish(
     division.publish(actor, casting_vote, now)
   })
 
-  Created(
-    row.required(tx.one<CountView>("select * from {access.results()} where division_id = {id}"))
-  )
+  Created(row.required(published_count(edit tx, id)))
 }
 
 fn names_casting_vote(body: http.Body) -> Bool {

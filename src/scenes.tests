@@ -16,9 +16,14 @@ import ./terms { Majority }
 
 pub fn with_server(scene: fn()) { start_on(database.Migrations.steps, [], scene) }
 
-// Starts on the tables of the first release, with `rows` in them.
-pub fn with_upgraded_server(rows: [Sql], scene: fn()) {
-  start_on(database.Migrations.steps[..36], rows, scene)
+pub table Release | migrations: Size {
+  first           | 36
+  second          | 39
+}
+
+// Starts on the tables of an earlier release, with `rows` in them.
+pub fn with_upgraded_server(rows: [Sql], release: Release = :first, scene: fn()) {
+  start_on(database.Migrations.steps[..release.migrations], rows, scene)
 }
 
 fn start_on(migrations: [db.Step], inserts: [Sql], scene: fn()) {

@@ -1,11 +1,11 @@
-// The server on rows that the first release saved.
+// The server on rows that earlier releases saved.
 import json
 import keys { FakeKeys }
 import sql
 import server/scenarios { anonymous, move_clock }
 import ./scenes {
-  Joined, call_division, confirmed, joined, record, signed_in, try_publish, vote,
-  with_upgraded_server,
+  Joined, Release, call_division, confirmed, joined, record, signed_in, try_publish, vote,
+  is_refused, try_publish_casting, with_upgraded_server,
 }
 
 with scenarios, Keys, KeyChecks = FakeKeys.with_keys([("DATABASE_URL", "".bytes)])
@@ -91,5 +91,53 @@ test "a list that the first release published downloads as it did, byte for byte
       == "\u{feff}Division,1,,\r\nQuestion,Q,,\r\nPublished,2027-01-04T10:10:00.000Z,,\r\n"
         + "Ayes,6,,\r\nNoes,0,,\r\nAbstentions,0,,\r\n,,,\r\nSide,Name,Member,Voted\r\n"
         + listed.map(((id, name)) => "aye,{name},{id},in person\r\n").join("")
+  })
+}
+
+const two_members: Sql = """
+  insert into person (name, email, role)
+  values ('Zed', 'zed@chamber.example', 'member'), ('Ørsted', 'orsted@chamber.example', 'member')
+  """
+
+test "a division from before there were terms is counted and published as one without them" {
+  records: Sql = """
+    insert into lobby_vote values (1, 1, 'Zed', 'aye', 1, now()), (1, 2, 'Ørsted', 'no', 1, now())
+    """
+
+  with_upgraded_server([two_members, old_division, records], release: each(Release.all), () => {
+    (clerk, division) = (signed_in("clerk"), "/divisions/1")
+    expect not clerk.get(division).contains("terms")
+    expect clerk.get("{division}/count").body == `{"ayes":1,"noes":1,"abstentions":0}`
+    expect is_refused(try_publish_casting(clerk, division, "aye"), 409, "no_terms")
+    published = try_publish(clerk, division)
+    expect published.status() == 201 and published.body == `{"ayes":1,"noes":1,"abstentions":0}`
+  })
+}
+
+test "a list that the second release published downloads as it did, byte for byte" {
+  division: Sql = """
+    insert into division (question, opened_at, closes_at, opened_by)
+    values ('Q', '2027-01-04 10:00Z', '2027-01-04 10:08Z', 1)
+    """
+
+  records: Sql = "insert into lobby_vote select 1, id, name, 'no', 1, now() from person"
+  publication: Sql = """
+    with totals as (insert into result values (1, 0, 2, 0, 1, '2027-01-04 10:10Z', '[2, 1]'))
+    insert into listed_vote select 1, id, name, 'no', 'in_person' from person
+    """
+
+  with_upgraded_server([two_members, division, records, publication], release: :second, () => {
+    expect anonymous().get("/divisions/1/result").body
+      == `{"division_id":1,"question":"Q","published_at":"2027-01-04T10:10:00.000Z",`
+        + `"ayes":{"total":0,"members":[]},"noes":{"total":2,"members":[`
+        + `{"member_id":2,"name":"Ørsted","manner":"in_person"},`
+        + `{"member_id":1,"name":"Zed","manner":"in_person"}]},`
+        + `"abstentions":{"total":0,"members":[]}}`
+    expect anonymous().get("/divisions/1/result.csv").body
+      == "\u{feff}Division,1,,\r\nQuestion,Q,,\r\nPublished,2027-01-04T10:10:00.000Z,,\r\n"
+        + "Ayes,0,,\r\nNoes,2,,\r\nAbstentions,0,,\r\n,,,\r\nSide,Name,Member,Voted\r\n"
+        + "no,Ørsted,2,in person\r\nno,Zed,1,in person\r\n"
+    expect signed_in("clerk").get("/divisions/1/count").body
+      == `{"ayes":0,"noes":2,"abstentions":0}`
   })
 }
