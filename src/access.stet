@@ -243,6 +243,11 @@ pub fn own_lobby_votes(member: Member) -> sql.Rows<LobbyVotes> {
   LobbyVotes.rows().where("member_id = {member.person.id}").read_only()
 }
 
+pub type Certificates {}
+Certificates is tables.Shared { name = "certificate" }
+
+pub fn certificates(_: Officer) -> sql.Rows<Certificates> { Certificates.rows().read_only() }
+
 // ## The official record
 // Anyone may read it, and ledger.stet writes it.
 
@@ -255,3 +260,9 @@ pub type ListedVotes {}
 ListedVotes is tables.Shared { name = "listed_vote" }
 
 pub fn listed_votes() -> sql.Rows<ListedVotes> { ListedVotes.rows().read_only() }
+
+pub fn published_certificates() -> sql.Rows<Certificates> {
+  Certificates.rows()
+    .where("division_id in (select result.division_id from {results()})")
+    .read_only()
+}

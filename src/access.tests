@@ -64,6 +64,13 @@ const private_routes: List<Route> = [
     roles: [:teller, :clerk],
     status: 200,
   },
+  Route {
+    method: "PUT",
+    pattern: "/divisions/:id/certificate",
+    roles: [:teller],
+    status: 400,
+    body: `{"ayes":0,"noes":0,"abstentions":0}`,
+  },
   Route { method: "GET", pattern: "/divisions/:id/count", roles: [:clerk], status: 409 },
   Route { method: "POST", pattern: "/divisions/:id/result", roles: [:clerk], status: 409 },
 ]

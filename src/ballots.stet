@@ -25,6 +25,10 @@ pub RemoteVote is Row
 pub data LobbyVote { name: Text, side: Side, teller_id: Int, recorded_at: Moment }
 pub LobbyVote is Row
 
+// A teller's word for the records as they now stand. It keeps their name, as a vote does.
+pub data Certificate { name: Text }
+pub Certificate is Row
+
 pub type Manner = in_person | remotely
 pub Manner is Json
 pub Manner is Row
@@ -52,11 +56,12 @@ pub data Publication {
 
 pub Publication is Row
 
-// Each Map's keys are members' ids on the roll.
+// Each Map's keys are ids on the roll.
 pub data Ballots {
   opening: Opening = Opening { closes_at: Moment.epoch(), terms: none, seats: none },
   remote: Map<Int, RemoteVote> = Map(),
   lobby: Map<Int, LobbyVote> = Map(),
+  certificates: Map<Int, Certificate> = Map(),
   publication: Publication? = none,
   list: Map<Int, ListedVote> = Map(),  // It's empty until the result is published.
 }
@@ -71,6 +76,9 @@ pub type Refusal =
   | window_open
   | published
   | no_terms
+  | has_voted
+  | count_differs
+  | uncertified
   | tied
   | not_tied
 
@@ -96,11 +104,13 @@ fn Ballots.require_terms(self) {
 
 // A later vote replaces the member's earlier one.
 pub fn Ballots.cast_remotely(edit self, member: Actor, side: Side, now: Moment) {
-  // A confirmed member can always vote while the window is open, and their vote is kept as cast.
+  // A confirmed member who hasn't certified can always vote while the window is open, and their
+  // vote is kept as cast.
   claim succeeds
     == (member.role == :member
       and member.is_confirmed
       and now < @opening.closes_at
+      and not @certificates.has(member.id)
       and @publication is none)
   claim if succeeds { @remote.get(member.id) is some(vote) and vote.side == side }
 
@@ -111,6 +121,9 @@ pub fn Ballots.cast_remotely(edit self, member: Actor, side: Side, now: Moment) 
   @require_unpublished()
   if not member.is_confirmed { fail Refusal.unconfirmed }
   if now >= @opening.closes_at { fail Refusal.window_closed }
+
+  // They certified after the close, so the clock has been put back. No certifier may be listed.
+  if @certificates.has(member.id) { fail Refusal.window_closed }
   @remote[member.id] = RemoteVote { name: member.name, side, cast_at: now }
 }
 
@@ -147,6 +160,7 @@ pub fn Ballots.record_in_person(
   }
 
   @lobby[member_id] = LobbyVote { name, side, teller_id: teller.id, recorded_at: now }
+  @certificates.clear()
 }
 
 // Undoes a teller's mistake. The member's remote vote, if they cast one, then counts again.
@@ -172,16 +186,47 @@ pub fn Ballots.strike_out(edit self, teller: Actor, member_id: Int) -> Side {
   require_teller_for(teller, member_id)
   @require_unpublished()
   struck = @lobby.swap_remove(member_id) else fail Refusal.not_recorded
+  @certificates.clear()
   struck.side
 }
 
+// `counted` is what the teller counted in the lobbies, so it leaves out the remote votes.
+pub fn Ballots.certify(edit self, teller: Actor, counted: Totals, now: Moment) {
+  // Between the close and publication, a teller who didn't vote can certify just the right figures.
+  claim succeeds
+    == (teller.role == :teller
+      and @opening.terms is not none
+      and @publication is none
+      and now >= @opening.closes_at
+      and not @remote.has(teller.id)
+      and not @lobby.has(teller.id)
+      and counted.ayes == @lobby.count((_, vote) => vote.side == :aye)
+      and counted.noes == @lobby.count((_, vote) => vote.side == :no)
+      and counted.abstentions == @lobby.count((_, vote) => vote.side == :abstain))
+  claim if succeeds { @certificates.has(teller.id) }
+
+  require_role(teller, :teller)
+  @require_terms()
+  @require_unpublished()
+  if now < @opening.closes_at { fail Refusal.window_open }
+  if @remote.has(teller.id) or @lobby.has(teller.id) { fail Refusal.has_voted }
+  if counted != totals_by(side => @lobby.count((_, vote) => vote.side == side)) {
+    fail Refusal.count_differs
+  }
+
+  if not @certificates.has(teller.id) {
+    @certificates[teller.id] = Certificate { name: teller.name }
+  }
+}
+
 pub fn Ballots.publish(edit self, clerk: Actor, casting_vote: CastingVote?, now: Moment) {
-  // A division whose window has closed can always be published, once. That takes a casting vote if
-  // it's tied, and none otherwise.
+  // A division whose window has closed can always be published, once, if it has the certificates
+  // that any terms ask for. That takes a casting vote if it's tied, and none otherwise.
   claim succeeds
     == (clerk.role == :clerk
       and (old @publication) is none
       and now >= @opening.closes_at
+      and @certificates.size >= (@opening.terms?.value.certificates else 0)
       and (casting_vote is not none) == ((old self).count().outcome == :tied))
   claim if succeeds {
     @publication is some(saved) and saved.casting_vote == casting_vote
@@ -191,6 +236,9 @@ pub fn Ballots.publish(edit self, clerk: Actor, casting_vote: CastingVote?, now:
   if casting_vote is not none { @require_terms() }
   @require_unpublished()
   if now < @opening.closes_at { fail Refusal.window_open }
+  if @opening.terms is some(agreed) and @certificates.size < agreed.value.certificates {
+    fail Refusal.uncertified
+  }
 
   list = @counted_votes()
   count = @opening.count(list)
@@ -210,12 +258,7 @@ pub fn Ballots.publish(edit self, clerk: Actor, casting_vote: CastingVote?, now:
 pub fn Ballots.count(self) -> Count { @opening.count(@counted_votes()) }
 
 fn Opening.count(self, list: Map<Int, ListedVote>) -> Count {
-  totals = Totals {
-    ayes: total(list, :aye),
-    noes: total(list, :no),
-    abstentions: total(list, :abstain),
-  }
-
+  totals = totals_by(side => list.count((_, vote) => vote.side == side))
   agreed = @terms else return Count { totals, outcome: none }
   seats = @seats else panic("the table has seats wherever it has terms")
   Count { totals, outcome: agreed.value.outcome(seats, list.size, totals.ayes, totals.noes) }
@@ -269,8 +312,8 @@ fn Ballots.counted_votes(self) -> Map<Int, ListedVote> {
   counted
 }
 
-fn total(list: Map<Int, ListedVote>, side: Side) -> Int {
-  list.count((_, vote) => vote.side == side)
+fn totals_by(total: fn(Side) -> Int) -> Totals {
+  Totals { ayes: total(:aye), noes: total(:no), abstentions: total(:abstain) }
 }
 
 // How a member would be listed by each kind of vote, for the proof of `counted_votes`.

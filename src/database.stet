@@ -242,5 +242,15 @@ pub Migrations is db.Schema {
           add column casting_vote text check (casting_vote in ('aye', 'no'))
         """,
     ),
+    db.step(
+      "create_certificate",
+      """
+        create table certificate (
+          division_id bigint not null references division,
+          teller_id bigint not null references person,
+          name text not null,
+          primary key (division_id, teller_id))
+        """,
+    ),
   ]
 }

@@ -61,6 +61,7 @@ fn tables(edit ballots: Ballots, edit group: db_group.Tables) {
   group.required_row("division (id)", edit ballots.opening)
   group.rows("remote_vote (division_id, member_id)", edit ballots.remote)
   group.rows("lobby_vote (division_id, member_id)", edit ballots.lobby)
+  group.rows("certificate (division_id, teller_id)", edit ballots.certificates)
   group.row("result (division_id)", edit ballots.publication)
   group.rows("listed_vote (division_id, member_id)", edit ballots.list)
 }
@@ -159,7 +160,7 @@ fn keep_rules<T: Owned>(
   }
 
   // A new table won't compile until it's listed here. Decide what its rules are then.
-  Ballots { opening: _, remote: _, lobby: _, publication: _, list: _ } = ballots
+  Ballots { opening: _, remote: _, lobby: _, certificates: _, publication: _, list: _ } = ballots
   change(edit ballots, actor, now)
 }
 
@@ -173,6 +174,9 @@ pub table explain(refusal: Refusal) -> error.Error {
   :window_open        => error.conflict("The window is still open.", code: "window_open")
   :published          => error.conflict("The result has been published.", code: "published")
   :no_terms           => error.conflict("The division has no terms.", code: "no_terms")
+  :has_voted          => error.forbidden("You voted in this division.", code: "has_voted")
+  :count_differs      => error.conflict("Those aren't the tellers' records.", code: "count_differs")
+  :uncertified        => error.conflict("The count needs more certificates.", code: "uncertified")
   :tied               => error.conflict("A tie needs the chair's casting vote.", code: "tied")
   :not_tied           => error.conflict("There's no tie for a casting vote to break.", code: "not_tied")
 }

@@ -7,6 +7,7 @@ import server/owned
 import server/verbs { Verbs }
 import ./access { Officer, Teller }
 import ./ballots { Choice, Side }
+import ./certificates { Certifier }
 import ./ledger
 
 pub fn add_routes(edit router: http.Router<Text>) {
@@ -50,10 +51,13 @@ data RecordedVote is Json, Row {
   recorded_at: Moment,
 }
 
-data RecordedVotes is Json { items: List<RecordedVote> }
+data RecordedVotes is Json { items: List<RecordedVote>, certified_by: List<Certifier>? }
 
 fn list_lobby_votes(officer: Officer, edit tx: Tx, id: Int) -> RecordedVotes {
-  access.require_division(edit tx, id)
+  certified_by = certificates.certified_by(edit tx, access.certificates(officer), id)
   votes = access.lobby_votes(officer).where("division_id = {id}")
-  RecordedVotes { items: tx.all<RecordedVote>("select * from {votes} order by member_id") }
+  RecordedVotes {
+    items: tx.all<RecordedVote>("select * from {votes} order by member_id"),
+    certified_by,
+  }
 }

@@ -13,6 +13,7 @@ import server/session
 import server/session_sql
 import ./account_mail { Mailer }
 import ./accounts
+import ./certificates
 import ./database
 import ./divisions
 import ./ledger
@@ -43,6 +44,7 @@ fn add_routes(edit router: http.Router<Text>, mailer: Mailer) {
   divisions.add_routes(edit router)
   remote_votes.add_routes(edit router)
   lobby_votes.add_routes(edit router)
+  certificates.add_routes(edit router)
   results.add_routes(edit router)
   router.health("/healthz", () => true)
 }

@@ -11,6 +11,7 @@ import server/sheets
 import server/verbs { Verbs }
 import ./access { Clerk }
 import ./ballots { Ballots, LobbyVote, Manner, Opening, RemoteVote, Side, Totals }
+import ./certificates { Certifier }
 import ./ledger
 import ./terms { CastingVote, Outcome, Terms }
 
@@ -96,6 +97,7 @@ data DivisionList is Json {
   outcome: Outcome?,
   terms: Terms?,
   seats: Int?,
+  certified_by: List<Certifier>?,
   casting_vote: CastingVote?,
 }
 
@@ -115,7 +117,7 @@ fn show_result(_: Anyone, edit tx: Tx, id: Int) -> DivisionList { published_list
 // This reads what was stored at publication, and counts nothing again. So a later change to the
 // rules of counting or sorting can't alter the record.
 fn published_list(edit tx: Tx, id: Int) -> DivisionList {
-  access.require_division(edit tx, id)
+  certified_by = certificates.certified_by(edit tx, access.published_certificates(), id)
   heading = tx.one<Heading>("""
     select question, published_at, ayes, noes, abstentions, member_order,
       terms, seats, outcome, casting_vote
@@ -138,6 +140,7 @@ fn published_list(edit tx: Tx, id: Int) -> DivisionList {
     outcome: heading.outcome,
     terms: heading.terms?.value,
     seats: heading.seats,
+    certified_by,
     casting_vote: heading.casting_vote,
   }
 }
@@ -190,6 +193,9 @@ fn write_decision(edit sheet: csv.Writer, list: DivisionList) {
   sheet.write_row(["Quorum", "{agreed.quorum}", "", ""])
   sheet.write_row(["Seats", "{seats}", "", ""])
   if list.casting_vote is some(vote) { sheet.write_row(["Casting vote", vote.name, "", ""]) }
+  for teller in list.certified_by else [] {
+    sheet.write_row(["Certified by", teller.name, "{teller.teller_id}", ""])
+  }
 }
 
 fn write_members(edit sheet: csv.Writer, side: Side, members: [ListedMember]) {

@@ -148,6 +148,11 @@ pub fn strike(teller: TestClient, division: Str, member_id: Int) -> Reply {
   teller.delete("{division}/lobby-votes/{member_id}")
 }
 
+pub fn certify(teller: TestClient, division: Str, ayes: Int, noes: Int, abstentions: Int) -> Reply {
+  figures = json.object().put("ayes", ayes).put("noes", noes).put("abstentions", abstentions)
+  teller.put("{division}/certificate", figures.finish())
+}
+
 pub fn try_publish(clerk: TestClient, division: Str) -> Reply {
   clerk.post("{division}/result", "")
 }
@@ -266,4 +271,10 @@ pub fn House.divide(self, division: Str, ayes: Int, noes: Int, abstentions: Int)
   for i, side in sides {
     expect record(@tess.client, division, ids[i], side).status() == 204
   }
+}
+
+// The names on the certificates that stand.
+pub fn House.certifiers(self, division: Str) -> List<Text> {
+  records = @clerk.get("{division}/lobby-votes")
+  List.filled_by(records.int_at("certified_by.size"), i => records.text_at("certified_by.{i}.name"))
 }

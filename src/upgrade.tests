@@ -4,7 +4,7 @@ import keys { FakeKeys }
 import sql
 import server/scenarios { anonymous, move_clock }
 import ./scenes {
-  Joined, Release, call_division, confirmed, joined, record, signed_in, try_publish, vote,
+  Joined, Release, call_division, certify, confirmed, joined, record, signed_in, try_publish, vote,
   is_refused, try_publish_casting, with_upgraded_server,
 }
 
@@ -108,6 +108,8 @@ test "a division from before there were terms is counted and published as one wi
     (clerk, division) = (signed_in("clerk"), "/divisions/1")
     expect not clerk.get(division).contains("terms")
     expect clerk.get("{division}/count").body == `{"ayes":1,"noes":1,"abstentions":0}`
+    tess = joined(clerk, "tess", :teller).client
+    expect is_refused(certify(tess, division, 1, 1, 0), 409, "no_terms")
     expect is_refused(try_publish_casting(clerk, division, "aye"), 409, "no_terms")
     published = try_publish(clerk, division)
     expect published.status() == 201 and published.body == `{"ayes":1,"noes":1,"abstentions":0}`
