@@ -252,5 +252,68 @@ pub Migrations is db.Schema {
           primary key (division_id, teller_id))
         """,
     ),
+
+    // Once the result is published, its certificates are part of it.
+    db_rules.on_insert(
+      "certificate_is_in_order",
+      "certificate",
+      """
+        exists (
+          select 1 from division
+          where id = new.division_id and terms is not null and closes_at <= clock_timestamp())
+        and not exists (select 1 from result where division_id = new.division_id)
+        """,
+    ),
+    db_rules.on_update("certificate_is_not_altered", "certificate", "false"),
+    db_rules.on_delete(
+      "published_certificate_is_kept",
+      "certificate",
+      "not exists (select 1 from result where division_id = old.division_id)",
+    ),
+
+    // Whoever changes the records has to delete the certificates in the same transaction.
+    db_rules.on_insert(
+      "record_ends_certificates",
+      "lobby_vote",
+      "not exists (select 1 from certificate where division_id = new.division_id)",
+    ),
+    db_rules.on_delete(
+      "striking_out_ends_certificates",
+      "lobby_vote",
+      "not exists (select 1 from certificate where division_id = old.division_id)",
+    ),
+    db_rules.on_insert(
+      "result_is_certified",
+      "result",
+      """
+        (select count(*) from certificate where division_id = new.division_id) >= (
+          select coalesce((terms ->> 'certificates')::bigint, 0) from division where id = new.division_id)
+        and not exists (
+          select 1 from certificate join listed_vote on listed_vote.member_id = certificate.teller_id
+          where certificate.division_id = new.division_id and listed_vote.division_id = new.division_id)
+        """,
+    ),
+
+    // The totals match the list, so they stand for it here.
+    db_rules.on_insert(
+      "outcome_follows_terms",
+      "result",
+      """
+        exists (
+          select 1 from division where id = new.division_id and case
+            when terms is null then new.outcome is null and new.casting_vote is null
+            when new.ayes + new.noes + new.abstentions < (terms ->> 'quorum')::bigint
+              then new.outcome = 'no_quorum' and new.casting_vote is null
+            when terms ->> 'majority' = 'simple' and new.ayes = new.noes
+              then (new.casting_vote, new.outcome) in (('aye', 'carried'), ('no', 'not_carried'))
+            else new.casting_vote is null and new.outcome <> 'no_quorum'
+              and (new.outcome = 'carried') = case terms ->> 'majority'
+                when 'simple' then new.ayes > new.noes
+                when 'two_thirds' then new.ayes >= 1 and new.ayes >= 2 * new.noes
+                when 'absolute' then new.ayes > new.noes and 2 * new.ayes > seats
+              end
+          end)
+        """,
+    ),
   ]
 }

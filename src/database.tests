@@ -3,8 +3,10 @@ import keys { FakeKeys }
 import sql
 import server/scenarios { anonymous, move_clock }
 import ./ballots { Side }
+import ./terms { Majority }
 import ./scenes {
-  call_division, enrol, joined, record, run_sql, signed_in, strike, try_publish, vote, with_server,
+  call_division, call_on_terms, certify, convene, enrol, joined, record, run_sql, signed_in, strike,
+  try_publish, vote, with_server,
 }
 
 with scenarios, Keys, KeyChecks = FakeKeys.with_keys([("DATABASE_URL", "".bytes)])
@@ -138,13 +140,18 @@ test "the database refuses a new address that keeps the old one's confirmation o
 }
 
 // Publishes division 1 with these rows as its list, and totals that match them.
-fn publish_by_hand(list: Sql, published_at: Sql = "now()") {
+fn publish_by_hand(
+  list: Sql,
+  published_at: Sql = "now()",
+  outcome: Str? = none,
+  casting_vote: Str? = none,
+) {
   run_sql("""
     with list (member_id, name, side, manner) as ({list}),
     totals as (
       insert into result
       select 1, count(*) filter (where side = 'aye'), count(*) filter (where side = 'no'),
-        count(*) filter (where side = 'abstain'), 1, {published_at}
+        count(*) filter (where side = 'abstain'), 1, {published_at}, null, {outcome}, {casting_vote}
       from list)
     insert into listed_vote select 1, * from list
     """)
@@ -197,5 +204,103 @@ test "the database refuses a result that's early, or whose list isn't the votes"
     expect_to_mismatch("{right} union select {cy}, 'cy', 'no', 'in_person'")
     publish_by_hand(right)
     expect anonymous().get("{division}/result").int_at("noes.members.0.member_id") == ann.id
+  })
+}
+
+const the_records: Sql = "select member_id, name, side, 'in_person' from lobby_vote"
+
+test "the database refuses every outcome and casting vote but those that the terms give" {
+  cases: List<(Majority?, Int, (Int, Int, Int), Text?, Text?)> = [
+    (none, 0, (1, 1, 0), none, none),
+    (:simple, 4, (1, 1, 1), "no_quorum", none),
+    (:simple, 3, (1, 1, 1), "carried", "aye"),
+    (:simple, 0, (2, 1, 0), "carried", none),
+    (:two_thirds, 0, (2, 1, 0), "carried", none),
+    (:two_thirds, 0, (0, 0, 1), "not_carried", none),
+    (:absolute, 0, (3, 0, 0), "not_carried", none),
+  ]
+
+  (majority, quorum, (ayes, noes, abstentions), right, right_casting) = each(cases)
+  with_server(() => {
+    house = convene()
+    division = match majority {
+      some(needed) => call_on_terms(house.clerk, needed, quorum)
+      none => call_division(house.clerk)
+    }
+
+    house.divide(division, ayes, noes, abstentions)
+    move_clock(8m)
+    outcomes: List<Text?> = [none, "carried", "not_carried", "no_quorum"]
+    casting_votes: List<Text?> = [none, "aye", "no"]
+    for outcome in outcomes {
+      for casting_vote in casting_votes {
+        if (outcome, casting_vote) == (right, right_casting) { continue }
+        if right_casting is not none and outcome == "not_carried" and casting_vote == "no" {
+          continue
+        }
+
+        expect publish_by_hand(the_records, outcome: outcome, casting_vote: casting_vote) fails e
+          and "{e}".contains("outcome_follows_terms")
+      }
+    }
+
+    publish_by_hand(the_records, outcome: right, casting_vote: right_casting)
+  })
+}
+
+fn expect_to_be_uncertified() {
+  expect publish_by_hand(the_records, outcome: "carried") fails e
+    and "{e}".contains("result_is_certified")
+}
+
+test "the database refuses a result without enough certificates from tellers who aren't listed" {
+  with_server(() => {
+    house = convene()
+    division = call_on_terms(house.clerk, :simple, certificates: 2)
+    other = call_on_terms(house.clerk, :simple)
+    house.divide(division, 1, 0, 0)
+    move_clock(8m)
+    _ = certify(house.tess.client, division, 1, 0, 0)
+    _ = certify(house.tom.client, other, 0, 0, 0)
+    expect_to_be_uncertified()
+
+    run_sql("insert into certificate values (1, {house.ann.id}, 'Ann')")
+    expect_to_be_uncertified()
+    run_sql("delete from certificate where teller_id = {house.ann.id}")
+    _ = certify(house.tom.client, division, 1, 0, 0)
+    publish_by_hand(the_records, outcome: "carried")
+  })
+}
+
+test "the database refuses a certificate that's early, outlasts its records or alters a result" {
+  with_server(() => {
+    house = convene()
+    (division, _plain) = (call_on_terms(house.clerk, :simple), call_division(house.clerk))
+    house.divide(division, 1, 0, 0)
+    by_tom: Sql = "insert into certificate values (1, {house.tom.id}, 'Tom')"
+    expect_to_break("certificate_is_in_order", by_tom)
+    expect_to_break("division_is_fixed", "update division set seats = 1 where id = 1")
+    expect_to_break("division_is_fixed", "update division set terms = null, seats = null")
+    move_clock(8m)
+    expect_to_break(
+      "certificate_is_in_order",
+      "insert into certificate values (2, {house.tom.id}, 'Tom')",
+    )
+
+    _ = certify(house.tess.client, division, 1, 0, 0)
+    expect_to_break("striking_out_ends_certificates", "delete from lobby_vote")
+    expect_to_break(
+      "record_ends_certificates",
+      "insert into lobby_vote values (1, {house.bea.id}, 'Bea', 'no', {house.tom.id}, now())",
+    )
+
+    expect try_publish(house.clerk, division).status() == 201
+    published = anonymous().get("{division}/result").body
+    expect_to_break("certificate_is_in_order", by_tom)
+    expect_to_break("certificate_is_not_altered", "update certificate set name = 'Tom'")
+    expect_to_break("published_certificate_is_kept", "delete from certificate")
+    expect_to_break("result_is_final", "update result set outcome = 'not_carried'")
+    expect run_sql("truncate certificate") fails _
+    expect anonymous().get("{division}/result").body == published
   })
 }
