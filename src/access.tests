@@ -1,10 +1,11 @@
 import keys { FakeKeys }
 import tasks
-import server/scenarios { anonymous, served_routes, wait }
+import server/scenarios { anonymous, move_clock, served_routes, wait }
 import server/two_worlds
 import ./scenes {
-  ask_for_code, call_division, email_of, is_refused, joined, record, run_sql, run_sql_slowly,
-  seated, signed_in, sit, try_enrol, try_join, try_login, try_readdress, vote, with_server,
+  ask_for_code, call_division, call_on_terms, certify, email_of, is_refused, joined, record,
+  run_sql, run_sql_slowly, seated, signed_in, sit, try_enrol, try_join, try_login, try_readdress,
+  vote, with_server,
 }
 
 with scenarios, Keys, KeyChecks = FakeKeys.with_keys([("DATABASE_URL", "".bytes)])
@@ -173,11 +174,16 @@ test "until it's published, only a member and the clerks can tell that they vote
   two_worlds.run(with_server, worlds => {
     chamber = sit()
     (ann, bo) = (chamber.members[0].client, chamber.members[1].client)
-    _ = worlds.secretly(
-      owner: ann,
-      outsiders: [bo, chamber.teller, anonymous()],
-      () => vote(ann, chamber.division, :aye),
-    )
+    with_terms = call_on_terms(chamber.clerk, :simple, quorum: 1, certificates: 1)
+    _ = worlds.secretly(owner: ann, outsiders: [bo, chamber.teller, anonymous()], () => {
+      _ = vote(ann, with_terms, :aye)
+      vote(ann, chamber.division, :aye)
+    })
+
+    // A teller's figures would be right in just one world if they took in the remote votes.
+    move_clock(8m)
+    for ayes in [1, 0] { _ = certify(chamber.teller, with_terms, ayes, 0, 0) }
+    move_clock(-8m)
   })
 }
 

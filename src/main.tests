@@ -3,7 +3,11 @@ import keys { FakeKeys }
 import sim
 import server/scenarios { Reply, TestClient, anonymous, move_clock, wait }
 import ./ballots { Side }
-import ./scenes { record, sit, strike, try_publish, vote, with_server }
+import ./scenes {
+  call_on_terms, certify, convene, is_refused, record, sit, strike, try_publish,
+  try_publish_casting, vote, with_server,
+}
+import ./terms { CastingVote, Majority }
 
 with scenarios, Keys, KeyChecks = FakeKeys.with_keys([("DATABASE_URL", "".bytes)])
 
@@ -58,6 +62,23 @@ test "whatever fails, a record that was acknowledged is kept, and overrides the 
   })
 }
 
+test "whatever fails, a record is saved just if the certificates that it ends are deleted" {
+  set_time_limit(5m)
+  kinds = each_set_of_faults()
+  with_server(() => {
+    chamber = sit()
+    division = call_on_terms(chamber.clerk, :simple, certificates: 1)
+    move_clock(8m)
+    _ = certify(chamber.teller, division, 0, 0, 0)
+    recorded =
+      simulate(only: kinds, () => record(chamber.teller, division, chamber.members[0].id, :no))
+
+    records = chamber.clerk.get("{division}/lobby-votes")
+    sizes = (records.int_at("items.size"), records.int_at("certified_by.size"))
+    if sizes != (1, 0) { expect sizes == (0, 1) and recorded.end is not :status(204) }
+  })
+}
+
 // ## A model, written from SPEC.md and NOTES.md
 
 type Seat = Int where 0 <= it <= 1
@@ -107,6 +128,121 @@ test "a division agrees with a plain model" (steps: [Step; 10]) {
     sides = chamber.listed_sides()
     for member in chamber.members {
       expect sides.get(member.id) == (lobby.get(member.id) else remote.get(member.id))
+    }
+  })
+}
+
+// ## A model of a division with terms, written from its ticket
+
+type Few = Int where 0 <= it <= 2
+
+// Ann has voted aye remotely, and the window has closed. Seat 0 is Ann or Tess, and 1 is Bea or
+// Tom.
+type LateStep =
+  | pass_lobby(Seat, Side)
+  | strike_out(Seat)
+  | certify_rightly(Seat)
+  | certify_ayes(Seat, Few)
+  | publish(CastingVote?)
+
+fn figures(votes: Map<Int, Side>) -> (Int, Int, Int) {
+  sides = votes.values()
+  (
+    sides.count(side => side == :aye),
+    sides.count(side => side == :no),
+    sides.count(side => side == :abstain),
+  )
+}
+
+// There are three seats.
+fn modeled_outcome(majority: Majority, quorum: Int, list: Map<Int, Side>) -> Str {
+  (ayes, noes, _) = figures(list)
+  if list.size < quorum { return "no_quorum" }
+  match (majority, ayes, noes) {
+    (:simple, 0, 0) | (:simple, 1, 1) => "tied"
+    (_, 2, 0) | (:simple, 1, 0) | (:two_thirds, 1, 0) => "carried"
+    else => "not_carried"
+  }
+}
+
+test "a division with terms agrees with a plain model" (
+  majority: Majority,
+  quorum: Few,
+  needed: Few,
+  steps: [LateStep; 12],
+) {
+  set_time_limit(5m)
+  with_server(() => {
+    house = convene()
+    (clerk, members, tellers) = (house.clerk, [house.ann.id, house.bea.id], [house.tess, house.tom])
+    for id in [house.di.id, house.ed.id, house.flo] {
+      _ = clerk.patch("/people/{id}", `{"is_active":false}`)
+    }
+
+    division = call_on_terms(clerk, majority, quorum, needed)
+    _ = vote(house.ann.client, division, :aye)
+    move_clock(8m)
+
+    var lobby = Map<Int, Side>(), certified = Set<Int>()
+    for step in steps {
+      var list = copy lobby
+      _ = list.get_or_insert(house.ann.id, :aye)
+      outcome = modeled_outcome(majority, quorum, list)
+      count = clerk.get("{division}/count")
+      expect (count.int_at("ayes"), count.int_at("noes"), count.int_at("abstentions"))
+        == figures(list)
+      expect count.text_at("outcome") == outcome
+
+      (ayes, noes, abstentions) = figures(lobby)
+      match step {
+        :pass_lobby(seat, side) => {
+          _ = record(house.tess.client, division, members[seat], side)
+          if not lobby.has(members[seat]) {
+            lobby[members[seat]] = side
+            certified.clear()
+          }
+        }
+        :strike_out(seat) => {
+          _ = strike(house.tom.client, division, members[seat])
+          if lobby.swap_remove(members[seat]) is not none { certified.clear() }
+        }
+        :certify_rightly(seat) => {
+          expect certify(tellers[seat].client, division, ayes, noes, abstentions).status() == 204
+          certified.add(seat)
+        }
+        :certify_ayes(seat, counted) => {
+          expect certify(tellers[seat].client, division, counted, noes, abstentions).status()
+            == if counted == ayes { 204 } else { 409 }
+          if counted == ayes { certified.add(seat) }
+        }
+        :publish(casting_vote) => {
+          reply = match casting_vote {
+            some(given) => try_publish_casting(clerk, division, given.name)
+            none => try_publish(clerk, division)
+          }
+
+          if certified.size < needed {
+            expect is_refused(reply, 409, "uncertified")
+          } else if outcome == "tied" and casting_vote is none {
+            expect is_refused(reply, 409, "tied")
+          } else if outcome != "tied" and casting_vote is not none {
+            expect is_refused(reply, 409, "not_tied")
+          } else {
+            result = anonymous().get("{division}/result")
+            expect result.int_at("certified_by.size") == certified.size
+            expect result.text_at("outcome") == match casting_vote {
+              some(:aye) => "carried"
+              some(:no) => "not_carried"
+              none => outcome
+            }
+
+            return
+          }
+        }
+      }
+
+      expect house.certifiers(division).join(" ")
+        == certified.keys().sorted().map(seat => ["Tess", "Tom"][seat]).join(" ")
     }
   })
 }

@@ -1,12 +1,12 @@
 // Several people acting at once.
 import keys { FakeKeys }
 import tasks
-import server/scenarios { checkpoint, move_clock, wait }
+import server/scenarios { anonymous, checkpoint, move_clock, wait }
 import ./ballots { Side }
 import ./scenes {
-  call_division, email_of, enrol, is_refused, mailed_code, password_of, record, run_sql,
-  run_sql_slowly, seated, signed_in, sit, strike, try_enrol, try_join, try_login, try_publish,
-  try_readdress, vote, with_server,
+  call_division, call_on_terms, certify, convene, email_of, enrol, is_refused, mailed_code,
+  password_of, record, run_sql, run_sql_slowly, seated, signed_in, sit, strike, try_enrol, try_join,
+  try_login, try_publish, try_readdress, vote, with_server,
 }
 
 with scenarios, Keys, KeyChecks = FakeKeys.with_keys([("DATABASE_URL", "".bytes)])
@@ -16,15 +16,15 @@ with scenarios, Keys, KeyChecks = FakeKeys.with_keys([("DATABASE_URL", "".bytes)
 fn each_lead() -> Duration { 12ms * each(-8..9) }
 
 // `first` starts `lead` before `second`, or after it if that's negative.
-fn race(
+fn race<T: Owned + Copy>(
   lead: Duration,
-  first: concurrent fn() -> Int,
-  second: concurrent fn() -> Int,
-) -> (Int, Int) {
+  first: concurrent fn() -> T,
+  second: concurrent fn() -> T,
+) -> (T, T) {
   simulate(only: [], () => tasks.all(() => after(-lead, first), () => after(lead, second)))
 }
 
-fn after(delay: Duration, call: fn() -> Int) -> Int {
+fn after<T: Owned>(delay: Duration, call: fn() -> T) -> T {
   if delay > 0s { wait(delay) }
   call()
 }
@@ -318,5 +318,74 @@ test "two members who were made tellers can record each other at once, without a
     )
 
     expect statuses == (204, 204) and not since.was_logged("deadlock")
+  })
+}
+
+test "a record that races a certified publication either stops it or is refused" {
+  lead = each_lead()
+  with_server(() => {
+    house = convene()
+    division = call_on_terms(house.clerk, :simple, certificates: 1)
+    house.divide(division, 2, 0, 0)
+    move_clock(8m)
+    _ = certify(house.tess.client, division, 2, 0, 0)
+    (recorded, published) = race(
+      lead,
+      () => record(house.tom.client, division, house.cy.id, :no),
+      () => try_publish(house.clerk, division),
+    )
+
+    if recorded.status() == 204 {
+      expect is_refused(published, 409, "uncertified")
+    } else {
+      expect is_refused(recorded, 409, "published") and published.status() == 201
+      expect published.body == `{"ayes":2,"noes":0,"abstentions":0,"outcome":"carried"}`
+    }
+  })
+}
+
+test "a certificate that races a new record or a striking out never outlasts it" {
+  (lead, is_struck) = (each_lead(), each(false, true))
+  with_server(() => {
+    house = convene()
+    (tom, division) = (house.tom.client, call_on_terms(house.clerk, :simple, certificates: 1))
+    house.divide(division, 1, 0, 0)
+    move_clock(8m)
+    (certified, changed) = race(
+      lead,
+      () => certify(house.tess.client, division, 1, 0, 0),
+      () => if is_struck {
+        strike(tom, division, house.ann.id)
+      } else {
+        record(tom, division, house.cy.id, :no)
+      },
+    )
+
+    expect changed.status() == 204 and house.certifiers(division).is_empty()
+    if certified.status() != 204 { expect is_refused(certified, 409, "count_differs") }
+  })
+}
+
+test "a certificate that races the publication is either in the result or refused" {
+  lead = each_lead()
+  with_server(() => {
+    house = convene()
+    division = call_on_terms(house.clerk, :two_thirds)
+    move_clock(8m)
+    (certified, first_download) = race(
+      lead,
+      () => certify(house.tess.client, division, 0, 0, 0),
+      () => {
+        expect try_publish(house.clerk, division).status() == 201
+        anonymous().get("{division}/result")
+      },
+    )
+
+    expect anonymous().get("{division}/result").body == first_download.body
+    if first_download.int_at("certified_by.size") == 1 {
+      expect certified.status() == 204
+    } else {
+      expect is_refused(certified, 409, "published")
+    }
   })
 }
