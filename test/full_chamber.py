@@ -109,9 +109,10 @@ def join(clerk, number, role="member"):
     return call("POST", "/join", form, status=201, copy=number)
 
 
-def open_division(clerk, seconds):
+def open_division(clerk, seconds, **more):
     """Returns the division's path, and when its window closes."""
-    division = call("POST", "/divisions", {"question": QUESTION, "window_seconds": seconds}, clerk, 201)
+    body = {"question": QUESTION, "window_seconds": seconds, **more}
+    division = call("POST", "/divisions", body, clerk, 201)
     closes_at = datetime.fromisoformat(division["closes_at"].replace("Z", "+00:00"))
     return f"/divisions/{division['id']}", closes_at.timestamp()
 
@@ -155,6 +156,37 @@ def check_full_division(clerk, teller, members):
     rows = list(csv.reader(io.StringIO(sheet)))
     assert rows[1][1] == QUESTION and len(rows) == 8 + len(members)
     assert {int(id): (side, manner) for side, _, id, manner in rows[8:]} == expected
+    return path, sheet
+
+
+def check_certified_division(clerk, tellers, members):
+    """Every member is recorded, which ends the first certificates, and the tellers certify again."""
+    terms = {"majority": "absolute", "quorum": len(members), "certificates": len(tellers)}
+    path, closes_at = open_division(clerk, 1, terms=terms)
+    time.sleep(max(closes_at - time.time(), 0) + 0.1)
+    figures = {"ayes": len(members) // 2 + 1, "noes": (len(members) - 1) // 2, "abstentions": 0}
+    nobody = dict.fromkeys(figures, 0)
+
+    def certify(number, counted):
+        return send("PUT", f"{path}/certificate", counted, tellers[number % len(tellers)], number)[0]
+
+    def record(number):
+        side = "aye" if number < figures["ayes"] else "no"
+        teller = tellers[number % len(tellers)]
+        call("PUT", f"{path}/lobby-votes/{members[number]['id']}", {"side": side}, teller, 204, number)
+
+    assert all(certify(number, nobody) == 204 for number in range(len(tellers)))
+    at_once("records", record, range(len(members)))
+    assert call("POST", f"{path}/result", None, clerk, 409)["code"] == "uncertified"
+    assert set(at_once("certificates", lambda number: certify(number, figures), range(16))) == {204}
+
+    [count] = at_once("counts", lambda _: call("GET", f"{path}/count", token=clerk), [0])
+    [published] = at_once("publications", lambda _: call("POST", f"{path}/result", None, clerk, 201), [0])
+    assert count == published == {**figures, "outcome": "carried"}
+    result = call("GET", f"{path}/result", copy=1)
+    assert result["seats"] == len(members) and len(result["certified_by"]) == len(tellers)
+    sheet = call("GET", f"{path}/result.csv")
+    assert len(list(csv.reader(io.StringIO(sheet)))) == 12 + len(tellers) + len(members)
     return path, sheet
 
 
@@ -207,16 +239,20 @@ def main():
         for port in PORTS:
             servers.append(start(port, relay.server_address[1]))
         clerk = call("POST", "/login", {"email": "clerk@chamber.example", "password": PASSWORD})["token"]
-        teller = join(clerk, 0, "teller")["token"]
+        tellers = [join(clerk, number, "teller")["token"] for number in range(4)]
         members = at_once("joins", lambda number: join(clerk, number), range(MEMBERS))
-        path, sheet = check_full_division(clerk, teller, members)
+        sheets = [
+            check_full_division(clerk, tellers[0], members),
+            check_certified_division(clerk, tellers, members),
+        ]
         check_vote_that_waits_past_the_close(clerk, members[0])
         check_new_addresses(clerk, members[0])
 
         servers[0].kill()
         servers[0].wait()
         servers[0] = start(PORTS[0], relay.server_address[1])
-        assert call("GET", f"{path}/result.csv") == sheet
+        for path, sheet in sheets:
+            assert call("GET", f"{path}/result.csv") == sheet
     finally:
         for server in servers:
             server.kill()
