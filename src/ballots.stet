@@ -227,7 +227,8 @@ pub fn Ballots.publish(edit self, clerk: Actor, casting_vote: CastingVote?, now:
       and (old @publication) is none
       and now >= @opening.closes_at
       and @certificates.size >= (@opening.terms?.value.certificates else 0)
-      and (casting_vote is not none) == ((old self).count().outcome == :tied))
+      and (casting_vote is not none)
+        == (@opening.terms is not none and (old self).count().outcome == :tied))
   claim if succeeds {
     @publication is some(saved) and saved.casting_vote == casting_vote
   }

@@ -7,6 +7,7 @@ import server/db_group
 import server/row
 import ./access { Actor }
 import ./ballots { Ballots, Refusal, Side }
+import ./terms { Outcome, Terms }
 
 // Locks the division, applies `change` as `actor` at the present time, and saves the difference.
 // Returns what `change` does.
@@ -96,6 +97,26 @@ spec fn is_listed_rightly(ballots: Ballots, member: Int) -> Bool {
   }
 }
 
+spec fn no_certifier_has_voted(ballots: Ballots) -> Bool {
+  every teller: Int {
+    if ballots.certificates.has(teller) {
+      not ballots.remote.has(teller) and not ballots.lobby.has(teller)
+    }
+  }
+}
+
+// What the terms give for the saved list, before any casting vote.
+spec fn due_outcome(ballots: Ballots, agreed: Terms, seats: Int) -> Outcome {
+  ayes = Int(names_under(ballots, :aye))
+  noes = Int(names_under(ballots, :no))
+  if ballots.list.size < agreed.quorum { return :no_quorum }
+  match agreed.majority {
+    :simple => if ayes > noes { :carried } else if ayes < noes { :not_carried } else { :tied }
+    :two_thirds => if ayes > 0 and 3 * ayes >= 2 * (ayes + noes) { :carried } else { :not_carried }
+    :absolute => if ayes > noes and ayes > seats - ayes { :carried } else { :not_carried }
+  }
+}
+
 fn keep_rules<T: Owned>(
   edit ballots: Ballots,
   actor: Actor,
@@ -139,7 +160,32 @@ fn keep_rules<T: Owned>(
     }
   }
 
-  // A published result never changes, and nor do the votes behind it.
+  // Only its own teller gives a certificate, under their name, after the close of a division with
+  // terms. It's never altered.
+  claim every teller, certificate in ballots.certificates {
+    match (old ballots).certificates.get(teller) {
+      some(earlier) => certificate == earlier
+      none => teller == actor.id
+        and actor.role == :teller
+        and certificate.name == actor.name
+        and ballots.opening.terms is not none
+        and now >= ballots.opening.closes_at
+    }
+  }
+
+  // Any change to the records ends every certificate, and nothing else ends one.
+  claim if ballots.lobby != (old ballots).lobby { ballots.certificates.is_empty() }
+  claim every teller: Int {
+    if (old ballots).certificates.has(teller) and ballots.lobby == (old ballots).lobby {
+      ballots.certificates.has(teller)
+    }
+  }
+
+  // This starts out true, since a division opens with no certificates. With the rule for the list,
+  // it keeps every certifier off that.
+  claim if no_certifier_has_voted(old ballots) { no_certifier_has_voted(ballots) }
+
+  // A published result never changes, and nor do the votes and certificates behind it.
   claim if (old ballots).publication is not none { ballots == old ballots }
 
   claim if adds_up(old ballots) { adds_up(ballots) }
@@ -157,6 +203,41 @@ fn keep_rules<T: Owned>(
     actor.role == :clerk
       and publication.published_by == actor.id
       and publication.published_at == now
+  }
+
+  // With terms, it's published on certificates that already stood, and on enough of them.
+  claim if (old ballots).publication is none
+      and ballots.publication is not none
+      and ballots.opening.terms is some(agreed) {
+    ballots.certificates == (old ballots).certificates
+      and ballots.certificates.size >= agreed.value.certificates
+  }
+
+  // Its outcome is what the terms give for its list. A casting vote decides a tie, and nothing
+  // else.
+  claim if (old ballots).publication is none and ballots.publication is some(publication) {
+    if ballots.opening.terms is some(agreed) {
+      ballots.opening.seats is some(seats)
+        and match (due_outcome(ballots, agreed.value, seats), publication.casting_vote) {
+          (:tied, some(:aye)) => publication.outcome == :carried
+          (:tied, some(:no)) => publication.outcome == :not_carried
+          (:tied, none) | (_, some(_)) => false
+          (due, none) => publication.outcome == due
+        }
+    } else {
+      publication.outcome is none and publication.casting_vote is none
+    }
+  }
+
+  // Whatever the terms, nothing is carried without a quorum, or against more noes than ayes.
+  claim if (old ballots).publication is none
+      and ballots.publication is some(publication)
+      and publication.outcome == :carried {
+    ballots.opening.terms is some(agreed)
+      and ballots.list.size >= agreed.value.quorum
+      and (publication.totals.ayes > publication.totals.noes
+        or (publication.totals.ayes == publication.totals.noes
+          and publication.casting_vote == :aye))
   }
 
   // A new table won't compile until it's listed here. Decide what its rules are then.

@@ -33,3 +33,10 @@ pub fn Terms.outcome(self, seats: Int, names: Int, ayes: Int, noes: Int) -> Outc
 
   if is_carried { :carried } else { :not_carried }
 }
+
+// A member who comes to vote aye can never lose a question that would have been carried.
+pub proof fn an_aye_never_hurts(terms: Terms, seats: Size, names: Size, ayes: Size, noes: Size) {
+  claim if terms.outcome(seats, names, ayes, noes) == :carried {
+    terms.outcome(seats, names + 1, ayes + 1, noes) == :carried
+  }
+}
