@@ -3,7 +3,8 @@
 An HTTP service on Postgres for a chamber that votes partly in person and partly online. A clerk
 opens a division for a set time. Members with confirmed addresses vote remotely, while tellers record
 those in the lobbies, and the in-person vote wins. The clerk then publishes the result and the
-division list, which anyone can download. NOTES.md has the rules, and the open questions.
+division list, which anyone can download. If the division has terms, the tellers certify their count
+first, and the result gives the outcome. NOTES.md has the rules, and the open questions.
 
 ## Running it
 
@@ -22,8 +23,9 @@ printed to the log:
 | `SMTP_LOGIN` | user:password@HOST, if the relay needs a login |
 | `HOST`, `PORT`, `HOSTS` | Where it listens (127.0.0.1:8080), and the names that it answers to |
 
-Stop every copy of the first release before you start this one. An old copy would list names in its
-own order, and wouldn't note when someone stops being a member.
+Stop every copy of an earlier release before you start this one. An old copy would show a result
+without its outcome and certificates. One of the first release would also list names in its own order,
+and wouldn't note when someone stops being a member.
 
 In another shell, enrol a member, and have a code mailed to her:
 
@@ -55,13 +57,15 @@ Bodies are JSON. A `side` is `aye`, `no` or `abstain`, and a `role` is `member`,
 | `POST /people`, `GET /people` | clerk | Enrols a `name`, `email` and `role`, or lists the roll |
 | `PATCH /people/:id` | clerk | Changes any of those, or `is_active`. A new `email` signs the old one out, and has to join |
 | `GET /members` | teller, clerk | Lists the members' ids and names |
-| `POST /divisions` | clerk | Opens a division on `question` for `window_seconds` |
-| `GET /divisions`, `GET /divisions/:id` | anyone | Shows each as `open`, `closed` or `published` |
+| `POST /divisions` | clerk | Opens a division on `question` for `window_seconds`, with any `terms` |
+| `GET /divisions`, `GET /divisions/:id` | anyone | Shows each as `open`, `closed` or `published`, with any `terms` and `seats` |
 | `PUT`, `GET /divisions/:id/vote` | member | Casts a `side` remotely, or shows the caller's own votes |
 | `PUT`, `DELETE /divisions/:id/lobby-votes/:member_id` | teller | Records a member's `side`, or strikes it out |
-| `GET /divisions/:id/lobby-votes` | teller, clerk | Lists what was recorded, when and by whom |
+| `GET /divisions/:id/lobby-votes` | teller, clerk | Lists what was recorded, when and by whom, and with terms who it's `certified_by` |
 | `GET /divisions/:id/remote-votes` | clerk | Lists the remote votes and their times, even those overridden |
-| `POST /divisions/:id/result` | clerk | Publishes the result, once the window has closed |
+| `PUT /divisions/:id/certificate` | teller | Certifies the lobbies' `ayes`, `noes` and `abstentions` |
+| `GET /divisions/:id/count` | clerk | After the close, shows the totals and any `outcome` that would be published, or were |
+| `POST /divisions/:id/result` | clerk | Publishes the result, once the window has closed. A tie needs a `casting_vote` |
 | `GET /divisions/:id/result`, `…/result.csv` | anyone | Shows the totals and the list, as JSON or a sheet |
 
 A refusal has an `error`, and often a `code` such as `window_closed`. A member who is recorded on one
@@ -74,6 +78,36 @@ equal names go by id. Ø is sorted as O, Ł as L, Đ and Ð as D, ı as I, Æ as
 as SS. That's as far as it goes: other letters, such as Ħ, Ŋ and those of other scripts, come after Z
 in Unicode's order. A list keeps the order that it was published in, so those of the first release
 still have Ø and the rest after Z.
+
+## Terms
+
+A division may be opened with terms such as `{"majority":"simple","quorum":40,"certificates":2}`. All
+three are needed, `quorum` is 0 to 10,000, and `certificates` is 0 to 4. Its `seats` are the number of
+active members, joined or not, when it opened. Without terms, a division has no outcome, and a
+certificate or a casting vote gets `no_terms` before any other 409.
+
+Between the close and publication, tellers certify what they counted in the lobbies, without the remote
+votes. The refusals are `window_open` or `published`, then `has_voted` for a teller who voted or is
+recorded in that division, and then `count_differs`. A new record or a striking out ends all of the
+division's certificates, and publishing with too few gets `uncertified`.
+
+The outcome is `no_quorum` if the list has fewer names than `quorum`, abstentions included. Otherwise
+it's `carried` or `not_carried`:
+
+| `majority` | To be carried needs |
+|-|-|
+| `simple` | More ayes than noes |
+| `two_thirds` | At least one aye, and at least twice as many ayes as noes |
+| `absolute` | More ayes than noes, and more ayes than half of `seats` |
+
+Under `simple` with a quorum, equal ayes and noes are `tied`, even if there are none. The clerk then
+publishes with the chair's `casting_vote`, `aye` or `no`, which decides it and is in no total.
+Publishing a tie without one gets `tied`, and giving one otherwise gets `not_tied`, both after
+`uncertified`.
+
+The result gains `outcome`, `terms`, `seats`, `certified_by` and any `casting_vote`. After Abstentions,
+the sheet gains the rows Outcome, Majority, Quorum, Seats, any Casting vote, and a Certified by for
+each teller.
 
 ## What's proved
 
@@ -88,14 +122,27 @@ that's added later (src/ledger.stet):
 - Only a teller makes or strikes out a record, and never their own. A record is never overwritten,
   and it says which teller made it and when.
 - Only a clerk publishes, and not before the window closes. After that, neither the result nor its
-  votes change.
+  votes and certificates change.
+- A certificate is given only by its own teller, under their name, after the close of a division with
+  terms. It's never altered. Any change to the records ends every certificate, and nothing else does.
+- A result with terms is published only if enough certificates already stand, from different tellers.
+  None of them is on its list, unless another program has given a certifier a vote, or a voter a
+  certificate.
+- The outcome that's saved is what the terms give for the saved list. A casting vote decides a tie, and
+  is saved with nothing else. Nothing is carried without a quorum, or against more noes than ayes.
+- No such change alters the window, the terms or the seats.
 - The caller's entry is held, and checked to still have their account and role. Then the division is
   locked, and only then is the time read by which the change is judged.
 
-These hold too (src/ballots.stet, src/access.stet and src/main.stet):
+These hold too (src/ballots.stet, src/terms.stet, src/access.stet and src/main.stet):
 
-- Until the result is published, those rules never refuse a confirmed member's vote in the window, a
-  teller's first record of someone else or its striking out, or a clerk's publication after the close.
+- Until the result is published, those rules never refuse a confirmed member's vote in the window,
+  unless they have certified, or a teller's first record of someone else or its striking out.
+- Nor do they refuse a clerk's publication after the close, if it has enough certificates, and a
+  casting vote just when its count is tied.
+- From the close of a division with terms until publication, they take a certificate just if its teller
+  hasn't voted, and its figures are those of the records.
+- One more aye never loses a question that the terms would have carried.
 - A route that's for a member, a teller or a clerk admits only a caller whose entry has that role.
   The rules are given the id, name, role and confirmation that were read from that entry.
 - Joining marks an entry as confirmed only after a mailed code has been accepted.
@@ -105,9 +152,9 @@ These hold too (src/ballots.stet, src/access.stet and src/main.stet):
 **Where the proofs stop.** They don't see what a SQL statement does. So they take as given the entry
 that's read for the caller, the database's time, that a lock is really taken, and that the division
 that's loaded and saved is the one that was locked. They don't show that a route passes on the
-member, name and side that were meant, that a code is for the address that's being confirmed, or
-anything about a reply. The proof about joining also trusts the accounts library to work as its
-authors say.
+member, name, side, figures and casting vote that were meant, that the seats were counted rightly,
+that a code is for the address that's being confirmed, or anything about a reply. The proof about
+joining also trusts the accounts library to work as its authors say.
 
 ## What the database checks
 
@@ -115,30 +162,36 @@ It checks these at each commit, even another program's or one that's typed by ha
 (src/database.stet):
 
 - A result isn't published before the close. Its list matches the votes, and its totals the list.
-- Nothing is added to, changed in or deleted from a published result, its list or the votes behind
-  it. A division's question and window never change.
+- Nothing is added to, changed in or deleted from a published result, its list, its certificates or
+  the votes behind it. A division's question, window, terms and seats never change.
+- A result has the outcome and any casting vote that its terms give, and enough certificates, none of
+  them from someone who's listed.
+- A certificate is added only after the close of a division with terms, and is never altered. No record
+  is added or deleted while one stands.
 - No remote vote is cast or changed for an unconfirmed member, or by a transaction that began after
   the close. None is deleted or moved, and no teller's record is overwritten.
 - An entry whose address changes loses its confirmation and its account.
 
 The database doesn't know who is calling. So someone who can write to it can still add or delete a
-record before publication, or cast a confirmed member's vote in the window. By holding a transaction
-open from then, they can cast it at any time until publication. The tables' owner can drop a rule.
-The rules on votes look only at changes, and not at rows that were there before them.
+record or a certificate before publication, or cast a confirmed member's vote in the window. By holding
+a transaction open from then, they can cast it at any time until publication. The tables' owner can
+drop a rule. The rules on votes look only at changes, and not at rows that were there before them.
 
 ## What's only tested
 
 - **Routes:** signing in, confirming an address, which roles each route is for, and reading the saved
   list back as JSON or a sheet. Generated divisions are compared with a plain model.
+- **Terms:** which are accepted, counting the seats, the order of the refusals, and showing the count,
+  the outcome and the certificates. Generated divisions with terms are compared with a plain model.
 - **Who may be recorded:** generated histories of an entry are compared with a plain model.
 - **Addresses:** no two entries on the roll get different spellings of one address. Each spelling
   works on every route that takes one, shares the others' limits, and has mail sent to the roll's.
 - **Names:** generated names are trimmed and saved, or refused, as NOTES.md says.
-- **Order:** generated lists are compared with a plain model, and one that the first release
+- **Order:** generated lists are compared with a plain model, and one that each earlier release
   published is compared byte for byte.
 - **Privacy:** before publication, no reply shows a remote vote to anyone but its member and the
   clerks, or a record to other members or strangers. None tells a stranger who is on the roll.
-- **Races:** fourteen scenes, in src/races.tests, each run in over 200 timings by `--thorough`.
+- **Races:** seventeen scenes, in src/races.tests, each run in over 200 timings by `--thorough`.
 - **Dismissal:** each route that writes refuses a caller who is just then being made inactive, or
   given another role. A dismissal waits for a queued record of that teller's, or of that member.
 - **A new address:** no route serves the old sign-in, even for a write that was already admitted, and
@@ -147,6 +200,7 @@ The rules on votes look only at changes, and not at rows that were there before 
 - **Faults:** a vote, a record and a publication each meet every single fault that the simulator
   offers for them, under `--thorough`. Faults in combination are only sampled.
 - **The lock and the clock:** test/full_chamber.py holds a vote at the lock until after the close.
-- **Size:** test/full_chamber.py takes 650 members through a division on two copies of the server.
-  Votes take turns, and each loads the whole division. On four cores, 650 members voting at once
-  take about 6 seconds, and 3,000 about 75, with a third of them being recorded too.
+- **Size:** test/full_chamber.py takes 650 members through a division with terms and one without, on
+  two copies of the server. Votes take turns, and each loads the whole division. On four cores, 650
+  members voting at once take about 6 seconds, and 3,000 about 75, with a third of them being
+  recorded too.
