@@ -1,9 +1,12 @@
 # Notes
 
 ## Open questions
-- **Should someone who becomes a member after a division opens count toward its terms?** For now they
-  do, as they may vote in it, though they aren't one of its `seats`. So their vote can make a quorum
-  or an absolute majority, and a list can have more names than there are seats.
+- **Should a clerk be able to lengthen a window that has already closed?** For now they can't, since
+  votes would then be accepted after a close, against rule 5, and perhaps after the count was seen and
+  certified. So a window that's too short has to be corrected before it runs out.
+- **Should a clerk be able to move the close to before a remote vote that was accepted?** For now they
+  can't, since that vote would either count though it came after the close, or be lost. So if ten
+  minutes was meant and someone voted in the twelfth, the window can be ended, but not at ten.
 
 ## Rules that must always hold
 1. Nobody is on a division list twice, and nobody who voted is left off it.
@@ -12,7 +15,8 @@
    whenever they cast it. Only a teller makes or strikes out a record, and never their own.
 4. A remote vote is accepted only if its member's present address is confirmed, and nobody casts or
    changes a remote vote for someone else.
-5. No remote vote is accepted after the window has closed, and no result is published before then.
+5. No remote vote is accepted after the window has closed, and no result is published before then. So a
+   window that has closed is never lengthened, and a close is never moved to or before a remote vote.
 6. Only a clerk publishes. A published result never changes, and nor do the votes behind it. Old or
    new, it downloads the same for ever, byte for byte, with any outcome and certificates.
 7. Once a clerk has been told that someone is inactive, or has another role, nothing more is changed
@@ -23,10 +27,19 @@
    on its list, each given since its records last changed.
 10. The published outcome is what the terms give for the published list, and a casting vote only ever
     breaks a tie.
+11. Only a clerk changes a window, and it always lasts from a second to a week.
+12. Changing a window alters no vote or record, and nothing else about the division.
 
 ## Other rules
-- Several divisions may be open at once. A division's question, window, terms and seats can't be
+- Several divisions may be open at once. A division's question, opening time, terms and seats can't be
   changed, and it can't be withdrawn, so one that was opened by mistake is left unpublished.
+- Until publication, a window may be shortened even if it has closed, or if its new close has passed.
+  Records and certificates don't stand in the way, and they stay as they are.
+- Giving a window the length that it has gets 200 and isn't logged, even after the close or publication.
+- A change to a window takes its turn with the votes. So a longer one that's asked for just before the
+  close, and isn't saved by then, is refused.
+- Someone who becomes a member after a division opens counts toward its terms if they vote, but isn't
+  one of its `seats`. So a list can have more names than there are seats.
 - Each person has one role at a time, and only members vote. A clerk can make a member a teller for a
   sitting, and a member again afterward.
 - The window closes only to remote votes. Tellers may record and correct until the clerk publishes.
@@ -90,5 +103,4 @@
 - On enrolling or amending, white space is dropped from both ends of a name. It's then refused if it
   has a control character, U+2028, U+2029, U+202A to U+202E or U+2066 to U+2069, or only white space
   and Unicode's default ignorable characters. Names that were saved earlier stay as they are.
-- A name has up to 200 characters, a question up to 10,000, and a window lasts from a second to a
-  week.
+- A name has up to 200 characters, and a question up to 10,000.
