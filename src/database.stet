@@ -315,5 +315,36 @@ pub Migrations is db.Schema {
           end)
         """,
     ),
+
+    // A division's close may move, and nothing else about it. The rule that's replaced is dropped
+    // last, so that no division is unguarded in between.
+    db_rules.on_update(
+      "division_is_fixed_but_for_its_close",
+      "division",
+      """
+        (new.id, new.question, new.opened_at, new.opened_by, new.terms, new.seats)
+        is not distinct from (old.id, old.question, old.opened_at, old.opened_by, old.terms, old.seats)
+        """,
+    ),
+    // A result or a certificate shows that the window has closed, even if the clock is put back.
+    db_rules.on_update(
+      "new_close_is_in_order",
+      "division",
+      """
+        not exists (select 1 from result where division_id = new.id)
+        and not exists (select 1 from remote_vote where division_id = new.id and cast_at >= new.closes_at)
+        and (new.closes_at <= old.closes_at or (
+          now() < old.closes_at and not exists (select 1 from certificate where division_id = new.id)))
+        """,
+    ),
+    // `not valid` skips the stored rows, so one that was typed by hand can't stop the upgrade.
+    db.step(
+      "limit_division_window",
+      """
+        alter table division add constraint window_is_a_second_to_a_week
+        check (closes_at - opened_at between interval '1 second' and interval '7 days') not valid
+        """,
+    ),
+    db_rules.drop("division_is_fixed"),
   ]
 }

@@ -304,3 +304,59 @@ test "the database refuses a certificate that's early, outlasts its records or a
     expect anonymous().get("{division}/result").body == published
   })
 }
+
+fn new_length(length: Duration) -> Sql {
+  "update division set closes_at = opened_at + {length} where id = 1"
+}
+
+test "the database lets a window be a second to a week, and keeps the rest of its division" {
+  with_server(() => {
+    house = convene()
+    _ = call_on_terms(house.clerk, :simple)
+    changes: List<Sql> = [
+      "id = 2",
+      "question = 'Another'",
+      "opened_at = opened_at - interval '1 second'",
+      "opened_by = {house.ann.id}",
+      "terms = jsonb_set(terms, array['quorum'], '1')",
+      "seats = 1",
+    ]
+
+    for change in changes {
+      expect_to_break("division_is_fixed", "update division set {change}")
+    }
+
+    for length in [999ms, 168h + 1ms] {
+      expect_to_break("a value is invalid", new_length(length))  // A constraint isn't named.
+    }
+
+    for length in [168h, 1s] { run_sql(new_length(length)) }
+  })
+}
+
+test "the database refuses a close that cuts off a vote, reopens a window or follows a result" {
+  with_server(() => {
+    house = convene()
+    (division, other) = (call_on_terms(house.clerk, :simple), call_division(house.clerk))
+    move_clock(2m)
+    _ = vote(house.ann.client, division, :aye)
+    expect_to_break(
+      "new_close_is_in_order",
+      "update division set closes_at = (select cast_at from remote_vote) where id = 1",
+    )
+
+    move_clock(5m)
+    _ = vote(house.ann.client, other, :aye)
+    run_sql(new_length(6m))
+    expect_to_break("new_close_is_in_order", new_length(10m))
+
+    _ = certify(house.tess.client, division, 0, 0, 0)
+    move_clock(-4m)  // Now only the certificate stands in the way.
+    expect_to_break("new_close_is_in_order", new_length(10m))
+    move_clock(4m)
+    run_sql(new_length(5m))
+
+    expect try_publish(house.clerk, division).status() == 201
+    expect_to_break("new_close_is_in_order", new_length(4m))
+  })
+}
