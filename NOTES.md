@@ -37,7 +37,8 @@
   Records and certificates don't stand in the way, and they stay as they are.
 - Giving a window the length that it has gets 200 and isn't logged, even after the close or publication.
 - A change to a window takes its turn with the votes. So a longer one that's asked for just before the
-  close, and isn't saved by then, is refused.
+  close, and is still queued then, is refused. If its turn comes just in time, the division may show as
+  `closed` for the moment that it takes to save.
 - Someone who becomes a member after a division opens counts toward its terms if they vote, but isn't
   one of its `seats`. So a list can have more names than there are seats.
 - Each person has one role at a time, and only members vote. A clerk can make a member a teller for a

@@ -189,6 +189,7 @@ pub fn roll_for_accounts() -> sql.Writable<People, sql.Everyone> { People.rows()
 
 pub type Divisions {}
 
+// No statement may update a division. ledger.stet moves its close.
 Divisions is tables.Shared {
   name = "division"
   fixed = ["question", "opened_at", "closes_at", "opened_by", "terms", "seats"]
@@ -217,7 +218,7 @@ pub fn has_terms(edit tx: Tx, id: Int) -> Bool {
   error.found(tx.one<Bool>("select terms is not null from {divisions()} where id = {id}"))
 }
 
-// Like `require_division`, and waits until no other transaction is changing its votes.
+// Like `require_division`, and waits until no other transaction is changing its votes or window.
 pub fn lock_division(edit tx: Tx, id: Int) {
   _ = error.found(tx.one<Int>("select id from {Divisions.rows()} where id = {id} for update"))
 }

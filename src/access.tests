@@ -38,6 +38,13 @@ const private_routes: List<Route> = [
     body: `{"question":"Q","window_seconds":60}`,
   },
   Route {
+    method: "PATCH",
+    pattern: "/divisions/:id",
+    roles: [:clerk],
+    status: 400,
+    body: `{"window_seconds":600}`,
+  },
+  Route {
     method: "PUT",
     pattern: "/divisions/:id/vote",
     roles: [:member],

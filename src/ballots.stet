@@ -14,8 +14,12 @@ pub Side is Row
 pub data Choice { side: Side }
 pub Choice is Json
 
-// What was fixed when the division opened. It has `seats` just if it has `terms`.
-pub data Opening { closes_at: Moment, terms: json.AsText<Terms>?, seats: Int? }
+const seconds_in_a_week = 604_800
+pub type WindowSeconds = Int where 1 <= it <= seconds_in_a_week
+
+// What was set when the division opened, of which only `closes_at` can change. It has `seats` just
+// if it has `terms`.
+pub data Opening { opened_at: Moment, closes_at: Moment, terms: json.AsText<Terms>?, seats: Int? }
 pub Opening is Row
 
 // A vote keeps the member's name, so that the record doesn't depend on the roll afterward.
@@ -58,7 +62,12 @@ pub Publication is Row
 
 // Each Map's keys are ids on the roll.
 pub data Ballots {
-  opening: Opening = Opening { closes_at: Moment.epoch(), terms: none, seats: none },
+  opening: Opening = Opening {
+    opened_at: Moment.epoch(),
+    closes_at: Moment.epoch(),
+    terms: none,
+    seats: none,
+  },
   remote: Map<Int, RemoteVote> = Map(),
   lobby: Map<Int, LobbyVote> = Map(),
   certificates: Map<Int, Certificate> = Map(),
@@ -81,6 +90,7 @@ pub type Refusal =
   | uncertified
   | tied
   | not_tied
+  | voted_later
 
 // Today's routes have tested the role already. Testing it here too is what lets ledger.stet prove
 // who may make each change, whichever route asks.
@@ -100,6 +110,27 @@ fn Ballots.require_unpublished(self) {
 
 fn Ballots.require_terms(self) {
   if @opening.terms is none { fail Refusal.no_terms }
+}
+
+// `seconds` is the window's whole length, from the opening. Returns the close that it had before.
+pub fn Ballots.resize_window(
+  edit self,
+  clerk: Actor,
+  seconds: WindowSeconds,
+  now: Moment,
+) -> Moment {
+  require_role(clerk, :clerk)
+  old_close = @opening.closes_at
+  new_close = @opening.opened_at + Duration.from_seconds(seconds)
+  if new_close == old_close { return old_close }
+  @require_unpublished()
+
+  // A certificate shows that the window has closed, even if the clock has been put back.
+  has_closed = now >= old_close or not @certificates.is_empty()
+  if has_closed and new_close > old_close { fail Refusal.window_closed }
+  if @remote.any((_, vote) => vote.cast_at >= new_close) { fail Refusal.voted_later }
+  @opening.closes_at = new_close
+  old_close
 }
 
 // A later vote replaces the member's earlier one.

@@ -1,4 +1,4 @@
-// The routes that open divisions and show them.
+// The routes that open divisions, correct their windows and show them.
 import error
 import json { Json }
 import sql { Row }
@@ -9,6 +9,8 @@ import server/row
 import server/row_ids { Id }
 import server/verbs { Verbs }
 import ./access { Clerk, Divisions }
+import ./ballots { WindowSeconds }
+import ./ledger
 import ./terms { Terms }
 
 pub fn add_routes(edit router: http.Router<Text>) {
@@ -18,6 +20,7 @@ pub fn add_routes(edit router: http.Router<Text>) {
     group => group.change("POST /divisions", open_division),
   )
 
+  router.change("PATCH /divisions/:id", correct_window)
   router.query("GET /divisions", list_divisions)
   router.query("GET /divisions/:id", show_division)
 }
@@ -36,12 +39,13 @@ data Summary is Json, Row {
 }
 
 // Nothing has to run for a window to close, since a division's state follows from the time.
+// That's the statement's time, as a change may have waited since its transaction began.
 fn summaries() -> sql.Rows<Summary> {
   """
     select id, question, opened_at, closes_at, terms, seats,
       case
         when published_at is not null then 'published'
-        when now() < closes_at then 'open'
+        when statement_timestamp() < closes_at then 'open'
         else 'closed'
       end as state
     from {access.divisions()} left join {access.results()} on result.division_id = division.id
@@ -50,9 +54,6 @@ fn summaries() -> sql.Rows<Summary> {
 
 type Question = Text
   where not it.is_blank() and it.char_count() <= 10_000, "needs 1 to 10,000 characters"
-
-const seconds_in_a_week = 604_800
-type WindowSeconds = Int where 1 <= it <= seconds_in_a_week
 
 data NewDivision { question: Question, window_seconds: WindowSeconds, terms: Terms? }
 NewDivision is Json { null_is_none = false }
@@ -76,6 +77,23 @@ fn open_division(clerk: Clerk, edit tx: Tx, new: NewDivision) -> Created<Summary
     """))
 
   Created(row.required(tx.find<Summary>(summaries(), id)))
+}
+
+data Correction is Json { window_seconds: WindowSeconds }
+
+fn correct_window(clerk: Clerk, edit tx: Tx, id: Int, correction: Correction) -> Summary {
+  old_close = ledger.update(edit tx, id, clerk.person, (division, actor, now) => {
+    division.resize_window(actor, correction.window_seconds, now)
+  })
+
+  summary = row.required(tx.find<Summary>(summaries(), id))
+  if summary.closes_at != old_close {
+    tx.log_after_commit(
+      "clerk {clerk.person.id} moved the close of division {id} from {old_close} to {summary.closes_at}"
+    )
+  }
+
+  summary
 }
 
 fn list_divisions(_: Anyone, edit tx: Tx, paging: owned.Wanted<100>) -> Page<Summary> {

@@ -1,12 +1,12 @@
-// The one way to change a division's votes. The claims on `keep_rules` are proved for every change
-// that the program passes to `update`, including those of routes that are added later.
+// The one way to change a division's votes or its window. The claims on `keep_rules` are proved for
+// every change that the program passes to `update`, including those of routes that are added later.
 import error
 import maps
 import server/db { Tx }
 import server/db_group
 import server/row
 import ./access { Actor }
-import ./ballots { Ballots, Refusal, Side }
+import ./ballots { Ballots, Opening, Refusal, Side }
 import ./terms { Outcome, Terms }
 
 // Locks the division, applies `change` as `actor` at the present time, and saves the difference.
@@ -123,8 +123,8 @@ fn keep_rules<T: Owned>(
   now: Moment,
   change: pure fn(edit Ballots, Actor, Moment) -> T fails Refusal,
 ) -> T {
-  // A window is never moved, and nor do the terms or the seats change.
-  claim ballots.opening == (old ballots).opening
+  // The opening time, the terms and the seats never change.
+  claim ballots.opening == Opening { ..(old ballots).opening, closes_at: ballots.opening.closes_at }
 
   // A remote vote is cast or changed only by its own member, with a confirmed address, before the
   // window closes.
@@ -260,4 +260,5 @@ pub table explain(refusal: Refusal) -> error.Error {
   :uncertified        => error.conflict("The count needs more certificates.", code: "uncertified")
   :tied               => error.conflict("A tie needs the chair's casting vote.", code: "tied")
   :not_tied           => error.conflict("There's no tie for a casting vote to break.", code: "not_tied")
+  :voted_later        => error.conflict("A remote vote would be after that close.", code: "voted_later")
 }

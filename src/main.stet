@@ -23,7 +23,7 @@ import ./results
 import ./roll
 
 // Only these functions write to the database, so a new route can't go round the ledger's rules
-// unless it's added here. The others write a division's question, window and terms, and the roll.
+// unless it's added here. The others open a division, and write the roll.
 claim never uses Db.write except [
   ledger.update,
   divisions.open_division,

@@ -2,6 +2,7 @@
 // and clock.
 import json
 import sql
+import time
 import server/db { Schema }
 import server/scenarios {
   Reply, TestClient, anonymous, as_user, becomes_true, checkpoint, last_as_reply,
@@ -19,6 +20,7 @@ pub fn with_server(scene: fn()) { start_on(database.Migrations.steps, [], scene)
 pub table Release | migrations: Size {
   first           | 36
   second          | 39
+  third           | 49
 }
 
 // Starts on the tables of an earlier release, with `rows` in them.
@@ -134,6 +136,19 @@ pub fn call_on_terms(
 ) -> Text {
   sent = json.object().put("majority", majority).put("quorum", quorum)
   "/divisions/{try_open_on(clerk, sent.put("certificates", certificates).finish()).int_at("id")}"
+}
+
+pub fn resize(clerk: TestClient, division: Str, window_seconds: Int) -> Reply {
+  clerk.patch(division, json.object().put("window_seconds", window_seconds).finish())
+}
+
+// The length of the window that a reply shows. For one in a list, pass a `prefix` like "items.0.".
+pub fn window_of(reply: Reply, prefix: Str = "") -> Duration {
+  time_at(reply, "{prefix}closes_at") - time_at(reply, "{prefix}opened_at")
+}
+
+fn time_at(reply: Reply, path: Str) -> Moment {
+  time.parse(reply.text_at(path)) else panic("the server sends its times in RFC 3339")
 }
 
 pub fn vote(member: TestClient, division: Str, side: Side) -> Reply {

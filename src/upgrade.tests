@@ -2,10 +2,10 @@
 import json
 import keys { FakeKeys }
 import sql
-import server/scenarios { anonymous, move_clock }
+import server/scenarios { anonymous, kill, move_clock, start }
 import ./scenes {
   Joined, Release, call_division, certify, confirmed, joined, record, signed_in, try_publish, vote,
-  is_refused, try_publish_casting, with_upgraded_server,
+  is_refused, resize, window_of, try_publish_casting, with_upgraded_server,
 }
 
 with scenarios, Keys, KeyChecks = FakeKeys.with_keys([("DATABASE_URL", "".bytes)])
@@ -141,5 +141,21 @@ test "a list that the second release published downloads as it did, byte for byt
         + "no,Ørsted,2,in person\r\nno,Zed,1,in person\r\n"
     expect signed_in("clerk").get("/divisions/1/count").body
       == `{"ayes":0,"noes":2,"abstentions":0}`
+  })
+}
+
+test "a window that an earlier release opened can be lengthened, and stays so after a restart" {
+  division: Sql = """
+    insert into division (question, opened_at, closes_at, opened_by)
+    values ('Q', now() + interval '59 minutes', now() + interval '119 minutes', 1)
+    """
+
+  // The rows are added an hour before the scene begins, so it opened a minute ago.
+  with_upgraded_server([two_members, division], release: each(Release.all), () => {
+    resized = resize(signed_in("clerk"), "/divisions/1", 7_200)
+    expect resized.text_at("state") == "open" and window_of(resized) == 2h
+    kill()
+    start([])
+    expect anonymous().get("/divisions/1").body == resized.body
   })
 }

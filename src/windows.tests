@@ -1,0 +1,217 @@
+// A clerk correcting the length of a window.
+import keys { FakeKeys }
+import server/scenarios { Reply, TestClient, anonymous, checkpoint, move_clock }
+import ./scenes {
+  call_division, call_on_terms, certify, convene, enrol, is_refused, joined, record, resize,
+  try_open, try_publish, vote, window_of, with_server,
+}
+
+with scenarios, Keys, KeyChecks = FakeKeys.with_keys([("DATABASE_URL", "".bytes)])
+
+fn open_for(clerk: TestClient, seconds: Int) -> Text {
+  "/divisions/{try_open(clerk, "Q", seconds).int_at("id")}"
+}
+
+test "a longer window takes votes until its new close, and is published only then" {
+  with_server(() => {
+    house = convene()
+    (clerk, division) = (house.clerk, open_for(house.clerk, 3))
+    opened_at = anonymous().get(division).text_at("opened_at")
+    _ = vote(house.ann.client, division, :aye)
+    resized = resize(clerk, division, 8)
+    expect resized.status() == 200 and resized.body == anonymous().get(division).body
+    expect resized.text_at("state") == "open" and resized.text_at("opened_at") == opened_at
+    expect window_of(resized) == 8s
+
+    move_clock(5s)
+    expect anonymous().get(division).text_at("state") == "open"
+    expect vote(house.bea.client, division, :no).status() == 200
+    expect is_refused(try_publish(clerk, division), 409, "window_open")
+    move_clock(4s)
+    published = try_publish(clerk, division)
+    expect published.status() == 201 and published.body == `{"ayes":1,"noes":1,"abstentions":0}`
+  })
+}
+
+test "a shorter window takes no vote after its new close, and can be published then" {
+  with_server(() => {
+    house = convene()
+    (clerk, division) = (house.clerk, open_for(house.clerk, 600))
+    expect resize(clerk, division, 4).status() == 200
+    move_clock(2s)
+    expect vote(house.ann.client, division, :aye).status() == 200
+    move_clock(3s)
+    expect anonymous().get(division).text_at("state") == "closed"
+    expect is_refused(vote(house.bea.client, division, :no), 409, "window_closed")
+    published = try_publish(clerk, division)
+    expect published.status() == 201 and published.body == `{"ayes":1,"noes":0,"abstentions":0}`
+  })
+}
+
+fn move_in_log(clerk_id: Int, before: Reply, after: Reply) -> Text {
+  "clerk {clerk_id} moved the close of division {after.int_at("id")} "
+    + "from {before.text_at("closes_at")} to {after.text_at("closes_at")}"
+}
+
+test "any clerk may change a window again, and each real change is logged" {
+  with_server(() => {
+    clerk = convene().clerk
+    second = joined(clerk, "second", :clerk)
+    (division, _other) = (open_for(clerk, 60), open_for(clerk, 60))
+    (opened, since) = (clerk.get(division), checkpoint())
+    replies = [
+      resize(clerk, division, 120),
+      resize(clerk, division, 120),
+      resize(second.client, division, 90),
+    ]
+    expect replies.all(reply => reply.status() == 200)
+    expect replies.map(reply => window_of(reply)) == [120s, 120s, 90s]
+
+    expect since.log_lines().count(line => line.contains("moved the close")) == 2
+    expect since.was_logged(move_in_log(1, opened, replies[0]))
+    expect since.was_logged(move_in_log(second.id, replies[1], replies[2]))
+    page = anonymous().get("/divisions")
+    expect window_of(page, "items.1.") == 90s and window_of(page, "items.0.") == 60s
+  })
+}
+
+test "a change needs a clerk, a division, and a length of a second to a week with no other field" {
+  with_server(() => {
+    house = convene()
+    (clerk, division) = (house.clerk, open_for(house.clerk, 60))
+    for length in ["0", "-1", "604801", "1.5", `"90"`, "null"] {
+      expect clerk.patch(division, `{"window_seconds":` + length + `}`).status() == 400
+    }
+
+    for body in [
+      `{}`,
+      `{"window_seconds":90,"question":"Another"}`,
+      `{"window_seconds":90,"terms":{"majority":"simple","quorum":0,"certificates":0}}`,
+      `{"window_seconds":90,"terms":null}`,
+    ] {
+      expect clerk.patch(division, body).status() == 400
+    }
+
+    for other in [house.ann, house.tess] {
+      expect resize(other.client, division, 90).status() == 403
+    }
+
+    expect resize(anonymous(), division, 90).status() == 401
+    expect resize(clerk, "/divisions/99", 90).status() == 404
+    expect window_of(anonymous().get(division)) == 60s
+    expect window_of(resize(clerk, division, 604_800)) == 168h
+    expect window_of(resize(clerk, division, 1)) == 1s
+  })
+}
+
+test "a change keeps the terms, seats and records, and certifying waits for the new close" {
+  with_server(() => {
+    house = convene()
+    (clerk, tess) = (house.clerk, house.tess.client)
+    for member in [house.cy, house.di, house.ed] {
+      _ = clerk.patch("/people/{member.id}", `{"is_active":false}`)
+    }
+
+    agreed = `{"majority":"simple","quorum":2,"certificates":1}`
+    _ = clerk.post("/divisions", `{"question":"Q","window_seconds":3,"terms":` + agreed + `}`)
+    division = "/divisions/1"
+    _ = record(tess, division, house.flo, :aye)
+    records = clerk.get("{division}/lobby-votes").body
+    gil = enrol(clerk, "gil")
+    resized = resize(clerk, division, 6)
+    expect resized.json_at("terms") == agreed and resized.int_at("seats") == 3
+    expect clerk.get("{division}/lobby-votes").body == records
+
+    move_clock(4s)
+    expect record(tess, division, gil, :aye).status() == 204
+    expect is_refused(certify(tess, division, 2, 0, 0), 409, "window_open")
+    expect is_refused(clerk.get("{division}/count"), 409, "window_open")
+    move_clock(3s)
+    expect certify(tess, division, 2, 0, 0).status() == 204
+    expect try_publish(clerk, division).text_at("outcome") == "carried"
+    expect anonymous().get("{division}/result").int_at("seats") == 3
+  })
+}
+
+// ## Changes that can't be made
+
+fn expect_refusal(clerk: TestClient, division: Str, seconds: Int, code: Str) {
+  (before, since) = (clerk.get(division).body, checkpoint())
+  expect is_refused(resize(clerk, division, seconds), 409, code)
+  expect clerk.get(division).body == before and not since.was_logged("moved the close")
+}
+
+test "a window that has closed can't be lengthened, even to a time that has passed" {
+  with_server(() => {
+    house = convene()
+    (clerk, division) = (house.clerk, open_for(house.clerk, 60))
+    move_clock(59s)
+    expect resize(clerk, division, 120).status() == 200
+    move_clock(61s)
+    expect_refusal(clerk, division, 600, "window_closed")
+    expect is_refused(vote(house.ann.client, division, :aye), 409, "window_closed")
+    move_clock(1m)
+    expect_refusal(clerk, division, 121, "window_closed")
+    expect resize(clerk, division, 120).text_at("state") == "closed"
+  })
+}
+
+test "a close can be moved into the past, but not to before a remote vote" {
+  with_server(() => {
+    house = convene()
+    (clerk, ann, division) = (house.clerk, house.ann, open_for(house.clerk, 3_600))
+    _ = vote(ann.client, division, :aye)
+    move_clock(12m)
+    _ = vote(ann.client, division, :no)
+    move_clock(3m)
+    _ = record(house.tess.client, division, ann.id, :aye)  // Her vote counts if this is struck out.
+    votes = clerk.get("{division}/remote-votes").body
+    for seconds in [600, 720] { expect_refusal(clerk, division, seconds, "voted_later") }
+
+    expect resize(clerk, division, 721).text_at("state") == "closed"
+    expect clerk.get("{division}/remote-votes").body == votes
+    expect_refusal(clerk, division, 3_600, "window_closed")
+  })
+}
+
+test "a vote at the very moment of the new close stops the change" {
+  with_server(() => {
+    house = convene()
+    division = call_division(house.clerk)
+    move_clock(2m)
+    scenes.run_sql("""
+      insert into remote_vote
+      select 1, {house.ann.id}, 'Ann', 'aye', opened_at + interval '1 minute' from division
+      """)
+
+    expect_refusal(house.clerk, division, 60, "voted_later")
+    expect resize(house.clerk, division, 61).status() == 200
+  })
+}
+
+test "a certified window keeps its certificates if it's shortened, and is never lengthened" {
+  with_server(() => {
+    house = convene()
+    (clerk, division) = (house.clerk, call_on_terms(house.clerk, :two_thirds, certificates: 1))
+    move_clock(8m)
+    _ = certify(house.tess.client, division, 0, 0, 0)
+    expect resize(clerk, division, 420).status() == 200
+    move_clock(-5m)
+    expect_refusal(clerk, division, 600, "window_closed")
+    expect house.certifiers(division) == ["Tess"]
+  })
+}
+
+test "a published division's window can't be changed, even if the clock is put back" {
+  with_server(() => {
+    house = convene()
+    (clerk, division) = (house.clerk, call_division(house.clerk))
+    move_clock(8m)
+    _ = try_publish(clerk, division)
+    for change in [0s, -5m] {
+      move_clock(change)
+      for seconds in [60, 600] { expect_refusal(clerk, division, seconds, "published") }
+      expect resize(clerk, division, 480).text_at("state") == "published"
+    }
+  })
+}
