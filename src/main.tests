@@ -4,7 +4,7 @@ import sim
 import server/scenarios { Reply, TestClient, anonymous, move_clock, wait }
 import ./ballots { Side }
 import ./scenes {
-  call_on_terms, certify, convene, is_refused, record, sit, strike, try_publish,
+  call_on_terms, certify, convene, is_refused, record, resize, window_of, sit, strike, try_publish,
   try_publish_casting, vote, with_server,
 }
 import ./terms { CastingVote, Majority }
@@ -79,23 +79,53 @@ test "whatever fails, a record is saved just if the certificates that it ends ar
   })
 }
 
+test "whatever fails, a new close that was acknowledged is kept, and votes go by the one shown" {
+  set_time_limit(5m)
+  kinds = each_set_of_faults()
+  with_server(() => {
+    chamber = sit()
+    resized = simulate(only: kinds, () => resize(chamber.clerk, chamber.division, 3_600))
+
+    move_clock(8m)
+    window = window_of(anonymous().get(chamber.division))
+    voted = vote(chamber.members[0].client, chamber.division, :aye).status()
+    if window == 1h {
+      expect voted == 200
+    } else {
+      expect window == 8m and voted == 409 and resized.end is not :status(200)
+    }
+  })
+}
+
 // ## A model, written from SPEC.md and NOTES.md
 
 type Seat = Int where 0 <= it <= 1
-type Step = cast(Seat, Side) | pass_lobby(Seat, Side) | strike_out(Seat) | let_time_pass | publish
+type Periods = Int where 1 <= it <= 4  // Each is four minutes.
 
-test "a division agrees with a plain model" (steps: [Step; 10]) {
+type Step =
+  | cast(Seat, Side)
+  | pass_lobby(Seat, Side)
+  | strike_out(Seat)
+  | let_time_pass
+  | resize(Periods)
+  | publish
+
+test "a division agrees with a plain model" (steps: [Step; 12]) {
   set_time_limit(5m)
   with_server(() => {
     chamber = sit()
     var remote = Map<Int, Side>(), lobby = Map<Int, Side>(), minutes = 0, is_published = false
+    var close = 8, last_cast = 0  // These are minutes since the opening too.
     for step in steps {
       match step {
         :cast(seat, side) => {
-          (member, is_allowed) = (chamber.members[seat], minutes < 8)
+          (member, is_allowed) = (chamber.members[seat], minutes < close)
           expect vote(member.client, chamber.division, side).status()
             == if is_allowed { 200 } else { 409 }
-          if is_allowed { remote[member.id] = side }
+          if is_allowed {
+            remote[member.id] = side
+            last_cast = minutes
+          }
         }
         :pass_lobby(seat, side) => {
           id = chamber.members[seat].id
@@ -114,8 +144,17 @@ test "a division agrees with a plain model" (steps: [Step; 10]) {
           move_clock(4m)
           minutes += 4
         }
+        :resize(periods) => {
+          wanted = 4 * periods
+          is_in_time = if wanted > close { minutes < close } else { last_cast < wanted }
+          is_allowed = wanted == close or (is_in_time and not is_published)
+          expect resize(chamber.clerk, chamber.division, 60 * wanted).status()
+            == if is_allowed { 200 } else { 409 }
+          if is_allowed { close = wanted }
+          expect window_of(anonymous().get(chamber.division)) == 1m * close
+        }
         :publish => {
-          is_allowed = minutes >= 8 and not is_published
+          is_allowed = minutes >= close and not is_published
           expect try_publish(chamber.clerk, chamber.division).status()
             == if is_allowed { 201 } else { 409 }
           if is_allowed { is_published = true }
@@ -123,7 +162,7 @@ test "a division agrees with a plain model" (steps: [Step; 10]) {
       }
     }
 
-    move_clock(8m)
+    move_clock(1m * close)
     _ = try_publish(chamber.clerk, chamber.division)
     sides = chamber.listed_sides()
     for member in chamber.members {

@@ -5,8 +5,8 @@ import server/scenarios { anonymous, checkpoint, move_clock, wait }
 import ./ballots { Side }
 import ./scenes {
   call_division, call_on_terms, certify, convene, email_of, enrol, is_refused, mailed_code,
-  password_of, record, run_sql, run_sql_slowly, seated, signed_in, sit, strike, try_enrol, try_join,
-  try_login, try_publish, try_readdress, vote, with_server,
+  password_of, record, resize, window_of, run_sql, run_sql_slowly, seated, signed_in, sit, strike,
+  try_enrol, try_join, try_login, try_publish, try_readdress, vote, with_server,
 }
 
 with scenarios, Keys, KeyChecks = FakeKeys.with_keys([("DATABASE_URL", "".bytes)])
@@ -387,5 +387,65 @@ test "a certificate that races the publication is either in the result or refuse
     } else {
       expect is_refused(certified, 409, "published")
     }
+  })
+}
+
+test "a vote that races a close in the past either stops it or is refused" {
+  lead = each_lead()
+  with_server(() => {
+    chamber = sit()
+    move_clock(2m)
+    (voted, resized) = race(
+      lead,
+      () => vote(chamber.members[0].client, chamber.division, :aye),
+      () => resize(chamber.clerk, chamber.division, 60),
+    )
+
+    if voted.status() == 200 {
+      expect is_refused(resized, 409, "voted_later")
+    } else {
+      expect is_refused(voted, 409, "window_closed") and resized.status() == 200
+    }
+  })
+}
+
+test "a longer window that races the close and the publication either stops them or is refused" {
+  lead = each_lead()
+  with_server(() => {
+    second = seated([("second", :clerk)])[0].client
+    first = signed_in("clerk")
+    division = call_division(first)
+    (resized, published) = race(
+      lead,
+      () => resize(second, division, 3_600),
+      () => {
+        move_clock(8m)
+        try_publish(first, division)
+      },
+    )
+
+    window = window_of(anonymous().get(division))
+    if resized.status() == 200 {
+      expect is_refused(published, 409, "window_open") and window == 1h
+    } else {
+      expect is_refused(resized, 409, "window_closed") or is_refused(resized, 409, "published")
+      expect published.status() == 201 and window == 8m
+    }
+  })
+}
+
+test "when two clerks give a window the same length at once, one change is logged" {
+  lead = each_lead()
+  with_server(() => {
+    (first, second) = (signed_in("clerk"), seated([("second", :clerk)])[0].client)
+    (division, since) = (call_division(first), checkpoint())
+    windows = race(
+      lead,
+      () => window_of(resize(first, division, 600)),
+      () => window_of(resize(second, division, 600)),
+    )
+
+    expect windows == (10m, 10m)
+    expect since.log_lines().count(line => line.contains("moved the close")) == 1
   })
 }

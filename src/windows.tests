@@ -1,9 +1,10 @@
 // A clerk correcting the length of a window.
 import keys { FakeKeys }
-import server/scenarios { Reply, TestClient, anonymous, checkpoint, move_clock }
+import tasks
+import server/scenarios { Reply, TestClient, anonymous, checkpoint, move_clock, wait }
 import ./scenes {
   call_division, call_on_terms, certify, convene, enrol, is_refused, joined, record, resize,
-  try_open, try_publish, vote, window_of, with_server,
+  run_sql_slowly, signed_in, try_open, try_publish, vote, window_of, with_server,
 }
 
 with scenarios, Keys, KeyChecks = FakeKeys.with_keys([("DATABASE_URL", "".bytes)])
@@ -213,5 +214,45 @@ test "a published division's window can't be changed, even if the clock is put b
       for seconds in [60, 600] { expect_refusal(clerk, division, seconds, "published") }
       expect resize(clerk, division, 480).text_at("state") == "published"
     }
+  })
+}
+
+// ## Changes that are delayed or repeated
+
+// Another transaction holds the division for two seconds first.
+fn resize_in_turn(clerk: TestClient, division: Str, seconds: Int) -> Reply {
+  (_, reply) = tasks.all(
+    () => run_sql_slowly("select id from division for update"),
+    () => {
+      wait(100ms)
+      resize(clerk, division, seconds)
+    },
+  )
+
+  reply
+}
+
+test "a longer window that's still queued at the close is refused" {
+  with_server(() => {
+    clerk = signed_in("clerk")
+    expect is_refused(resize_in_turn(clerk, open_for(clerk, 1), 60), 409, "window_closed")
+  })
+}
+
+test "the reply shows a window as closed if its new close passed while the change was queued" {
+  with_server(() => {
+    clerk = signed_in("clerk")
+    expect resize_in_turn(clerk, open_for(clerk, 60), 1).text_at("state") == "closed"
+  })
+}
+
+test "a clerk's retry doesn't undo a later change" {
+  with_server(() => {
+    clerk = signed_in("clerk")
+    (division, retrying) = (call_division(clerk), clerk.with_header("idempotency-key", "k"))
+    first = resize(retrying, division, 600)
+    _ = resize(clerk, division, 900)
+    expect resize(retrying, division, 600).body == first.body
+    expect window_of(anonymous().get(division)) == 15m
   })
 }
