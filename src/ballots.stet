@@ -119,6 +119,22 @@ pub fn Ballots.resize_window(
   seconds: WindowSeconds,
   now: Moment,
 ) -> Moment {
+  // A clerk can always give a window the length that it has. Until publication they can give it any
+  // other that has every remote vote in it, if it's shorter or the window has yet to close.
+  spec wanted = (old @opening).opened_at + Duration.from_seconds(seconds)
+  claim succeeds
+    == (clerk.role == :clerk
+      and (wanted == old @opening.closes_at
+        or (@publication is none
+          and (wanted < old @opening.closes_at
+            or (now < old @opening.closes_at and @certificates.is_empty()))
+          and every _, vote in @remote { vote.cast_at < wanted })))
+  claim if succeeds {
+    @opening.closes_at == wanted and result == old @opening.closes_at
+  }
+
+  claim if fails { self == old self }
+
   require_role(clerk, :clerk)
   old_close = @opening.closes_at
   new_close = @opening.opened_at + Duration.from_seconds(seconds)

@@ -97,6 +97,10 @@ spec fn is_listed_rightly(ballots: Ballots, member: Int) -> Bool {
   }
 }
 
+spec fn no_remote_vote_is_late(ballots: Ballots) -> Bool {
+  every _, vote in ballots.remote { vote.cast_at < ballots.opening.closes_at }
+}
+
 spec fn no_certifier_has_voted(ballots: Ballots) -> Bool {
   every teller: Int {
     if ballots.certificates.has(teller) {
@@ -125,6 +129,26 @@ fn keep_rules<T: Owned>(
 ) -> T {
   // The opening time, the terms and the seats never change.
   claim ballots.opening == Opening { ..(old ballots).opening, closes_at: ballots.opening.closes_at }
+
+  // Only a clerk changes a window, and it then lasts from a second to a week.
+  claim if ballots.opening.closes_at != (old ballots).opening.closes_at {
+    actor.role == :clerk
+      and ballots.opening.opened_at + 1s <= ballots.opening.closes_at
+      and ballots.opening.closes_at <= ballots.opening.opened_at + 168h
+  }
+
+  // Changing a window alters nothing else.
+  claim if ballots.opening.closes_at != (old ballots).opening.closes_at {
+    ballots == Ballots { ..old ballots, opening: ballots.opening }
+  }
+
+  // A window that has closed is never lengthened, and nor is one that a teller has certified.
+  claim if now >= (old ballots).opening.closes_at or not (old ballots).certificates.is_empty() {
+    ballots.opening.closes_at <= (old ballots).opening.closes_at
+  }
+
+  // This starts out true, since a division opens with no votes. So no late vote is ever counted.
+  claim if no_remote_vote_is_late(old ballots) { no_remote_vote_is_late(ballots) }
 
   // A remote vote is cast or changed only by its own member, with a confirmed address, before the
   // window closes.
