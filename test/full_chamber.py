@@ -109,12 +109,15 @@ def join(clerk, number, role="member"):
     return call("POST", "/join", form, status=201, copy=number)
 
 
+def time_of(text):
+    return datetime.fromisoformat(text.replace("Z", "+00:00"))
+
+
 def open_division(clerk, seconds, **more):
     """Returns the division's path, and when its window closes."""
     body = {"question": QUESTION, "window_seconds": seconds, **more}
     division = call("POST", "/divisions", body, clerk, 201)
-    closes_at = datetime.fromisoformat(division["closes_at"].replace("Z", "+00:00"))
-    return f"/divisions/{division['id']}", closes_at.timestamp()
+    return f"/divisions/{division['id']}", time_of(division["closes_at"]).timestamp()
 
 
 def lock_newest_division():
@@ -190,6 +193,32 @@ def check_certified_division(clerk, tellers, members):
     return path, sheet
 
 
+def check_window_that_changes_during_the_votes(clerk, members):
+    """Returns the division's path, and how it's shown after its last change."""
+    path, _ = open_division(clerk, 3_600)
+
+    def resize(seconds, status=200, copy=0):
+        return call("PATCH", path, {"window_seconds": seconds}, clerk, status, copy)
+
+    def act(number):
+        call("PUT", f"{path}/vote", {"side": "aye"}, members[number]["token"], copy=number)
+        if number % 50 == 0:
+            resize(604_800 - number, copy=number // 50)
+
+    at_once("votes and windows", act, range(len(members)), clients=200)
+    [longer] = at_once("windows", resize, [7_200])
+    opened_at = time_of(longer["opened_at"])
+    assert (time_of(longer["closes_at"]) - opened_at).total_seconds() == 7_200
+    assert call("GET", path, copy=1) == longer
+
+    time.sleep(1)
+    call("PUT", f"{path}/vote", {"side": "no"}, members[0]["token"], copy=1)
+    votes = call("GET", f"{path}/remote-votes", token=clerk)["items"]
+    assert len(votes) == len(members) and resize(1, 409)["code"] == "voted_later"
+    assert call("GET", f"{path}/remote-votes", token=clerk)["items"] == votes
+    return path, longer
+
+
 def check_vote_that_waits_past_the_close(clerk, member):
     path, closes_at = open_division(clerk, 3)
     holder = lock_newest_division()
@@ -245,12 +274,15 @@ def main():
             check_full_division(clerk, tellers[0], members),
             check_certified_division(clerk, tellers, members),
         ]
+        resized_path, resized = check_window_that_changes_during_the_votes(clerk, members)
         check_vote_that_waits_past_the_close(clerk, members[0])
         check_new_addresses(clerk, members[0])
 
-        servers[0].kill()
-        servers[0].wait()
-        servers[0] = start(PORTS[0], relay.server_address[1])
+        for copy, port in enumerate(PORTS):
+            servers[copy].kill()
+            servers[copy].wait()
+            servers[copy] = start(port, relay.server_address[1])
+            assert call("GET", resized_path, copy=copy) == resized
         for path, sheet in sheets:
             assert call("GET", f"{path}/result.csv") == sheet
     finally:
