@@ -23,9 +23,9 @@ printed to the log:
 | `SMTP_LOGIN` | user:password@HOST, if the relay needs a login |
 | `HOST`, `PORT`, `HOSTS` | Where it listens (127.0.0.1:8080), and the names that it answers to |
 
-Stop every copy of an earlier release before you start this one. An old copy would show a result
-without its outcome and certificates. One of the first release would also list names in its own order,
-and wouldn't note when someone stops being a member.
+Stop every copy of a release that had no terms before you start this one. Such a copy would show a
+result without its outcome and certificates. One of the first release would also list names in its own
+order, and wouldn't note when someone stops being a member.
 
 In another shell, enrol a member, and have a code mailed to her:
 
@@ -58,6 +58,7 @@ Bodies are JSON. A `side` is `aye`, `no` or `abstain`, and a `role` is `member`,
 | `PATCH /people/:id` | clerk | Changes any of those, or `is_active`. A new `email` signs the old one out, and has to join |
 | `GET /members` | teller, clerk | Lists the members' ids and names |
 | `POST /divisions` | clerk | Opens a division on `question` for `window_seconds`, with any `terms` |
+| `PATCH /divisions/:id` | clerk | Changes the window's whole length to `window_seconds` |
 | `GET /divisions`, `GET /divisions/:id` | anyone | Shows each as `open`, `closed` or `published`, with any `terms` and `seats` |
 | `PUT`, `GET /divisions/:id/vote` | member | Casts a `side` remotely, or shows the caller's own votes |
 | `PUT`, `DELETE /divisions/:id/lobby-votes/:member_id` | teller | Records a member's `side`, or strikes it out |
@@ -78,6 +79,21 @@ equal names go by id. Ø is sorted as O, Ł as L, Đ and Ð as D, ı as I, Æ as
 as SS. That's as far as it goes: other letters, such as Ħ, Ŋ and those of other scripts, come after Z
 in Unicode's order. A list keeps the order that it was published in, so those of the first release
 still have Ø and the rest after Z.
+
+## Correcting a window
+
+`PATCH /divisions/:id` with `{"window_seconds":600}` gives the window that length, counted from
+`opened_at`, and returns the division. It may be 1 to 604,800 seconds, and any other field gets 400. If
+the new close has already passed, the window closes at once. Each real change is logged with the clerk,
+the division and both closes, and giving the length that it has changes nothing.
+
+A change that can't be made gets 409, with the first of these codes that applies:
+
+| `code` | Why |
+|-|-|
+| `published` | The result has been published |
+| `window_closed` | The window has closed, and this would lengthen it. Give more time before it runs out |
+| `voted_later` | A remote vote was cast at or after the new close. `GET /divisions/:id/remote-votes` has their times |
 
 ## Terms
 
@@ -111,8 +127,8 @@ each teller.
 
 ## What's proved
 
-These hold for every change that the program makes to a division's votes, including those of a route
-that's added later (src/ledger.stet):
+These hold for every change that the program makes to a division's votes or window, including those of
+a route that's added later (src/ledger.stet):
 
 - The list that's saved has one entry for each member who voted, and no others. It's the tellers'
   record if there is one, and otherwise the remote vote.
@@ -130,7 +146,11 @@ that's added later (src/ledger.stet):
   certificate.
 - The outcome that's saved is what the terms give for the saved list. A casting vote decides a tie, and
   is saved with nothing else. Nothing is carried without a quorum, or against more noes than ayes.
-- No such change alters the window, the terms or the seats.
+- Only a clerk changes a window, and it then lasts from a second to a week. That change alters no vote,
+  record or certificate, and none is made after publication.
+- A window that has closed or been certified is never lengthened. No remote vote is left at or after
+  the close, unless another program has put one there.
+- No such change alters the opening time, the terms or the seats.
 - The caller's entry is held, and checked to still have their account and role. Then the division is
   locked, and only then is the time read by which the change is judged.
 
@@ -140,6 +160,8 @@ These hold too (src/ballots.stet, src/terms.stet, src/access.stet and src/main.s
   unless they have certified, or a teller's first record of someone else or its striking out.
 - Nor do they refuse a clerk's publication after the close, if it has enough certificates, and a
   casting vote just when its count is tied.
+- Until publication, they give a window just the length that a clerk asks for, if every remote vote is
+  before its new close, and it's shorter or has yet to close or be certified.
 - From the close of a division with terms until publication, they take a certificate just if its teller
   hasn't voted, and its figures are those of the records.
 - One more aye never loses a question that the terms would have carried.
@@ -151,10 +173,10 @@ These hold too (src/ballots.stet, src/terms.stet, src/access.stet and src/main.s
 
 **Where the proofs stop.** They don't see what a SQL statement does. So they take as given the entry
 that's read for the caller, the database's time, that a lock is really taken, and that the division
-that's loaded and saved is the one that was locked. They don't show that a route passes on the
-member, name, side, figures and casting vote that were meant, that the seats were counted rightly,
-that a code is for the address that's being confirmed, or anything about a reply. The proof about
-joining also trusts the accounts library to work as its authors say.
+that's loaded and saved is the one that was locked. They don't show that a route passes on the member,
+name, side, length, figures and casting vote that were meant, that a division opens with the right
+window and seats, that a code is for the address that's being confirmed, or anything about a reply or
+the log. The proof about joining also trusts the accounts library to work as its authors say.
 
 ## What the database checks
 
@@ -163,7 +185,9 @@ It checks these at each commit, even another program's or one that's typed by ha
 
 - A result isn't published before the close. Its list matches the votes, and its totals the list.
 - Nothing is added to, changed in or deleted from a published result, its list, its certificates or
-  the votes behind it. A division's question, window, terms and seats never change.
+  the votes behind it. A division's question, opening time, terms and seats never change.
+- A window lasts from a second to a week. Its close isn't moved after publication, or to or before a
+  remote vote. It isn't lengthened once it's certified, or by a transaction that began after the close.
 - A result has the outcome and any casting vote that its terms give, and enough certificates, none of
   them from someone who's listed.
 - A certificate is added only after the close of a division with terms, and is never altered. No record
@@ -173,9 +197,10 @@ It checks these at each commit, even another program's or one that's typed by ha
 - An entry whose address changes loses its confirmation and its account.
 
 The database doesn't know who is calling. So someone who can write to it can still add or delete a
-record or a certificate before publication, or cast a confirmed member's vote in the window. By holding
-a transaction open from then, they can cast it at any time until publication. The tables' owner can
-drop a rule. The rules on votes look only at changes, and not at rows that were there before them.
+record or a certificate before publication, change a window as a clerk could, or cast a confirmed
+member's vote in the window. By holding a transaction open from then, they can cast it, or lengthen the
+window, after the close. The tables' owner can drop a rule. The rules on votes look only at changes,
+and not at rows that were there before them.
 
 ## What's only tested
 
@@ -183,6 +208,8 @@ drop a rule. The rules on votes look only at changes, and not at rows that were 
   list back as JSON or a sheet. Generated divisions are compared with a plain model.
 - **Terms:** which are accepted, counting the seats, the order of the refusals, and showing the count,
   the outcome and the certificates. Generated divisions with terms are compared with a plain model.
+- **Windows:** which lengths are accepted, the refusals' codes, the log, and showing the new close. The
+  generated divisions have their windows changed too.
 - **Who may be recorded:** generated histories of an entry are compared with a plain model.
 - **Addresses:** no two entries on the roll get different spellings of one address. Each spelling
   works on every route that takes one, shares the others' limits, and has mail sent to the roll's.
@@ -191,15 +218,16 @@ drop a rule. The rules on votes look only at changes, and not at rows that were 
   published is compared byte for byte.
 - **Privacy:** before publication, no reply shows a remote vote to anyone but its member and the
   clerks, or a record to other members or strangers. None tells a stranger who is on the roll.
-- **Races:** seventeen scenes, in src/races.tests, each run in over 200 timings by `--thorough`.
+- **Races:** twenty scenes, in src/races.tests, each run in over 200 timings by `--thorough`.
 - **Dismissal:** each route that writes refuses a caller who is just then being made inactive, or
   given another role. A dismissal waits for a queued record of that teller's, or of that member.
 - **A new address:** no route serves the old sign-in, even for a write that was already admitted, and
   its password and codes stay ended. test/full_chamber.py changes an address during a flood of its
   writes.
-- **Faults:** a vote, a record and a publication each meet every single fault that the simulator
-  offers for them, under `--thorough`. Faults in combination are only sampled.
-- **The lock and the clock:** test/full_chamber.py holds a vote at the lock until after the close.
+- **Faults:** a vote, a record, a new close and a publication each meet every single fault that the
+  simulator offers for them, under `--thorough`. Faults in combination are only sampled.
+- **The lock and the clock:** test/full_chamber.py holds a vote at the lock until after the close. It
+  also changes a window on both copies while the chamber votes, and restarts them.
 - **Size:** test/full_chamber.py takes 650 members through a division with terms and one without, on
   two copies of the server. Votes take turns, and each loads the whole division. On four cores, 650
   members voting at once take about 6 seconds, and 3,000 about 75, with a third of them being
