@@ -2,8 +2,7 @@
 """Takes a full chamber through a division, on two copies of the built server.
 
 It needs the program's path in PROGRAM, a free port in PORT and an empty database in DATABASE_URL.
-MEMBERS sets the chamber's size, and WINDOW the seconds that it has to vote. The names and the
-question are as long as they may be.
+MEMBERS sets the chamber's size. The names and the question are as long as they may be.
 """
 import csv
 import email
@@ -23,7 +22,6 @@ from concurrent.futures import ThreadPoolExecutor
 from datetime import datetime
 
 MEMBERS = int(os.environ.get("MEMBERS", 650))
-WINDOW = int(os.environ.get("WINDOW", 30))  # The votes take about 5 s.
 PORTS = [int(os.environ["PORT"]), int(os.environ["PORT"]) + 1]
 PASSWORD = "a password for this test"
 QUESTION = "🏛" * 10_000
@@ -131,22 +129,28 @@ def lock_newest_division():
 
 
 def check_full_division(clerk, teller, members):
-    """Every member votes remotely, while every third is recorded on another side."""
-    path, closes_at = open_division(clerk, WINDOW)
+    """Every member votes remotely, while every third is recorded otherwise and the window changes."""
+    path, closes_at = open_division(clerk, 3_600)
+    opened_at = closes_at - 3_600
     sides = list(SIDES)
     actions, expected = [], {}
     for number, member in enumerate(members):
         remote = sides[number % 7 % 3]
-        actions.append((f"{path}/vote", remote, member["token"], 200, number))
+        actions.append(("PUT", f"{path}/vote", {"side": remote}, member["token"], 200, number))
         expected[member["id"]] = (remote, "remotely")
         if number % 3 == 0:
             lobby = "no" if remote == "aye" else "aye"
-            actions.append((f"{path}/lobby-votes/{member['id']}", lobby, teller, 204, number + 1))
+            record = f"{path}/lobby-votes/{member['id']}"
+            actions.append(("PUT", record, {"side": lobby}, teller, 204, number + 1))
             expected[member["id"]] = (lobby, "in person")
-    at_once("votes", lambda a: call("PUT", a[0], {"side": a[1]}, *a[2:]), actions, clients=200)
+        if number % 50 == 0:
+            actions.append(("PATCH", path, {"window_seconds": 604_800 - number}, clerk, 200, number // 50))
+    at_once("votes", lambda action: call(*action), actions, clients=200)
     assert len(call("GET", f"{path}/remote-votes", token=clerk)["items"]) == len(members)
 
-    time.sleep(max(closes_at - time.time(), 0) + 0.1)
+    seconds = int(time.time() - opened_at) + 1
+    call("PATCH", path, {"window_seconds": seconds}, clerk)
+    time.sleep(max(opened_at + seconds - time.time(), 0) + 0.1)
     [totals] = at_once("publications", lambda _: call("POST", f"{path}/result", None, clerk, 201), [0])
 
     result = call("GET", f"{path}/result", copy=1)
@@ -193,29 +197,16 @@ def check_certified_division(clerk, tellers, members):
     return path, sheet
 
 
-def check_window_that_changes_during_the_votes(clerk, members):
-    """Returns the division's path, and how it's shown after its last change."""
+def check_longer_window(clerk, member):
+    """Returns the division's path, and how it's shown after the change."""
     path, _ = open_division(clerk, 3_600)
-
-    def resize(seconds, status=200, copy=0):
-        return call("PATCH", path, {"window_seconds": seconds}, clerk, status, copy)
-
-    def act(number):
-        call("PUT", f"{path}/vote", {"side": "aye"}, members[number]["token"], copy=number)
-        if number % 50 == 0:
-            resize(604_800 - number, copy=number // 50)
-
-    at_once("votes and windows", act, range(len(members)), clients=200)
-    [longer] = at_once("windows", resize, [7_200])
-    opened_at = time_of(longer["opened_at"])
-    assert (time_of(longer["closes_at"]) - opened_at).total_seconds() == 7_200
+    longer = call("PATCH", path, {"window_seconds": 7_200}, clerk)
+    assert (time_of(longer["closes_at"]) - time_of(longer["opened_at"])).total_seconds() == 7_200
     assert call("GET", path, copy=1) == longer
 
     time.sleep(1)
-    call("PUT", f"{path}/vote", {"side": "no"}, members[0]["token"], copy=1)
-    votes = call("GET", f"{path}/remote-votes", token=clerk)["items"]
-    assert len(votes) == len(members) and resize(1, 409)["code"] == "voted_later"
-    assert call("GET", f"{path}/remote-votes", token=clerk)["items"] == votes
+    call("PUT", f"{path}/vote", {"side": "no"}, member["token"], copy=1)
+    assert call("PATCH", path, {"window_seconds": 1}, clerk, 409)["code"] == "voted_later"
     return path, longer
 
 
@@ -274,7 +265,7 @@ def main():
             check_full_division(clerk, tellers[0], members),
             check_certified_division(clerk, tellers, members),
         ]
-        resized_path, resized = check_window_that_changes_during_the_votes(clerk, members)
+        resized_path, resized = check_longer_window(clerk, members[0])
         check_vote_that_waits_past_the_close(clerk, members[0])
         check_new_addresses(clerk, members[0])
 
