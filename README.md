@@ -139,44 +139,56 @@ a route that's added later (src/ledger.stet):
   and it says which teller made it and when.
 - Only a clerk publishes, and not before the window closes. After that, neither the result nor its
   votes and certificates change.
-- A certificate is given only by its own teller, under their name, after the close of a division with
+- A teller gives only their own certificate, under their name, after the close of a division with
   terms. It's never altered. Any change to the records ends every certificate, and nothing else does.
-- A result with terms is published only if enough certificates already stand, from different tellers.
-  None of them is on its list, unless another program has given a certifier a vote, or a voter a
-  certificate.
-- The outcome that's saved is what the terms give for the saved list. A casting vote decides a tie, and
-  is saved with nothing else. Nothing is carried without a quorum, or against more noes than ayes.
+- A result with terms is published only if enough certificates already stand, from different tellers
+  who aren't on its list.
+- The outcome that's saved is what the terms give for the saved list. A casting vote is saved only for
+  a tie, which it decides. Nothing is carried without a quorum, or against more noes than ayes.
 - Only a clerk changes a window, and it then lasts from a second to a week. That change alters no vote,
   record or certificate, and none is made after publication.
-- A window that has closed or been certified is never lengthened. No remote vote is left at or after
-  the close, unless another program has put one there.
-- No such change alters the opening time, the terms or the seats.
-- The caller's entry is held, and checked to still have their account and role. Then the division is
-  locked, and only then is the time read by which the change is judged.
+- A window is never lengthened once it has closed, or while a certificate stands. Its close is never
+  moved to or before a remote vote.
+- A division's opening time, terms and seats stay as they were.
+- Each change checks again that its caller still has their account and role. It then waits its turn at
+  the division, and is judged by the time at which that turn comes.
 
-These hold too (src/ballots.stet, src/terms.stet, src/access.stet and src/main.stet):
+Those rules also let through what they should (src/ballots.stet). Until the result is published:
 
-- Until the result is published, those rules never refuse a confirmed member's vote in the window,
-  unless they have certified, or a teller's first record of someone else or its striking out.
-- Nor do they refuse a clerk's publication after the close, if it has enough certificates, and a
-  casting vote just when its count is tied.
-- Until publication, they give a window just the length that a clerk asks for, if every remote vote is
-  before its new close, and it's shorter or has yet to close or be certified.
-- From the close of a division with terms until publication, they take a certificate just if its teller
-  hasn't voted, and its figures are those of the records.
+- A confirmed member can vote while the window is open, unless they have certified that division.
+- A teller can record someone else who has no record yet, and can strike out anyone else's record.
+- A clerk can shorten a window to any close that's after every remote vote. They can lengthen it if it's
+  still open and has no certificate. It gets just the length that they ask for.
+- After the close of a division with terms, a teller can certify if they haven't voted and their
+  figures match the records, and not otherwise.
+- After the close, a clerk can publish, given enough certificates, and a casting vote only for a tie.
+  A tie needs one.
+
+These hold too (src/terms.stet, src/access.stet and src/main.stet):
+
 - One more aye never loses a question that the terms would have carried.
-- A route that's for a member, a teller or a clerk admits only a caller whose entry has that role.
-  The rules are given the id, name, role and confirmation that were read from that entry.
+- A route that's for a member, a teller or a clerk admits only a caller whose entry on the roll has
+  that role. The caller's id, name and confirmation come from that entry too.
 - Joining marks an entry as confirmed only after a mailed code has been accepted.
 - Apart from the library's own writes, such as sessions, only the six functions that src/main.stet
   lists write to the database. The compiler checks that.
 
-**Where the proofs stop.** They don't see what a SQL statement does. So they take as given the entry
-that's read for the caller, the database's time, that a lock is really taken, and that the division
-that's loaded and saved is the one that was locked. They don't show that a route passes on the member,
-name, side, length, figures and casting vote that were meant, that a division opens with the right
-window and seats, that a code is for the address that's being confirmed, or anything about a reply or
-the log. The proof about joining also trusts the accounts library to work as its authors say.
+**Where the proofs stop.**
+
+- **A member or a teller means an entry on the roll, and whoever is signed in to it.** So someone who is
+  enrolled twice counts twice. A clerk who gives an entry an address of their own can join, and cast or
+  change that member's vote.
+- **A change's turn isn't when it was sent, or when it's saved.** A vote or a longer window that's sent
+  in time is refused if it queues past the close. One whose turn comes just in time may be saved just
+  after the close.
+- **They don't see SQL, or other programs.** They take as given the caller's entry, the database's time
+  and its locks, and that nothing else has written a division's rows. They trust the accounts library.
+- **Signing in and the roll are only tested.** That includes refusing someone who is inactive, who may
+  be recorded, that a code is for the address that it confirms, and that nothing else confirms one.
+- **What goes in and comes out is only tested.** That includes a route's passing on the division,
+  member, name, side, length, figures and casting vote that were meant, and a division's opening with
+  the right window and seats. It also includes the log and every reply, such as the count, the
+  downloaded list and the order of its names.
 
 ## What the database checks
 
