@@ -9,3 +9,6 @@ limits src/main.stet
   only src/access may use server/tables
   only src/accounts may use src/access.roll_for_accounts, members.allowed_by_app, password_reset.send_codes
   only src/ledger may use db.unchecked, server/db_group.update  // A group's key can name any row.
+
+  // That loses its line if the database's answer to the commit is lost, or the server is killed.
+  only src/accounts may use server/db.Tx.log_after_commit  // The accounts library calls it.

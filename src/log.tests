@@ -1,7 +1,11 @@
 // The log's lines for changes that a clerk may have to answer for.
 import keys { FakeKeys }
-import server/scenarios { anonymous, becomes_true, checkpoint }
-import ./scenes { resize, sit, window_of, with_server }
+import server/scenarios { Reply, anonymous, becomes_true, checkpoint, move_clock, wait }
+import server/test_db
+import ./scenes {
+  Chamber, each_set_of_faults, email_of, record, resize, sit, strike, try_readdress, window_of,
+  with_server,
+}
 
 with scenarios, Keys, KeyChecks = FakeKeys.with_keys([("DATABASE_URL", "".bytes)])
 
@@ -17,5 +21,46 @@ test "a new close is logged though the database's answer is lost and the clerk s
     line = "clerk 1 moved the close of division 1 "
       + "from {opened.text_at("closes_at")} to {again.text_at("closes_at")}"
     expect becomes_true(1m, () => since.was_logged(line))
+  })
+}
+
+// Every request that has to be logged, and some words of its line. Ann is entry 3, and Bo is 4.
+table Act   | words: Str {
+  resize    | "clerk 1 moved the close of division 1 from"
+  strike    | "teller 2 struck out member 3 in division 1, recorded as no"
+  readdress | `clerk 1 changed the address of entry 4 from "bo@chamber.example" to "ed@chamber.example"`
+}
+
+fn Act.send(self, chamber: Chamber) -> Reply {
+  match self {
+    :resize => resize(chamber.clerk, chamber.division, 600)
+    :strike => strike(chamber.teller, chamber.division, 3)
+    :readdress => try_readdress(chamber.clerk, 4, email_of("ed"))
+  }
+}
+
+fn saved_rows() -> List<List<Text?>> {
+  test_db.rows("""
+    select division::text from division union all select lobby_vote::text from lobby_vote
+    union all select person::text from person order by 1
+    """)
+}
+
+test "whatever fails, a change is in the log within a minute just if it was saved" {
+  set_time_limit(5m)
+  (act, kinds) = (each(Act.all), each_set_of_faults())
+  with_server(() => {
+    chamber = sit()
+    _ = record(chamber.teller, chamber.division, 3, :no)
+    (before, since) = (saved_rows(), checkpoint())
+    _ = simulate(only: kinds, () => act.send(chamber))
+
+    if saved_rows() != before {
+      expect becomes_true(1m, () => since.was_logged(act.words))
+    } else {
+      move_clock(1m)
+      wait(2s)
+      expect not since.was_logged(act.words)
+    }
   })
 }

@@ -1,25 +1,14 @@
 // Whole divisions, under faults and in any order.
 import keys { FakeKeys }
-import sim
 import server/scenarios { Reply, TestClient, anonymous, move_clock, wait }
 import ./ballots { Side }
 import ./scenes {
-  call_on_terms, certify, convene, is_refused, record, resize, window_of, sit, strike, try_publish,
-  try_publish_casting, vote, with_server,
+  call_on_terms, certify, convene, each_set_of_faults, is_refused, record, resize, window_of, sit,
+  strike, try_publish, try_publish_casting, vote, with_server,
 }
 import ./terms { CastingVote, Majority }
 
 with scenarios, Keys, KeyChecks = FakeKeys.with_keys([("DATABASE_URL", "".bytes)])
-
-// One simulation has time for only some of its faults, but each choice gets its own share. So each
-// kind is tried alone, and then all of them together.
-fn each_set_of_faults() -> List<sim.FaultKind> {
-  // These can't happen to a server that writes no files, and only calls out over connections.
-  absent: List<sim.FaultKind> = [:error, :disk_full, :late_request]
-  alone: List<List<sim.FaultKind>> =
-    sim.FaultKind.all.filter(kind => not absent.has(kind)).map(kind => [kind])
-  each(alone + [copy sim.FaultKind.all])
-}
 
 test "whatever fails, a vote that was acknowledged is counted, and a result is whole" {
   set_time_limit(5m)

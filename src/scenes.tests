@@ -1,6 +1,7 @@
 // Helpers for the tests that run the real server beside an empty database, on a simulated network
 // and clock.
 import json
+import sim
 import sql
 import time
 import server/db { Schema }
@@ -191,6 +192,16 @@ pub fn run_sql_slowly(statement: Sql) {
       wait(2s)
     })
   }
+}
+
+// One simulation has time for only some of its faults, but each choice gets its own share. So each
+// kind is tried alone, and then all of them together.
+pub fn each_set_of_faults() -> List<sim.FaultKind> {
+  // These can't happen to a server that writes no files, and only calls out over connections.
+  absent: List<sim.FaultKind> = [:error, :disk_full, :late_request]
+  alone: List<List<sim.FaultKind>> =
+    sim.FaultKind.all.filter(kind => not absent.has(kind)).map(kind => [kind])
+  each(alone + [copy sim.FaultKind.all])
 }
 
 pub fn is_refused(reply: Reply, status: Int, code: Str) -> Bool {
