@@ -1,12 +1,7 @@
 # Notes
 
 ## Open questions
-- **Should a clerk be able to lengthen a window that has already closed?** For now they can't, since
-  votes would then be accepted after a close, against rule 5, and perhaps after the count was seen and
-  certified. So a window that's too short has to be corrected before it runs out.
-- **Should a clerk be able to move the close to before a remote vote that was accepted?** For now they
-  can't, since that vote would either count though it came after the close, or be lost. So if ten
-  minutes was meant and someone voted in the twelfth, the window can be ended, but not at ten.
+None.
 
 ## Rules that must always hold
 1. Nobody is on a division list twice, and nobody who voted is left off it.
@@ -29,6 +24,8 @@
     breaks a tie.
 11. Only a clerk changes a window, and it always lasts from a second to a week.
 12. Changing a window alters no vote or record, and nothing else about the division.
+13. Every saved change to a window or an address, or by striking out, is in the log, and nothing else
+    is logged as one.
 
 ## Other rules
 - Several divisions may be open at once. A division's question, opening time, terms and seats can't be

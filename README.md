@@ -95,6 +95,20 @@ A change that can't be made gets 409, with the first of these codes that applies
 | `window_closed` | The window has closed, and this would lengthen it. Give more time before it runs out |
 | `voted_later` | A remote vote was cast at or after the new close. `GET /divisions/:id/remote-votes` has their times |
 
+## The log
+
+The log goes to standard error. Each of these changes has a line in it, written before the reply by
+the copy that made the change:
+
+    clerk 1 moved the close of division 4 from 2027-03-01T09:01:00.000Z to 2027-03-01T09:10:00.000Z
+    teller 2 struck out member 3 in division 4, recorded as no
+    clerk 1 changed the address of entry 5 from "anm@chamber.example" to "ann@chamber.example"
+
+The line is saved with its change, and kept until it has been written. So after a lost connection or a
+kill, it comes within a minute of any copy's having the database again. It may then be a repeat, or in
+another copy's log, and it follows a line that says when it was saved. Keep every copy's log, and send
+it to a file or to a reader that keeps up, since the server drops lines rather than wait for a full pipe.
+
 ## Terms
 
 A division may be opened with terms such as `{"majority":"simple","quorum":40,"certificates":2}`. All
@@ -170,7 +184,7 @@ These hold too (src/terms.stet, src/access.stet and src/main.stet):
 - A route that's for a member, a teller or a clerk admits only a caller whose entry on the roll has
   that role. The caller's id, name and confirmation come from that entry too.
 - Joining marks an entry as confirmed only after a mailed code has been accepted.
-- Apart from the library's own writes, such as sessions, only the six functions that src/main.stet
+- Apart from the library's own writes, such as sessions, only the eight functions that src/main.stet
   lists write to the database. The compiler checks that.
 
 **Where the proofs stop.**

@@ -5,6 +5,7 @@ import json { Json }
 import sql { Row }
 import server/db { Tx }
 import server/http { SignedIn }
+import server/jobs_sql
 import server/row
 import server/row_ids
 import server/tables
@@ -266,4 +267,16 @@ pub fn published_certificates() -> sql.Rows<Certificates> {
   Certificates.rows()
     .where("division_id in (select result.division_id from {results()})")
     .read_only()
+}
+
+// ## Changes that have yet to be logged
+// package.stet says who may call these.
+
+pub type Unlogged {}
+Unlogged is tables.Shared { name = "unlogged_change" }
+
+pub fn unlogged() -> sql.Writable<Unlogged, sql.Everyone> { Unlogged.rows() }
+
+pub fn unlogged_times() -> jobs_sql.Times<Unlogged, tables.Nobody> {
+  jobs_sql.times(Unlogged.whole(), "due_at", key: "id")
 }

@@ -346,5 +346,18 @@ pub Migrations is db.Schema {
         """,
     ),
     db_rules.drop("division_is_fixed"),
+
+    // Changes that have been saved, and may not be in the log yet.
+    db.step(
+      "create_unlogged_change",
+      """
+        create table unlogged_change (
+          id text primary key,
+          changes jsonb not null,
+          saved_at timestamptz not null,
+          due_at timestamptz not null);
+        create index on unlogged_change (due_at, id)
+        """,
+    ),
   ]
 }

@@ -10,6 +10,7 @@ import server/row_ids { Id }
 import server/verbs { Verbs }
 import ./access { Clerk, Divisions }
 import ./ballots { WindowSeconds }
+import ./journal { Change }
 import ./ledger
 import ./terms { Terms }
 
@@ -20,7 +21,7 @@ pub fn add_routes(edit router: http.Router<Text>) {
     group => group.change("POST /divisions", open_division),
   )
 
-  router.change("PATCH /divisions/:id", correct_window)
+  journal.add_route(edit router, "PATCH /divisions/:id", correct_window)
   router.query("GET /divisions", list_divisions)
   router.query("GET /divisions/:id", show_division)
 }
@@ -81,16 +82,20 @@ fn open_division(clerk: Clerk, edit tx: Tx, new: NewDivision) -> Created<Summary
 
 data Correction is Json { window_seconds: WindowSeconds }
 
-fn correct_window(clerk: Clerk, edit tx: Tx, id: Int, correction: Correction) -> Summary {
+fn correct_window(
+  clerk: Clerk,
+  edit tx: Tx,
+  edit changes: List<Change>,
+  id: Int,
+  correction: Correction,
+) -> Summary {
   old_close = ledger.update(edit tx, id, clerk.person, (division, actor, now) => {
     division.resize_window(actor, correction.window_seconds, now)
   })
 
   summary = row.required(tx.find<Summary>(summaries(), id))
   if summary.closes_at != old_close {
-    tx.log_after_commit(
-      "clerk {clerk.person.id} moved the close of division {id} from {old_close} to {summary.closes_at}"
-    )
+    changes.push(:moved_close(clerk.person.id, id, old_close, summary.closes_at))
   }
 
   summary

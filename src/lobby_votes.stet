@@ -8,12 +8,13 @@ import server/verbs { Verbs }
 import ./access { Officer, Teller }
 import ./ballots { Choice, Side }
 import ./certificates { Certifier }
+import ./journal { Change }
 import ./ledger
 
 pub fn add_routes(edit router: http.Router<Text>) {
   router.query("GET /members", list_members)
   router.change("PUT /divisions/:id/lobby-votes/:member_id", record_vote)
-  router.change("DELETE /divisions/:id/lobby-votes/:member_id", strike_vote)
+  journal.add_route(edit router, "DELETE /divisions/:id/lobby-votes/:member_id", strike_vote)
   router.query("GET /divisions/:id/lobby-votes", list_lobby_votes)
 }
 
@@ -32,15 +33,13 @@ fn record_vote(teller: Teller, edit tx: Tx, id: Int, member_id: Int, choice: Cho
 }
 
 // The record is deleted, so the log keeps its side, and who struck it out.
-fn strike_vote(teller: Teller, edit tx: Tx, id: Int, member_id: Int) {
+fn strike_vote(teller: Teller, edit tx: Tx, edit changes: List<Change>, id: Int, member_id: Int) {
   person = teller.officer.person
   side = ledger.update(edit tx, id, person, (division, actor, _) => {
     division.strike_out(actor, member_id)
   })
 
-  tx.log_after_commit(
-    "teller {person.id} struck out member {member_id} in division {id}, recorded as {side.name}"
-  )
+  changes.push(:struck_out(person.id, id, member_id, side))
 }
 
 data RecordedVote is Json, Row {

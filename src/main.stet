@@ -16,6 +16,7 @@ import ./accounts
 import ./certificates
 import ./database
 import ./divisions
+import ./journal
 import ./ledger
 import ./lobby_votes
 import ./remote_votes
@@ -23,7 +24,7 @@ import ./results
 import ./roll
 
 // Only these functions write to the database, so a new route can't go round the ledger's rules
-// unless it's added here. The others open a division, and write the roll.
+// unless it's added here. The others open a division, write the roll, and keep the log's lines.
 claim never uses Db.write except [
   ledger.update,
   divisions.open_division,
@@ -31,6 +32,8 @@ claim never uses Db.write except [
   roll.amend_person,
   accounts.claim_entry,
   accounts.add_first_clerk,
+  journal.save,
+  journal.log,
 ]
 
 // Joining marks an entry as confirmed only once a code has been accepted, in that same request.
@@ -46,6 +49,7 @@ fn add_routes(edit router: http.Router<Text>, mailer: Mailer) {
   lobby_votes.add_routes(edit router)
   certificates.add_routes(edit router)
   results.add_routes(edit router)
+  router.background(() => journal.log_leftovers())
   router.health("/healthz", () => true)
 }
 

@@ -132,7 +132,9 @@ test "a clerk can change their own address while another has joined, and is sign
   with_server(() => {
     first = signed_in("clerk")
     _ = joined(first, "second", :clerk)
+    since = checkpoint()
     readdress(first.with_header("idempotency-key", "once"), 1, email_of("clerk"), email_of("flo"))
+    expect since.was_logged("clerk 1 changed the address of entry 1")
     expect first.get("/people").status() == 401
     expect confirmed("flo").get("/people").status() == 200
   })

@@ -13,12 +13,13 @@ import server/row_ids { Id }
 import server/verbs { Verbs }
 import ./access { Clerk, People, Role }
 import ./accounts
+import ./journal { Change }
 import ./names { Name }
 
 pub fn add_routes(edit router: http.Router<Text>) {
   router.change("POST /people", add_person)
   router.query("GET /people", list_people)
-  router.change("PATCH /people/:id", amend_person)
+  journal.add_route(edit router, "PATCH /people/:id", amend_person)
 }
 
 // Both the accounts and the mail have to accept it, or its owner could never confirm it.
@@ -98,11 +99,17 @@ fn list_people(clerk: Clerk, edit tx: Tx, paging: owned.Wanted<1_000>) -> Page<P
 data Amendment { name: Name?, email: Email?, role: Role?, is_active: Bool? }
 Amendment is Json { null_is_none = false }
 
-fn amend_person(clerk: Clerk, edit tx: Tx, id: Int, amendment: Amendment) -> Person {
+fn amend_person(
+  clerk: Clerk,
+  edit tx: Tx,
+  edit changes: List<Change>,
+  id: Int,
+  amendment: Amendment,
+) -> Person {
   if amendment.email is some(email) { sign_out_before_change(clerk, edit tx, id, email) }
   roll = access.roll_to_change(edit tx, clerk)
   if amendment.email is some(email) {
-    change_address(clerk, edit tx, roll, id, email.lower_ascii())
+    change_address(clerk, edit tx, edit changes, roll, id, email.lower_ascii())
   }
 
   before = error.found(tx.find_for_update<Person>(roll, id))
@@ -141,6 +148,7 @@ fn sign_out_before_change(clerk: Clerk, edit tx: Tx, id: Int, email: Str) {
 fn change_address(
   clerk: Clerk,
   edit tx: Tx,
+  edit changes: List<Change>,
   roll: sql.Writable<People, sql.Everyone>,
   id: Int,
   email: Str,
@@ -159,7 +167,5 @@ fn change_address(
     accounts.close_account(edit tx, id, account_id, holder.email)
   }
 
-  tx.log_after_commit(
-    "clerk {clerk.person.id} changed the address of entry {id} from {holder.email} to {email}"
-  )
+  changes.push(:new_address(clerk.person.id, id, holder.email, email))
 }

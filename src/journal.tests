@@ -64,3 +64,21 @@ test "whatever fails, a change is in the log within a minute just if it was save
     }
   })
 }
+
+test "if nothing fails, a change is logged before its reply, and never again" {
+  act = each(Act.all)
+  with_server(() => {
+    var chamber = sit()
+    _ = record(chamber.teller, chamber.division, 3, :no)
+    chamber.clerk = chamber.clerk.with_header("idempotency-key", "once")
+    chamber.teller = chamber.teller.with_header("idempotency-key", "once")
+    since = checkpoint()
+    first = act.send(chamber)
+    expect since.was_logged(act.words)
+
+    again = act.send(chamber)
+    expect again.status() == first.status() and again.body == first.body
+    wait(1m)
+    expect since.log_lines().count(line => line.contains(act.words)) == 1
+  })
+}

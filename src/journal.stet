@@ -1,0 +1,125 @@
+// The log's lines for changes that a clerk may have to answer for. Each is saved in its change's
+// transaction, and deleted once it's in the log. So a failure can delay or repeat a line, but it
+// can't lose one, or give one to a change that wasn't saved.
+import error
+import json { Json }
+import sql { Row }
+import type_parts
+import uuid
+import server/db { Tx }
+import server/http { Input }
+import server/marks
+import server/repeats
+import server/row_ids
+import server/verbs { Caller, Outcome }
+import ./access
+import ./ballots { Side }
+
+pub type Change =
+  | moved_close(clerk_id: Int, division_id: Int, before: Moment, after: Moment)
+  | struck_out(teller_id: Int, division_id: Int, member_id: Int, side: Side)
+  | new_address(clerk_id: Int, entry_id: Int, before: Text, after: Text)
+
+pub Change is Json { is_saved = true }
+
+pub Change is Shown {
+  fn text(self) -> LogLine {
+    match self {
+      :moved_close(clerk, division, before, after) =>
+        "clerk {clerk} moved the close of division {division} from {before} to {after}"
+      :struck_out(teller, division, member, side) =>
+        "teller {teller} struck out member {member} in division {division}, recorded as {side.name}"
+      :new_address(clerk, entry, before, after) =>
+        "clerk {clerk} changed the address of entry {entry} from {before} to {after}"
+    }
+  }
+}
+
+// A row has one request's changes.
+data Saved is Row { changes: json.AsText<List<Change>>, saved_at: Moment }
+
+// How long a request has to log its own changes, before any copy may.
+const grace = 10s
+
+// Like `router.change`, for a handler that also lists the changes that it makes. They're logged
+// after the commit and before the reply.
+pub fn add_route<W: Caller<Text>, A: record of Input, O: row_ids.Searchable + Outcome of db.Recorded>(
+  edit router: http.Router<Text>,
+  route: Route<W, A>,
+  handler: pure fn(W, edit Tx, edit List<Change>, ..A) -> O fails error.Error allowing marks.InTx,
+) {
+  from handler
+
+  keys = router.use_of_keys<O>(:optional)
+  router.writes(route.planned, call => {
+    id = "{uuid.v4(Random.bytes(16))}"
+    key = repeats.key_sent(call, keys)
+    response = verbs.change_once<http.Router<Text>, W, A, O, error.Error>(
+      call,
+      key,
+      keys,
+      (caller, tx) => {
+        var changes = List<Change>()
+        reply = handler(caller, edit tx, edit changes, ..call.inputs<A>())
+        if not changes.is_empty() { save(edit tx, id, changes) }
+        reply
+      },
+    )
+
+    log_promptly(id)
+    response
+  })
+}
+
+// The change has been saved, so its caller is told that, even if its lines have to wait.
+fn log_promptly(id: Str) {
+  db.beside_the_request(() => db.transaction(tx => log(edit tx, id, is_late: false))) catch e {
+    Log.line("a request's lines may be logged late: {e}")
+  }
+}
+
+pub fn save(edit tx: Tx, id: Str, take changes: List<Change>) {
+  tx.must_change("""
+    insert into {access.unlogged()} (id, changes, saved_at, due_at)
+    values ({id}, {json.AsText(changes)}, clock_timestamp(), clock_timestamp() + {grace})
+    """)
+}
+
+// The row is only gone once this commits, which is after its lines have been written.
+pub fn log(edit tx: Tx, id: Str, is_late: Bool) {
+  saved =
+    tx.execute_one<Saved>("delete from {access.unlogged()} where id = {id} returning *") else return
+
+  // Later changes may have been logged meanwhile.
+  if is_late {
+    Log.line("logging late, and perhaps again, what was saved at {saved.saved_at}")
+  }
+
+  for change in saved.changes.value { Log.line("{change}") }
+}
+
+// Logs what a failure has left behind, on any copy. It runs until the server stops.
+pub fn log_leftovers() {
+  access.unlogged_times()
+    .when_due((_: Text, edit tx: Tx, id: Str) => log(edit tx, id, is_late: true))
+}
+
+// A method and a path, which are checked against the handler as `router.change`'s are.
+pub type Route<W: Caller<Text>, A> { planned: read http.Planned<http.Writes, W.By> }
+
+pub Route<W: Caller<Text>, A: record of Input> is FromLiteral<()> {
+  fn plan(pieces: [Str], _known: [type_parts.Nothing?]) -> http.Planned<http.Writes, W.By>
+      fails type_parts.Refused {
+    http.plan<http.Writes, Text, W.By>(
+      pieces[0],
+      W.checks,
+      http.taken_by<A>,
+      http.taken_by<W.Given>,
+      W.role,
+    )
+  }
+
+  fn fill(plan: http.Planned<http.Writes, W.By>, .._holes: ()) -> Route<W, A> {
+    Route { planned: plan }
+  }
+}
