@@ -71,9 +71,12 @@ pub fn add_route<W: Caller<Text>, A: record of Input, O: row_ids.Searchable + Ou
   })
 }
 
-// The change has been saved, so its caller is told that, even if its lines have to wait.
+// The change has been saved, so its caller is told that, even if its lines have to wait. It doesn't
+// matter if they have since been signed out.
 fn log_promptly(id: Str) {
-  db.beside_the_request(() => db.transaction(tx => log(edit tx, id, is_late: false))) catch e {
+  db.beside_the_request(() => db.skip_caller_check(() => {
+    db.transaction(tx => log(edit tx, id, is_late: false))
+  })) catch e {
     Log.line("a request's lines may be logged late: {e}")
   }
 }

@@ -4,14 +4,17 @@
 It needs the program's path in PROGRAM, a free port in PORT and an empty database in DATABASE_URL.
 MEMBERS sets the chamber's size. The names and the question are as long as they may be.
 """
+import contextlib
 import csv
 import email
 import email.policy
 import http.client
 import io
+import itertools
 import json
 import os
 import queue
+import re
 import socket
 import socketserver
 import subprocess
@@ -19,7 +22,7 @@ import threading
 import time
 from collections import defaultdict
 from concurrent.futures import ThreadPoolExecutor
-from datetime import datetime
+from datetime import datetime, timedelta
 
 MEMBERS = int(os.environ.get("MEMBERS", 650))
 PORTS = [int(os.environ["PORT"]), int(os.environ["PORT"]) + 1]
@@ -68,6 +71,10 @@ def start(port, relay_port):
         except ConnectionRefusedError:
             time.sleep(0.05)
     raise AssertionError("the server didn't start: " + open(f"server-{port}.log").read())
+
+
+def read_logs():
+    return "".join(open(f"server-{port}.log").read() for port in PORTS)
 
 
 def send(method, path, body, token, copy):
@@ -248,13 +255,52 @@ def check_new_addresses(clerk, member):
     rename = lambda number: {"name": f"Clerk {number}"}
     check_address_that_changes_during_a_flood(
         clerk, join(clerk, 0, "clerk"), "PATCH", "/people/1", rename, "/people")
-    assert not any("deadlock" in open(f"server-{port}.log").read() for port in PORTS)
+    assert "deadlock" not in read_logs() and "logged late" not in read_logs()
+
+
+def logged_closes(path):
+    """Returns the closes that either copy has logged the division as being moved to."""
+    pattern = rf"moved the close of division {path.split('/')[-1]} from \S+ to (\S+)"
+    return {time_of(close) for close in re.findall(pattern, read_logs())}
+
+
+def check_log_through_kills(clerk, restart):
+    """A window grows a second at a time, on a copy that's killed again and again."""
+    path, _ = open_division(clerk, 3_600)
+    first_close = time_of(call("GET", path)["closes_at"])
+
+    def seconds_added():
+        return int((time_of(call("GET", path, copy=1)["closes_at"]) - first_close).total_seconds())
+
+    def lengthen_until_killed():
+        with contextlib.suppress(OSError, http.client.HTTPException):
+            for added in itertools.count(seconds_added() + 1):
+                call("PATCH", path, {"window_seconds": 3_600 + added}, clerk)
+
+    with ThreadPoolExecutor(1) as pool:
+        for number in range(10):
+            stream = pool.submit(lengthen_until_killed)
+            time.sleep(0.1 + number / 100)
+            restart(0, meanwhile=stream.result)
+
+    saved = {first_close + timedelta(seconds=added + 1) for added in range(seconds_added())}
+    give_up_at = time.time() + 60
+    while logged_closes(path) != saved and time.time() < give_up_at:
+        time.sleep(0.2)
+    assert saved and logged_closes(path) == saved
 
 
 def main():
     relay = RelayServer(("127.0.0.1", 0), Relay)
     threading.Thread(target=relay.serve_forever, daemon=True).start()
     servers = []
+
+    def restart(copy, meanwhile=lambda: None):
+        servers[copy].kill()
+        servers[copy].wait()
+        meanwhile()
+        servers[copy] = start(PORTS[copy], relay.server_address[1])
+
     try:
         for port in PORTS:
             servers.append(start(port, relay.server_address[1]))
@@ -268,11 +314,10 @@ def main():
         resized_path, resized = check_longer_window(clerk, members[0])
         check_vote_that_waits_past_the_close(clerk, members[0])
         check_new_addresses(clerk, members[0])
+        check_log_through_kills(clerk, restart)
 
-        for copy, port in enumerate(PORTS):
-            servers[copy].kill()
-            servers[copy].wait()
-            servers[copy] = start(port, relay.server_address[1])
+        for copy in range(len(PORTS)):
+            restart(copy)
             assert call("GET", resized_path, copy=copy) == resized
         for path, sheet in sheets:
             assert call("GET", f"{path}/result.csv") == sheet
