@@ -4,7 +4,7 @@ import tasks
 import server/scenarios { anonymous, checkpoint, move_clock, wait }
 import ./ballots { Side }
 import ./scenes {
-  call_division, call_on_terms, certify, convene, email_of, enrol, is_refused, mailed_code,
+  after, call_division, call_on_terms, certify, convene, email_of, enrol, is_refused, mailed_code,
   password_of, record, resize, window_of, run_sql, run_sql_slowly, seated, signed_in, sit, strike,
   try_enrol, try_join, try_login, try_publish, try_readdress, vote, with_server,
 }
@@ -22,11 +22,6 @@ fn race<T: Owned + Copy>(
   second: concurrent fn() -> T,
 ) -> (T, T) {
   simulate(only: [], () => tasks.all(() => after(-lead, first), () => after(lead, second)))
-}
-
-fn after<T: Owned>(delay: Duration, call: fn() -> T) -> T {
-  if delay > 0s { wait(delay) }
-  call()
 }
 
 test "the lobby wins when a member votes remotely just as they are recorded" {

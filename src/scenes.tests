@@ -204,6 +204,11 @@ pub fn each_set_of_faults() -> List<sim.FaultKind> {
   each(alone + [copy sim.FaultKind.all])
 }
 
+pub fn after<T: Owned>(delay: Duration, call: fn() -> T) -> T {
+  if delay > 0s { wait(delay) }
+  call()
+}
+
 pub fn is_refused(reply: Reply, status: Int, code: Str) -> Bool {
   reply.status() == status and reply.text_at("code") == code
 }
