@@ -2,7 +2,7 @@
 import keys { FakeKeys }
 import tasks
 import server/scenarios { TestClient, wait }
-import ./scenes { after, convene, is_refused, resize, run_sql_slowly, vote, with_server }
+import ./scenes { after, convene, is_refused, resize, run_sql_slowly, vote, window_of, with_server }
 
 with scenarios, Keys, KeyChecks = FakeKeys.with_keys([("DATABASE_URL", "".bytes)])
 
@@ -46,5 +46,41 @@ test "there's no count while more time is being saved" {
     )
 
     expect resized.status() == 200 and is_refused(count, 409, "window_open")
+  })
+}
+
+type Late = vote | change_vote | lengthen | shorten
+type Delay = Int where 0 <= it <= 25
+
+// The change and the count each come at any time from a second before the close.
+test "once a count has been given, its totals stay as they are, and the window stays closed" (
+  late: Late,
+  change_at: Delay,
+  count_at: Delay,
+) {
+  set_time_limit(5m)
+  with_server(() => {
+    house = convene()
+    (clerk, division) = (house.clerk, open_for_three_seconds(house.clerk))
+    _ = vote(house.ann.client, division, :aye)
+    wait(2s)
+    (_, _, count) = tasks.all(
+      () => hold_up_saving(),
+      () => after(50ms * change_at, () => match late {
+        :vote => vote(house.cy.client, division, :no)
+        :change_vote => vote(house.ann.client, division, :abstain)
+        :lengthen => resize(clerk, division, 60)
+        :shorten => resize(clerk, division, 1)
+      }),
+      () => after(100ms * count_at, () => clerk.get("{division}/count")),
+    )
+
+    if count.status() == 200 {
+      expect is_refused(vote(house.bea.client, division, :no), 409, "window_closed")
+      expect clerk.get("{division}/count").body == count.body
+    } else {
+      expect is_refused(count, 409, "window_open")
+      expect count_at < 10 or window_of(clerk.get(division)) == 60s
+    }
   })
 }

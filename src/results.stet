@@ -30,6 +30,18 @@ data Recorded is Row { member_id: Int, vote: LobbyVote }
 
 // This locks nothing, and counts by the same code as publishing.
 fn show_count(clerk: Clerk, edit tx: Tx, id: Int) -> CountView {
+  // A count takes its turn at the division, and then finds that the window has closed. So it has
+  // every vote whose turn came in time, and the ledger will refuse any other, or a longer window.
+  claim before Ballots.count(counted) {
+    access.lock_division(id: id) returned _
+      and last ledger.database_time returned time
+      and time >= counted.opening.closes_at
+  }
+
+  // The close and the votes are read after the wait, or they could be out of date.
+  claim before Tx.all<Cast>(_, _) { access.lock_division(id: id) returned _ }
+  claim before Tx.one<Opening>(_, _) { access.lock_division(id: id) returned _ }
+
   if published_count(edit tx, id) is some(published) { return published }
   opening = error.found(tx.one<Opening>("select * from {access.divisions()} where id = {id}"))
   if row.required(tx.one<Moment>("select now()")) < opening.closes_at {
