@@ -26,6 +26,8 @@ None.
 12. Changing a window alters no vote or record, and nothing else about the division.
 13. Every saved change to a window or an address, or by striking out, is in the log, and nothing else
     is logged as one.
+14. A count has every remote vote that's accepted, and is given only once the window has closed for
+    good. From then on, only the tellers' records can change its totals.
 
 ## Other rules
 - Several divisions may be open at once. A division's question, opening time, terms and seats can't be
@@ -36,6 +38,8 @@ None.
 - A change to a window takes its turn with the votes. So a longer one that's asked for just before the
   close, and is still queued then, is refused. If its turn comes just in time, the division may show as
   `closed` for the moment that it takes to save.
+- A count takes its turn with the votes too, so it waits for any change that's under way. Like them, it
+  goes by the database's clock. If that's put back into the window, an unpublished division reopens.
 - Someone who becomes a member after a division opens counts toward its terms if they vote, but isn't
   one of its `seats`. So a list can have more names than there are seats.
 - Each person has one role at a time, and only members vote. A clerk can make a member a teller for a

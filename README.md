@@ -65,7 +65,7 @@ Bodies are JSON. A `side` is `aye`, `no` or `abstain`, and a `role` is `member`,
 | `GET /divisions/:id/lobby-votes` | teller, clerk | Lists what was recorded, when and by whom, and with terms who it's `certified_by` |
 | `GET /divisions/:id/remote-votes` | clerk | Lists the remote votes and their times, even those overridden |
 | `PUT /divisions/:id/certificate` | teller | Certifies the lobbies' `ayes`, `noes` and `abstentions` |
-| `GET /divisions/:id/count` | clerk | After the close, shows the totals and any `outcome` that would be published, or were |
+| `GET /divisions/:id/count` | clerk | After the close, shows the totals and any `outcome` that would be published, or were. It waits for any change that's under way |
 | `POST /divisions/:id/result` | clerk | Publishes the result, once the window has closed. A tie needs a `casting_vote` |
 | `GET /divisions/:id/result`, `…/result.csv` | anyone | Shows the totals and the list, as JSON or a sheet |
 

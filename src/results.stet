@@ -16,7 +16,7 @@ import ./ledger
 import ./terms { CastingVote, Outcome, Terms }
 
 pub fn add_routes(edit router: http.Router<Text>) {
-  router.query("GET /divisions/:id/count", show_count)
+  router.read("GET /divisions/:id/count", show_count)
   router.change("POST /divisions/:id/result", publish)
   router.query("GET /divisions/:id/result", show_result)
   router.query("GET /divisions/:id/result.csv", download_sheet)
@@ -28,8 +28,13 @@ data CountView is Json, Row { ayes: Int, noes: Int, abstentions: Int, outcome: O
 data Cast is Row { member_id: Int, vote: RemoteVote }
 data Recorded is Row { member_id: Int, vote: LobbyVote }
 
-// This locks nothing, and counts by the same code as publishing.
-fn show_count(clerk: Clerk, edit tx: Tx, id: Int) -> CountView {
+// This saves nothing, but a `query`'s snapshot couldn't wait for the division's lock.
+fn show_count(clerk: Clerk, id: Int) -> CountView {
+  db.beside_the_request(() => db.transaction(tx => final_count(clerk, edit tx, id)))
+}
+
+// This counts by the same code as publishing.
+fn final_count(clerk: Clerk, edit tx: Tx, id: Int) -> CountView {
   // A count takes its turn at the division, and then finds that the window has closed. So it has
   // every vote whose turn came in time, and the ledger will refuse any other, or a longer window.
   claim before Ballots.count(counted) {
@@ -42,9 +47,10 @@ fn show_count(clerk: Clerk, edit tx: Tx, id: Int) -> CountView {
   claim before Tx.all<Cast>(_, _) { access.lock_division(id: id) returned _ }
   claim before Tx.one<Opening>(_, _) { access.lock_division(id: id) returned _ }
 
+  access.lock_division(edit tx, id)
   if published_count(edit tx, id) is some(published) { return published }
   opening = error.found(tx.one<Opening>("select * from {access.divisions()} where id = {id}"))
-  if row.required(tx.one<Moment>("select now()")) < opening.closes_at {
+  if ledger.database_time(edit tx) < opening.closes_at {
     fail ledger.explain(:window_open)
   }
 

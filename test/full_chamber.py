@@ -125,11 +125,11 @@ def open_division(clerk, seconds, **more):
     return f"/divisions/{division['id']}", time_of(division["closes_at"]).timestamp()
 
 
-def lock_newest_division():
-    """Returns a psql session that holds the lock."""
-    command = ["psql", "-qXt", "-v", "ON_ERROR_STOP=1", os.environ["DATABASE_URL"]]
+def hold_lock(statement):
+    """Returns a psql session that holds the lock which the statement takes."""
+    command = ["psql", "-qXtA", "-v", "ON_ERROR_STOP=1", os.environ["DATABASE_URL"]]
     session = subprocess.Popen(command, stdin=subprocess.PIPE, stdout=subprocess.PIPE, text=True)
-    session.stdin.write("begin; select 'held' from division order by id desc limit 1 for update;\n")
+    session.stdin.write(f"begin; {statement}; select 'held';\n")
     session.stdin.flush()
     assert session.stdout.readline().strip() == "held"
     return session
@@ -219,12 +219,26 @@ def check_longer_window(clerk, member):
 
 def check_vote_that_waits_past_the_close(clerk, member):
     path, closes_at = open_division(clerk, 3)
-    holder = lock_newest_division()
+    holder = hold_lock("select from division order by id desc limit 1 for update")
     with ThreadPoolExecutor(1) as pool:
         late = pool.submit(call, "PUT", f"{path}/vote", {"side": "aye"}, member["token"], 409)
         time.sleep(max(closes_at - time.time(), 0) + 0.2)
         holder.communicate("commit;")
         assert late.result()["code"] == "window_closed"
+
+
+def check_count_that_waits_for_a_vote(clerk, member):
+    """The vote has its turn on one copy before the close, and is saved after the other's count begins."""
+    path, closes_at = open_division(clerk, 3)
+    holder = hold_lock("lock table remote_vote in share mode")
+    with ThreadPoolExecutor(2) as pool:
+        slow = pool.submit(call, "PUT", f"{path}/vote", {"side": "no"}, member["token"])
+        time.sleep(max(closes_at - time.time(), 0) + 0.2)
+        count = pool.submit(call, "GET", f"{path}/count", token=clerk, copy=1)
+        time.sleep(0.5)
+        holder.communicate("commit;")
+        assert slow.result()["remote"] == "no"
+        assert count.result() == {"ayes": 0, "noes": 1, "abstentions": 0}
 
 
 def check_address_that_changes_during_a_flood(clerk, person, method, path, body, listing):
@@ -313,6 +327,7 @@ def main():
         ]
         resized_path, resized = check_longer_window(clerk, members[0])
         check_vote_that_waits_past_the_close(clerk, members[0])
+        check_count_that_waits_for_a_vote(clerk, members[0])
         check_new_addresses(clerk, members[0])
         check_log_through_kills(clerk, restart)
 
