@@ -2,8 +2,8 @@
 import keys { FakeKeys }
 import server/scenarios { checkpoint, wait }
 import ./scenes {
-  ask_for_code, mailed_code, password_of, run_sql, signed_in, spellings, try_enrol, try_join,
-  try_login, try_reset, with_server,
+  ask_for_code, email_of, is_refused, mailed_code, password_of, run_sql, signed_in, spellings,
+  try_enrol, try_join, try_login, try_reset, with_server,
 }
 
 with scenarios, Keys, KeyChecks = FakeKeys.with_keys([("DATABASE_URL", "".bytes)])
@@ -119,5 +119,33 @@ test "a password code goes to the roll's address, and not to what its owner type
     typed = "ANN@Chamber.example"
     run_sql("update st_member set name = {typed}, confirmed_name = {typed} where name = {email}")
     expect try_reset(mailed_code(email, "/password/code"), "her new password").status() == 204
+  })
+}
+
+// In each pair, putting one letter in lower case lets it join its accent, or parts them.
+test "a capital with a separate accent is the same address as the letter that has it built in" {
+  (first, second) = each(
+    ("I\u{307}pek@chamber.example", "\u{130}pek@chamber.example"),
+    ("\u{1f0}an@chamber.example", "J\u{30c}an@chamber.example"),
+    ("\u{390}@x.example", "\u{3aa}\u{301}@x.example"),
+  )
+
+  with_server(() => {
+    (clerk, on_roll, password) = (signed_in("clerk"), enrol_as(first), password_of("her"))
+    _ = mailed_code(second, to: on_roll)
+    expect try_join(first, mailed_code(first, to: on_roll), password).status() == 201
+    expect try_login(second, password).status() == 200
+    expect is_refused(try_enrol(clerk, "Again", second, :member), 409, "email_taken")
+    for name in ["ipek", "stra\u{df}e", "strasse"] {
+      expect try_enrol(clerk, "Another", email_of(name), :member).status() == 201
+    }
+  })
+}
+
+test "a domain with a full-width letter is the plain one" {
+  with_server(() => {
+    _ = enrol_as("dee@chamber.example")
+    again = try_enrol(signed_in("clerk"), "Dee", "dee@\u{ff43}hamber.example", :member)
+    expect is_refused(again, 409, "email_taken")
   })
 }
