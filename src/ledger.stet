@@ -56,7 +56,9 @@ pub fn update<T: Owned>(
 }
 
 // All copies of the server go by this clock, so they close a window together.
-pub fn database_time(edit tx: Tx) -> Moment { row.required(tx.one<Moment>("select clock_timestamp()")) }
+pub fn database_time(edit tx: Tx) -> Moment {
+  row.required(tx.one<Moment>("select clock_timestamp()"))
+}
 
 fn tables(edit ballots: Ballots, edit group: db_group.Tables) {
   group.required_row("division (id)", edit ballots.opening)

@@ -50,9 +50,7 @@ fn final_count(clerk: Clerk, edit tx: Tx, id: Int) -> CountView {
   access.lock_division(edit tx, id)
   if published_count(edit tx, id) is some(published) { return published }
   opening = error.found(tx.one<Opening>("select * from {access.divisions()} where id = {id}"))
-  if ledger.database_time(edit tx) < opening.closes_at {
-    fail ledger.explain(:window_open)
-  }
+  if ledger.database_time(edit tx) < opening.closes_at { fail ledger.explain(:window_open) }
 
   remote = tx.all<Cast>("select * from {access.remote_votes(clerk)} where division_id = {id}")
   lobby = tx.all<Recorded>(

@@ -1,6 +1,6 @@
 // Every spelling that the roll counts as one address is that address, on each route that takes one.
 import keys { FakeKeys }
-import server/scenarios { checkpoint, wait }
+import server/scenarios { becomes_true, checkpoint, wait }
 import ./scenes {
   ask_for_code, email_of, is_refused, mailed_code, password_of, run_sql, signed_in, spellings,
   try_enrol, try_join, try_login, try_reset, with_server,
@@ -147,5 +147,65 @@ test "a domain with a full-width letter is the plain one" {
     _ = enrol_as("dee@chamber.example")
     again = try_enrol(signed_in("clerk"), "Dee", "dee@\u{ff43}hamber.example", :member)
     expect is_refused(again, 409, "email_taken")
+  })
+}
+
+// Each row has spellings of one word, and no two rows are the same word.
+const words: List<List<Text>> = [
+  ["ipek", "IPEK"],
+  ["\u{130}pek", "I\u{307}pek", "i\u{307}PEK"],
+  ["\u{131}pek", "\u{131}PEK"],
+  ["\u{1f0}an", "J\u{30c}an", "j\u{30c}AN"],
+  ["\u{390}", "\u{1fd3}", "\u{3aa}\u{301}", "\u{399}\u{308}\u{301}", "\u{3ca}\u{301}"],
+  ["vi\u{1ec7}t", "VI\u{ca}\u{323}T", "vie\u{302}\u{323}t", "vi\u{1eb8}\u{302}t"],
+  ["stra\u{df}e", "STRA\u{1e9e}E"],
+  ["strasse", "STRASSE"],
+  ["dee", "Dee"],
+  ["\u{ff44}ee", "\u{ff24}EE"],
+]
+
+// The same for a domain. The punycode is from Python's codec.
+const host_words: List<List<Text>> = [
+  ["chamber", "CHAMBER", "\u{ff43}hamber", "\u{ff23}hamber", "xn--hamber-2x68a"],
+  ["müller", "MU\u{308}LLER", "XN--MLLER-KVA", "xn--muller-xyd", "\u{ff58}n--mller-kva"],
+  ["muller", "Muller"],
+  ["οδός", "ΟΔΌΣ", "οδόσ", "xn--pxavk3b", "xn--pxavn9a", "xn--kwap6as"],
+  ["\u{130}zmir.例え", "I\u{307}ZMIR.xn--r8jz45g", "xn--izmir-7fd.例え"],
+  ["izmir.例え", "IZMIR.XN--R8JZ45G"],
+  ["weiß", "WEI\u{1e9e}", "xn--wei-7ka"],
+  ["weiss", "WEISS"],
+  ["xn--999999999999999999999999a", "XN--999999999999999999999999A"],  // It's no word's punycode.
+]
+
+// Returns a row's number, and one of its spellings.
+fn pick(rows: List<List<Text>>, drawn: u8) -> (Int, Text) {
+  all = List
+    .filled_by(rows.size, i => rows[i].map(spelling => (i, copy spelling)))
+    .flat_map(row => copy row)
+  all[Int(drawn) % all.size]
+}
+
+test "two addresses are one just if their words are, on enrolling and on asking for a code" (
+  names: [u8; 5],
+  domains: [u8; 5],
+) {
+  set_time_limit(5m)
+  with_server(() => {
+    clerk = signed_in("clerk")
+    var enrolled = Set<(Int, Int)>()
+    for (word, name) in names.map(drawn => pick(words, drawn)) {
+      for (host, domain) in domains.map(drawn => pick(host_words, drawn)) {
+        email = "{name}@{domain}.example"
+        reply = try_enrol(clerk, "A member", email, :member)
+        if enrolled.add((word, host)) {
+          expect reply.status() == 201
+          since = checkpoint()
+          _ = ask_for_code("{words[word][0]}@{host_words[host][0]}.example")
+          expect becomes_true(20s, () => since.outgoing_calls("MAIL").size == 1)
+        } else {
+          expect is_refused(reply, 409, "email_taken")
+        }
+      }
+    }
   })
 }
