@@ -28,6 +28,7 @@ None.
     is logged as one.
 14. A count has every remote vote that's accepted, and is given only once the window has closed for
     good. From then on, only the tellers' records can change its totals.
+15. No two entries are given spellings of one address. README.md says which those are.
 
 ## Other rules
 - Several divisions may be open at once. A division's question, opening time, terms and seats can't be
@@ -83,10 +84,10 @@ None.
   members may have the same name, and their ids tell them apart.
 - An entry on the roll is never deleted. Someone who is inactive can't join or use any role, and has
   the same id if they're made active again.
-- An address is refused if it's on the roll already, even in another case, with its accents encoded
-  another way, or with its domain in punycode. An alias such as ann+1@ is another address.
-- Any of those spellings works for asking for a code, joining, signing in and resetting a password,
+- Any spelling of an address works for asking for a code, joining, signing in and resetting a password,
   and they all share the address's limits. Mail goes to the roll's address, never to what was typed.
+- Where an earlier release enrolled one address twice, both entries stay, and each spelling leads to the
+  entry that it did then. If there was none, or it's inactive and hasn't joined, an active one comes first.
 - A code is mailed only to someone who is active on the roll and has yet to join, but everyone who
   asks gets the same reply. It lasts an hour, and an address gets five an hour.
 - Any one clerk may change any address, even their own or the first clerk's, and the log gives the

@@ -80,6 +80,11 @@ as SS. That's as far as it goes: other letters, such as Ħ, Ŋ and those of othe
 in Unicode's order. A list keeps the order that it was published in, so those of the first release
 still have Ø and the rest after Z.
 
+Addresses are one address if they differ only in case, in how their accents are encoded, or in whether
+the domain is in punycode or in full-width letters. A second entry for one gets `email_taken`. That's as
+far as it goes: ß isn't ss, İ and ı aren't i, a ligature isn't its letters, a full-width letter before
+the @ isn't the plain one, and an alias such as ann+1@ is another address.
+
 ## Correcting a window
 
 `PATCH /divisions/:id` with `{"window_seconds":600}` gives the window that length, counted from

@@ -3,7 +3,6 @@ import error
 import json { Json }
 import smtp
 import sql { Row }
-import unicode
 import server/account
 import server/db { Page, Tx }
 import server/http { Created }
@@ -13,6 +12,7 @@ import server/row_ids { Id }
 import server/verbs { Verbs }
 import ./access { Clerk, People, Role }
 import ./accounts
+import ./addresses { earlier_key, mailbox }
 import ./journal { Change }
 import ./names { Name }
 
@@ -49,35 +49,30 @@ pub fn require_free_address(edit tx: Tx, entries: sql.Rows<People>, email: Str) 
   }
 }
 
+data Candidate is Row { email: Text, is_in_use: Bool }
+
 // Returns an address as `entries` spell it. One that they don't have gets a single spelling too, so
 // that a limit which its spellings share doesn't show who is on the roll.
 pub fn usual_spelling(entries: sql.Rows<People>, typed: Str) -> Text {
-  if Email.of(typed) is none { return typed }
   wanted = mailbox(typed)
+  if Email.of(typed) is none and Email.of(wanted) is none { return typed }
 
   // Anyone can ask for this, so it doesn't read the whole roll. A name that's ASCII is stored just
-  // as it is in its key. An old roll may have one mailbox twice, which is what the order is for.
-  candidates = db.all<Text>("""
-    select email from {entries}, lateral (select split_part(person.email, '@', 1) as local_part) parts
+  // as it is in its key.
+  candidates = db.all<Candidate>("""
+    select email, is_active or account_id is not null as is_in_use
+    from {entries}, lateral (select split_part(person.email, '@', 1) as local_part) parts
     where local_part = {wanted.cut('@').0} or octet_length(local_part) > length(local_part)
     order by is_active desc, email = {typed.lower_ascii()} desc, id
     """)
 
-  if candidates.first_where(email => mailbox(email) == wanted) is some(email) { return email }
+  // An old roll may have one mailbox twice. A spelling then keeps to the entry that it always had,
+  // unless that's of no use to anyone.
+  same = candidates.filter(entry => mailbox(entry.email) == wanted)
+  earlier = same.first_where(entry => earlier_key(entry.email) == earlier_key(typed))
+  if earlier is some(entry) and entry.is_in_use { return entry.email }
+  if same.first() is some(entry) { return entry.email }
   if Email.of(wanted) is none { typed } else { wanted }
-}
-
-// A key for comparing addresses. It ignores case, how an accent is encoded, and whether the domain
-// is in punycode.
-fn mailbox(email: Str) -> Text {
-  (name, domain) = email.cut_last('@')
-  unicode.fold_simple(unicode.nfc("{name}@{in_punycode(domain else "")}"))
-}
-
-// smtp only converts the domain of an address whose name is ASCII, so this makes one up.
-fn in_punycode(domain: Str) -> Text {
-  address = smtp.Address.parse_international("x@{domain}") else return domain
-  address.with_ascii_domain().as_str().trim_prefix("x@")
 }
 
 fn add_person(clerk: Clerk, edit tx: Tx, new: NewPerson) -> Created<Person> {

@@ -22,6 +22,7 @@ pub table Release | migrations: Size {
   first           | 36
   second          | 39
   third           | 49
+  fourth          | 53
 }
 
 // Starts on the tables of an earlier release, with `rows` in them.
