@@ -1,7 +1,9 @@
 // The clerk from the settings, who is added only once.
 import keys { FakeKeys }
 import server/scenarios { TestClient, start }
-import ./scenes { email_of, password_of, signed_in, try_login, try_readdress, with_server }
+import ./scenes {
+  email_of, password_of, signed_in, spellings, try_login, try_readdress, with_server,
+}
 
 with scenarios, Keys, KeyChecks = FakeKeys.with_keys([("DATABASE_URL", "".bytes)])
 
@@ -22,5 +24,20 @@ test "a clerk whose address was changed doesn't come back when the setting is in
     for email in [plain, in_punycode] {
       expect try_login(email, password_of("clerk")).status() == 401
     }
+  })
+}
+
+test "no spelling of a clerk's setting adds them again, before or after their address is changed" {
+  set_time_limit(5m)
+  first = each(spellings())
+  with_server(() => {
+    start(["CLERK_EMAIL={first}"])
+    other = signed_in("clerk")
+    expect_nobody_added(other, spellings()[0])
+    expect try_readdress(other, 2, email_of("flo")).status() == 200
+    for later in spellings() { expect_nobody_added(other, later) }
+
+    start(["CLERK_EMAIL=emile@müller.example"])
+    expect other.get("/people").int_at("items.size") == 3
   })
 }
