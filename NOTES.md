@@ -101,8 +101,11 @@ None.
   is respelled, and they have to ask for a new code.
 - The last active clerk who has joined can't be made inactive, or given another role or address.
 - The first clerk is named "Clerk" until that's amended. A clerk from the settings isn't added if
-  their address is on the roll already, or was theirs before a change. They vote remotely only by a
-  new address, since no route confirms the one from the settings.
+  their address, in any spelling, is on the roll already, or was theirs before a change. They vote
+  remotely only by a new address, since no route confirms the one from the settings.
+- If an earlier release made that change, only a hash of the old setting is left. Another spelling may
+  then add the clerk again, but only if the old one had a rare form, such as a full-width letter, or É
+  and é on the same side of its @.
 - On enrolling or amending, white space is dropped from both ends of a name. It's then refused if it
   has a control character, U+2028, U+2029, U+202A to U+202E or U+2066 to U+2069, or only white space
   and Unicode's default ignorable characters. Names that were saved earlier stay as they are.

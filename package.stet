@@ -7,7 +7,7 @@ limits src/main.stet
 
   // One file says which rows a statement can reach. Plain SQL can reach any.
   only src/access may use server/tables
-  only src/accounts may use src/access.roll_for_accounts, members.allowed_by_app, password_reset.send_codes
+  only src/accounts may use src/access.roll_for_accounts, src/access.first_clerks, members.allowed_by_app, password_reset.send_codes
   only src/journal may use src/access.unlogged, src/access.unlogged_times
   only src/ledger may use db.unchecked, server/db_group.update  // A group's key can name any row.
 

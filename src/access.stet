@@ -150,10 +150,14 @@ pub fn roll(_: Clerk) -> sql.Rows<People> { People.rows().read_only() }
 
 // Clerks take turns at the roll, so what one has checked stays true, and two who amend each other
 // don't deadlock.
-pub fn roll_to_change(edit tx: Tx, clerk: Clerk) -> sql.Writable<People, sql.Everyone> {
+pub fn lock_roll(edit tx: Tx) {
   _ = tx.all<Int>(
     "select id from {People.rows()} where role = {Role.clerk} order by id for no key update"
   )
+}
+
+pub fn roll_to_change(edit tx: Tx, clerk: Clerk) -> sql.Writable<People, sql.Everyone> {
+  lock_roll(edit tx)
   hold_entry(edit tx, clerk.person)
   People.rows()
 }
@@ -185,6 +189,18 @@ pub fn hold_member(edit tx: Tx, teller: Teller, division_id: Int, id: Int) -> Te
 
 // The roll, for code that runs before its person can sign in. package.stet says who may call this.
 pub fn roll_for_accounts() -> sql.Writable<People, sql.Everyone> { People.rows() }
+
+pub type FirstClerks {}
+FirstClerks is tables.Shared { name = "first_clerk" }
+
+// The addresses that clerks from the settings were added with. package.stet limits this too.
+pub fn first_clerks() -> sql.Writable<FirstClerks, sql.Everyone> { FirstClerks.rows() }
+
+pub type EarlierSettings {}
+EarlierSettings is tables.Shared { name = "earlier_setting" }
+
+// The hashes of those that earlier releases used.
+pub fn earlier_settings() -> sql.Rows<EarlierSettings> { EarlierSettings.rows().read_only() }
 
 // ## Divisions
 

@@ -1,8 +1,10 @@
 // How people on the roll confirm their address, and sign in. An account is only made as its address
 // is confirmed, and its owner chooses the password. So no clerk ever holds a member's password, and
 // no stranger can sign up with a member's address first.
+import codec
 import error
 import json { Json }
+import sha256
 import sql { Row }
 import server/account { Password }
 import server/auth
@@ -15,6 +17,7 @@ import server/password_reset
 import server/verbs { Verbs }
 import ./access { People, Role }
 import ./account_mail { Mailer }
+import ./addresses
 import ./roll
 
 // A whole chamber may join within an hour, from the one address of its building.
@@ -56,12 +59,31 @@ pub fn sign_in(request: http.SignInRequest) -> auth.SignIn<Text> {
 // Somebody has to enrol the others, so the first clerk comes from the settings.
 pub fn add_first_clerk() {
   members.add_admin_from_env_with("CLERK_EMAIL", "CLERK_PASSWORD", accounts, 1, (tx, clerk) => {
+    use_setting_once(edit tx, clerk.name)
+    access.lock_roll(edit tx)
     roll.require_free_address(edit tx, access.roll_for_accounts().read_only(), clerk.name)
     tx.must_change("""
       insert into {access.roll_for_accounts()} (name, email, role, account_id)
       values ('Clerk', {clerk.name.lower_ascii()}, {Role.clerk}, {clerk.id})
       """)
   })
+}
+
+// The library only refuses a spelling that it has used before, and this refuses any other. Copies
+// that start together save the same key, so only one of them can commit.
+fn use_setting_once(edit tx: db.Tx, email: Str) {
+  key = addresses.mailbox(email)
+  used = tx.all<Text>("select email from {access.first_clerks()}")
+  if used.any(other => addresses.mailbox(other) == key) or was_used_before_upgrade(edit tx, email) {
+    fail error.conflict("A clerk has been added with that address before.")
+  }
+
+  tx.must_change("insert into {access.first_clerks()} (email) values ({key})")
+}
+
+fn was_used_before_upgrade(edit tx: db.Tx, email: Str) -> Bool {
+  hashes = tx.all<Text>("select hash from {access.earlier_settings()}")
+  addresses.likely_spellings(email).any(spelling => hashes.has(codec.hex(sha256.sha256(spelling))))
 }
 
 // The library keeps codes, accounts and limits by an address's spelling, so it's only given this

@@ -33,6 +33,20 @@ fn narrow(text: Str) -> Text {
   plain
 }
 
+// The address with each side of its @ in either case and either encoding of accents, and with its
+// domain in punycode. Their ASCII letters are in lower case.
+pub fn likely_spellings(email: Str) -> List<Text> {
+  key = mailbox(email)
+  (name, some(domain)) = key.cut_last('@') else panic("a key has an @")
+  domains = forms(domain) + [in_punycode(domain)]
+  forms(name).flat_map(left => domains.map(right => "{left}@{right}".lower_ascii()))
+}
+
+fn forms(text: Str) -> List<Text> {
+  capitals = text.char_list().map(c => "{unicode.upper_char(c)}").join("")
+  [text, unicode.nfd(text), unicode.nfc(capitals), unicode.nfd(capitals)]
+}
+
 // The key that earlier releases went by, which tells some spellings apart. It decides which entry a
 // spelling signs in to if they enrolled one address twice, so it must never change.
 pub fn earlier_key(email: Str) -> Text {

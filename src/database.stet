@@ -359,5 +359,26 @@ pub Migrations is db.Schema {
         create index on unlogged_change (due_at, id)
         """,
     ),
+
+    // The addresses that clerks from the settings were added with. Nobody else has an account
+    // without having confirmed its address.
+    db.step(
+      "create_first_clerk",
+      """
+        create table first_clerk (email text primary key);
+        insert into first_clerk
+        select email from person where account_id is not null and confirmed_at is null
+        """,
+    ),
+
+    // If an earlier release changed such an address, all that's left of it is the accounts
+    // library's SHA-256 of the setting, with its ASCII letters in lower case.
+    db.step(
+      "create_earlier_setting",
+      """
+        create table earlier_setting (hash text primary key);
+        insert into earlier_setting select name_hash from st_added_admin
+        """,
+    ),
   ]
 }
