@@ -1,10 +1,10 @@
 // The log's lines for changes that a clerk may have to answer for.
 import keys { FakeKeys }
-import server/scenarios { Reply, anonymous, becomes_true, checkpoint, move_clock, wait }
+import server/scenarios { Checkpoint, Reply, anonymous, becomes_true, checkpoint, move_clock, wait }
 import server/test_db
 import ./scenes {
-  Chamber, each_set_of_faults, email_of, record, resize, sit, strike, try_readdress, window_of,
-  with_server,
+  Chamber, each_set_of_faults, email_of, is_refused, record, resize, signed_in, sit, strike,
+  try_enrol, try_readdress, window_of, with_server,
 }
 
 with scenarios, Keys, KeyChecks = FakeKeys.with_keys([("DATABASE_URL", "".bytes)])
@@ -80,5 +80,32 @@ test "if nothing fails, a change is logged before its reply, and never again" {
     expect again.status() == first.status() and again.body == first.body
     wait(1m)
     expect since.log_lines().count(line => line.contains(act.words)) == 1
+  })
+}
+
+// The lines since then that a clerk is the subject of.
+fn clerks_lines(since: Checkpoint) -> List<Text> {
+  since.log_lines().filter_map(line => line.cut_text("clerk ").1.map(rest => "clerk {rest}"))
+}
+
+test "an enrolment is logged, and so is each real change to the entry" {
+  with_server(() => {
+    (clerk, since) = (signed_in("clerk"), checkpoint())
+    gil = "/people/{try_enrol(clerk, "Gil", email_of("gil"), :member).int_at("id")}"
+    for _ in 0..2 {
+      expect clerk.patch(gil, `{"is_active":false}`).status() == 200
+    }
+
+    expect clerk.patch(gil, `{"name":"Gil Grey","role":"teller","is_active":true}`).status() == 200
+    taken = clerk.patch(gil, `{"name":"Gil Green","email":"clerk@chamber.example"}`)
+    expect is_refused(taken, 409, "email_taken")
+
+    expect clerks_lines(since) == [
+      `clerk 1 enrolled entry 2, named Gil, with the address "gil@chamber.example" and the role member`,
+      "clerk 1 changed is_active of entry 2 from true to false",
+      `clerk 1 changed the name of entry 2 from Gil to "Gil Grey"`,
+      "clerk 1 changed the role of entry 2 from member to teller",
+      "clerk 1 changed is_active of entry 2 from false to true",
+    ]
   })
 }
