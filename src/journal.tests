@@ -1,7 +1,10 @@
 // The log's lines for changes that a clerk may have to answer for.
 import keys { FakeKeys }
-import server/scenarios { Checkpoint, Reply, anonymous, becomes_true, checkpoint, move_clock, wait }
+import server/scenarios {
+  Checkpoint, Reply, TestClient, anonymous, becomes_true, checkpoint, move_clock, wait,
+}
 import server/test_db
+import ./access { Role }
 import ./scenes {
   Chamber, each_set_of_faults, email_of, is_refused, record, resize, signed_in, sit, strike,
   try_enrol, try_readdress, window_of, with_server,
@@ -29,6 +32,8 @@ table Act   | words: Str {
   resize    | "clerk 1 moved the close of division 1 from"
   strike    | "teller 2 struck out member 3 in division 1, recorded as no"
   readdress | `clerk 1 changed the address of entry 4 from "bo@chamber.example" to "ed@chamber.example"`
+  enrol     | "clerk 1 enrolled entry 5, named Gil,"
+  dismiss   | "clerk 1 changed is_active of entry 4 from true to false"
 }
 
 fn Act.send(self, chamber: Chamber) -> Reply {
@@ -36,6 +41,8 @@ fn Act.send(self, chamber: Chamber) -> Reply {
     :resize => resize(chamber.clerk, chamber.division, 600)
     :strike => strike(chamber.teller, chamber.division, 3)
     :readdress => try_readdress(chamber.clerk, 4, email_of("ed"))
+    :enrol => try_enrol(chamber.clerk, "Gil", email_of("gil"), :member)
+    :dismiss => chamber.clerk.patch("/people/4", `{"is_active":false}`)
   }
 }
 
@@ -107,5 +114,71 @@ test "an enrolment is logged, and so is each real change to the entry" {
       "clerk 1 changed the role of entry 2 from member to teller",
       "clerk 1 changed is_active of entry 2 from false to true",
     ]
+  })
+}
+
+type Value = Int where 0 <= it <= 2
+
+// The first clerk's address is taken, and a name can't be blank, so some of these are refused.
+data Request { name: Value?, email: Value?, role: Role?, is_active: Bool? }
+
+fn Request.body(self) -> Text {
+  var body = json.object()
+  if @name is some(i) { body = body.put("name", ["Gil", "Grey", ""][i]) }
+  if @email is some(i) {
+    body = body.put("email", email_of(["gil", "grey", "clerk"][i]))
+  }
+
+  if @role is some(role) { body = body.put("role", role) }
+  if @is_active is some(is_active) { body = body.put("is_active", is_active) }
+  body.finish()
+}
+
+// Each field of entry 2, as the log names it and as it shows the value.
+fn fields(clerk: TestClient) -> List<(Text, Text)> {
+  roll = clerk.get("/people")
+  [
+    ("the address", roll.json_at("items.1.email")),
+    ("the name", roll.text_at("items.1.name")),
+    ("the role", roll.text_at("items.1.role")),
+    ("is_active", roll.json_at("items.1.is_active")),
+  ]
+}
+
+test "whatever a clerk asks for, the log has each difference in the roll, and nothing else" (
+  requests: [Request; 12],
+) {
+  set_time_limit(5m)
+  with_server(() => {
+    clerk = signed_in("clerk")
+    _ = try_enrol(clerk, "Gil", email_of("gil"), :member)
+    for request in requests {
+      (before, since) = (fields(clerk), checkpoint())
+      _ = clerk.patch("/people/2", request.body())
+      var expected = List<Text>()
+      for i, (field, value) in fields(clerk) {
+        if value != before[i].1 {
+          expected.push("clerk 1 changed {field} of entry 2 from {before[i].1} to {value}")
+        }
+      }
+
+      expect clerks_lines(since) == expected
+    }
+  })
+}
+
+test "the longest names are logged whole, and can't pass for a line of their own" {
+  with_server(() => {
+    (clerk, since) = (signed_in("clerk"), checkpoint())
+    (first, second) = ("🏛".repeat(199) + "Y", "\u{200e}".repeat(199) + "Z")
+    _ = try_enrol(clerk, first, email_of("gil"), :member)
+    for name in [second, `A" to "B`] {
+      _ = clerk.patch("/people/2", json.object().put("name", name).finish())
+    }
+
+    expect since.was_logged("named \"{first}\", with")
+    [_, renamed, forged] = clerks_lines(since) else panic("there were three changes")
+    expect renamed.contains(first) and renamed.ends_with(`Z"`)
+    expect forged.ends_with(`Z" to "A\x22 to \x22B"`)
   })
 }
