@@ -24,8 +24,8 @@ None.
     breaks a tie.
 11. Only a clerk changes a window, and it always lasts from a second to a week.
 12. Changing a window alters no vote or record, and nothing else about the division.
-13. Every saved change to a window or an address, or by striking out, is in the log, and nothing else
-    is logged as one.
+13. Every saved change to the roll by a clerk, to a window, or by striking out is in the log, and
+    nothing else is logged as one.
 14. A count has every remote vote that's accepted, and is given only once the window has closed for
     good. From then on, only the tellers' records can change its totals.
 15. No two entries are given spellings of one address. README.md says which those are.
@@ -100,6 +100,8 @@ None.
 - For someone who has joined, another spelling of their address changes nothing. Anyone else's entry
   is respelled, and they have to ask for a new code.
 - The last active clerk who has joined can't be made inactive, or given another role or address.
+- The log has no line for someone's joining, or for adding a clerk from the settings, since no clerk
+  does those.
 - The first clerk is named "Clerk" until that's amended. A clerk from the settings isn't added if
   their address, in any spelling, is on the roll already, or was theirs before a change. They vote
   remotely only by a new address, since no route confirms the one from the settings.

@@ -107,6 +107,10 @@ the copy that made the change:
 
     clerk 1 moved the close of division 4 from 2027-03-01T09:01:00.000Z to 2027-03-01T09:10:00.000Z
     teller 2 struck out member 3 in division 4, recorded as no
+    clerk 1 enrolled entry 5, named Anne, with the address "anm@chamber.example" and the role member
+    clerk 1 changed the name of entry 5 from Anne to "Ann Abara"
+    clerk 1 changed the role of entry 5 from member to teller
+    clerk 1 changed is_active of entry 5 from true to false
     clerk 1 changed the address of entry 5 from "anm@chamber.example" to "ann@chamber.example"
 
 The line is saved with its change, and kept until it has been written. So after a lost connection or a

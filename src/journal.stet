@@ -12,13 +12,17 @@ import server/marks
 import server/repeats
 import server/row_ids
 import server/verbs { Caller, Outcome }
-import ./access
+import ./access { Role }
 import ./ballots { Side }
 
 pub type Change =
   | moved_close(clerk_id: Int, division_id: Int, before: Moment, after: Moment)
   | struck_out(teller_id: Int, division_id: Int, member_id: Int, side: Side)
   | new_address(clerk_id: Int, entry_id: Int, before: Text, after: Text)
+  | enrolled(clerk_id: Int, entry_id: Int, name: Text, email: Text, role: Role)
+  | new_name(clerk_id: Int, entry_id: Int, before: Text, after: Text)
+  | new_role(clerk_id: Int, entry_id: Int, before: Role, after: Role)
+  | new_activity(clerk_id: Int, entry_id: Int, before: Bool, after: Bool)
 
 pub Change is Json { is_saved = true }
 
@@ -31,6 +35,13 @@ pub Change is Shown {
         "teller {teller} struck out member {member} in division {division}, recorded as {side.name}"
       :new_address(clerk, entry, before, after) =>
         "clerk {clerk} changed the address of entry {entry} from {before} to {after}"
+      :enrolled(clerk, entry, name, email, role) => "clerk {clerk} enrolled entry {entry}, named {name}, with the address {email} and the role {role.name}"
+      :new_name(clerk, entry, before, after) =>
+        "clerk {clerk} changed the name of entry {entry} from {before} to {after}"
+      :new_role(clerk, entry, before, after) =>
+        "clerk {clerk} changed the role of entry {entry} from {before.name} to {after.name}"
+      :new_activity(clerk, entry, before, after) =>
+        "clerk {clerk} changed is_active of entry {entry} from {before} to {after}"
     }
   }
 }

@@ -1,5 +1,6 @@
 // The log's lines for changes that a clerk may have to answer for.
 import keys { FakeKeys }
+import sim
 import server/scenarios {
   Checkpoint, Reply, TestClient, anonymous, becomes_true, checkpoint, move_clock, wait,
 }
@@ -53,23 +54,38 @@ fn saved_rows() -> List<List<Text?>> {
     """)
 }
 
-test "whatever fails, a change is in the log within a minute just if it was saved" {
-  set_time_limit(5m)
-  (act, kinds) = (each(Act.all), each_set_of_faults())
+fn check_log_under_faults(act: Act, kinds: [sim.FaultKind]) {
   with_server(() => {
     chamber = sit()
     _ = record(chamber.teller, chamber.division, 3, :no)
     (before, since) = (saved_rows(), checkpoint())
     _ = simulate(only: kinds, () => act.send(chamber))
 
-    if saved_rows() != before {
-      expect becomes_true(1m, () => since.was_logged(act.words))
-    } else {
+    // A request whose client was cut off may yet be saved, and a wrong line may yet fall due.
+    if saved_rows() == before {
       move_clock(1m)
       wait(2s)
-      expect not since.was_logged(act.words)
+    }
+
+    was_logged = since.was_logged(act.words)
+    if saved_rows() == before {
+      expect not was_logged
+    } else {
+      expect becomes_true(1m, () => since.was_logged(act.words))
     }
   })
+}
+
+test "whatever fails, a new close is in the log within a minute just if it was saved" {
+  set_time_limit(5m)
+  check_log_under_faults(:resize, each_set_of_faults())
+}
+
+// They all share the code that saves and writes their lines.
+test "so is every other change, if an answer is lost or the server is killed" {
+  set_time_limit(5m)
+  act = each(Act.all.filter(other => other != :resize))
+  check_log_under_faults(act, [each(sim.FaultKind.lost_reply, sim.FaultKind.crash)])
 }
 
 test "if nothing fails, a change is logged before its reply, and never again" {

@@ -17,7 +17,7 @@ import ./journal { Change }
 import ./names { Name }
 
 pub fn add_routes(edit router: http.Router<Text>) {
-  router.change("POST /people", add_person)
+  journal.add_route(edit router, "POST /people", add_person)
   router.query("GET /people", list_people)
   journal.add_route(edit router, "PATCH /people/:id", amend_person)
 }
@@ -75,14 +75,22 @@ pub fn usual_spelling(entries: sql.Rows<People>, typed: Str) -> Text {
   if Email.of(wanted) is none { typed } else { wanted }
 }
 
-fn add_person(clerk: Clerk, edit tx: Tx, new: NewPerson) -> Created<Person> {
+fn add_person(
+  clerk: Clerk,
+  edit tx: Tx,
+  edit changes: List<Change>,
+  new: NewPerson,
+) -> Created<Person> {
   roll = access.roll_to_change(edit tx, clerk)
   require_free_address(edit tx, roll.read_only(), new.email)
   accounts.end_joining_codes(edit tx, new.email)
-  Created(row.required(tx.execute_one<Person>("""
+  person = row.required(tx.execute_one<Person>("""
     insert into {roll} (name, email, role)
     values ({new.name}, {new.email.lower_ascii()}, {new.role}) returning *
-    """)))
+    """))
+
+  changes.push(:enrolled(clerk.person.id, person.id.value, person.name, person.email, person.role))
+  Created(person)
 }
 
 fn list_people(clerk: Clerk, edit tx: Tx, paging: owned.Wanted<1_000>) -> Page<Person> {
@@ -122,6 +130,13 @@ fn amend_person(
       update {roll} set last_division_id = (select max(division.id) from {access.divisions()})
       where id = {id}
       """)
+  }
+
+  by = clerk.person.id
+  if after.name != before.name { changes.push(:new_name(by, id, before.name, after.name)) }
+  if after.role != before.role { changes.push(:new_role(by, id, before.role, after.role)) }
+  if after.is_active != before.is_active {
+    changes.push(:new_activity(by, id, before.is_active, after.is_active))
   }
 
   tx.save(roll, before, after)
