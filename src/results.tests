@@ -232,3 +232,21 @@ test "a list is in the order of its names' plain spellings, and then of their id
     expect published_order(names) == places.map(place => names[place.1])
   })
 }
+
+test "curly apostrophes, other hyphens and spaces, and unseen marks don't put a name out of order" {
+  names: List<Text> = [
+    "Zed",
+    "Owen",
+    "Oakes",
+    "O'Neill",
+    "O\u{2019}Brien",
+    "Lloyd-Bell",
+    "Lloyd\u{2011}Ash",
+    "Ann Cole",
+    "Ann\u{a0}Bell",
+    "\u{200e}Adam",
+    "\u{feff}Abe",
+  ]
+
+  with_server(() => { expect published_order(names) == names.reversed() })
+}
