@@ -250,3 +250,44 @@ test "curly apostrophes, other hyphens and spaces, and unseen marks don't put a 
 
   with_server(() => { expect published_order(names) == names.reversed() })
 }
+
+// What can come between letters, and what the ticket sorts it as. The last three are their
+// neighbors in Unicode, which stay where they are.
+table Mark            | text: Str   | plain: Str {
+  letter              | "m"         | "m"
+  apostrophe          | "'"         | "'"
+  left_quote          | "\u{2018}"  | "'"
+  right_quote         | "\u{2019}"  | "'"
+  modifier_apostrophe | "\u{2bc}"   | "'"
+  hyphen_minus        | "-"         | "-"
+  hyphen              | "\u{2010}"  | "-"
+  no_break_hyphen     | "\u{2011}"  | "-"
+  space               | " "         | " "
+  no_break_space      | "\u{a0}"    | " "
+  ogham_space         | "\u{1680}"  | " "
+  narrow_space        | "\u{202f}"  | " "
+  wide_space          | "\u{3000}"  | " "
+  soft_hyphen         | "\u{ad}"    | ""
+  zero_width_space    | "\u{200b}"  | ""
+  left_to_right       | "\u{200e}"  | ""
+  filler              | "\u{3164}"  | ""
+  byte_order_mark     | "\u{feff}"  | ""
+  tag                 | "\u{e0041}" | ""
+  turned_comma        | "\u{2bb}"   | "\u{2bb}"
+  figure_dash         | "\u{2012}"  | "\u{2012}"
+  low_quote           | "\u{201a}"  | "\u{201a}"
+}
+
+// Each name starts with an unseen mark, so that a space after it isn't trimmed on enrolling.
+test "a list is in the order of its names with each mark made plain, and no space at the start" (
+  drawn: [[Mark; 2]; 16],
+) {
+  set_time_limit(5m)
+  with_server(() => {
+    names = drawn.map(marks => "\u{2060}{marks[0].text}{marks[1].text}a")
+    places = List
+      .filled_by(16, i => ("{"{drawn[i][0].plain}{drawn[i][1].plain}a".trim_start()}", i))
+      .sorted()
+    expect published_order(names) == places.map(place => names[place.1])
+  })
+}
