@@ -76,9 +76,11 @@ is done only once if it's sent again with the same `idempotency-key` header.
 
 Each side's names are in alphabetical order, ignoring case and accents such as those of é and ö, and
 equal names go by id. Ø is sorted as O, Ł as L, Đ and Ð as D, ı as I, Æ as AE, Œ as OE, Þ as TH and ß
-as SS. That's as far as it goes: other letters, such as Ħ, Ŋ and those of other scripts, come after Z
-in Unicode's order. A list keeps the order that it was published in, so those of the first release
-still have Ø and the rest after Z.
+as SS. U+2018, U+2019 and U+02BC are sorted as `'`, U+2010 and U+2011 as `-`, and any white space as a
+space. Unicode's default ignorable characters are skipped, and so is any space that's then at the start.
+That's as far as it goes: other letters and marks, such as Ħ, Ŋ and those of other scripts, come after Z
+in Unicode's order. Names are shown as they were entered. A list keeps the order that it was published
+in, so an earlier release's may still have Ø after Z, or O’Brien after Owen.
 
 Addresses are one address if they differ only in case, in how their accents are encoded, or in whether
 the domain is in punycode or in full-width letters. A second entry for one gets `email_taken`. That's as

@@ -28,11 +28,11 @@ fn is_disruptive(c: Char) -> Bool {
 // These are allowed beside others, since scripts such as Persian need them.
 fn is_invisible(c: Char) -> Bool { c.is_space() or unicode.is_default_ignorable(c) }
 
-// A key for alphabetical order, which ignores case and accents. The database's own order would vary
-// with how it was installed.
+// A key for alphabetical order, which ignores case, accents and what can't be seen. The database's
+// own order would vary with how it was installed.
 pub fn sort_key(name: Str) -> Text {
   var key = ""
-  for c in unicode.nfd(unicode.lower(name)).chars {
+  for c in unicode.nfd(unicode.lower(with_plain_marks(name))).chars {
     match c {
       '\u{300}'..='\u{36f}' => {}
       'ø' => key.add("o")
@@ -48,4 +48,18 @@ pub fn sort_key(name: Str) -> Text {
   }
 
   key
+}
+
+fn with_plain_marks(name: Str) -> Text {
+  var plain = ""
+  for c in name.chars {
+    match c {
+      '\u{2018}' | '\u{2019}' | '\u{2bc}' => plain.add("'")
+      '\u{2010}' | '\u{2011}' => plain.add("-")
+      _ if c.is_space() => plain.add(" ")
+      else => if not unicode.is_default_ignorable(c) { plain.push_char(c) }
+    }
+  }
+
+  plain.trim_start()
 }

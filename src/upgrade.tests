@@ -159,3 +159,46 @@ test "a window that an earlier release opened can be lengthened, and stays so af
     expect anonymous().get("/divisions/1").body == resized.body
   })
 }
+
+test "a list that was published with its marks out of order downloads as it did, byte for byte" {
+  names: List<Text> = ["Oakes", "Owen", "O\u{2019}Brien", "Zed", "\u{200e}Adam"]
+  people: Sql = """
+    insert into person (name, email, role)
+    select name, id || '@chamber.example', 'member'
+    from unnest({names}::text[]) with ordinality as new (name, id)
+    """
+
+  division: Sql = """
+    insert into division (question, opened_at, closes_at, opened_by)
+    values ('Q', '2027-01-04 10:00Z', '2027-01-04 10:08Z', 1)
+    """
+
+  // The first release saved no order.
+  order: Text? = each(some("[1, 2, 3, 4, 5]"), none)
+  records: Sql = "insert into lobby_vote select 1, id, name, 'aye', 1, now() from person"
+  publication: Sql = """
+    with totals as (insert into result values (1, 5, 0, 0, 1, '2027-01-04 10:10Z', {order}::text::jsonb))
+    insert into listed_vote select 1, id, name, 'aye', 'in_person' from person
+    """
+
+  with_upgraded_server([people, division, records, publication], release: :fourth, () => {
+    members = List.filled_by(5, i => {
+      json.object()
+        .put("member_id", i + 1)
+        .put("name", names[i])
+        .put("manner", "in_person")
+        .finish()
+    })
+
+    expect anonymous().get("/divisions/1/result").body
+      == `{"division_id":1,"question":"Q","published_at":"2027-01-04T10:10:00.000Z",`
+        + `"ayes":{"total":5,"members":[`
+        + members.join(",")
+        + `]},`
+        + `"noes":{"total":0,"members":[]},"abstentions":{"total":0,"members":[]}}`
+    expect anonymous().get("/divisions/1/result.csv").body
+      == "\u{feff}Division,1,,\r\nQuestion,Q,,\r\nPublished,2027-01-04T10:10:00.000Z,,\r\n"
+        + "Ayes,5,,\r\nNoes,0,,\r\nAbstentions,0,,\r\n,,,\r\nSide,Name,Member,Voted\r\n"
+        + List.filled_by(5, i => "aye,{names[i]},{i + 1},in person\r\n").join("")
+  })
+}
