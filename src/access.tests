@@ -94,6 +94,9 @@ test "each route that isn't public admits its own roles, and nobody else" {
       for (role, caller) in callers {
         status = caller.call(route.method, path, "").status()
         expect status == if route.roles.has(role) { route.status } else { 403 }
+        if not route.roles.has(role) {
+          expect caller.call(route.method, path, "x".repeat(140_000)).status() == 403
+        }
       }
     }
   })

@@ -52,33 +52,36 @@ data Saved is Row { changes: json.AsText<List<Change>>, saved_at: Moment }
 // How long a request has to log its own changes, before any copy may.
 const grace = 10s
 
+type Router = http.Router<Text>
+
 // Like `router.change`, for a handler that also lists the changes that it makes. They're logged
 // after the commit and before the reply.
 pub fn add_route<W: Caller<Text>, A: record of Input, O: row_ids.Searchable + Outcome of db.Recorded>(
-  edit router: http.Router<Text>,
+  edit router: Router,
   route: Route<W, A>,
   handler: pure fn(W, edit Tx, edit List<Change>, ..A) -> O fails error.Error allowing marks.InTx,
 ) {
   from handler
 
   keys = router.use_of_keys<O>(:optional)
-  router.writes(route.planned, call => {
-    id = "{uuid.v4(Random.bytes(16))}"
-    key = repeats.key_sent(call, keys)
-    response = verbs.change_once<http.Router<Text>, W, A, O, error.Error>(
-      call,
-      key,
-      keys,
-      (caller, tx) => {
-        var changes = List<Change>()
-        reply = handler(caller, edit tx, edit changes, ..call.inputs<A>())
-        if not changes.is_empty() { save(edit tx, id, changes) }
-        reply
-      },
-    )
+  router.writes(route.planned, before_body: call => admit_early<W>(call), steps: call => {
+    (id, key) = ("{uuid.v4(Random.bytes(16))}", repeats.key_sent(call, keys))
+    response = verbs.change_once<Router, W, A, O, error.Error>(call, key, keys, (caller, tx) => {
+      var changes = List<Change>()
+      reply = handler(caller, edit tx, edit changes, ..call.inputs<A>())
+      if not changes.is_empty() { save(edit tx, id, changes) }
+      reply
+    })
 
     log_promptly(id)
     response
+  })
+}
+
+// Someone with the wrong role is refused before a large body is read, as on the other routes.
+fn admit_early<W: Caller<Text>>(call: http.Call<W.By>) {
+  W.Tx.by_itself(tx => {
+    _ = W.admit(call.verified(), call.inputs<W.Given>(), edit tx)
   })
 }
 
