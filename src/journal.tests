@@ -2,7 +2,8 @@
 import keys { FakeKeys }
 import sim
 import server/scenarios {
-  Checkpoint, Reply, TestClient, anonymous, becomes_true, checkpoint, move_clock, wait,
+  Checkpoint, PeerResponse, Reply, TestClient, anonymous, becomes_true, checkpoint, move_clock,
+  set_peer, wait,
 }
 import server/test_db
 import ./access { Role }
@@ -196,5 +197,22 @@ test "the longest names are logged whole, and can't pass for a line of their own
     [_, renamed, forged] = clerks_lines(since) else panic("there were three changes")
     expect renamed.contains(first) and renamed.ends_with(`Z"`)
     expect forged.ends_with(`Z" to "A\x22 to \x22B"`)
+  })
+}
+
+test "a line that was left behind comes within a minute of the end of a long outage" {
+  set_time_limit(5m)
+  outage = each(PeerResponse.down, PeerResponse.stall)
+  with_server(() => {
+    since = checkpoint()
+    with db.Pool = db.new_pool(), db.Db = test_db.of_scene() {
+      db.transaction(tx => save(edit tx, "left behind", [:struck_out(2, 1, 3, :no)]))
+    }
+
+    set_peer("sql", outage)
+    wait(20m)
+    expect not since.was_logged(Act.strike.words)
+    set_peer("sql", :ok)
+    expect becomes_true(1m, () => since.was_logged(Act.strike.words))
   })
 }
