@@ -25,7 +25,8 @@ printed to the log:
 
 Stop every copy of a release that had no terms before you start this one. Such a copy would show a
 result without its outcome and certificates. One of the first release would also list names in its own
-order, and wouldn't note when someone stops being a member.
+order, and wouldn't note when someone stops being a member. A copy of one that had terms can run beside
+this one, but what's said here of the log, the count, addresses and order holds only once it has stopped.
 
 In another shell, enrol a member, and have a code mailed to her:
 
@@ -189,9 +190,11 @@ Those rules also let through what they should (src/ballots.stet). Until the resu
 - After the close, a clerk can publish, given enough certificates, and a casting vote only for a tie.
   A tie needs one.
 
-These hold too (src/terms.stet, src/access.stet and src/main.stet):
+These hold too (src/terms.stet, src/results.stet, src/access.stet and src/main.stet):
 
 - One more aye never loses a question that the terms would have carried.
+- A count waits its turn at the division before it reads the close and the remote votes, and isn't made
+  unless that close has passed. That its totals then stay as they are is only tested.
 - A route that's for a member, a teller or a clerk admits only a caller whose entry on the roll has
   that role. The caller's id, name and confirmation come from that entry too.
 - Joining marks an entry as confirmed only after a mailed code has been accepted.
@@ -247,12 +250,20 @@ and not at rows that were there before them.
   the outcome and the certificates. Generated divisions with terms are compared with a plain model.
 - **Windows:** which lengths are accepted, the refusals' codes, the log, and showing the new close. The
   generated divisions have their windows changed too.
+- **Counts:** one that's asked for at any time around a slow vote or a slow new close is final, or is
+  refused. test/full_chamber.py holds up a vote on one copy, and counts on the other.
+- **The log:** generated changes to an entry are compared with their lines. A new close is logged just if
+  it's saved, under each kind of fault, and so is a record that's struck out, an enrolment, a new address
+  or a dismissal when an answer is lost or the server is killed. test/full_chamber.py kills a copy ten
+  times during a stream of new closes.
 - **Who may be recorded:** generated histories of an entry are compared with a plain model.
 - **Addresses:** no two entries on the roll get different spellings of one address. Each spelling
   works on every route that takes one, shares the others' limits, and has mail sent to the roll's.
+  Generated pairs are one address just if they should be, and every letter is tried in each case. No
+  spelling in a set of twenty brings back a clerk from the settings.
 - **Names:** generated names are trimmed and saved, or refused, as NOTES.md says.
-- **Order:** generated lists are compared with a plain model, and one that each earlier release
-  published is compared byte for byte.
+- **Order:** generated lists are compared with a plain model, and lists that earlier releases published
+  are compared byte for byte.
 - **Privacy:** before publication, no reply shows a remote vote to anyone but its member and the
   clerks, or a record to other members or strangers. None tells a stranger who is on the roll.
 - **Races:** twenty scenes, in src/races.tests, each run in over 200 timings by `--thorough`.
