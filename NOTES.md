@@ -1,7 +1,9 @@
 # Notes
 
 ## Open questions
-None.
+- **Should a count keep a window closed even if the database's clock is put back into it?** For now it
+  doesn't, since a count saves nothing. Rules 5 and 14 go by that clock, so until the result is published,
+  putting it back to before the close lets members vote again.
 
 ## Rules that must always hold
 1. Nobody is on a division list twice, and nobody who voted is left off it.
@@ -39,8 +41,7 @@ None.
 - A change to a window takes its turn with the votes. So a longer one that's asked for just before the
   close, and is still queued then, is refused. If its turn comes just in time, the division may show as
   `closed` for the moment that it takes to save.
-- A count takes its turn with the votes too, so it waits for any change that's under way. Like them, it
-  goes by the database's clock. If that's put back into the window, an unpublished division reopens.
+- A count takes its turn with the votes too, so it waits for any change that's under way.
 - Someone who becomes a member after a division opens counts toward its terms if they vote, but isn't
   one of its `seats`. So a list can have more names than there are seats.
 - Each person has one role at a time, and only members vote. A clerk can make a member a teller for a

@@ -95,7 +95,7 @@ fn log_promptly(id: Str) {
   }
 }
 
-pub fn save(edit tx: Tx, id: Str, take changes: List<Change>) {
+fn save(edit tx: Tx, id: Str, take changes: List<Change>) {
   tx.must_change("""
     insert into {access.unlogged()} (id, changes, saved_at, due_at)
     values ({id}, {json.AsText(changes)}, clock_timestamp(), clock_timestamp() + {grace})
@@ -103,7 +103,7 @@ pub fn save(edit tx: Tx, id: Str, take changes: List<Change>) {
 }
 
 // The row is only gone once this commits, which is after its lines have been written.
-pub fn log(edit tx: Tx, id: Str, is_late: Bool) {
+fn log(edit tx: Tx, id: Str, is_late: Bool) {
   saved =
     tx.execute_one<Saved>("delete from {access.unlogged()} where id = {id} returning *") else return
 
