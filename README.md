@@ -4,7 +4,7 @@ An HTTP service on Postgres for a chamber that votes partly in person and partly
 opens a division for a set time. Members with confirmed addresses vote remotely, while tellers record
 those in the lobbies, and the in-person vote wins. The clerk then publishes the result and the
 division list, which anyone can download. If the division has terms, the tellers certify their count
-first, and the result gives the outcome. NOTES.md has the rules, and the open questions.
+first, and the result gives the outcome. NOTES.md has the rules.
 
 ## Running it
 
@@ -209,6 +209,8 @@ These hold too (src/terms.stet, src/results.stet, src/access.stet and src/main.s
 - **A change's turn isn't when it was sent, or when it's saved.** A vote or a longer window that's sent
   in time is refused if it queues past the close. One whose turn comes just in time may be saved just
   after the close.
+- **The time is the database's, and a count saves nothing.** So if that clock is put back into the window,
+  members can vote again until the result is published, even after a count.
 - **They don't see SQL, or other programs.** They take as given the caller's entry, the database's time
   and its locks, and that nothing else has written a division's rows. They trust the accounts library.
 - **Signing in and the roll are only tested.** That includes refusing someone who is inactive, who may
