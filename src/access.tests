@@ -3,8 +3,8 @@ import tasks
 import server/scenarios { anonymous, move_clock, served_routes, wait }
 import server/two_worlds
 import ./scenes {
-  ask_for_code, call_division, call_on_terms, certify, email_of, is_refused, joined, record,
-  run_sql, run_sql_slowly, seated, signed_in, sit, try_enrol, try_join, try_login, try_readdress,
+  ask_for_code, call_division, certify, email_of, is_refused, joined, record, run_sql,
+  run_sql_slowly, seated, signed_in, sit, terms_json, try_enrol, try_join, try_login, try_readdress,
   vote, with_server,
 }
 
@@ -184,7 +184,8 @@ test "until it's published, only a member and the clerks can tell that they vote
   two_worlds.run(with_server, worlds => {
     chamber = sit()
     (ann, bo) = (chamber.members[0].client, chamber.members[1].client)
-    with_terms = call_on_terms(chamber.clerk, :simple, quorum: 1, certificates: 1)
+    with_terms =
+      call_division(chamber.clerk, terms: terms_json(:simple, quorum: 1, certificates: 1))
     _ = worlds.secretly(owner: ann, outsiders: [bo, chamber.teller, anonymous()], () => {
       _ = vote(ann, with_terms, :aye)
       vote(ann, chamber.division, :aye)

@@ -3,7 +3,7 @@ import csv
 import keys { FakeKeys }
 import server/scenarios { anonymous, kill, move_clock, start }
 import ./scenes {
-  call_division, call_on_terms, certify, convene, is_refused, record, strike, try_publish,
+  call_division, certify, convene, is_refused, record, strike, terms_json, try_publish,
   try_publish_casting, vote, with_server,
 }
 
@@ -13,7 +13,7 @@ test "a result is published once two tellers have certified the lobbies' figures
   with_server(() => {
     house = convene()
     (clerk, tess, tom) = (house.clerk, house.tess.client, house.tom.client)
-    division = call_on_terms(clerk, :simple, quorum: 4, certificates: 2)
+    division = call_division(clerk, terms: terms_json(:simple, quorum: 4, certificates: 2))
     expect anonymous().get(division).int_at("seats") == 6
     for member in [house.ann, house.bea, house.cy] { _ = vote(member.client, division, :aye) }
     for member in [house.cy, house.di, house.ed] { _ = record(tess, division, member.id, :no) }
@@ -43,8 +43,8 @@ test "a new record or a striking out ends every certificate, even if it's undone
   with_server(() => {
     house = convene()
     (clerk, tess, tom) = (house.clerk, house.tess.client, house.tom.client)
-    division = call_on_terms(clerk, :simple, certificates: 2)
-    other = call_on_terms(clerk, :simple, certificates: 2)
+    division = call_division(clerk, terms: terms_json(:simple, certificates: 2))
+    other = call_division(clerk, terms: terms_json(:simple, certificates: 2))
     house.divide(division, 1, 1, 0)
     move_clock(8m)
     for teller in [tom, tess] { expect certify(teller, division, 1, 1, 0).status() == 204 }
@@ -72,7 +72,7 @@ test "a new record or a striking out ends every certificate, even if it's undone
 test "the sheet has the outcome and each certificate, even those that the terms didn't need" {
   with_server(() => {
     house = convene()
-    division = call_on_terms(house.clerk, :simple, quorum: 5)
+    division = call_division(house.clerk, terms: terms_json(:simple, quorum: 5))
     house.divide(division, 2, 2, 1)
     move_clock(8m)
     _ = house.clerk.patch("/people/{house.tom.id}", `{"name":"=Tom, \"T\""}`)
@@ -107,7 +107,7 @@ test "a teller who voted can't certify, and a certificate outlasts its teller's 
   with_server(() => {
     house = convene()
     (clerk, tess) = (house.clerk, "/people/{house.tess.id}")
-    division = call_on_terms(clerk, :simple, quorum: 1, certificates: 1)
+    division = call_division(clerk, terms: terms_json(:simple, quorum: 1, certificates: 1))
     _ = vote(house.ann.client, division, :aye)
     _ = clerk.patch("/people/{house.ann.id}", `{"role":"teller"}`)
     expect is_refused(certify(house.ann.client, division, 0, 0, 0), 409, "window_open")
@@ -139,7 +139,7 @@ test "a teller who is recorded loses their certificate, and can't give another u
   with_server(() => {
     house = convene()
     (ann, tess) = (house.ann, house.tess.client)
-    division = call_on_terms(house.clerk, :simple, certificates: 1)
+    division = call_division(house.clerk, terms: terms_json(:simple, certificates: 1))
     _ = house.clerk.patch("/people/{ann.id}", `{"role":"teller"}`)
     move_clock(8m)
     expect certify(ann.client, division, 0, 0, 0).status() == 204
@@ -158,7 +158,7 @@ test "a teller who is recorded loses their certificate, and can't give another u
 test "someone who has certified can't get onto the list, even if the clock is put back" {
   with_server(() => {
     house = convene()
-    division = call_on_terms(house.clerk, :two_thirds, certificates: 1)
+    division = call_division(house.clerk, terms: terms_json(:two_thirds, certificates: 1))
     move_clock(8m)
     _ = certify(house.tess.client, division, 0, 0, 0)
     _ = house.clerk.patch("/people/{house.tess.id}", `{"role":"member"}`)
@@ -171,7 +171,7 @@ test "someone who has certified can't get onto the list, even if the clock is pu
 test "all three figures have to be given, and each has to be right" {
   with_server(() => {
     house = convene()
-    (tess, division) = (house.tess.client, call_on_terms(house.clerk, :simple))
+    (tess, division) = (house.tess.client, call_division(house.clerk, terms: terms_json(:simple)))
     house.divide(division, 3, 2, 1)
     move_clock(8m)
     for (ayes, noes, abstentions) in [(2, 2, 1), (3, 3, 1), (3, 2, 0), (2, 3, 1), (3, 2, -1)] {

@@ -1,16 +1,13 @@
 // A count that's asked for while a change is still being saved.
 import keys { FakeKeys }
 import tasks
-import server/scenarios { TestClient, wait }
-import ./scenes { after, convene, is_refused, resize, run_sql_slowly, vote, window_of, with_server }
+import server/scenarios { wait }
+import ./scenes {
+  after, call_division, convene, is_refused, resize, run_sql_slowly, terms_json, vote, window_of,
+  with_server,
+}
 
 with scenarios, Keys, KeyChecks = FakeKeys.with_keys([("DATABASE_URL", "".bytes)])
-
-fn open_for_three_seconds(clerk: TestClient) -> Text {
-  agreed = `{"majority":"simple","quorum":0,"certificates":0}`
-  opened = clerk.post("/divisions", `{"question":"Q","window_seconds":3,"terms":` + agreed + `}`)
-  "/divisions/{opened.int_at("id")}"
-}
 
 // For two seconds, a change can have its turn at a division, but can't be saved.
 fn hold_up_saving() {
@@ -20,7 +17,7 @@ fn hold_up_saving() {
 test "a count waits for a vote that had its turn before the close" {
   with_server(() => {
     house = convene()
-    division = open_for_three_seconds(house.clerk)
+    division = call_division(house.clerk, 3, terms_json(:simple))
     _ = vote(house.ann.client, division, :aye)
     wait(2s)
     (_, voted, count) = tasks.all(
@@ -37,7 +34,7 @@ test "a count waits for a vote that had its turn before the close" {
 test "there's no count while more time is being saved" {
   with_server(() => {
     clerk = convene().clerk
-    division = open_for_three_seconds(clerk)
+    division = call_division(clerk, 3, terms_json(:simple))
     wait(2s)
     (_, resized, count) = tasks.all(
       () => hold_up_saving(),
@@ -61,7 +58,7 @@ test "once a count has been given, its totals stay as they are, and the window s
   set_time_limit(5m)
   with_server(() => {
     house = convene()
-    (clerk, division) = (house.clerk, open_for_three_seconds(house.clerk))
+    (clerk, division) = (house.clerk, call_division(house.clerk, 3, terms_json(:simple)))
     _ = vote(house.ann.client, division, :aye)
     wait(2s)
     (_, _, count) = tasks.all(

@@ -5,7 +5,7 @@ import server/scenarios { anonymous, move_clock }
 import ./ballots { Side }
 import ./terms { Majority }
 import ./scenes {
-  call_division, call_on_terms, certify, convene, enrol, joined, record, run_sql, signed_in, strike,
+  call_division, certify, convene, enrol, joined, record, run_sql, signed_in, strike, terms_json,
   try_publish, vote, with_server,
 }
 
@@ -224,7 +224,7 @@ test "the database refuses every outcome and casting vote but those that the ter
   with_server(() => {
     house = convene()
     division = match majority {
-      some(needed) => call_on_terms(house.clerk, needed, quorum)
+      some(needed) => call_division(house.clerk, terms: terms_json(needed, quorum))
       none => call_division(house.clerk)
     }
 
@@ -256,8 +256,8 @@ fn expect_to_be_uncertified() {
 test "the database refuses a result without enough certificates from tellers who aren't listed" {
   with_server(() => {
     house = convene()
-    division = call_on_terms(house.clerk, :simple, certificates: 2)
-    other = call_on_terms(house.clerk, :simple)
+    division = call_division(house.clerk, terms: terms_json(:simple, certificates: 2))
+    other = call_division(house.clerk, terms: terms_json(:simple))
     house.divide(division, 1, 0, 0)
     move_clock(8m)
     _ = certify(house.tess.client, division, 1, 0, 0)
@@ -275,7 +275,8 @@ test "the database refuses a result without enough certificates from tellers who
 test "the database refuses a certificate that's early, outlasts its records or alters a result" {
   with_server(() => {
     house = convene()
-    (division, _plain) = (call_on_terms(house.clerk, :simple), call_division(house.clerk))
+    (division, _plain) =
+      (call_division(house.clerk, terms: terms_json(:simple)), call_division(house.clerk))
     house.divide(division, 1, 0, 0)
     by_tom: Sql = "insert into certificate values (1, {house.tom.id}, 'Tom')"
     expect_to_break("certificate_is_in_order", by_tom)
@@ -312,7 +313,7 @@ fn new_length(length: Duration) -> Sql {
 test "the database lets a window be a second to a week, and keeps the rest of its division" {
   with_server(() => {
     house = convene()
-    _ = call_on_terms(house.clerk, :simple)
+    _ = call_division(house.clerk, terms: terms_json(:simple))
     changes: List<Sql> = [
       "id = 2",
       "question = 'Another'",
@@ -337,7 +338,8 @@ test "the database lets a window be a second to a week, and keeps the rest of it
 test "the database refuses a close that cuts off a vote, reopens a window or follows a result" {
   with_server(() => {
     house = convene()
-    (division, other) = (call_on_terms(house.clerk, :simple), call_division(house.clerk))
+    (division, other) =
+      (call_division(house.clerk, terms: terms_json(:simple)), call_division(house.clerk))
     move_clock(2m)
     _ = vote(house.ann.client, division, :aye)
     expect_to_break(

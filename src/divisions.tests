@@ -8,7 +8,10 @@ with scenarios, Keys, KeyChecks = FakeKeys.with_keys([("DATABASE_URL", "".bytes)
 test "anyone can list the divisions, newest first" {
   with_server(() => {
     clerk = signed_in("clerk")
-    for question in ["First", "Second"] { expect try_open(clerk, question, 480).status() == 201 }
+    for question in ["First", "Second"] {
+      expect try_open(clerk, question: question).status() == 201
+    }
+
     page = anonymous().get("/divisions")
     expect page.int_at("items.size") == 2 and page.text_at("items.0.question") == "Second"
     expect anonymous().get("/divisions/3").status() == 404
@@ -29,17 +32,17 @@ test "a window lasts as long as the clerk set, and closes by itself" {
 test "a division needs a question, and a window of a second to a week" {
   with_server(() => {
     clerk = signed_in("clerk")
-    expect try_open(clerk, " ", 480).status() == 400
-    for seconds in [-1, 0, 604_801] { expect try_open(clerk, "Q", seconds).status() == 400 }
-    for seconds in [1, 604_800] { expect try_open(clerk, "Q", seconds).status() == 201 }
+    expect try_open(clerk, question: " ").status() == 400
+    for seconds in [-1, 0, 604_801] { expect try_open(clerk, seconds).status() == 400 }
+    for seconds in [1, 604_800] { expect try_open(clerk, seconds).status() == 201 }
   })
 }
 
 test "a clerk's retry doesn't open a second division, even if a reply is lost" {
   with_server(() => {
     clerk = signed_in("clerk").with_header("idempotency-key", "k")
-    _ = simulate(only: [:lost_reply], () => try_open(clerk, "Q", 480))
-    expect try_open(clerk, "Q", 480).status() == 201
+    _ = simulate(only: [:lost_reply], () => try_open(clerk))
+    expect try_open(clerk).status() == 201
     expect anonymous().get("/divisions").int_at("items.size") == 1
   })
 }

@@ -1,10 +1,10 @@
 // Whole divisions, under faults and in any order.
 import keys { FakeKeys }
-import server/scenarios { Reply, TestClient, anonymous, move_clock, wait }
+import server/scenarios { anonymous, move_clock }
 import ./ballots { Side }
 import ./scenes {
-  call_on_terms, certify, convene, each_set_of_faults, is_refused, record, resize, window_of, sit,
-  strike, try_publish, try_publish_casting, vote, with_server,
+  call_division, certify, convene, each_set_of_faults, is_refused, record, resize, sit, strike,
+  terms_json, try_publish, try_publish_casting, vote, window_of, with_server,
 }
 import ./terms { CastingVote, Majority }
 
@@ -56,7 +56,7 @@ test "whatever fails, a record is saved just if the certificates that it ends ar
   kinds = each_set_of_faults()
   with_server(() => {
     chamber = sit()
-    division = call_on_terms(chamber.clerk, :simple, certificates: 1)
+    division = call_division(chamber.clerk, terms: terms_json(:simple, certificates: 1))
     move_clock(8m)
     _ = certify(chamber.teller, division, 0, 0, 0)
     recorded =
@@ -207,7 +207,7 @@ test "a division with terms agrees with a plain model" (
       _ = clerk.patch("/people/{id}", `{"is_active":false}`)
     }
 
-    division = call_on_terms(clerk, majority, quorum, needed)
+    division = call_division(clerk, terms: terms_json(majority, quorum, needed))
     _ = vote(house.ann.client, division, :aye)
     move_clock(8m)
 

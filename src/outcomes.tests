@@ -3,7 +3,7 @@ import json
 import keys { FakeKeys }
 import server/scenarios { anonymous, move_clock }
 import ./scenes {
-  call_division, call_on_terms, convene, is_refused, try_publish, try_publish_casting, record, vote,
+  call_division, convene, is_refused, record, terms_json, try_publish, try_publish_casting, vote,
   with_server,
 }
 import ./terms { Majority }
@@ -29,7 +29,7 @@ test "the outcome is what the terms give, and a casting vote is refused unless t
   (majority, quorum, (ayes, noes, abstentions), outcome) = each(decided)
   with_server(() => {
     house = convene()
-    division = call_on_terms(house.clerk, majority, quorum)
+    division = call_division(house.clerk, terms: terms_json(majority, quorum))
     house.divide(division, ayes, noes, abstentions)
     move_clock(8m)
     expect is_refused(try_publish_casting(house.clerk, division, "aye"), 409, "not_tied")
@@ -61,7 +61,7 @@ test "a tie is decided by the casting vote, which is in no total and puts nobody
   (quorum, each_side, abstentions) = each((5, 2, 1), (0, 0, 0))
   with_server(() => {
     house = convene()
-    division = call_on_terms(house.clerk, :simple, quorum)
+    division = call_division(house.clerk, terms: terms_json(:simple, quorum))
     house.divide(division, each_side, each_side, abstentions)
     expect is_refused(try_publish_casting(house.clerk, division, casting_vote), 409, "window_open")
     move_clock(8m)
@@ -95,9 +95,12 @@ test "a tie is decided by the casting vote, which is in no total and puts nobody
 test "an absolute majority is of the seats at the opening" {
   with_server(() => {
     house = convene()
-    (first, second) = (call_on_terms(house.clerk, :absolute), call_on_terms(house.clerk, :absolute))
+    (first, second) = (
+      call_division(house.clerk, terms: terms_json(:absolute)),
+      call_division(house.clerk, terms: terms_json(:absolute)),
+    )
     _ = house.clerk.patch("/people/{house.flo}", `{"is_active":false}`)
-    third = call_on_terms(house.clerk, :absolute)
+    third = call_division(house.clerk, terms: terms_json(:absolute))
     house.divide(first, 3, 0, 1)
     house.divide(second, 4, 1, 0)
     house.divide(third, 3, 0, 1)
@@ -131,7 +134,8 @@ test "without terms, a casting vote is refused before any other 409, and any oth
 test "the count waits for the close, follows the records, and then stays as it was published" {
   with_server(() => {
     house = convene()
-    (division, other) = (call_on_terms(house.clerk, :simple), call_division(house.clerk))
+    (division, other) =
+      (call_division(house.clerk, terms: terms_json(:simple)), call_division(house.clerk))
     count = "{division}/count"
     for member in [house.ann, house.bea] { _ = vote(member.client, division, :aye) }
     _ = vote(house.cy.client, other, :aye)

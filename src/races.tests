@@ -4,9 +4,9 @@ import tasks
 import server/scenarios { anonymous, checkpoint, move_clock, wait }
 import ./ballots { Side }
 import ./scenes {
-  after, call_division, call_on_terms, certify, convene, email_of, enrol, is_refused, mailed_code,
-  password_of, record, resize, window_of, run_sql, run_sql_slowly, seated, signed_in, sit, strike,
-  try_enrol, try_join, try_login, try_publish, try_readdress, vote, with_server,
+  after, call_division, certify, convene, email_of, enrol, is_refused, mailed_code, password_of,
+  record, resize, run_sql, run_sql_slowly, seated, signed_in, sit, strike, terms_json, try_enrol,
+  try_join, try_login, try_publish, try_readdress, vote, window_of, with_server,
 }
 
 with scenarios, Keys, KeyChecks = FakeKeys.with_keys([("DATABASE_URL", "".bytes)])
@@ -320,7 +320,7 @@ test "a record that races a certified publication either stops it or is refused"
   lead = each_lead()
   with_server(() => {
     house = convene()
-    division = call_on_terms(house.clerk, :simple, certificates: 1)
+    division = call_division(house.clerk, terms: terms_json(:simple, certificates: 1))
     house.divide(division, 2, 0, 0)
     move_clock(8m)
     _ = certify(house.tess.client, division, 2, 0, 0)
@@ -343,7 +343,8 @@ test "a certificate that races a new record or a striking out never outlasts it"
   (lead, is_struck) = (each_lead(), each(false, true))
   with_server(() => {
     house = convene()
-    (tom, division) = (house.tom.client, call_on_terms(house.clerk, :simple, certificates: 1))
+    (tom, division) =
+      (house.tom.client, call_division(house.clerk, terms: terms_json(:simple, certificates: 1)))
     house.divide(division, 1, 0, 0)
     move_clock(8m)
     (certified, changed) = race(
@@ -365,7 +366,7 @@ test "a certificate that races the publication is either in the result or refuse
   lead = each_lead()
   with_server(() => {
     house = convene()
-    division = call_on_terms(house.clerk, :two_thirds)
+    division = call_division(house.clerk, terms: terms_json(:two_thirds))
     move_clock(8m)
     (certified, first_download) = race(
       lead,

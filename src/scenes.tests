@@ -115,29 +115,26 @@ pub fn joined(clerk: TestClient, name: Str, role: Role = :member) -> Joined {
   Joined { id, client: confirmed(name) }
 }
 
-pub fn try_open(clerk: TestClient, question: Str, window_seconds: Int) -> Reply {
-  body = json.object().put("question", question).put("window_seconds", window_seconds)
-  clerk.post("/divisions", body.finish())
-}
-
-// Opens a window of eight minutes, and returns the division's path.
-pub fn call_division(clerk: TestClient) -> Text {
-  "/divisions/{try_open(clerk, "That the Bill be read a second time", 480).int_at("id")}"
-}
-
-pub fn try_open_on(clerk: TestClient, terms_json: Str) -> Reply {
-  clerk.post("/divisions", `{"question":"Q","window_seconds":480,"terms":` + terms_json + `}`)
-}
-
-// Like `call_division`, with terms.
-pub fn call_on_terms(
-  clerk: TestClient,
-  majority: Majority,
-  quorum: Int = 0,
-  certificates: Int = 0,
-) -> Text {
+pub fn terms_json(majority: Majority, quorum: Int = 0, certificates: Int = 0) -> Text {
   sent = json.object().put("majority", majority).put("quorum", quorum)
-  "/divisions/{try_open_on(clerk, sent.put("certificates", certificates).finish()).int_at("id")}"
+  sent.put("certificates", certificates).finish()
+}
+
+// `terms` is sent as it is, so it can be JSON that the server should refuse.
+pub fn try_open(
+  clerk: TestClient,
+  seconds: Int = 480,
+  terms: Str? = none,
+  question: Str = "That the Bill be read a second time",
+) -> Reply {
+  body = json.object().put("question", question).put("window_seconds", seconds).finish()
+  sent = terms else return clerk.post("/divisions", body)
+  clerk.post("/divisions", body.trim_suffix("}") + `,"terms":` + sent + "}")
+}
+
+// Returns the new division's path. Its window is eight minutes, unless you say otherwise.
+pub fn call_division(clerk: TestClient, seconds: Int = 480, terms: Str? = none) -> Text {
+  "/divisions/{try_open(clerk, seconds, terms).int_at("id")}"
 }
 
 pub fn resize(clerk: TestClient, division: Str, window_seconds: Int) -> Reply {

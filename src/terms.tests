@@ -2,7 +2,7 @@ import keys { FakeKeys }
 import tasks
 import server/scenarios { anonymous, wait }
 import ./scenes {
-  call_division, call_on_terms, convene, enrol, run_sql_slowly, signed_in, try_open_on, with_server,
+  call_division, convene, enrol, run_sql_slowly, signed_in, terms_json, try_open, with_server,
 }
 
 with scenarios, Keys, KeyChecks = FakeKeys.with_keys([("DATABASE_URL", "".bytes)])
@@ -15,7 +15,7 @@ test "a division shows its terms and seats, and one without terms shows neither"
       `{"majority":"two_thirds","quorum":0,"certificates":0}`,
       `{"majority":"absolute","quorum":10000,"certificates":4}`,
     ] {
-      opened = try_open_on(clerk, sent)
+      opened = try_open(clerk, terms: sent)
       expect opened.status() == 201
       expect opened.json_at("terms") == sent and opened.int_at("seats") == 6
       expect anonymous().get("/divisions/{opened.int_at("id")}").body == opened.body
@@ -46,7 +46,7 @@ test "any other terms are refused, and open nothing" {
       `null`,
       `"simple"`,
     ] {
-      expect try_open_on(clerk, sent).status() == 400
+      expect try_open(clerk, terms: sent).status() == 400
     }
 
     expect anonymous().get("/divisions").int_at("items.size") == 0
@@ -56,12 +56,12 @@ test "any other terms are refused, and open nothing" {
 test "seats are the active members at the opening, whatever happens to the roll afterward" {
   with_server(() => {
     house = convene()
-    first = call_on_terms(house.clerk, :absolute)
+    first = call_division(house.clerk, terms: terms_json(:absolute))
     _ = house.clerk.patch("/people/{house.flo}", `{"is_active":false}`)
     _ = house.clerk.patch("/people/{house.ann.id}", `{"role":"teller"}`)
-    second = call_on_terms(house.clerk, :absolute)
+    second = call_division(house.clerk, terms: terms_json(:absolute))
     _ = enrol(house.clerk, "gus")
-    third = call_on_terms(house.clerk, :absolute)
+    third = call_division(house.clerk, terms: terms_json(:absolute))
     expect [first, second, third].map(path => anonymous().get(path).int_at("seats")) == [6, 4, 5]
   })
 }
@@ -73,7 +73,7 @@ test "seats are counted after a change to the roll that the opening had to wait 
       () => run_sql_slowly("update person set is_active = id <> {house.flo}"),
       () => {
         wait(100ms)
-        call_on_terms(house.clerk, :absolute)
+        call_division(house.clerk, terms: terms_json(:absolute))
       },
     )
 

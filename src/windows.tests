@@ -3,20 +3,16 @@ import keys { FakeKeys }
 import tasks
 import server/scenarios { Reply, TestClient, anonymous, checkpoint, move_clock, wait }
 import ./scenes {
-  call_division, call_on_terms, certify, convene, enrol, is_refused, joined, record, resize,
-  run_sql_slowly, signed_in, try_open, try_publish, vote, window_of, with_server,
+  call_division, certify, convene, enrol, is_refused, joined, record, resize, run_sql_slowly,
+  signed_in, terms_json, try_publish, vote, window_of, with_server,
 }
 
 with scenarios, Keys, KeyChecks = FakeKeys.with_keys([("DATABASE_URL", "".bytes)])
 
-fn open_for(clerk: TestClient, seconds: Int) -> Text {
-  "/divisions/{try_open(clerk, "Q", seconds).int_at("id")}"
-}
-
 test "a longer window takes votes until its new close, and is published only then" {
   with_server(() => {
     house = convene()
-    (clerk, division) = (house.clerk, open_for(house.clerk, 3))
+    (clerk, division) = (house.clerk, call_division(house.clerk, 3))
     opened_at = anonymous().get(division).text_at("opened_at")
     _ = vote(house.ann.client, division, :aye)
     resized = resize(clerk, division, 8)
@@ -37,7 +33,7 @@ test "a longer window takes votes until its new close, and is published only the
 test "a shorter window takes no vote after its new close, and can be published then" {
   with_server(() => {
     house = convene()
-    (clerk, division) = (house.clerk, open_for(house.clerk, 600))
+    (clerk, division) = (house.clerk, call_division(house.clerk, 600))
     expect resize(clerk, division, 4).status() == 200
     move_clock(2s)
     expect vote(house.ann.client, division, :aye).status() == 200
@@ -58,7 +54,7 @@ test "any clerk may change a window again, and each real change is logged" {
   with_server(() => {
     clerk = convene().clerk
     second = joined(clerk, "second", :clerk)
-    (division, _other) = (open_for(clerk, 60), open_for(clerk, 60))
+    (division, _other) = (call_division(clerk, 60), call_division(clerk, 60))
     (opened, since) = (clerk.get(division), checkpoint())
     replies = [
       resize(clerk, division, 120),
@@ -79,7 +75,7 @@ test "any clerk may change a window again, and each real change is logged" {
 test "a change needs a clerk, a division, and a length of a second to a week with no other field" {
   with_server(() => {
     house = convene()
-    (clerk, division) = (house.clerk, open_for(house.clerk, 60))
+    (clerk, division) = (house.clerk, call_division(house.clerk, 60))
     for length in ["0", "-1", "604801", "1.5", `"90"`, "null"] {
       expect clerk.patch(division, `{"window_seconds":` + length + `}`).status() == 400
     }
@@ -114,8 +110,7 @@ test "a change keeps the terms, seats and records, and certifying waits for the 
     }
 
     agreed = `{"majority":"simple","quorum":2,"certificates":1}`
-    _ = clerk.post("/divisions", `{"question":"Q","window_seconds":3,"terms":` + agreed + `}`)
-    division = "/divisions/1"
+    division = call_division(clerk, 3, agreed)
     _ = record(tess, division, house.flo, :aye)
     records = clerk.get("{division}/lobby-votes").body
     gil = enrol(clerk, "gil")
@@ -145,7 +140,7 @@ fn expect_refusal(clerk: TestClient, division: Str, seconds: Int, code: Str) {
 test "a window that has closed can't be lengthened, even to a time that has passed" {
   with_server(() => {
     house = convene()
-    (clerk, division) = (house.clerk, open_for(house.clerk, 60))
+    (clerk, division) = (house.clerk, call_division(house.clerk, 60))
     move_clock(59s)
     expect resize(clerk, division, 120).status() == 200
     move_clock(61s)
@@ -160,7 +155,7 @@ test "a window that has closed can't be lengthened, even to a time that has pass
 test "a close can be moved into the past, but not to before a remote vote" {
   with_server(() => {
     house = convene()
-    (clerk, ann, division) = (house.clerk, house.ann, open_for(house.clerk, 3_600))
+    (clerk, ann, division) = (house.clerk, house.ann, call_division(house.clerk, 3_600))
     _ = vote(ann.client, division, :aye)
     move_clock(12m)
     _ = vote(ann.client, division, :no)
@@ -193,7 +188,8 @@ test "a vote at the very moment of the new close stops the change" {
 test "a certified window keeps its certificates if it's shortened, and is never lengthened" {
   with_server(() => {
     house = convene()
-    (clerk, division) = (house.clerk, call_on_terms(house.clerk, :two_thirds, certificates: 1))
+    (clerk, division) =
+      (house.clerk, call_division(house.clerk, terms: terms_json(:two_thirds, certificates: 1)))
     move_clock(8m)
     _ = certify(house.tess.client, division, 0, 0, 0)
     expect resize(clerk, division, 420).status() == 200
@@ -235,14 +231,14 @@ fn resize_in_turn(clerk: TestClient, division: Str, seconds: Int) -> Reply {
 test "a longer window that's still queued at the close is refused" {
   with_server(() => {
     clerk = signed_in("clerk")
-    expect is_refused(resize_in_turn(clerk, open_for(clerk, 1), 60), 409, "window_closed")
+    expect is_refused(resize_in_turn(clerk, call_division(clerk, 1), 60), 409, "window_closed")
   })
 }
 
 test "the reply shows a window as closed if its new close passed while the change was queued" {
   with_server(() => {
     clerk = signed_in("clerk")
-    expect resize_in_turn(clerk, open_for(clerk, 60), 1).text_at("state") == "closed"
+    expect resize_in_turn(clerk, call_division(clerk, 60), 1).text_at("state") == "closed"
   })
 }
 
