@@ -3,8 +3,8 @@ import tasks
 import server/scenarios { anonymous, move_clock, served_routes, wait }
 import server/two_worlds
 import ./scenes {
-  ask_for_code, call_division, certify, email_of, is_refused, joined, record, run_sql,
-  run_sql_slowly, seated, signed_in, sit, terms_json, try_enrol, try_join, try_login, try_readdress,
+  ask_for_code, call_division, certify, convene, email_of, is_refused, joined, record, run_sql,
+  run_sql_slowly, seated, signed_in, terms_json, try_enrol, try_join, try_login, try_readdress,
   vote, with_server,
 }
 
@@ -182,18 +182,18 @@ test "a new route has to be listed here, as open or with its roles" {
 test "until it's published, only a member and the clerks can tell that they voted remotely" {
   set_time_limit(5m)
   two_worlds.run(with_server, worlds => {
-    chamber = sit()
-    (ann, bo) = (chamber.members[0].client, chamber.members[1].client)
-    with_terms =
-      call_division(chamber.clerk, terms: terms_json(:simple, quorum: 1, certificates: 1))
-    _ = worlds.secretly(owner: ann, outsiders: [bo, chamber.teller, anonymous()], () => {
+    house = convene()
+    division = call_division(house.clerk)
+    (ann, bea) = (house.ann.client, house.bea.client)
+    with_terms = call_division(house.clerk, terms: terms_json(:simple, quorum: 1, certificates: 1))
+    _ = worlds.secretly(owner: ann, outsiders: [bea, house.tess.client, anonymous()], () => {
       _ = vote(ann, with_terms, :aye)
-      vote(ann, chamber.division, :aye)
+      vote(ann, division, :aye)
     })
 
     // A teller's figures would be right in just one world if they took in the remote votes.
     move_clock(8m)
-    for ayes in [1, 0] { _ = certify(chamber.teller, with_terms, ayes, 0, 0) }
+    for ayes in [1, 0] { _ = certify(house.tess.client, with_terms, ayes, 0, 0) }
     move_clock(-8m)
   })
 }
@@ -201,12 +201,13 @@ test "until it's published, only a member and the clerks can tell that they vote
 test "until it's published, other members and strangers can't tell that a member was recorded" {
   set_time_limit(5m)
   two_worlds.run(with_server, worlds => {
-    chamber = sit()
-    (ann, bo) = (chamber.members[0], chamber.members[1].client)
+    house = convene()
+    division = call_division(house.clerk)
+    (ann, bea) = (house.ann, house.bea.client)
     _ = worlds.secretly(
       owner: ann.client,
-      outsiders: [bo, anonymous()],
-      () => record(chamber.teller, chamber.division, ann.id, :no),
+      outsiders: [bea, anonymous()],
+      () => record(house.tess.client, division, ann.id, :no),
     )
   })
 }

@@ -16,7 +16,7 @@ test "a result is published once two tellers have certified the lobbies' figures
     division = call_division(clerk, terms: terms_json(:simple, quorum: 4, certificates: 2))
     expect anonymous().get(division).int_at("seats") == 6
     for member in [house.ann, house.bea, house.cy] { _ = vote(member.client, division, :aye) }
-    for member in [house.cy, house.di, house.ed] { _ = record(tess, division, member.id, :no) }
+    for id in [house.cy.id, house.di, house.ed] { _ = record(tess, division, id, :no) }
     expect is_refused(certify(tess, division, 0, 3, 0), 409, "window_open")
     expect is_refused(clerk.get("{division}/count"), 409, "window_open")
     expect is_refused(try_publish(clerk, division), 409, "window_open")

@@ -8,8 +8,8 @@ import server/scenarios {
 import server/test_db
 import ./access { Role }
 import ./scenes {
-  Chamber, each_set_of_faults, email_of, is_refused, record, resize, signed_in, sit, strike,
-  try_enrol, try_readdress, window_of, with_server,
+  House, call_division, convene, each_set_of_faults, email_of, is_refused, record, resize,
+  signed_in, strike, try_enrol, try_readdress, window_of, with_server,
 }
 
 with scenarios, Keys, KeyChecks = FakeKeys.with_keys([("DATABASE_URL", "".bytes)])
@@ -17,10 +17,11 @@ with scenarios, Keys, KeyChecks = FakeKeys.with_keys([("DATABASE_URL", "".bytes)
 test "a new close is logged though the database's answer is lost and the clerk sends it again" {
   set_time_limit(5m)
   with_server(() => {
-    chamber = sit()
-    (opened, since) = (anonymous().get(chamber.division), checkpoint())
-    _ = simulate(only: [:lost_reply], () => resize(chamber.clerk, chamber.division, 600))
-    again = resize(chamber.clerk, chamber.division, 600)
+    house = convene()
+    division = call_division(house.clerk)
+    (opened, since) = (anonymous().get(division), checkpoint())
+    _ = simulate(only: [:lost_reply], () => resize(house.clerk, division, 600))
+    again = resize(house.clerk, division, 600)
     expect window_of(again) == 10m
 
     line = "clerk 1 moved the close of division 1 "
@@ -29,22 +30,29 @@ test "a new close is logged though the database's answer is lost and the clerk s
   })
 }
 
-// Every request that has to be logged, and some words of its line. Ann is entry 3, and Bo is 4.
-table Act   | words: Str {
-  resize    | "clerk 1 moved the close of division 1 from"
-  strike    | "teller 2 struck out member 3 in division 1, recorded as no"
-  readdress | `clerk 1 changed the address of entry 4 from "bo@chamber.example" to "ed@chamber.example"`
-  enrol     | "clerk 1 enrolled entry 5, named Gil,"
-  dismiss   | "clerk 1 changed is_active of entry 4 from true to false"
+// Every request that has to be logged.
+type Act = resize | strike | readdress | enrol | dismiss
+
+fn Act.send(self, house: House, division: Str) -> Reply {
+  match self {
+    :resize => resize(house.clerk, division, 600)
+    :strike => strike(house.tess.client, division, house.ann.id)
+    :readdress => try_readdress(house.clerk, house.bea.id, email_of("heir"))
+    :enrol => try_enrol(house.clerk, "Gil", email_of("gil"), :member)
+    :dismiss => house.clerk.patch("/people/{house.bea.id}", `{"is_active":false}`)
+  }
 }
 
-fn Act.send(self, chamber: Chamber) -> Reply {
+// Some words of its line.
+fn Act.words(self, house: House) -> Text {
+  (tess, ann, bea) = (house.tess.id, house.ann.id, house.bea.id)
   match self {
-    :resize => resize(chamber.clerk, chamber.division, 600)
-    :strike => strike(chamber.teller, chamber.division, 3)
-    :readdress => try_readdress(chamber.clerk, 4, email_of("ed"))
-    :enrol => try_enrol(chamber.clerk, "Gil", email_of("gil"), :member)
-    :dismiss => chamber.clerk.patch("/people/4", `{"is_active":false}`)
+    :resize => "clerk 1 moved the close of division 1 from"
+    :strike => "teller {tess} struck out member {ann} in division 1, recorded as no"
+    :readdress => "clerk 1 changed the address of entry {bea} "
+      + `from "bea@chamber.example" to "heir@chamber.example"`
+    :enrol => "clerk 1 enrolled entry {house.tom.id + 1}, named Gil,"
+    :dismiss => "clerk 1 changed is_active of entry {bea} from true to false"
   }
 }
 
@@ -57,10 +65,11 @@ fn saved_rows() -> List<List<Text?>> {
 
 fn check_log_under_faults(act: Act, kinds: [sim.FaultKind]) {
   with_server(() => {
-    chamber = sit()
-    _ = record(chamber.teller, chamber.division, 3, :no)
+    house = convene()
+    division = call_division(house.clerk)
+    _ = record(house.tess.client, division, house.ann.id, :no)
     (before, since) = (saved_rows(), checkpoint())
-    _ = simulate(only: kinds, () => act.send(chamber))
+    _ = simulate(only: kinds, () => act.send(house, division))
 
     // A request whose client was cut off may yet be saved, and a wrong line may yet fall due.
     if saved_rows() == before {
@@ -68,11 +77,11 @@ fn check_log_under_faults(act: Act, kinds: [sim.FaultKind]) {
       wait(2s)
     }
 
-    was_logged = since.was_logged(act.words)
+    was_logged = since.was_logged(act.words(house))
     if saved_rows() == before {
       expect not was_logged
     } else {
-      expect becomes_true(1m, () => since.was_logged(act.words))
+      expect becomes_true(1m, () => since.was_logged(act.words(house)))
     }
   })
 }
@@ -92,18 +101,19 @@ test "so is every other change, if an answer is lost or the server is killed" {
 test "if nothing fails, a change is logged before its reply, and never again" {
   act = each(Act.all)
   with_server(() => {
-    var chamber = sit()
-    _ = record(chamber.teller, chamber.division, 3, :no)
-    chamber.clerk = chamber.clerk.with_header("idempotency-key", "once")
-    chamber.teller = chamber.teller.with_header("idempotency-key", "once")
+    var house = convene()
+    division = call_division(house.clerk)
+    _ = record(house.tess.client, division, house.ann.id, :no)
+    house.clerk = house.clerk.with_header("idempotency-key", "once")
+    house.tess.client = house.tess.client.with_header("idempotency-key", "once")
     since = checkpoint()
-    first = act.send(chamber)
-    expect since.was_logged(act.words)
+    first = act.send(house, division)
+    expect since.was_logged(act.words(house))
 
-    again = act.send(chamber)
+    again = act.send(house, division)
     expect again.status() == first.status() and again.body == first.body
     wait(1m)
-    expect since.log_lines().count(line => line.contains(act.words)) == 1
+    expect since.log_lines().count(line => line.contains(act.words(house))) == 1
   })
 }
 
@@ -204,15 +214,15 @@ test "a line that was left behind comes within a minute of the end of a long out
   set_time_limit(5m)
   outage = each(PeerResponse.down, PeerResponse.stall)
   with_server(() => {
-    since = checkpoint()
+    (line, since) = ("teller 2 struck out member 3 in division 1, recorded as no", checkpoint())
     with db.Pool = db.new_pool(), db.Db = test_db.of_scene() {
       db.transaction(tx => save(edit tx, "left behind", [:struck_out(2, 1, 3, :no)]))
     }
 
     set_peer("sql", outage)
     wait(20m)
-    expect not since.was_logged(Act.strike.words)
+    expect not since.was_logged(line)
     set_peer("sql", :ok)
-    expect becomes_true(1m, () => since.was_logged(Act.strike.words))
+    expect becomes_true(1m, () => since.was_logged(line))
   })
 }

@@ -3,8 +3,8 @@ import keys { FakeKeys }
 import server/scenarios { anonymous, move_clock }
 import ./ballots { Side }
 import ./scenes {
-  call_division, certify, convene, each_set_of_faults, is_refused, record, resize, sit, strike,
-  terms_json, try_publish, try_publish_casting, vote, window_of, with_server,
+  call_division, certify, convene, each_set_of_faults, is_refused, listed_sides, record, resize,
+  strike, terms_json, try_publish, try_publish_casting, vote, window_of, with_server,
 }
 import ./terms { CastingVote, Majority }
 
@@ -14,19 +14,19 @@ test "whatever fails, a vote that was acknowledged is counted, and a result is w
   set_time_limit(5m)
   kinds = each_set_of_faults()
   with_server(() => {
-    chamber = sit()
-    (ann, bo) = (chamber.members[0], chamber.members[1])
-    _ = record(chamber.teller, chamber.division, bo.id, :no)
+    house = convene()
+    (ann, bea, division) = (house.ann, house.bea, call_division(house.clerk))
+    _ = record(house.tess.client, division, bea.id, :no)
     (voted, published) = simulate(only: kinds, () => {
-      reply = vote(ann.client, chamber.division, :aye)
+      reply = vote(ann.client, division, :aye)
       move_clock(8m)
-      (reply, try_publish(chamber.clerk, chamber.division))
+      (reply, try_publish(house.clerk, division))
     })
 
-    again = try_publish(chamber.clerk, chamber.division).status()
+    again = try_publish(house.clerk, division).status()
     if published.end is :status(201) { expect again == 409 }
-    sides = chamber.listed_sides()
-    expect sides.get(bo.id) == :no
+    sides = listed_sides(division)
+    expect sides.get(bea.id) == :no
     if voted.end is :status(200) { expect sides.get(ann.id) == :aye }
   })
 }
@@ -35,15 +35,15 @@ test "whatever fails, a record that was acknowledged is kept, and overrides the 
   set_time_limit(5m)
   kinds = each_set_of_faults()
   with_server(() => {
-    chamber = sit()
-    ann = chamber.members[0]
-    _ = vote(ann.client, chamber.division, :aye)
-    recorded = simulate(only: kinds, () => record(chamber.teller, chamber.division, ann.id, :no))
+    house = convene()
+    (ann, division) = (house.ann, call_division(house.clerk))
+    _ = vote(ann.client, division, :aye)
+    recorded = simulate(only: kinds, () => record(house.tess.client, division, ann.id, :no))
 
     move_clock(8m)
-    expect try_publish(chamber.clerk, chamber.division).status() == 201
-    side = chamber.listed_sides().get(ann.id)
-    if chamber.clerk.get("{chamber.division}/lobby-votes").int_at("items.size") == 1 {
+    expect try_publish(house.clerk, division).status() == 201
+    side = listed_sides(division).get(ann.id)
+    if house.clerk.get("{division}/lobby-votes").int_at("items.size") == 1 {
       expect side == :no
     } else {
       expect side == :aye and recorded.end is not :status(204)
@@ -55,14 +55,13 @@ test "whatever fails, a record is saved just if the certificates that it ends ar
   set_time_limit(5m)
   kinds = each_set_of_faults()
   with_server(() => {
-    chamber = sit()
-    division = call_division(chamber.clerk, terms: terms_json(:simple, certificates: 1))
+    house = convene()
+    division = call_division(house.clerk, terms: terms_json(:simple, certificates: 1))
     move_clock(8m)
-    _ = certify(chamber.teller, division, 0, 0, 0)
-    recorded =
-      simulate(only: kinds, () => record(chamber.teller, division, chamber.members[0].id, :no))
+    _ = certify(house.tess.client, division, 0, 0, 0)
+    recorded = simulate(only: kinds, () => record(house.tess.client, division, house.ann.id, :no))
 
-    records = chamber.clerk.get("{division}/lobby-votes")
+    records = house.clerk.get("{division}/lobby-votes")
     sizes = (records.int_at("items.size"), records.int_at("certified_by.size"))
     if sizes != (1, 0) { expect sizes == (0, 1) and recorded.end is not :status(204) }
   })
@@ -72,12 +71,13 @@ test "whatever fails, a new close that was acknowledged is kept, and votes go by
   set_time_limit(5m)
   kinds = each_set_of_faults()
   with_server(() => {
-    chamber = sit()
-    resized = simulate(only: kinds, () => resize(chamber.clerk, chamber.division, 3_600))
+    house = convene()
+    division = call_division(house.clerk)
+    resized = simulate(only: kinds, () => resize(house.clerk, division, 3_600))
 
     move_clock(8m)
-    window = window_of(anonymous().get(chamber.division))
-    voted = vote(chamber.members[0].client, chamber.division, :aye).status()
+    window = window_of(anonymous().get(division))
+    voted = vote(house.ann.client, division, :aye).status()
     if window == 1h {
       expect voted == 200
     } else {
@@ -102,31 +102,31 @@ type Step =
 test "a division agrees with a plain model" (steps: [Step; 12]) {
   set_time_limit(5m)
   with_server(() => {
-    chamber = sit()
+    house = convene()
+    (members, division) = ([house.ann, house.bea], call_division(house.clerk))
     var remote = Map<Int, Side>(), lobby = Map<Int, Side>(), minutes = 0, is_published = false
     var close = 8, last_cast = 0  // These are minutes since the opening too.
     for step in steps {
       match step {
         :cast(seat, side) => {
-          (member, is_allowed) = (chamber.members[seat], minutes < close)
-          expect vote(member.client, chamber.division, side).status()
-            == if is_allowed { 200 } else { 409 }
+          (member, is_allowed) = (members[seat], minutes < close)
+          expect vote(member.client, division, side).status() == if is_allowed { 200 } else { 409 }
           if is_allowed {
             remote[member.id] = side
             last_cast = minutes
           }
         }
         :pass_lobby(seat, side) => {
-          id = chamber.members[seat].id
+          id = members[seat].id
           is_allowed = not is_published and (lobby.get(id) else side) == side
-          expect record(chamber.teller, chamber.division, id, side).status()
+          expect record(house.tess.client, division, id, side).status()
             == if is_allowed { 204 } else { 409 }
           if is_allowed { lobby[id] = side }
         }
         :strike_out(seat) => {
-          id = chamber.members[seat].id
+          id = members[seat].id
           expected = if is_published { 409 } else if lobby.has(id) { 204 } else { 404 }
-          expect strike(chamber.teller, chamber.division, id).status() == expected
+          expect strike(house.tess.client, division, id).status() == expected
           if not is_published { _ = lobby.swap_remove(id) }
         }
         :let_time_pass => {
@@ -137,24 +137,23 @@ test "a division agrees with a plain model" (steps: [Step; 12]) {
           wanted = 4 * periods
           is_in_time = if wanted > close { minutes < close } else { last_cast < wanted }
           is_allowed = wanted == close or (is_in_time and not is_published)
-          expect resize(chamber.clerk, chamber.division, 60 * wanted).status()
+          expect resize(house.clerk, division, 60 * wanted).status()
             == if is_allowed { 200 } else { 409 }
           if is_allowed { close = wanted }
-          expect window_of(anonymous().get(chamber.division)) == 1m * close
+          expect window_of(anonymous().get(division)) == 1m * close
         }
         :publish => {
           is_allowed = minutes >= close and not is_published
-          expect try_publish(chamber.clerk, chamber.division).status()
-            == if is_allowed { 201 } else { 409 }
+          expect try_publish(house.clerk, division).status() == if is_allowed { 201 } else { 409 }
           if is_allowed { is_published = true }
         }
       }
     }
 
     move_clock(1m * close)
-    _ = try_publish(chamber.clerk, chamber.division)
-    sides = chamber.listed_sides()
-    for member in chamber.members {
+    _ = try_publish(house.clerk, division)
+    sides = listed_sides(division)
+    for member in members {
       expect sides.get(member.id) == (lobby.get(member.id) else remote.get(member.id))
     }
   })
@@ -203,7 +202,7 @@ test "a division with terms agrees with a plain model" (
   with_server(() => {
     house = convene()
     (clerk, members, tellers) = (house.clerk, [house.ann.id, house.bea.id], [house.tess, house.tom])
-    for id in [house.di.id, house.ed.id, house.flo] {
+    for id in [house.di, house.ed, house.flo] {
       _ = clerk.patch("/people/{id}", `{"is_active":false}`)
     }
 

@@ -4,9 +4,9 @@ import tasks
 import server/scenarios { anonymous, checkpoint, move_clock, wait }
 import ./ballots { Side }
 import ./scenes {
-  after, call_division, certify, convene, email_of, enrol, is_refused, mailed_code, password_of,
-  record, resize, run_sql, run_sql_slowly, seated, signed_in, sit, strike, terms_json, try_enrol,
-  try_join, try_login, try_publish, try_readdress, vote, window_of, with_server,
+  after, call_division, certify, convene, email_of, enrol, is_refused, listed_sides, mailed_code,
+  password_of, record, resize, run_sql, run_sql_slowly, seated, signed_in, strike, terms_json,
+  try_enrol, try_join, try_login, try_publish, try_readdress, vote, window_of, with_server,
 }
 
 with scenarios, Keys, KeyChecks = FakeKeys.with_keys([("DATABASE_URL", "".bytes)])
@@ -27,41 +27,41 @@ fn race<T: Owned + Copy>(
 test "the lobby wins when a member votes remotely just as they are recorded" {
   lead = each_lead()
   with_server(() => {
-    chamber = sit()
-    (ann, bo) = (chamber.members[0], chamber.members[1])
+    house = convene()
+    (ann, bea, division) = (house.ann, house.bea, call_division(house.clerk))
     statuses = simulate(
       only: [],
       () => tasks.all(
-        () => after(-lead, () => vote(ann.client, chamber.division, :aye).status()),
-        () => after(lead, () => record(chamber.teller, chamber.division, ann.id, :no).status()),
-        () => vote(bo.client, chamber.division, :aye).status(),
+        () => after(-lead, () => vote(ann.client, division, :aye).status()),
+        () => after(lead, () => record(house.tess.client, division, ann.id, :no).status()),
+        () => vote(bea.client, division, :aye).status(),
       ),
     )
 
     expect statuses == (200, 204, 200)
     move_clock(8m)
-    _ = try_publish(chamber.clerk, chamber.division)
-    expect chamber.listed_sides() == Map.of_pairs([(ann.id, Side.no), (bo.id, Side.aye)])
+    _ = try_publish(house.clerk, division)
+    expect listed_sides(division) == Map.of_pairs([(ann.id, Side.no), (bea.id, Side.aye)])
   })
 }
 
 test "a record that races the publication is either counted or refused" {
   lead = each_lead()
   with_server(() => {
-    chamber = sit()
-    ann = chamber.members[0]
+    house = convene()
+    (ann, division) = (house.ann, call_division(house.clerk))
     move_clock(8m)
     (recorded, first, second) = simulate(
       only: [],
       () => tasks.all(
-        () => after(-lead, () => record(chamber.teller, chamber.division, ann.id, :no).status()),
-        () => after(lead, () => try_publish(chamber.clerk, chamber.division).status()),
-        () => after(lead, () => try_publish(chamber.clerk, chamber.division).status()),
+        () => after(-lead, () => record(house.tess.client, division, ann.id, :no).status()),
+        () => after(lead, () => try_publish(house.clerk, division).status()),
+        () => after(lead, () => try_publish(house.clerk, division).status()),
       ),
     )
 
     expect (first, second) is (201, 409) | (409, 201)
-    side = chamber.listed_sides().get(ann.id)
+    side = listed_sides(division).get(ann.id)
 
     // With an expect for each ending, the summary says so if no run reaches one.
     if recorded == 204 { expect side == :no } else { expect recorded == 409 and side is none }
@@ -108,19 +108,19 @@ test "a clerk remains, even if the last two remove each other at once" {
 test "a record that's struck out as the result is published is in both or neither" {
   lead = each_lead()
   with_server(() => {
-    chamber = sit()
-    ann = chamber.members[0]
-    _ = vote(ann.client, chamber.division, :aye)
-    _ = record(chamber.teller, chamber.division, ann.id, :no)
+    house = convene()
+    (ann, division) = (house.ann, call_division(house.clerk))
+    _ = vote(ann.client, division, :aye)
+    _ = record(house.tess.client, division, ann.id, :no)
     move_clock(8m)
     statuses = race(
       lead,
-      () => strike(chamber.teller, chamber.division, ann.id).status(),
-      () => try_publish(chamber.clerk, chamber.division).status(),
+      () => strike(house.tess.client, division, ann.id).status(),
+      () => try_publish(house.clerk, division).status(),
     )
 
-    records = chamber.clerk.get("{chamber.division}/lobby-votes").int_at("items.size")
-    side = chamber.listed_sides().get(ann.id)
+    records = house.clerk.get("{division}/lobby-votes").int_at("items.size")
+    side = listed_sides(division).get(ann.id)
     if records == 0 {
       expect statuses == (204, 201) and side == :aye
     } else {
@@ -132,19 +132,19 @@ test "a record that's struck out as the result is published is in both or neithe
 test "a vote that races the close and the publication is either counted or refused" {
   lead = each_lead()
   with_server(() => {
-    chamber = sit()
-    ann = chamber.members[0]
+    house = convene()
+    (ann, division) = (house.ann, call_division(house.clerk))
     (voted, published) = race(
       lead,
-      () => vote(ann.client, chamber.division, :aye).status(),
+      () => vote(ann.client, division, :aye).status(),
       () => {
         move_clock(8m)
-        try_publish(chamber.clerk, chamber.division).status()
+        try_publish(house.clerk, division).status()
       },
     )
 
     expect published == 201
-    side = chamber.listed_sides().get(ann.id)
+    side = listed_sides(division).get(ann.id)
     if voted == 200 { expect side == :aye } else { expect voted == 409 and side is none }
   })
 }
@@ -153,9 +153,9 @@ test "a vote that races the close and the publication is either counted or refus
 test "a record that's deleted by hand during the publication can't leave the list unsupported" {
   lead = each_lead()
   with_server(() => {
-    chamber = sit()
-    ann = chamber.members[0]
-    _ = record(chamber.teller, chamber.division, ann.id, :no)
+    house = convene()
+    (ann, division) = (house.ann, call_division(house.clerk))
+    _ = record(house.tess.client, division, ann.id, :no)
     move_clock(8m)
     statuses = race(
       lead,
@@ -163,15 +163,13 @@ test "a record that's deleted by hand during the publication can't leave the lis
         run_sql("delete from lobby_vote") catch _ { return 500 }
         204
       },
-      () => try_publish(chamber.clerk, chamber.division).status(),
+      () => try_publish(house.clerk, division).status(),
     )
 
-    if statuses.1 == 409 {
-      expect try_publish(chamber.clerk, chamber.division).status() == 201
-    }
+    if statuses.1 == 409 { expect try_publish(house.clerk, division).status() == 201 }
 
-    side = chamber.listed_sides().get(ann.id)
-    if chamber.clerk.get("{chamber.division}/lobby-votes").int_at("items.size") == 0 {
+    side = listed_sides(division).get(ann.id)
+    if house.clerk.get("{division}/lobby-votes").int_at("items.size") == 0 {
       expect statuses is (204, 201) | (204, 409) and side is none
     } else {
       expect statuses == (500, 201) and side == :no
@@ -216,13 +214,13 @@ test "a clerk who is dismissed can't make themselves active again" {
 
 test "once a teller or a member has been made inactive, a record that was queued doesn't appear" {
   with_server(() => {
-    chamber = sit()
-    (ann, records) = (chamber.members[0].id, "{chamber.division}/lobby-votes")
-    (teller, clerk) = (2, chamber.clerk)
-    leaver = each(teller, ann)
+    house = convene()
+    division = call_division(house.clerk)
+    (clerk, ann, records) = (house.clerk, house.ann.id, "{division}/lobby-votes")
+    leaver = each(house.tess.id, ann)
     (_, _, seen) = tasks.all(
       () => run_sql_slowly("select id from division for update"),
-      () => after(500ms, () => record(chamber.teller, chamber.division, ann, :no).status()),
+      () => after(500ms, () => record(house.tess.client, division, ann, :no).status()),
       () => after(1s, () => {
         expect clerk.patch("/people/{leaver}", `{"is_active":false}`).status() == 200
         clerk.get(records).int_at("items.size")
@@ -250,18 +248,19 @@ test "when two clerks enrol two spellings of an address at once, one of them is 
 test "once an address has been changed, a vote by its old sign-in doesn't appear" {
   lead = each_lead()
   with_server(() => {
-    chamber = sit()
-    (ann, votes) = (chamber.members[0], "{chamber.division}/remote-votes")
+    house = convene()
+    division = call_division(house.clerk)
+    (ann, votes) = (house.ann, "{division}/remote-votes")
     (voted, seen) = race(
       lead,
-      () => vote(ann.client, chamber.division, :aye).status(),
+      () => vote(ann.client, division, :aye).status(),
       () => {
-        expect try_readdress(chamber.clerk, ann.id, email_of("heir")).status() == 200
-        chamber.clerk.get(votes).int_at("items.size")
+        expect try_readdress(house.clerk, ann.id, email_of("heir")).status() == 200
+        house.clerk.get(votes).int_at("items.size")
       },
     )
 
-    expect chamber.clerk.get(votes).int_at("items.size") == seen
+    expect house.clerk.get(votes).int_at("items.size") == seen
     if voted == 200 { expect seen == 1 } else { expect voted is 401 | 403 and seen == 0 }
   })
 }
@@ -302,14 +301,14 @@ test "when two clerks change one member's address at once, both are done, and on
 test "two members who were made tellers can record each other at once, without a deadlock" {
   lead = each_lead()
   with_server(() => {
-    chamber = sit()
-    (ann, bo) = (chamber.members[0], chamber.members[1])
-    for id in [ann.id, bo.id] { _ = chamber.clerk.patch("/people/{id}", `{"role":"teller"}`) }
+    house = convene()
+    (ann, bea, division) = (house.ann, house.bea, call_division(house.clerk))
+    for id in [ann.id, bea.id] { _ = house.clerk.patch("/people/{id}", `{"role":"teller"}`) }
     since = checkpoint()
     statuses = race(
       lead,
-      () => record(ann.client, chamber.division, bo.id, :aye).status(),
-      () => record(bo.client, chamber.division, ann.id, :no).status(),
+      () => record(ann.client, division, bea.id, :aye).status(),
+      () => record(bea.client, division, ann.id, :no).status(),
     )
 
     expect statuses == (204, 204) and not since.was_logged("deadlock")
@@ -389,12 +388,13 @@ test "a certificate that races the publication is either in the result or refuse
 test "a vote that races a close in the past either stops it or is refused" {
   lead = each_lead()
   with_server(() => {
-    chamber = sit()
+    house = convene()
+    division = call_division(house.clerk)
     move_clock(2m)
     (voted, resized) = race(
       lead,
-      () => vote(chamber.members[0].client, chamber.division, :aye),
-      () => resize(chamber.clerk, chamber.division, 60),
+      () => vote(house.ann.client, division, :aye),
+      () => resize(house.clerk, division, 60),
     )
 
     if voted.status() == 200 {

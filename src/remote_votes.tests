@@ -1,6 +1,6 @@
 import keys { FakeKeys }
 import tasks
-import server/scenarios { anonymous, move_clock, wait }
+import server/scenarios { move_clock }
 import ./scenes { call_division, is_refused, joined, signed_in, vote, with_server }
 
 with scenarios, Keys, KeyChecks = FakeKeys.with_keys([("DATABASE_URL", "".bytes)])

@@ -175,6 +175,23 @@ pub fn try_publish_casting(clerk: TestClient, division: Str, casting_vote: Str) 
   clerk.post("{division}/result", json.object().put("casting_vote", casting_vote).finish())
 }
 
+// Returns the side that each member is listed under, and checks the totals and that nobody is
+// listed twice.
+pub fn listed_sides(division: Str) -> Map<Int, Side> {
+  list = anonymous().get("{division}/result")
+  var sides = Map<Int, Side>()
+  for (field, side) in [("ayes", Side.aye), ("noes", Side.no), ("abstentions", Side.abstain)] {
+    expect list.int_at("{field}.members.size") == list.int_at("{field}.total")
+    for i in 0..list.int_at("{field}.total") {
+      id = list.int_at("{field}.members.{i}.member_id")
+      expect not sides.has(id)
+      sides[id] = side
+    }
+  }
+
+  sides
+}
+
 // Sends a statement straight to the database, as another program might.
 pub fn run_sql(statement: Sql) {
   with db.Pool = db.new_pool(), db.Db = test_db.of_scene() {
@@ -211,89 +228,69 @@ pub fn is_refused(reply: Reply, status: Int, code: Str) -> Bool {
   reply.status() == status and reply.text_at("code") == code
 }
 
-// ## A chamber that's quick to set up
+// ## A house that's quick to set up
 // A simulation repeats its whole test for each case, and tries fewer cases if that's long. Most of
 // the time would go on waiting for mail.
 
-// Like `joined`, but writes the rows itself. They get the first clerk's password.
-// Call it before anyone else is enrolled.
+// Like `joined`, but writes the rows itself. Call it before anyone else is enrolled.
 pub fn seated(people: [(Str, Role)]) -> List<Joined> {
+  write_roll(people, unjoined: [])
+  List.filled_by(people.size, i => seat(i + 2, people[i].0))
+}
+
+// Their ids follow the first clerk's, which is 1. Those who have joined get that clerk's password.
+fn write_roll(people: [(Str, Role)], unjoined: [Text]) {
   (names, roles) = (people.map(person => "{person.0}"), people.map(person => person.1.name))
-  emails = names.map(name => email_of(name))
+  emails = names.map(name => email_of(name.lower_ascii()))
   run_sql("""
-    with new (name, email, role) as (
-      select * from unnest({names}::text[], {emails}::text[], {roles}::text[])),
+    with new (name, email, role, place) as (
+      select * from unnest({names}::text[], {emails}::text[], {roles}::text[]) with ordinality),
     accounts as (
       insert into st_member (id, name, login_name, confirmed_name, stamp)
-      select name, email, email, email, (select stamp from st_member) from new)
+      select name, email, email, email, (select stamp from st_member)
+      from new where name <> all({unjoined}::text[])
+      returning id, now() as confirmed_at)
     insert into person (name, email, role, account_id, confirmed_at)
-    select name, email, role, name, now() from new
+    select name, email, role, id, confirmed_at from new left join accounts on id = name order by place
     """)
-
-  // The first clerk's id is 1.
-  List.filled_by(names.size, i => Joined {
-    id: i + 2,
-    client: as_user(names[i]).with_login(try_login(emails[i], password_of("clerk"))),
-  })
 }
 
-pub data Chamber { clerk: TestClient, teller: TestClient, members: List<Joined>, division: Text }
-
-pub fn sit() -> Chamber {
-  people = seated([("tess", :teller), ("ann", :member), ("bo", :member)])
-  clerk = signed_in("clerk")
-  Chamber {
-    clerk,
-    teller: people[0].client,
-    members: copy people[1..],
-    division: call_division(clerk),
-  }
+fn seat(id: Int, name: Str) -> Joined {
+  Joined { id, client: as_user(name).with_login(try_login(email_of(name), password_of("clerk"))) }
 }
 
-// Returns the side that each member is listed under, and checks the totals and that nobody is
-// listed twice.
-pub fn Chamber.listed_sides(self) -> Map<Int, Side> {
-  list = anonymous().get("{@division}/result")
-  var sides = Map<Int, Side>()
-  for (field, side) in [("ayes", Side.aye), ("noes", Side.no), ("abstentions", Side.abstain)] {
-    expect list.int_at("{field}.members.size") == list.int_at("{field}.total")
-    for i in 0..list.int_at("{field}.total") {
-      id = list.int_at("{field}.members.{i}.member_id")
-      expect not sides.has(id)
-      sides[id] = side
-    }
-  }
-
-  sides
-}
-
-// ## A chamber of six members and two tellers
-
+// A clerk, six members and two tellers. Di, Ed and Flo haven't joined, so they only have ids.
 pub data House {
   clerk: TestClient,
   ann: Joined,
   bea: Joined,
   cy: Joined,
-  di: Joined,
-  ed: Joined,
-  flo: Int,  // She hasn't joined.
+  di: Int,
+  ed: Int,
+  flo: Int,
   tess: Joined,
   tom: Joined,
 }
 
 pub fn convene() -> House {
-  members = ["ann", "bea", "cy", "di", "ed", "flo"].map(name => (name, Role.member))
-  [ann, bea, cy, di, ed, flo, tess, tom] =
-    seated(members + [("tess", :teller), ("tom", :teller)]) else panic("eight were seated")
-
-  run_sql("update person set name = initcap(name)")
-  run_sql("update person set account_id = null, confirmed_at = null where id = {flo.id}")
-  House { clerk: signed_in("clerk"), ann, bea, cy, di, ed, flo: flo.id, tess, tom }
+  members = ["Ann", "Bea", "Cy", "Di", "Ed", "Flo"].map(name => (name, Role.member))
+  write_roll(members + [("Tess", :teller), ("Tom", :teller)], unjoined: ["Di", "Ed", "Flo"])
+  House {
+    clerk: signed_in("clerk"),
+    ann: seat(2, "ann"),
+    bea: seat(3, "bea"),
+    cy: seat(4, "cy"),
+    di: 5,
+    ed: 6,
+    flo: 7,
+    tess: seat(8, "tess"),
+    tom: seat(9, "tom"),
+  }
 }
 
 // Has Tess record the members in order, with the ayes first.
 pub fn House.divide(self, division: Str, ayes: Int, noes: Int, abstentions: Int) {
-  ids = [@ann.id, @bea.id, @cy.id, @di.id, @ed.id, @flo]
+  ids = [@ann.id, @bea.id, @cy.id, @di, @ed, @flo]
   sides = List.filled(ayes, Side.aye)
     + List.filled(noes, Side.no)
     + List.filled(abstentions, Side.abstain)

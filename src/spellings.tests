@@ -2,8 +2,8 @@
 import keys { FakeKeys }
 import server/scenarios { as_user, becomes_true, checkpoint, wait }
 import ./scenes {
-  ask_for_code, email_of, is_refused, mailed_code, password_of, run_sql, signed_in, spellings,
-  try_enrol, try_join, try_login, try_reset, with_server,
+  ask_for_code, email_of, is_refused, mailed_code, password_of, run_sql, seated, signed_in,
+  spellings, try_enrol, try_join, try_login, try_reset, with_server,
 }
 
 with scenarios, Keys, KeyChecks = FakeKeys.with_keys([("DATABASE_URL", "".bytes)])
@@ -210,35 +210,23 @@ test "two addresses are one just if their words are, on enrolling and on asking 
   })
 }
 
-// The last release enrolled these as different people, and went by the second when it was typed
-// with a capital I.
-fn enrol_ipek_twice() {
-  run_sql("""
-    with new (name, email) as (
-      values ('first', {"i\u{307}pek@chamber.example"}), ('second', {"\u{130}pek@chamber.example"})),
-    accounts as (
-      insert into st_member (id, name, login_name, confirmed_name, stamp)
-      select name, email, email, email, (select stamp from st_member) from new)
-    insert into person (name, email, role, account_id, confirmed_at)
-    select name, email, case name when 'first' then 'member' else 'teller' end, name, now() from new
-    """)
-}
-
 // Only the second is a teller, who may list the members.
 fn members_status(name: Str) -> Int {
   as_user(name).with_login(try_login(email_of(name), password_of("clerk"))).get("/members").status()
 }
 
+// The first four releases enrolled these as different people, and went by the second when it was
+// typed with a capital I.
 test "where the roll has one address twice, each spelling signs in to the entry that it did" {
   with_server(() => {
-    enrol_ipek_twice()
+    first = seated([("i\u{307}pek", :member), ("\u{130}pek", :teller)])[0].id
     expect members_status("i\u{307}pek") == 403 and members_status("i\u{307}PEK") == 403
     expect members_status("\u{130}pek") == 200 and members_status("I\u{307}pek") == 200
     again = try_enrol(signed_in("clerk"), "Again", email_of("I\u{307}PEK"), :member)
     expect is_refused(again, 409, "email_taken")
 
     // Once the first is inactive and has no account, its spelling leads to the second.
-    run_sql("update person set is_active = false, account_id = null where name = 'first'")
+    run_sql("update person set is_active = false, account_id = null where id = {first}")
     expect members_status("i\u{307}pek") == 200
   })
 }

@@ -105,8 +105,8 @@ test "a change keeps the terms, seats and records, and certifying waits for the 
   with_server(() => {
     house = convene()
     (clerk, tess) = (house.clerk, house.tess.client)
-    for member in [house.cy, house.di, house.ed] {
-      _ = clerk.patch("/people/{member.id}", `{"is_active":false}`)
+    for id in [house.cy.id, house.di, house.ed] {
+      _ = clerk.patch("/people/{id}", `{"is_active":false}`)
     }
 
     agreed = `{"majority":"simple","quorum":2,"certificates":1}`
