@@ -1,5 +1,4 @@
 // The server on rows that earlier releases saved.
-import json
 import keys { FakeKeys }
 import sql
 import server/scenarios { anonymous, kill, move_clock, start }
@@ -57,43 +56,6 @@ test "a name that would now be refused stays, and its owner can vote, be recorde
   })
 }
 
-test "a list that the first release published downloads as it did, byte for byte" {
-  people: Sql = """
-    insert into person (name, email, role)
-    select name, id || '@chamber.example', 'member'
-    from unnest(array['Zed', 'Ørsted', 'Olsen', 'Owen', 'Łukasz', 'Lund']) with ordinality as new (name, id)
-    """
-
-  division: Sql = """
-    insert into division (question, opened_at, closes_at, opened_by)
-    values ('Q', '2027-01-04 10:00Z', '2027-01-04 10:08Z', 1)
-    """
-
-  records: Sql = "insert into lobby_vote select 1, id, name, 'aye', 1, now() from person"
-  publication: Sql = """
-    with totals as (insert into result values (1, 6, 0, 0, 1, '2027-01-04 10:10Z'))
-    insert into listed_vote select 1, id, name, 'aye', 'in_person' from person
-    """
-
-  with_upgraded_server([people, division, records, publication], () => {
-    listed = [(6, "Lund"), (3, "Olsen"), (4, "Owen"), (1, "Zed"), (2, "Ørsted"), (5, "Łukasz")]
-    members = listed.map(((id, name)) => {
-      json.object().put("member_id", id).put("name", name).put("manner", "in_person").finish()
-    })
-
-    expect anonymous().get("/divisions/1/result").body
-      == `{"division_id":1,"question":"Q","published_at":"2027-01-04T10:10:00.000Z",`
-        + `"ayes":{"total":6,"members":[`
-        + members.join(",")
-        + `]},`
-        + `"noes":{"total":0,"members":[]},"abstentions":{"total":0,"members":[]}}`
-    expect anonymous().get("/divisions/1/result.csv").body
-      == "\u{feff}Division,1,,\r\nQuestion,Q,,\r\nPublished,2027-01-04T10:10:00.000Z,,\r\n"
-        + "Ayes,6,,\r\nNoes,0,,\r\nAbstentions,0,,\r\n,,,\r\nSide,Name,Member,Voted\r\n"
-        + listed.map(((id, name)) => "aye,{name},{id},in person\r\n").join("")
-  })
-}
-
 const two_members: Sql = """
   insert into person (name, email, role)
   values ('Zed', 'zed@chamber.example', 'member'), ('Ørsted', 'orsted@chamber.example', 'member')
@@ -116,34 +78,6 @@ test "a division from before there were terms is counted and published as one wi
   })
 }
 
-test "a list that the second release published downloads as it did, byte for byte" {
-  division: Sql = """
-    insert into division (question, opened_at, closes_at, opened_by)
-    values ('Q', '2027-01-04 10:00Z', '2027-01-04 10:08Z', 1)
-    """
-
-  records: Sql = "insert into lobby_vote select 1, id, name, 'no', 1, now() from person"
-  publication: Sql = """
-    with totals as (insert into result values (1, 0, 2, 0, 1, '2027-01-04 10:10Z', '[2, 1]'))
-    insert into listed_vote select 1, id, name, 'no', 'in_person' from person
-    """
-
-  with_upgraded_server([two_members, division, records, publication], release: :second, () => {
-    expect anonymous().get("/divisions/1/result").body
-      == `{"division_id":1,"question":"Q","published_at":"2027-01-04T10:10:00.000Z",`
-        + `"ayes":{"total":0,"members":[]},"noes":{"total":2,"members":[`
-        + `{"member_id":2,"name":"Ørsted","manner":"in_person"},`
-        + `{"member_id":1,"name":"Zed","manner":"in_person"}]},`
-        + `"abstentions":{"total":0,"members":[]}}`
-    expect anonymous().get("/divisions/1/result.csv").body
-      == "\u{feff}Division,1,,\r\nQuestion,Q,,\r\nPublished,2027-01-04T10:10:00.000Z,,\r\n"
-        + "Ayes,0,,\r\nNoes,2,,\r\nAbstentions,0,,\r\n,,,\r\nSide,Name,Member,Voted\r\n"
-        + "no,Ørsted,2,in person\r\nno,Zed,1,in person\r\n"
-    expect signed_in("clerk").get("/divisions/1/count").body
-      == `{"ayes":0,"noes":2,"abstentions":0}`
-  })
-}
-
 test "a window that an earlier release opened can be lengthened, and stays so after a restart" {
   division: Sql = """
     insert into division (question, opened_at, closes_at, opened_by)
@@ -160,45 +94,83 @@ test "a window that an earlier release opened can be lengthened, and stays so af
   })
 }
 
+// ## Published lists
+
+// The rows of division 1, published with all of `names` recorded on one side. Their ids are from 1.
+// Leave out `order` for a list from the first release, which had no column for it.
+fn published_rows(names: [Text], side: Str, order: Str? = none) -> List<Sql> {
+  (ayes, noes) = if side == "aye" { (names.size, 0) } else { (0, names.size) }
+  saved_order: Sql = if order is some(ids) { ", {ids}::text::jsonb" } else { "" }
+  [
+    """
+      insert into person (name, email, role)
+      select name, id || '@chamber.example', 'member'
+      from unnest({names}::text[]) with ordinality as new (name, id)
+      """,
+    """
+      insert into division (question, opened_at, closes_at, opened_by)
+      values ('Q', '2027-01-04 10:00Z', '2027-01-04 10:08Z', 1)
+      """,
+    "insert into lobby_vote select 1, id, name, {side}, 1, now() from person",
+    """
+      with totals as (
+        insert into result values (1, {ayes}, {noes}, 0, 1, '2027-01-04 10:10Z' {saved_order}))
+      insert into listed_vote select 1, id, name, {side}, 'in_person' from person
+      """,
+  ]
+}
+
+// The bytes are spelled out here, so they owe nothing to the code or the libraries that write them.
+fn expect_downloads(ayes: [(Int, Text)] = [], noes: [(Int, Text)] = []) {
+  expect anonymous().get("/divisions/1/result").body
+    == `{"division_id":1,"question":"Q","published_at":"2027-01-04T10:10:00.000Z",`
+      + `"ayes":`
+      + side_as_json(ayes)
+      + `,"noes":`
+      + side_as_json(noes)
+      + `,"abstentions":{"total":0,"members":[]}}`
+  expect anonymous().get("/divisions/1/result.csv").body
+    == "\u{feff}Division,1,,\r\nQuestion,Q,,\r\nPublished,2027-01-04T10:10:00.000Z,,\r\n"
+      + "Ayes,{ayes.size},,\r\nNoes,{noes.size},,\r\nAbstentions,0,,\r\n"
+      + ",,,\r\nSide,Name,Member,Voted\r\n"
+      + ayes.map(((id, name)) => "aye,{name},{id},in person\r\n").join("")
+      + noes.map(((id, name)) => "no,{name},{id},in person\r\n").join("")
+}
+
+fn side_as_json(listed: [(Int, Text)]) -> Text {
+  members = listed.map(((id, name)) => {
+    "\{\"member_id\":{id},\"name\":\"{name}\",\"manner\":\"in_person\"}"
+  })
+
+  "\{\"total\":{listed.size},\"members\":[{members.join(",")}]}"
+}
+
+test "a list that the first release published downloads as it did, byte for byte" {
+  rows = published_rows(["Zed", "Ørsted", "Olsen", "Owen", "Łukasz", "Lund"], "aye")
+  with_upgraded_server(rows, release: :first, () => {
+    expect_downloads(ayes: [
+      (6, "Lund"),
+      (3, "Olsen"),
+      (4, "Owen"),
+      (1, "Zed"),
+      (2, "Ørsted"),
+      (5, "Łukasz"),
+    ])
+  })
+}
+
+test "a list that the second release published downloads as it did, byte for byte" {
+  with_upgraded_server(published_rows(["Zed", "Ørsted"], "no", "[2, 1]"), release: :second, () => {
+    expect_downloads(noes: [(2, "Ørsted"), (1, "Zed")])
+    expect signed_in("clerk").get("/divisions/1/count").body
+      == `{"ayes":0,"noes":2,"abstentions":0}`
+  })
+}
+
 test "a list that was published with its marks out of order downloads as it did, byte for byte" {
   names: List<Text> = ["Oakes", "Owen", "O\u{2019}Brien", "Zed", "\u{200e}Adam"]
-  people: Sql = """
-    insert into person (name, email, role)
-    select name, id || '@chamber.example', 'member'
-    from unnest({names}::text[]) with ordinality as new (name, id)
-    """
-
-  division: Sql = """
-    insert into division (question, opened_at, closes_at, opened_by)
-    values ('Q', '2027-01-04 10:00Z', '2027-01-04 10:08Z', 1)
-    """
-
-  // The first release saved no order.
   order: Text? = each(some("[1, 2, 3, 4, 5]"), none)
-  records: Sql = "insert into lobby_vote select 1, id, name, 'aye', 1, now() from person"
-  publication: Sql = """
-    with totals as (insert into result values (1, 5, 0, 0, 1, '2027-01-04 10:10Z', {order}::text::jsonb))
-    insert into listed_vote select 1, id, name, 'aye', 'in_person' from person
-    """
-
-  with_upgraded_server([people, division, records, publication], release: :fourth, () => {
-    members = List.filled_by(5, i => {
-      json.object()
-        .put("member_id", i + 1)
-        .put("name", names[i])
-        .put("manner", "in_person")
-        .finish()
-    })
-
-    expect anonymous().get("/divisions/1/result").body
-      == `{"division_id":1,"question":"Q","published_at":"2027-01-04T10:10:00.000Z",`
-        + `"ayes":{"total":5,"members":[`
-        + members.join(",")
-        + `]},`
-        + `"noes":{"total":0,"members":[]},"abstentions":{"total":0,"members":[]}}`
-    expect anonymous().get("/divisions/1/result.csv").body
-      == "\u{feff}Division,1,,\r\nQuestion,Q,,\r\nPublished,2027-01-04T10:10:00.000Z,,\r\n"
-        + "Ayes,5,,\r\nNoes,0,,\r\nAbstentions,0,,\r\n,,,\r\nSide,Name,Member,Voted\r\n"
-        + List.filled_by(5, i => "aye,{names[i]},{i + 1},in person\r\n").join("")
+  with_upgraded_server(published_rows(names, "aye", order), release: :fourth, () => {
+    expect_downloads(ayes: List.filled_by(5, i => (i + 1, copy names[i])))
   })
 }
