@@ -102,6 +102,16 @@ test "each route that isn't public admits its own roles, and nobody else" {
   })
 }
 
+test "a clerk's body that's too large is refused" {
+  with_server(() => {
+    (clerk, body) = (signed_in("clerk"), " ".repeat(140_000))
+    for path in ["/people", "/divisions"] {
+      expect clerk.post(path, body).status() == 413
+      expect clerk.patch("{path}/1", body).status() == 413
+    }
+  })
+}
+
 // The request is admitted by the entry as it was, since the loss has yet to be committed.
 test "no route makes a change for a caller who is losing the right to it" {
   route = each(private_routes.filter(route => route.method != "GET"))

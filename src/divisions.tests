@@ -1,7 +1,7 @@
 import keys { FakeKeys }
 import tasks
 import server/scenarios { anonymous, move_clock, wait }
-import ./scenes { call_division, run_sql_slowly, signed_in, try_open, with_server }
+import ./scenes { call_division, ids_on, run_sql_slowly, signed_in, try_open, with_server }
 
 with scenarios, Keys, KeyChecks = FakeKeys.with_keys([("DATABASE_URL", "".bytes)])
 
@@ -15,6 +15,22 @@ test "anyone can list the divisions, newest first" {
     page = anonymous().get("/divisions")
     expect page.int_at("items.size") == 2 and page.text_at("items.0.question") == "Second"
     expect anonymous().get("/divisions/3").status() == 404
+  })
+}
+
+test "divisions come in pages of 100, or of a smaller limit" {
+  with_server(() => {
+    clerk = signed_in("clerk")
+    for _ in 0..101 { _ = call_division(clerk) }
+    first = anonymous().get("/divisions")
+    expect ids_on(first) == List.filled_by(100, i => 101 - i)
+    last = anonymous().get("/divisions?after={first.text_at("next")}")
+    expect ids_on(last) == [1] and not last.contains("next")
+
+    expect ids_on(anonymous().get("/divisions?limit=2")) == [101, 100]
+    for query in ["limit=0", "limit=101", "after=zzz"] {
+      expect anonymous().get("/divisions?{query}").status() == 400
+    }
   })
 }
 
@@ -35,6 +51,14 @@ test "a division needs a question, and a window of a second to a week" {
     expect try_open(clerk, question: " ").status() == 400
     for seconds in [-1, 0, 604_801] { expect try_open(clerk, seconds).status() == 400 }
     for seconds in [1, 604_800] { expect try_open(clerk, seconds).status() == 201 }
+  })
+}
+
+test "a question has up to 10,000 characters" {
+  with_server(() => {
+    clerk = signed_in("clerk")
+    expect try_open(clerk, question: "é".repeat(10_000)).status() == 201
+    expect try_open(clerk, question: "é".repeat(10_001)).status() == 400
   })
 }
 

@@ -144,6 +144,18 @@ test "an enrolment is logged, and so is each real change to the entry" {
   })
 }
 
+test "an enrolment that's sent again is done and logged once, and its key can't enrol another" {
+  with_server(() => {
+    (clerk, since) = (signed_in("clerk").with_header("idempotency-key", "once"), checkpoint())
+    first = try_enrol(clerk, "Gil", email_of("gil"), :member)
+    again = try_enrol(clerk, "Gil", email_of("gil"), :member)
+    expect first.status() == 201 and again.status() == 201 and again.body == first.body
+    expect is_refused(try_enrol(clerk, "Hal", email_of("hal"), :member), 409, "key_reused")
+    expect not signed_in("clerk").get("/people").contains("Hal")
+    expect since.log_lines().count(line => line.contains("enrolled entry")) == 1
+  })
+}
+
 type Value = Int where 0 <= it <= 2
 
 // The first clerk's address is taken, and a name can't be blank, so some of these are refused.

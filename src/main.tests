@@ -1,6 +1,9 @@
 // Whole divisions, under faults and in any order.
 import keys { FakeKeys }
-import server/scenarios { anonymous, move_clock }
+import server/scenarios {
+  anonymous, becomes_true, mail_relay_address, move_clock, run_command, start,
+}
+import server/test_db
 import ./ballots { Side }
 import ./scenes {
   call_division, certify, convene, each_set_of_faults, is_refused, listed_sides, record, resize,
@@ -9,6 +12,17 @@ import ./scenes {
 import ./terms { CastingVote, Majority }
 
 with scenarios, Keys, KeyChecks = FakeKeys.with_keys([("DATABASE_URL", "".bytes)])
+
+test "without MAIL_FROM the server stops before it makes a table, and with it anyone sees its health" {
+  test_db.run(main, [], autostart: false, settings: ["SMTP={mail_relay_address("smtp")}"], () => {
+    refused = run_command("")
+    expect refused.exit_code == 2 and refused.stderr.contains("MAIL_FROM")
+    expect test_db.rows("select tablename from pg_tables where schemaname = 'public'").is_empty()
+
+    start(["MAIL_FROM=divisions@chamber.example"])
+    expect becomes_true(1m, () => anonymous().get("/healthz").end is :status(200))
+  })
+}
 
 test "whatever fails, a vote that was acknowledged is counted, and a result is whole" {
   set_time_limit(5m)

@@ -159,6 +159,24 @@ test "a change that's refused, or only a respelling, signs nobody out and mails 
   })
 }
 
+test "someone who has yet to join is respelled, and needs a new code" {
+  with_server(() => {
+    (clerk, password) = (signed_in("clerk"), password_of("mu"))
+    (plain, in_punycode) = ("mu@müller.example", "mu@xn--mller-kva.example")
+    id = try_enrol(clerk, "Mu", plain, :member).int_at("id")
+    (code, since) = (mailed_code(plain, to: in_punycode), checkpoint())
+    respelled = try_readdress(clerk, id, in_punycode)
+    expect respelled.status() == 200 and respelled.text_at("email") == in_punycode
+    expect since.was_logged("the address of entry {id} from \"{plain}\" to \"{in_punycode}\"")
+
+    for email in [plain, in_punycode] {
+      expect is_refused(try_join(email, code, password), 403, "bad_code")
+    }
+
+    expect try_join(plain, mailed_code(plain, to: in_punycode), password).status() == 201
+  })
+}
+
 test "the notice outlasts a relay that's down and a restart, and doesn't give the new address" {
   with_server(() => {
     clerk = signed_in("clerk")

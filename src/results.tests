@@ -1,10 +1,7 @@
 import csv
 import keys { FakeKeys }
 import server/scenarios { Reply, anonymous, kill, move_clock, start }
-import ./scenes {
-  call_division, enrol, is_refused, joined, record, seated, signed_in, strike, try_enrol,
-  try_publish, vote, with_server,
-}
+import ./scenes { House, call_division, certify, enrol, is_refused, joined, record, seated, signed_in, strike, terms_json, try_enrol, try_open, try_publish, try_publish_casting, vote, with_server }
 
 with scenarios, Keys, KeyChecks = FakeKeys.with_keys([("DATABASE_URL", "".bytes)])
 
@@ -130,6 +127,34 @@ test "anyone can download the list as a sheet, in which no name runs as a formul
       no|Zoë|6|in person
       abstain|ann|3|remotely
       """
+  })
+}
+
+test "the sheet guards text that a spreadsheet would run or convert, and the JSON is exact" {
+  with_server(() => {
+    (clerk, question) = (signed_in("clerk"), "That this House:\n- notes the report")
+    [tess, member, bo] = seated([("Tess", :teller), ("True", :member), ("Bo", :member)])
+      else panic("three were seated")
+
+    _ = try_open(clerk, 480, terms_json(:simple, quorum: 2, certificates: 1), question)
+    division = "/divisions/1"
+    _ = vote(member.client, division, :aye)
+    _ = record(tess.client, division, bo.id, :no)
+    move_clock(8m)
+    _ = certify(tess.client, division, 0, 1, 0)
+    _ = try_publish_casting(clerk, division, "no")
+
+    list = anonymous().get("{division}/result")
+    expect list.text_at("question") == question and list.text_at("ayes.members.0.name") == "True"
+    expect anonymous().get("{division}/result.csv").body
+      == "\u{feff}Division,1,,\r\n"
+        + "\"Question\",\"That this House:\n'- notes the report\",\"\",\"\"\r\n"
+        + "Published,{list.text_at("published_at")},,\r\n"
+        + "Ayes,1,,\r\nNoes,1,,\r\nAbstentions,0,,\r\n"
+        + "Outcome,not_carried,,\r\nMajority,simple,,\r\nQuorum,2,,\r\nSeats,2,,\r\n"
+        + "Casting vote,no,,\r\nCertified by,Tess,2,\r\n"
+        + ",,,\r\nSide,Name,Member,Voted\r\n"
+        + "\"aye\",\"'True\",\"3\",\"remotely\"\r\nno,Bo,4,in person\r\n"
   })
 }
 

@@ -1,8 +1,8 @@
 import keys { FakeKeys }
-import server/scenarios { anonymous, kill, move_clock, start }
+import server/scenarios { anonymous, checkpoint, kill, move_clock, start }
 import ./scenes {
-  call_division, email_of, enrol, is_refused, joined, mailed_code, password_of, record, signed_in,
-  spellings, try_enrol, try_join, try_publish, try_readdress, vote, with_server,
+  call_division, email_of, enrol, is_refused, joined, mailed_code, password_of, record, run_sql,
+  signed_in, spellings, try_enrol, try_join, try_publish, try_readdress, vote, with_server,
 }
 
 with scenarios, Keys, KeyChecks = FakeKeys.with_keys([("DATABASE_URL", "".bytes)])
@@ -16,6 +16,24 @@ test "a clerk enrols people, and strangers can't read the roll" {
     expect roll.int_at("items.1.id") == ann and roll.text_at("items.1.role") == "member"
     expect anonymous().get("/people").status() == 401
     expect try_enrol(anonymous(), "Eve", "eve@chamber.example", :member).status() == 401
+  })
+}
+
+test "the roll and the members come in pages of 1,000" {
+  with_server(() => {
+    run_sql("""
+      insert into person (name, email, role)
+      select 'A member', number || '@chamber.example', 'member' from generate_series(1, 1001) number
+      """)
+
+    clerk = signed_in("clerk")
+    for (path, rest) in [("/people", 2), ("/members", 1)] {
+      first = clerk.get(path)
+      last = clerk.get("{path}?after={first.text_at("next")}")
+      expect first.int_at("items.size") == 1_000 and last.int_at("items.size") == rest
+      expect not last.contains("next")
+      expect clerk.get("{path}?limit=1001").status() == 400
+    }
   })
 }
 
@@ -98,6 +116,27 @@ test "the last clerk who has joined can't be given another role" {
     clerk = signed_in("clerk")
     _ = enrol(clerk, "never-joins", :clerk)
     expect clerk.patch("/people/1", `{"role":"member"}`).status() == 409
+  })
+}
+
+test "an amendment that's refused or empty changes nothing, and isn't logged" {
+  with_server(() => {
+    (clerk, since) = (signed_in("clerk"), checkpoint())
+    expect try_readdress(clerk, 999, email_of("clerk")).status() == 404
+    expect clerk.patch("/people/1", `{"name":null}`).status() == 400
+    expect clerk.patch("/people/1", `{}`).status() == 200
+    expect clerk.patch("/people/1", `{"name":"New","is_active":false}`).status() == 409
+    expect clerk.get("/people").text_at("items.0.name") == "Clerk"
+    expect not since.was_logged("clerk 1 changed")
+  })
+}
+
+test "a clerk who isn't the last can make themselves inactive, and that's logged" {
+  with_server(() => {
+    (kim, since) = (joined(signed_in("clerk"), "kim", :clerk), checkpoint())
+    expect kim.client.patch("/people/{kim.id}", `{"is_active":false}`).status() == 200
+    expect since.was_logged("clerk 2 changed is_active of entry 2 from true to false")
+    expect is_refused(kim.client.get("/people"), 403, "not_on_roll")
   })
 }
 

@@ -23,6 +23,7 @@ pub table Release | migrations: Size {
   second          | 39
   third           | 49
   fourth          | 53
+  fifth           | 56
 }
 
 // Starts on the tables of an earlier release, with `rows` in them.
@@ -222,6 +223,11 @@ pub fn each_set_of_faults() -> List<sim.FaultKind> {
 pub fn after<T: Owned>(delay: Duration, call: fn() -> T) -> T {
   if delay > 0s { wait(delay) }
   call()
+}
+
+// The ids on a page of a list.
+pub fn ids_on(page: Reply) -> List<Int> {
+  List.filled_by(page.int_at("items.size"), i => page.int_at("items.{i}.id"))
 }
 
 pub fn is_refused(reply: Reply, status: Int, code: Str) -> Bool {

@@ -2,10 +2,7 @@
 import keys { FakeKeys }
 import sql
 import server/scenarios { anonymous, kill, move_clock, start }
-import ./scenes {
-  Joined, Release, call_division, certify, confirmed, joined, record, signed_in, try_publish, vote,
-  is_refused, resize, window_of, try_publish_casting, with_upgraded_server,
-}
+import ./scenes { House, Joined, Release, call_division, certify, confirmed, is_refused, joined, record, resize, signed_in, try_publish, try_publish_casting, vote, window_of, with_upgraded_server }
 
 with scenarios, Keys, KeyChecks = FakeKeys.with_keys([("DATABASE_URL", "".bytes)])
 
@@ -172,5 +169,53 @@ test "a list that was published with its marks out of order downloads as it did,
   order: Text? = each(some("[1, 2, 3, 4, 5]"), none)
   with_upgraded_server(published_rows(names, "aye", order), release: :fourth, () => {
     expect_downloads(ayes: List.filled_by(5, i => (i + 1, copy names[i])))
+  })
+}
+
+test "a list with terms that the fifth release published downloads as it did, byte for byte" {
+  question = "That this House:\n- notes the report"
+  agreed = `{"majority":"simple","quorum":2,"certificates":1}`
+
+  // The rows are added an hour before the scene begins. The database takes a remote vote only in
+  // the window, and a result only after it, so the close is moved in between.
+  rows: List<Sql> = [
+    """
+      insert into person (name, email, role, confirmed_at)
+      select name, lower(name) || '@chamber.example', role, now()
+      from (values ('Kim', 'clerk'), ('Tess', 'teller'), ('True', 'member'), ('Bo', 'member')) new (name, role)
+      """,
+    """
+      insert into division (question, opened_at, closes_at, opened_by, terms, seats)
+      values ({question}, now() - interval '1 day', now() + interval '1 day', 1, {agreed}::text::jsonb, 2)
+      """,
+    "insert into remote_vote select 1, 3, 'True', 'aye', opened_at from division",
+    "insert into lobby_vote values (1, 4, 'Bo', 'no', 2, now())",
+    "update division set closes_at = opened_at + interval '8 minutes'",
+    "insert into certificate values (1, 2, 'Tess')",
+    """
+      with totals as (
+        insert into result values (1, 1, 1, 0, 1, '2027-03-01 07:00Z', '[4, 3]', 'not_carried', 'no'))
+      insert into listed_vote values (1, 3, 'True', 'aye', 'remotely'), (1, 4, 'Bo', 'no', 'in_person')
+      """,
+  ]
+
+  with_upgraded_server(rows, release: :fifth, () => {
+    expect anonymous().get("/divisions/1/result").body
+      == `{"division_id":1,"question":"That this House:\n- notes the report",`
+        + `"published_at":"2027-03-01T07:00:00.000Z",`
+        + `"ayes":{"total":1,"members":[{"member_id":3,"name":"True","manner":"remotely"}]},`
+        + `"noes":{"total":1,"members":[{"member_id":4,"name":"Bo","manner":"in_person"}]},`
+        + `"abstentions":{"total":0,"members":[]},"outcome":"not_carried",`
+        + `"terms":{"majority":"simple","quorum":2,"certificates":1},"seats":2,`
+        + `"certified_by":[{"teller_id":2,"name":"Tess"}],"casting_vote":"no"}`
+    expect anonymous().get("/divisions/1/result.csv").body
+      == "\u{feff}Division,1,,\r\n"
+        + "\"Question\",\"That this House:\n'- notes the report\",\"\",\"\"\r\n"
+        + "Published,2027-03-01T07:00:00.000Z,,\r\n"
+        + "Ayes,1,,\r\nNoes,1,,\r\nAbstentions,0,,\r\n"
+        + "Outcome,not_carried,,\r\nMajority,simple,,\r\nQuorum,2,,\r\nSeats,2,,\r\n"
+        + "Casting vote,no,,\r\nCertified by,Tess,2,\r\n"
+        + ",,,\r\nSide,Name,Member,Voted\r\n"
+        + "\"aye\",\"'True\",\"3\",\"remotely\"\r\nno,Bo,4,in person\r\n"
   })
 }
