@@ -18,7 +18,7 @@ import server/verbs { Verbs }
 import ./access { People, Role }
 import ./account_mail { Mailer }
 import ./addresses
-import ./roll
+import ./roll_lookup
 
 // A whole chamber may join within an hour, from the one address of its building.
 const max_hourly_per_ip = 5_000
@@ -61,10 +61,10 @@ pub fn add_first_clerk() {
   members.add_admin_from_env_with("CLERK_EMAIL", "CLERK_PASSWORD", accounts, 1, (tx, clerk) => {
     use_setting_once(edit tx, clerk.name)
     access.lock_roll(edit tx)
-    roll.require_free_address(edit tx, access.roll_for_accounts().read_only(), clerk.name)
+    roll_lookup.require_free_address(edit tx, access.roll_for_accounts().read_only(), clerk.name)
     tx.must_change("""
       insert into {access.roll_for_accounts()} (name, email, role, account_id)
-      values ('Clerk', {clerk.name.lower_ascii()}, {Role.clerk}, {clerk.id})
+      values ('Clerk', {addresses.as_stored(clerk.name)}, {Role.clerk}, {clerk.id})
       """)
   })
 }
@@ -88,8 +88,8 @@ fn was_used_before_upgrade(edit tx: db.Tx, email: Str) -> Bool {
 
 // The library keeps codes, accounts and limits by an address's spelling, so it's only given this
 // one.
-fn on_roll(typed: Str) -> Text {
-  roll.usual_spelling(access.roll_for_accounts().read_only(), typed)
+fn roll_spelling(typed: Str) -> Text {
+  roll_lookup.usual_spelling(access.roll_for_accounts().read_only(), typed)
 }
 
 // ## Joining
@@ -98,14 +98,14 @@ data CodeRequest is Json { email: Text }
 
 // Whether to mail a code is only decided when it's due, so the reply can't show who is on the roll.
 fn request_confirmation_code(_: Anyone<NoLimit>, request: Request, form: CodeRequest) -> Response {
-  email_codes.request(request, on_roll(form.email), accounts, max_hourly_per_ip)
+  email_codes.request(request, roll_spelling(form.email), accounts, max_hourly_per_ip)
   http.empty(202)
 }
 
 // The entry that this address may still claim, if there is one.
 fn unclaimed_entry(email: Str) -> sql.Writable<People, sql.Everyone> {
   access.roll_for_accounts()
-    .where("email = {email.lower_ascii()} and is_active and account_id is null")
+    .where("email = {addresses.as_stored(email)} and is_active and account_id is null")
 }
 
 fn is_expected_to_join(email: Str) -> Bool {
@@ -116,7 +116,7 @@ data Join is Json { email: Text, code: Text, password: Password }
 data Joined is Json, Row { id: Int, name: Text, role: Role }
 
 fn join(_: Anyone<NoLimit>, request: Request, form: Join) -> Response {
-  email = on_roll(form.email)
+  email = roll_spelling(form.email)
 
   // This comes first, or the sign-up's 409 would tell anyone who has joined.
   if not email_codes.is_valid(email, form.code, accounts) {
@@ -171,7 +171,7 @@ data Login is Json { email: Text, password: Password }
 
 // The library adds the session's `token` to the reply, and slows down anyone who is guessing.
 fn log_in(_: Anyone<NoLimit>, request: Request, form: Login) -> Response {
-  login = members.Login(on_roll(form.email), form.password)
+  login = members.Login(roll_spelling(form.email), form.password)
   members.log_in(request, login, accounts, (_, _) => http.json(200, json.object().finish()))
 }
 
@@ -183,7 +183,7 @@ fn log_out(caller: SignedIn<Text>, request: Request) -> Response {
 // Without this, a clerk would have to enrol the member again, under a second id.
 
 fn request_reset_code(_: Anyone<NoLimit>, request: Request, form: CodeRequest) -> Response {
-  password_reset.request_code(request, on_roll(form.email), accounts, max_hourly_per_ip)
+  password_reset.request_code(request, roll_spelling(form.email), accounts, max_hourly_per_ip)
   http.empty(202)
 }
 

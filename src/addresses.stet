@@ -1,7 +1,18 @@
-// Which spellings of a mail address are the same address.
+// What a mail address is, how it's stored, and which spellings are the same address.
 import smtp
 import unicode
+import server/account
 import ./punycode
+
+// Both the accounts and the mail have to accept it, or its owner could never confirm it.
+pub type Email = Text
+  where account.is_email(it) and smtp.Address.parse_international(it) is not none,
+    "isn't a mail address"
+
+// The spelling that the roll keeps, shows and sends mail to. Only its ASCII letters are put in
+// lower case, since a mail server may not know it by any other. So two that differ can still be one
+// address, and `mailbox` is what tells.
+pub fn as_stored(email: Str) -> Text { email.lower_ascii() }
 
 // A key for comparing addresses, which is itself a spelling. It ignores case, how an accent is
 // encoded, and whether the domain is in punycode or in full-width letters.
@@ -38,24 +49,11 @@ fn narrow(text: Str) -> Text {
 pub fn likely_spellings(email: Str) -> List<Text> {
   key = mailbox(email)
   (name, some(domain)) = key.cut_last('@') else panic("a key has an @")
-  domains = forms(domain) + [in_punycode(domain)]
+  domains = forms(domain) + [punycode.encode_domain(domain)]
   forms(name).flat_map(left => domains.map(right => "{left}@{right}".lower_ascii()))
 }
 
 fn forms(text: Str) -> List<Text> {
   capitals = text.char_list().map(c => "{unicode.upper_char(c)}").join("")
   [text, unicode.nfd(text), unicode.nfc(capitals), unicode.nfd(capitals)]
-}
-
-// The key that earlier releases went by, which tells some spellings apart. It decides which entry a
-// spelling signs in to if they enrolled one address twice, so it must never change.
-pub fn earlier_key(email: Str) -> Text {
-  (name, domain) = email.cut_last('@')
-  unicode.fold_simple(unicode.nfc("{name}@{in_punycode(domain else "")}"))
-}
-
-// smtp only converts the domain of an address whose name is ASCII, so this makes one up.
-fn in_punycode(domain: Str) -> Text {
-  address = smtp.Address.parse_international("x@{domain}") else return domain
-  address.with_ascii_domain().as_str().trim_prefix("x@")
 }

@@ -1,4 +1,5 @@
-// Reads the ASCII form of a domain's label, as RFC 3492 gives it. smtp can only write it.
+// The ASCII form of a domain, as RFC 3492 gives it. smtp can write it, but can't read it.
+import smtp
 
 const max_label_bytes = 63
 const max_code = 0x10ffff
@@ -9,6 +10,13 @@ const tmin = 1
 const tmax = 26
 const skew = 38
 const damp = 700
+
+// Returns a domain that smtp refuses as it is. smtp only converts the domain of an address whose
+// name is ASCII, so this makes one up.
+pub fn encode_domain(domain: Str) -> Text {
+  address = smtp.Address.parse_international("x@{domain}") else return domain
+  address.with_ascii_domain().as_str().trim_prefix("x@")
+}
 
 // Returns none unless the label is the punycode, in lower case, of one that isn't ASCII.
 pub fn decode_label(label: Str) -> Text? {

@@ -1,9 +1,7 @@
 // The roll: the chamber's members, tellers and clerks, as the clerks have entered them.
 import error
 import json { Json }
-import smtp
 import sql { Row }
-import server/account
 import server/db { Page, Tx }
 import server/http { Created }
 import server/owned
@@ -12,20 +10,16 @@ import server/row_ids { Id }
 import server/verbs { Verbs }
 import ./access { Clerk, People, Role }
 import ./accounts
-import ./addresses { earlier_key, mailbox }
+import ./addresses { Email, as_stored, mailbox }
 import ./journal { Change }
 import ./names { Name }
+import ./roll_lookup { require_free_address }
 
 pub fn add_routes(edit router: http.Router<Text>) {
   journal.add_route(edit router, "POST /people", add_person)
   router.query("GET /people", list_people)
   journal.add_route(edit router, "PATCH /people/:id", amend_person)
 }
-
-// Both the accounts and the mail have to accept it, or its owner could never confirm it.
-type Email = Text
-  where account.is_email(it) and smtp.Address.parse_international(it) is not none,
-    "isn't a mail address"
 
 data Person is Json, Row {
   id: Id<People>,
@@ -40,41 +34,6 @@ fn Person.is_active_member(self) -> Bool { @role == :member and @is_active }
 
 data NewPerson is Json { name: Name, email: Email, role: Role }
 
-// Fails if one of `entries` has this address, in any spelling. The table's unique index only finds
-// the same spelling.
-pub fn require_free_address(edit tx: Tx, entries: sql.Rows<People>, email: Str) {
-  wanted = mailbox(email)
-  if tx.all<Text>("select email from {entries}").any(other => mailbox(other) == wanted) {
-    fail error.conflict("That address is already on the roll.", code: "email_taken")
-  }
-}
-
-data Candidate is Row { email: Text, is_in_use: Bool }
-
-// Returns an address as `entries` spell it. One that they don't have gets a single spelling too, so
-// that a limit which its spellings share doesn't show who is on the roll.
-pub fn usual_spelling(entries: sql.Rows<People>, typed: Str) -> Text {
-  wanted = mailbox(typed)
-  if Email.of(typed) is none and Email.of(wanted) is none { return typed }
-
-  // Anyone can ask for this, so it doesn't read the whole roll. A name that's ASCII is stored just
-  // as it is in its key.
-  candidates = db.all<Candidate>("""
-    select email, is_active or account_id is not null as is_in_use
-    from {entries}, lateral (select split_part(person.email, '@', 1) as local_part) parts
-    where local_part = {wanted.cut('@').0} or octet_length(local_part) > length(local_part)
-    order by is_active desc, email = {typed.lower_ascii()} desc, id
-    """)
-
-  // An old roll may have one mailbox twice. A spelling then keeps to the entry that it always had,
-  // unless that's of no use to anyone.
-  same = candidates.filter(entry => mailbox(entry.email) == wanted)
-  earlier = same.first_where(entry => earlier_key(entry.email) == earlier_key(typed))
-  if earlier is some(entry) and entry.is_in_use { return entry.email }
-  if same.first() is some(entry) { return entry.email }
-  if Email.of(wanted) is none { typed } else { wanted }
-}
-
 fn add_person(
   clerk: Clerk,
   edit tx: Tx,
@@ -86,7 +45,7 @@ fn add_person(
   accounts.end_joining_codes(edit tx, new.email)
   person = row.required(tx.execute_one<Person>("""
     insert into {roll} (name, email, role)
-    values ({new.name}, {new.email.lower_ascii()}, {new.role}) returning *
+    values ({new.name}, {as_stored(new.email)}, {new.role}) returning *
     """))
 
   changes.push(:enrolled(clerk.person.id, person.id.value, person.name, person.email, person.role))
@@ -112,7 +71,7 @@ fn amend_person(
   if amendment.email is some(email) { sign_out_before_change(clerk, edit tx, id, email) }
   roll = access.roll_to_change(edit tx, clerk)
   if amendment.email is some(email) {
-    change_address(clerk, edit tx, edit changes, roll, id, email.lower_ascii())
+    change_address(clerk, edit tx, edit changes, roll, id, as_stored(email))
   }
 
   before = error.found(tx.find_for_update<Person>(roll, id))
