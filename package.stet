@@ -7,10 +7,12 @@ limits src/main.stet
 
   // One file says which rows a statement can reach. Plain SQL can reach any.
   only src/access may use server/tables
-  only src/accounts may use src/access.roll_for_accounts, src/access.first_clerks, members.allowed_by_app, password_reset.send_codes
+  only src/accounts, src/first_clerk may use src/access.roll_for_accounts
+  only src/accounts may use members.allowed_by_app, password_reset.send_codes
+  only src/first_clerk may use src/access.first_clerks, src/access.earlier_settings
   only src/journal may use src/access.unlogged, src/access.unlogged_times, db.skip_caller_check
   only src/journal, src/results may use db.beside_the_request
   only src/ledger may use db.unchecked, server/db_group.update  // A group's key can name any row.
 
   // That loses its line if the database's answer to the commit is lost, or the server is killed.
-  only src/accounts may use server/db.Tx.log_after_commit  // The accounts library calls it.
+  only src/accounts, src/first_clerk may use server/db.Tx.log_after_commit  // The accounts library calls it.

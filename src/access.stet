@@ -190,16 +190,19 @@ pub fn hold_member(edit tx: Tx, teller: Teller, division_id: Int, id: Int) -> Te
 // The roll, for code that runs before its person can sign in. package.stet says who may call this.
 pub fn roll_for_accounts() -> sql.Writable<People, sql.Everyone> { People.rows() }
 
+// ## Clerks from the settings
+// package.stet says who may call these.
+
 pub type FirstClerks {}
 FirstClerks is tables.Shared { name = "first_clerk" }
 
-// The addresses that clerks from the settings were added with. package.stet limits this too.
+// The addresses that they were added with.
 pub fn first_clerks() -> sql.Writable<FirstClerks, sql.Everyone> { FirstClerks.rows() }
 
 pub type EarlierSettings {}
 EarlierSettings is tables.Shared { name = "earlier_setting" }
 
-// The hashes of those that earlier releases used.
+// The hashes of those that the first four releases used.
 pub fn earlier_settings() -> sql.Rows<EarlierSettings> { EarlierSettings.rows().read_only() }
 
 // ## Divisions

@@ -9,16 +9,6 @@ import ./scenes {
 
 with scenarios, Keys, KeyChecks = FakeKeys.with_keys([("DATABASE_URL", "".bytes)])
 
-test "the first clerk signs in with the password from the settings, and signs out" {
-  with_server(() => {
-    expect try_login(email_of("clerk"), "a wrong password").status() == 401
-    clerk = signed_in("clerk")
-    expect clerk.get("/people").status() == 200
-    expect clerk.post("/logout", "").status() == 204
-    expect clerk.get("/people").status() == 401
-  })
-}
-
 test "a member confirms their address once, and from then on signs in" {
   with_server(() => {
     (clerk, email) = (signed_in("clerk"), email_of("ann"))

@@ -43,17 +43,3 @@ fn narrow(text: Str) -> Text {
 
   plain
 }
-
-// The address with each side of its @ in either case and either encoding of accents, and with its
-// domain in punycode. Their ASCII letters are in lower case.
-pub fn likely_spellings(email: Str) -> List<Text> {
-  key = mailbox(email)
-  (name, some(domain)) = key.cut_last('@') else panic("a key has an @")
-  domains = forms(domain) + [punycode.encode_domain(domain)]
-  forms(name).flat_map(left => domains.map(right => "{left}@{right}".lower_ascii()))
-}
-
-fn forms(text: Str) -> List<Text> {
-  capitals = text.char_list().map(c => "{unicode.upper_char(c)}").join("")
-  [text, unicode.nfd(text), unicode.nfc(capitals), unicode.nfd(capitals)]
-}

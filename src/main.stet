@@ -16,6 +16,7 @@ import ./accounts
 import ./certificates
 import ./database
 import ./divisions
+import ./first_clerk
 import ./journal
 import ./ledger
 import ./lobby_votes
@@ -31,7 +32,7 @@ claim never uses Db.write except [
   roll.add_person,
   roll.amend_person,
   accounts.claim_entry,
-  accounts.add_first_clerk,
+  first_clerk.add_from_settings,
   journal.save,
   journal.log,
 ]
@@ -69,7 +70,7 @@ pub fn main() {
   // division's lock, where serializable transactions would keep failing and starting again.
   var opened = db.open_from_settings(db.all_read_committed())
   opened.migrate<database.Migrations>()
-  with Db = opened { accounts.add_first_clerk() }
+  with Db = opened { first_clerk.add_from_settings() }
 
   cores.each(config.core_count(port), _ => {
     mailer = Mailer.from_settings()

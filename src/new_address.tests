@@ -1,26 +1,17 @@
 // Changing the address of someone who has joined.
 import keys { FakeKeys }
 import server/scenarios {
-  TestClient, anonymous, as_user, becomes_true, checkpoint, consistently, kill, move_clock,
-  set_peer, start, wait,
+  anonymous, as_user, becomes_true, checkpoint, consistently, kill, move_clock, set_peer, start,
+  wait,
 }
 import ./access { Role }
 import ./scenes {
   call_division, confirmed, email_of, enrol, is_refused, joined, mailed_code, password_of,
-  signed_in, try_enrol, try_join, try_login, try_publish, try_readdress, try_reset, vote,
+  readdress, signed_in, try_enrol, try_join, try_login, try_publish, try_readdress, try_reset, vote,
   with_server,
 }
 
 with scenarios, Keys, KeyChecks = FakeKeys.with_keys([("DATABASE_URL", "".bytes)])
-
-// Waits for the notice, so that it can't be mistaken for a later mail.
-fn readdress(clerk: TestClient, id: Int, old_email: Str, new_email: Str) {
-  since = checkpoint()
-  entry = try_readdress(clerk, id, new_email)
-  expect entry.status() == 200 and entry.int_at("id") == id and entry.text_at("email") == new_email
-  expect not entry.contains("confirmed_at")
-  expect becomes_true(20s, () => since.outgoing_calls("MAIL {old_email}").size == 1)
-}
 
 test "a wrong address is put right after its owner has voted, and the member is listed once" {
   with_server(() => {
@@ -65,24 +56,6 @@ test "a vote stands when its member's address changes, and stays with the entry"
     expect di.int_at("id") == id and id != cy.id
     expect as_user("di").with_login(di).get("{division}/vote").body
       == `{"remote":null,"in_person":null}`
-  })
-}
-
-test "the first clerk can vote by a new address, and the settings don't bring back the old one" {
-  with_server(() => {
-    first = signed_in("clerk")
-    _ = enrol(first, "second", :clerk)
-    expect try_readdress(first, 1, email_of("flo")).status() == 409
-    expect first.get("/people").text_at("items.0.email") == email_of("clerk")
-
-    second = confirmed("second")
-    readdress(second, 1, email_of("clerk"), email_of("flo"))
-    expect second.patch("/people/1", `{"role":"member"}`).status() == 200
-    kill()
-    start([])
-    expect try_login(email_of("clerk"), password_of("clerk")).status() == 401
-    expect second.get("/people").int_at("items.size") == 2
-    expect vote(confirmed("flo"), call_division(second), :aye).status() == 200
   })
 }
 

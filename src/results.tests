@@ -1,7 +1,10 @@
 import csv
 import keys { FakeKeys }
 import server/scenarios { Reply, anonymous, kill, move_clock, start }
-import ./scenes { House, call_division, certify, enrol, is_refused, joined, record, seated, signed_in, strike, terms_json, try_enrol, try_open, try_publish, try_publish_casting, vote, with_server }
+import ./scenes {
+  House, call_division, certify, enrol, is_refused, joined, record, seated, signed_in, strike,
+  terms_json, try_enrol, try_open, try_publish, try_publish_casting, vote, with_server,
+}
 
 with scenarios, Keys, KeyChecks = FakeKeys.with_keys([("DATABASE_URL", "".bytes)])
 

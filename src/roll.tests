@@ -1,5 +1,5 @@
 import keys { FakeKeys }
-import server/scenarios { anonymous, checkpoint, kill, move_clock, start }
+import server/scenarios { anonymous, checkpoint, move_clock }
 import ./scenes {
   call_division, email_of, enrol, is_refused, joined, mailed_code, password_of, record, run_sql,
   signed_in, spellings, try_enrol, try_join, try_publish, try_readdress, vote, with_server,
@@ -173,16 +173,5 @@ test "addresses that only look alike are different people's" {
     for email in ["strauß@a.example", "strauss@a.example", "b@weiß.example", "b@weiss.example"] {
       expect try_enrol(clerk, "Strauss", email, :member).status() == 201
     }
-  })
-}
-
-test "a clerk from the settings isn't added with an address that's on the roll" {
-  with_server(() => {
-    _ = try_enrol(signed_in("clerk"), "Ann", "ann@müller.example", :member)
-    email = each("ann@müller.example", "ann@xn--mller-kva.example", "bo@müller.example")
-    kill()
-    start(["CLERK_EMAIL={email}"])
-    expect signed_in("clerk").get("/people").int_at("items.size")
-      == if email.starts_with("bo") { 3 } else { 2 }
   })
 }

@@ -80,6 +80,16 @@ pub fn try_readdress(clerk: TestClient, id: Int, email: Str) -> Reply {
   clerk.patch("/people/{id}", json.object().put("email", email).finish())
 }
 
+// Changes the address of someone who has joined. It waits for the notice to the old one, so that
+// this can't be mistaken for a later mail.
+pub fn readdress(clerk: TestClient, id: Int, old_email: Str, new_email: Str) {
+  since = checkpoint()
+  entry = try_readdress(clerk, id, new_email)
+  expect entry.status() == 200 and entry.int_at("id") == id and entry.text_at("email") == new_email
+  expect not entry.contains("confirmed_at")
+  expect becomes_true(20s, () => since.outgoing_calls("MAIL {old_email}").size == 1)
+}
+
 pub fn ask_for_code(email: Str, path: Str = "/join/code") -> Reply {
   anonymous().post(path, json.object().put("email", email).finish())
 }
