@@ -5,7 +5,7 @@ import tasks
 import server/scenarios { TestClient, kill, start }
 import ./scenes {
   after, call_division, confirmed, email_of, enrol, password_of, readdress, run_sql_slowly,
-  signed_in, spellings, try_enrol, try_login, try_readdress, vote, with_server,
+  signed_in, spellings_of_emile, try_enrol, try_login, try_readdress, vote, with_server,
   with_upgraded_server,
 }
 
@@ -89,13 +89,13 @@ test "a clerk whose address was changed doesn't come back when the setting is in
 
 test "no spelling of a clerk's setting adds them again, before or after their address is changed" {
   set_time_limit(5m)
-  first = each(spellings())
+  first = each(spellings_of_emile())
   with_server(() => {
     start(["CLERK_EMAIL={first}"])
     other = signed_in("clerk")
-    expect_nobody_added(other, spellings()[0])
+    expect_nobody_added(other, spellings_of_emile()[0])
     expect try_readdress(other, 2, email_of("flo")).status() == 200
-    for later in spellings() { expect_nobody_added(other, later) }
+    for later in spellings_of_emile() { expect_nobody_added(other, later) }
 
     start(["CLERK_EMAIL=emile@müller.example"])
     expect other.get("/people").int_at("items.size") == 3
@@ -115,10 +115,10 @@ fn added_earlier(setting: Str, address: Str) -> List<Sql> {
 
 test "nor does one bring back a clerk whose address was changed before the upgrade" {
   set_time_limit(5m)
-  first = each(spellings())
+  first = each(spellings_of_emile())
   with_upgraded_server(added_earlier(first, email_of("flo")), release: :fourth, () => {
     other = signed_in("clerk")
-    for later in spellings() { expect_nobody_added(other, later) }
+    for later in spellings_of_emile() { expect_nobody_added(other, later) }
   })
 }
 

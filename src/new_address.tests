@@ -1,4 +1,4 @@
-// Changing the address of someone who has joined.
+// A clerk changing an entry's address, before or after its owner has joined.
 import keys { FakeKeys }
 import server/scenarios {
   anonymous, as_user, becomes_true, checkpoint, consistently, kill, move_clock, set_peer, start,
@@ -12,6 +12,21 @@ import ./scenes {
 }
 
 with scenarios, Keys, KeyChecks = FakeKeys.with_keys([("DATABASE_URL", "".bytes)])
+
+test "an address can be corrected, and the old one's code is then no use" {
+  with_server(() => {
+    clerk = signed_in("clerk")
+    entry = "/people/{enrol(clerk, "typo")}"
+    old_code = mailed_code(email_of("typo"))
+    expect is_refused(clerk.patch(entry, `{"email":"clerk@chamber.example"}`), 409, "email_taken")
+    expect clerk.patch(entry, `{"email":"Ann@chamber.example"}`).text_at("email") == email_of("ann")
+    expect is_refused(try_join(email_of("typo"), old_code, password_of("typo")), 403, "not_on_roll")
+
+    _ = confirmed("ann")
+    expect clerk.patch(entry, `{"email":"eve@chamber.example"}`).text_at("email") == email_of("eve")
+    expect clerk.patch("/people/99", `{}`).status() == 404
+  })
+}
 
 test "a wrong address is put right after its owner has voted, and the member is listed once" {
   with_server(() => {

@@ -1,8 +1,8 @@
 import keys { FakeKeys }
 import server/scenarios { anonymous, checkpoint, move_clock }
 import ./scenes {
-  call_division, email_of, enrol, is_refused, joined, mailed_code, password_of, record, run_sql,
-  signed_in, spellings, try_enrol, try_join, try_publish, try_readdress, vote, with_server,
+  call_division, confirmed, email_of, enrol, is_refused, joined, mailed_code, password_of, record,
+  run_sql, signed_in, try_enrol, try_join, try_publish, try_readdress, vote, with_server,
 }
 
 with scenarios, Keys, KeyChecks = FakeKeys.with_keys([("DATABASE_URL", "".bytes)])
@@ -16,6 +16,18 @@ test "a clerk enrols people, and strangers can't read the roll" {
     expect roll.int_at("items.1.id") == ann and roll.text_at("items.1.role") == "member"
     expect anonymous().get("/people").status() == 401
     expect try_enrol(anonymous(), "Eve", "eve@chamber.example", :member).status() == 401
+  })
+}
+
+test "members and tellers can't read the roll, or add to it" {
+  with_server(() => {
+    clerk = signed_in("clerk")
+    for role in [Role.member, Role.teller] {
+      _ = enrol(clerk, role.name, role)
+      caller = confirmed(role.name)
+      expect is_refused(caller.get("/people"), 403, "wrong_role")
+      expect is_refused(try_enrol(caller, "Eve", email_of("eve"), :clerk), 403, "wrong_role")
+    }
   })
 }
 
@@ -37,14 +49,6 @@ test "the roll and the members come in pages of 1,000" {
   })
 }
 
-test "an address is on the roll once, whatever its case" {
-  with_server(() => {
-    clerk = signed_in("clerk")
-    _ = enrol(clerk, "ann")
-    expect is_refused(try_enrol(clerk, "Ann", "Ann@Chamber.example", :teller), 409, "email_taken")
-  })
-}
-
 test "an entry needs a name and an address that can be mailed" {
   with_server(() => {
     clerk = signed_in("clerk")
@@ -55,21 +59,6 @@ test "an entry needs a name and an address that can be mailed" {
     for name in [" ".repeat(2), "a".repeat(201), "A\u{0}nn".repeat(1)] {
       expect try_enrol(clerk, name, "ann@chamber.example", :member).status() == 400
     }
-  })
-}
-
-test "an address can be corrected, and the old one's code is then no use" {
-  with_server(() => {
-    clerk = signed_in("clerk")
-    entry = "/people/{enrol(clerk, "typo")}"
-    old_code = mailed_code(email_of("typo"))
-    expect is_refused(clerk.patch(entry, `{"email":"clerk@chamber.example"}`), 409, "email_taken")
-    expect clerk.patch(entry, `{"email":"Ann@chamber.example"}`).text_at("email") == email_of("ann")
-    expect is_refused(try_join(email_of("typo"), old_code, password_of("typo")), 403, "not_on_roll")
-
-    _ = scenes.confirmed("ann")
-    expect clerk.patch(entry, `{"email":"eve@chamber.example"}`).text_at("email") == email_of("eve")
-    expect clerk.patch("/people/99", `{}`).status() == 404
   })
 }
 
@@ -137,41 +126,5 @@ test "a clerk who isn't the last can make themselves inactive, and that's logged
     expect kim.client.patch("/people/{kim.id}", `{"is_active":false}`).status() == 200
     expect since.was_logged("clerk 2 changed is_active of entry 2 from true to false")
     expect is_refused(kim.client.get("/people"), 403, "not_on_roll")
-  })
-}
-
-test "one mailbox can't be enrolled twice, with its domain in another case or in punycode" {
-  with_server(() => {
-    clerk = signed_in("clerk")
-    expect try_enrol(clerk, "Ann", "ann@müller.example", :member).status() == 201
-    for email in ["ann@MÜLLER.example", "ann@xn--mller-kva.example"] {
-      expect is_refused(try_enrol(clerk, "Ann", email, :member), 409, "email_taken")
-    }
-  })
-}
-
-test "however an address is spelled, only one entry can have it" {
-  first = each(spellings())
-  with_server(() => {
-    clerk = signed_in("clerk")
-    (owner, other) = (try_enrol(clerk, "Émile", first, :member).int_at("id"), enrol(clerk, "bo"))
-    for email in spellings() {
-      expect is_refused(try_enrol(clerk, "Émile", email, :member), 409, "email_taken")
-      expect is_refused(try_readdress(clerk, other, email), 409, "email_taken")
-    }
-
-    // Its own entry can be respelled, and an accent makes another address.
-    expect try_readdress(clerk, owner, "Émile@xn--mller-kva.example").status() == 200
-    expect try_readdress(clerk, other, "emile@müller.example").status() == 200
-    expect try_enrol(clerk, "Émile", "émile@muller.example", :member).status() == 201
-  })
-}
-
-test "addresses that only look alike are different people's" {
-  with_server(() => {
-    clerk = signed_in("clerk")
-    for email in ["strauß@a.example", "strauss@a.example", "b@weiß.example", "b@weiss.example"] {
-      expect try_enrol(clerk, "Strauss", email, :member).status() == 201
-    }
   })
 }

@@ -49,8 +49,8 @@ fn start_on(migrations: [db.Step], inserts: [Sql], scene: fn()) {
 pub fn email_of(name: Str) -> Text { "{name}@chamber.example" }
 pub fn password_of(name: Str) -> Text { "{name}'s long password" }
 
-// Every way to write one address.
-pub fn spellings() -> List<Text> {
+// Twenty of the ways to write émile@müller.example.
+pub fn spellings_of_emile() -> List<Text> {
   names: List<Text> = ["émile", "Émile", "ÉMILE", "e\u{301}mile"]
   hosts: List<Text> = ["müller", "MÜLLER", "mu\u{308}ller", "xn--mller-kva", "XN--MLLER-KVA"]
   names.flat_map(name => hosts.map(host => "{name}@{host}.example"))
