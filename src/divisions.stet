@@ -12,6 +12,7 @@ import ./access { Clerk, Divisions }
 import ./ballots { WindowSeconds }
 import ./journal { Change }
 import ./ledger
+import ./logged_routes
 import ./terms { Terms }
 
 pub fn add_routes(edit router: http.Router<Text>) {
@@ -21,7 +22,7 @@ pub fn add_routes(edit router: http.Router<Text>) {
     group => group.change("POST /divisions", open_division),
   )
 
-  journal.add_route(edit router, "PATCH /divisions/:id", correct_window)
+  logged_routes.add(edit router, "PATCH /divisions/:id", correct_window)
   router.query("GET /divisions", list_divisions)
   router.query("GET /divisions/:id", show_division)
 }

@@ -1,17 +1,10 @@
 // The log's lines for changes that a clerk may have to answer for. Each is saved in its change's
 // transaction, and deleted once it's in the log. So a failure can delay or repeat a line, but it
-// can't lose one, or give one to a change that wasn't saved.
-import error
+// can't lose one, or give one to a change that wasn't saved. logged_routes.stet calls this for
+// each request.
 import json { Json }
 import sql { Row }
-import type_parts
-import uuid
 import server/db { Tx }
-import server/http { Input }
-import server/marks
-import server/repeats
-import server/row_ids
-import server/verbs { Caller, Outcome }
 import ./access { Role }
 import ./ballots { Side }
 
@@ -52,54 +45,23 @@ data Saved is Row { changes: json.AsText<List<Change>>, saved_at: Moment }
 // How long a request has to log its own changes, before any copy may.
 const grace = 10s
 
-type Router = http.Router<Text>
-
-// Like `router.change`, for a handler that also lists the changes that it makes. They're logged
-// after the commit and before the reply.
-pub fn add_route<W: Caller<Text>, A: record of Input, O: row_ids.Searchable + Outcome of db.Recorded>(
-  edit router: Router,
-  route: Route<W, A>,
-  handler: pure fn(W, edit Tx, edit List<Change>, ..A) -> O fails error.Error allowing marks.InTx,
-) {
-  from handler
-
-  keys = router.use_of_keys<O>(:optional)
-  router.writes(route.planned, before_body: call => admit_early<W>(call), steps: call => {
-    (id, key) = ("{uuid.v4(Random.bytes(16))}", repeats.key_sent(call, keys))
-    response = verbs.change_once<Router, W, A, O, error.Error>(call, key, keys, (caller, tx) => {
-      var changes = List<Change>()
-      reply = handler(caller, edit tx, edit changes, ..call.inputs<A>())
-      if not changes.is_empty() { save(edit tx, id, changes) }
-      reply
-    })
-
-    log_promptly(id)
-    response
-  })
-}
-
-// Someone with the wrong role is refused before a large body is read, as on the other routes.
-fn admit_early<W: Caller<Text>>(call: http.Call<W.By>) {
-  W.Tx.by_itself(tx => {
-    _ = W.admit(call.verified(), call.inputs<W.Given>(), edit tx)
-  })
+// Call this in the change's transaction, with an id that's new, and `log_promptly` after its
+// commit.
+pub fn save(edit tx: Tx, id: Str, take changes: List<Change>) {
+  tx.must_change("""
+    insert into {access.unlogged()} (id, changes, saved_at, due_at)
+    values ({id}, {json.AsText(changes)}, clock_timestamp(), clock_timestamp() + {grace})
+    """)
 }
 
 // The change has been saved, so its caller is told that, even if its lines have to wait. It doesn't
 // matter if they have since been signed out.
-fn log_promptly(id: Str) {
+pub fn log_promptly(id: Str) {
   db.beside_the_request(() => db.skip_caller_check(() => {
     db.transaction(tx => log(edit tx, id, is_late: false))
   })) catch e {
     Log.line("a request's lines may be logged late: {e}")
   }
-}
-
-fn save(edit tx: Tx, id: Str, take changes: List<Change>) {
-  tx.must_change("""
-    insert into {access.unlogged()} (id, changes, saved_at, due_at)
-    values ({id}, {json.AsText(changes)}, clock_timestamp(), clock_timestamp() + {grace})
-    """)
 }
 
 // The row is only gone once this commits, which is after its lines have been written.
@@ -119,24 +81,4 @@ fn log(edit tx: Tx, id: Str, is_late: Bool) {
 pub fn log_leftovers() {
   access.unlogged_times()
     .when_due((_: Text, edit tx: Tx, id: Str) => log(edit tx, id, is_late: true))
-}
-
-// A method and a path, which are checked against the handler as `router.change`'s are.
-pub type Route<W: Caller<Text>, A> { planned: read http.Planned<http.Writes, W.By> }
-
-pub Route<W: Caller<Text>, A: record of Input> is FromLiteral<()> {
-  fn plan(pieces: [Str], _known: [type_parts.Nothing?]) -> http.Planned<http.Writes, W.By>
-      fails type_parts.Refused {
-    http.plan<http.Writes, Text, W.By>(
-      pieces[0],
-      W.checks,
-      http.taken_by<A>,
-      http.taken_by<W.Given>,
-      W.role,
-    )
-  }
-
-  fn fill(plan: http.Planned<http.Writes, W.By>, .._holes: ()) -> Route<W, A> {
-    Route { planned: plan }
-  }
 }

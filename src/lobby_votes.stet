@@ -10,11 +10,12 @@ import ./ballots { Choice, Side }
 import ./certificates { Certifier }
 import ./journal { Change }
 import ./ledger
+import ./logged_routes
 
 pub fn add_routes(edit router: http.Router<Text>) {
   router.query("GET /members", list_members)
   router.change("PUT /divisions/:id/lobby-votes/:member_id", record_vote)
-  journal.add_route(edit router, "DELETE /divisions/:id/lobby-votes/:member_id", strike_vote)
+  logged_routes.add(edit router, "DELETE /divisions/:id/lobby-votes/:member_id", strike_vote)
   router.query("GET /divisions/:id/lobby-votes", list_lobby_votes)
 }
 

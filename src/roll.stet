@@ -12,13 +12,14 @@ import ./access { Clerk, People, Role }
 import ./accounts
 import ./addresses { Email, as_stored, mailbox }
 import ./journal { Change }
+import ./logged_routes
 import ./names { Name }
 import ./roll_lookup
 
 pub fn add_routes(edit router: http.Router<Text>) {
-  journal.add_route(edit router, "POST /people", add_person)
+  logged_routes.add(edit router, "POST /people", add_person)
   router.query("GET /people", list_people)
-  journal.add_route(edit router, "PATCH /people/:id", amend_person)
+  logged_routes.add(edit router, "PATCH /people/:id", amend_person)
 }
 
 data Person is Json, Row {
