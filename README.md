@@ -190,7 +190,7 @@ Those rules also let through what they should (src/ballots.stet). Until the resu
 - After the close, a clerk can publish, given enough certificates, and a casting vote only for a tie.
   A tie needs one.
 
-These hold too (src/terms.stet, src/results.stet, src/access.stet and src/main.stet):
+These hold too (src/terms.stet, src/counts.stet, src/access.stet and src/main.stet):
 
 - One more aye never loses a question that the terms would have carried.
 - A count waits its turn at the division before it reads the close and the remote votes, and isn't made

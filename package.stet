@@ -12,7 +12,7 @@ limits src/main.stet
   only src/first_clerk may use src/access.first_clerks, src/access.earlier_settings
   only src/journal may use src/access.unlogged, src/access.unlogged_times, db.skip_caller_check
   only src/logged_routes may use src/journal.save, src/journal.log_promptly
-  only src/journal, src/results may use db.beside_the_request
+  only src/journal, src/counts may use db.beside_the_request
   only src/ledger may use db.unchecked, server/db_group.update  // A group's key can name any row.
 
   // That loses its line if the database's answer to the commit is lost, or the server is killed.

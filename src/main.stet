@@ -14,13 +14,16 @@ import server/session_sql
 import ./account_mail { Mailer }
 import ./accounts
 import ./certificates
+import ./counts
 import ./database
 import ./divisions
 import ./first_clerk
 import ./journal
 import ./ledger
 import ./lobby_votes
+import ./publishing
 import ./remote_votes
+import ./result_sheet
 import ./results
 import ./roll
 
@@ -49,7 +52,10 @@ fn add_routes(edit router: http.Router<Text>, mailer: Mailer) {
   remote_votes.add_routes(edit router)
   lobby_votes.add_routes(edit router)
   certificates.add_routes(edit router)
+  counts.add_routes(edit router)
+  publishing.add_routes(edit router)
   results.add_routes(edit router)
+  result_sheet.add_routes(edit router)
   router.background(() => journal.log_leftovers())
   router.health("/healthz", () => true)
 }
