@@ -1,5 +1,4 @@
 // Tellers certifying what they counted in the lobbies.
-import csv
 import keys { FakeKeys }
 import server/scenarios { anonymous, kill, move_clock, start }
 import ./scenes {
@@ -66,40 +65,6 @@ test "a new record or a striking out ends every certificate, even if it's undone
 
     for teller in [tom, tess] { expect certify(teller, division, 1, 1, 0).status() == 204 }
     expect try_publish_casting(clerk, division, "no").text_at("outcome") == "not_carried"
-  })
-}
-
-test "the sheet has the outcome and each certificate, even those that the terms didn't need" {
-  with_server(() => {
-    house = convene()
-    division = call_division(house.clerk, terms: terms_json(:simple, quorum: 5))
-    house.divide(division, 2, 2, 1)
-    move_clock(8m)
-    _ = house.clerk.patch("/people/{house.tom.id}", `{"name":"=Tom, \"T\""}`)
-    for teller in [house.tom, house.tess] { _ = certify(teller.client, division, 2, 2, 1) }
-    expect try_publish_casting(house.clerk, division, "aye").status() == 201
-
-    sheet = anonymous().get("{division}/result.csv").body
-    expect sheet.contains("Casting vote,aye,,\r\nCertified by,Tess,{house.tess.id},\r\n")
-    expect csv.rows(sheet, ',')[3..].map(row => row.join("|")).join("\n") == """
-      Ayes|2||
-      Noes|2||
-      Abstentions|1||
-      Outcome|carried||
-      Majority|simple||
-      Quorum|5||
-      Seats|6||
-      Casting vote|aye||
-      Certified by|Tess|8|
-      Certified by|'=Tom, "T"|9|
-      |||
-      Side|Name|Member|Voted
-      aye|Ann|2|in person
-      aye|Bea|3|in person
-      no|Cy|4|in person
-      no|Di|5|in person
-      abstain|Ed|6|in person
-      """
   })
 }
 

@@ -1,13 +1,38 @@
-// A count that's asked for while a change is still being saved.
 import keys { FakeKeys }
 import tasks
-import server/scenarios { wait }
+import server/scenarios { move_clock, wait }
 import ./scenes {
-  after, call_division, convene, is_refused, resize, run_sql_slowly, terms_json, vote, window_of,
-  with_server,
+  after, call_division, convene, is_refused, record, resize, run_sql_slowly, terms_json,
+  try_publish_casting, vote, window_of, with_server,
 }
 
 with scenarios, Keys, KeyChecks = FakeKeys.with_keys([("DATABASE_URL", "".bytes)])
+
+test "the count waits for the close, follows the records, and then stays as it was published" {
+  with_server(() => {
+    house = convene()
+    (division, other) =
+      (call_division(house.clerk, terms: terms_json(:simple)), call_division(house.clerk))
+    count = "{division}/count"
+    for member in [house.ann, house.bea] { _ = vote(member.client, division, :aye) }
+    _ = vote(house.cy.client, other, :aye)
+    house.divide(other, 0, 0, 2)
+    move_clock(479s)
+    expect is_refused(house.clerk.get(count), 409, "window_open")
+    expect house.clerk.get("/divisions/99/count").status() == 404
+
+    move_clock(1s)
+    expect house.clerk.get(count).body == `{"ayes":2,"noes":0,"abstentions":0,"outcome":"carried"}`
+    _ = record(house.tess.client, division, house.bea.id, :no)
+    expect house.clerk.get(count).body == `{"ayes":1,"noes":1,"abstentions":0,"outcome":"tied"}`
+
+    published = try_publish_casting(house.clerk, division, "no").body
+    move_clock(-5m)
+    expect house.clerk.get(count).body == published
+  })
+}
+
+// ## A count that's asked for while a change is still being saved
 
 // For two seconds, a change can have its turn at a division, but can't be saved.
 fn hold_up_saving() {

@@ -1,9 +1,15 @@
+import csv
 import json
 import keys { FakeKeys }
-import server/scenarios { TestClient }
-import ./scenes { email_of, signed_in, try_enrol, with_server }
+import server/scenarios { TestClient, anonymous, move_clock }
+import ./scenes {
+  call_division, email_of, joined, names_under, record, seated, signed_in, try_enrol, try_publish,
+  with_server,
+}
 
 with scenarios, Keys, KeyChecks = FakeKeys.with_keys([("DATABASE_URL", "".bytes)])
+
+// ## Which names are taken
 
 // Tries a name by enrolling it and by amending entry 1. `saved` is none if it should be refused.
 fn check_name(clerk: TestClient, typed: Str, saved: Str?) {
@@ -87,3 +93,154 @@ test "a name is saved just if what's between its white space can be read" (
 }
 
 fn text_of(pieces: [Piece]) -> Text { pieces.map(piece => piece.text).join("") }
+
+// ## Their order on a list
+
+test "names are in alphabetical order, and two members of one name are both listed" {
+  with_server(() => {
+    clerk = signed_in("clerk")
+    teller = joined(clerk, "tess", :teller).client
+    division = call_division(clerk)
+    for i, name in ["Zola", "Ezra", "Émile", "de Wit", "Zola"] {
+      id = try_enrol(clerk, name, "member{i}@chamber.example", :member).int_at("id")
+      _ = record(teller, division, id, :aye)
+    }
+
+    move_clock(8m)
+    _ = try_publish(clerk, division)
+    names = names_under(anonymous().get("{division}/result"), "ayes")
+    expect names.join(", ").replace(" in_person", "") == "de Wit, Émile, Ezra, Zola, Zola"
+  })
+}
+
+// Records these as ayes, and returns their names as the list and the sheet both have them.
+fn published_order(names: [Text]) -> List<Text> {
+  (teller, clerk) = (seated([("tess", :teller)])[0].client, signed_in("clerk"))
+  division = call_division(clerk)
+  ids = List.filled_by(names.size, i => {
+    try_enrol(clerk, names[i], "member{i}@chamber.example", :member).int_at("id")
+  })
+
+  for id in reverse ids { _ = record(teller, division, id, :aye) }
+  move_clock(8m)
+  _ = try_publish(clerk, division)
+  listed = names_under(anonymous().get("{division}/result"), "ayes")
+    .map(name => name.replace(" in_person", ""))
+  sheet = csv.rows(anonymous().get("{division}/result.csv").body, ',')
+  expect sheet[8..].map(row => "{row[1]}") == listed
+  listed
+}
+
+test "Ørsted is listed among the Os, and Łukasz among the Ls" {
+  with_server(() => {
+    expect published_order(["Zed", "Ørsted", "Olsen", "Owen", "Łukasz", "Lund"]).join(", ")
+      == "Łukasz, Lund, Olsen, Ørsted, Owen, Zed"
+  })
+}
+
+// Each letter, and the capitals that it's sorted as.
+const letters: List<(Text, Text)> = [
+  ("Ø", "O"),
+  ("ø", "O"),
+  ("Ł", "L"),
+  ("ł", "L"),
+  ("Đ", "D"),
+  ("đ", "D"),
+  ("Ð", "D"),
+  ("ð", "D"),
+  ("ı", "I"),
+  ("İ", "I"),
+  ("Æ", "AE"),
+  ("æ", "AE"),
+  ("Œ", "OE"),
+  ("œ", "OE"),
+  ("Þ", "TH"),
+  ("þ", "TH"),
+  ("ẞ", "SS"),
+  ("ß", "SS"),
+  ("Ǿ", "O"),
+  ("ǣ", "AE"),
+  ("é", "E"),
+  ("o\u{308}", "O"),
+]
+
+// Equal names go by id, so a letter only stays between these two if it's equal to them.
+test "each letter is sorted as its plain spelling, wherever it is in a name" {
+  (letter, plain) = each(letters)
+  with_server(() => {
+    (first, last) = ([plain, letter, plain], ["Z{plain}", "Z{letter}", "Z{plain}"])
+    expect published_order(last[..] + first[..]) == first[..] + last[..]
+  })
+}
+
+type LetterIndex = Int where 0 <= it < 22
+
+test "a list is in the order of its names' plain spellings, and then of their ids" (
+  drawn: [[LetterIndex; 2]; 8],
+) {
+  set_time_limit(5m)
+  with_server(() => {
+    names = drawn.map(pair => letters[pair[0]].0 + letters[pair[1]].0)
+    places = List.filled_by(8, i => (letters[drawn[i][0]].1 + letters[drawn[i][1]].1, i)).sorted()
+    expect published_order(names) == places.map(place => names[place.1])
+  })
+}
+
+test "curly apostrophes, other hyphens and spaces, and unseen marks don't put a name out of order" {
+  names: List<Text> = [
+    "Zed",
+    "Owen",
+    "Oakes",
+    "O'Neill",
+    "O\u{2019}Brien",
+    "Lloyd-Bell",
+    "Lloyd\u{2011}Ash",
+    "Ann Cole",
+    "Ann\u{a0}Bell",
+    "\u{200e}Adam",
+    "\u{feff}Abe",
+  ]
+
+  with_server(() => { expect published_order(names) == names.reversed() })
+}
+
+// What can come between letters, and what the ticket sorts it as. The last three are their
+// neighbors in Unicode, which stay where they are.
+table Mark            | text: Str   | plain: Str {
+  letter              | "m"         | "m"
+  apostrophe          | "'"         | "'"
+  left_quote          | "\u{2018}"  | "'"
+  right_quote         | "\u{2019}"  | "'"
+  modifier_apostrophe | "\u{2bc}"   | "'"
+  hyphen_minus        | "-"         | "-"
+  hyphen              | "\u{2010}"  | "-"
+  no_break_hyphen     | "\u{2011}"  | "-"
+  space               | " "         | " "
+  no_break_space      | "\u{a0}"    | " "
+  ogham_space         | "\u{1680}"  | " "
+  narrow_space        | "\u{202f}"  | " "
+  wide_space          | "\u{3000}"  | " "
+  soft_hyphen         | "\u{ad}"    | ""
+  zero_width_space    | "\u{200b}"  | ""
+  left_to_right       | "\u{200e}"  | ""
+  filler              | "\u{3164}"  | ""
+  byte_order_mark     | "\u{feff}"  | ""
+  tag                 | "\u{e0041}" | ""
+  turned_comma        | "\u{2bb}"   | "\u{2bb}"
+  figure_dash         | "\u{2012}"  | "\u{2012}"
+  low_quote           | "\u{201a}"  | "\u{201a}"
+}
+
+// Each name starts with an unseen mark, so that a space after it isn't trimmed on enrolling.
+test "a list is in the order of its names with each mark made plain, and no space at the start" (
+  drawn: [[Mark; 2]; 16],
+) {
+  set_time_limit(5m)
+  with_server(() => {
+    names = drawn.map(marks => "\u{2060}{marks[0].text}{marks[1].text}a")
+    places = List
+      .filled_by(16, i => ("{"{drawn[i][0].plain}{drawn[i][1].plain}a".trim_start()}", i))
+      .sorted()
+    expect published_order(names) == places.map(place => names[place.1])
+  })
+}

@@ -1,10 +1,9 @@
-// Counting and publishing a division, and the outcome that its terms give.
+// The outcome that a division's terms give, as it's counted, published and shown.
 import json
 import keys { FakeKeys }
 import server/scenarios { anonymous, move_clock }
 import ./scenes {
-  call_division, convene, is_refused, record, terms_json, try_publish, try_publish_casting, vote,
-  with_server,
+  call_division, convene, is_refused, terms_json, try_publish, try_publish_casting, with_server,
 }
 import ./terms { Majority }
 
@@ -110,47 +109,5 @@ test "an absolute majority is of the seats at the opening" {
     expect divisions.map(path => anonymous().get(path).int_at("seats")) == [6, 6, 5]
     expect divisions.map(path => try_publish(house.clerk, path).text_at("outcome"))
       == ["not_carried", "carried", "carried"]
-  })
-}
-
-test "without terms, a casting vote is refused before any other 409, and any other body is ignored" {
-  body = each("", `{}`, `{"casting_vote":null}`, `{"note":"read twice"}`, `[]`, "now")
-  with_server(() => {
-    house = convene()
-    division = call_division(house.clerk)
-    house.divide(division, 1, 1, 0)
-    expect is_refused(try_publish_casting(house.clerk, division, "aye"), 409, "no_terms")
-    move_clock(8m)
-    expect is_refused(try_publish_casting(house.clerk, division, "no"), 409, "no_terms")
-    expect try_publish_casting(house.clerk, division, "abstain").status() == 400
-
-    expect house.clerk.get("{division}/count").body == `{"ayes":1,"noes":1,"abstentions":0}`
-    published = house.clerk.post("{division}/result", body)
-    expect published.status() == 201 and published.body == `{"ayes":1,"noes":1,"abstentions":0}`
-    expect is_refused(try_publish_casting(house.clerk, division, "aye"), 409, "no_terms")
-  })
-}
-
-test "the count waits for the close, follows the records, and then stays as it was published" {
-  with_server(() => {
-    house = convene()
-    (division, other) =
-      (call_division(house.clerk, terms: terms_json(:simple)), call_division(house.clerk))
-    count = "{division}/count"
-    for member in [house.ann, house.bea] { _ = vote(member.client, division, :aye) }
-    _ = vote(house.cy.client, other, :aye)
-    house.divide(other, 0, 0, 2)
-    move_clock(479s)
-    expect is_refused(house.clerk.get(count), 409, "window_open")
-    expect house.clerk.get("/divisions/99/count").status() == 404
-
-    move_clock(1s)
-    expect house.clerk.get(count).body == `{"ayes":2,"noes":0,"abstentions":0,"outcome":"carried"}`
-    _ = record(house.tess.client, division, house.bea.id, :no)
-    expect house.clerk.get(count).body == `{"ayes":1,"noes":1,"abstentions":0,"outcome":"tied"}`
-
-    published = try_publish_casting(house.clerk, division, "no").body
-    move_clock(-5m)
-    expect house.clerk.get(count).body == published
   })
 }

@@ -37,7 +37,10 @@ fn publish(
 
 // The first two releases had no terms and ignored the body, so their clients may send anything. A
 // division without terms still ignores it, unless it has a casting vote, which has to be refused.
-fn casting_vote_without_terms(body: http.Body, declaration: http.Later<Declaration>) -> CastingVote? {
+fn casting_vote_without_terms(
+  body: http.Body,
+  declaration: http.Later<Declaration>,
+) -> CastingVote? {
   sent = json.parse(body.bytes) catch _ { return none }
   if sent.at("casting_vote").has_value() { declaration.read().casting_vote } else { none }
 }

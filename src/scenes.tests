@@ -186,6 +186,15 @@ pub fn try_publish_casting(clerk: TestClient, division: Str, casting_vote: Str) 
   clerk.post("{division}/result", json.object().put("casting_vote", casting_vote).finish())
 }
 
+// Returns the names under one side, each with how it was cast, and checks the side's total.
+pub fn names_under(list: Reply, side: Str) -> List<Text> {
+  size = list.int_at("{side}.members.size")
+  expect list.int_at("{side}.total") == size
+  List.filled_by(size, i => {
+    "{list.text_at("{side}.members.{i}.name")} {list.text_at("{side}.members.{i}.manner")}"
+  })
+}
+
 // Returns the side that each member is listed under, and checks the totals and that nobody is
 // listed twice.
 pub fn listed_sides(division: Str) -> Map<Int, Side> {
