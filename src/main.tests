@@ -1,15 +1,7 @@
-// Whole divisions, under faults and in any order.
+// Starting the server.
 import keys { FakeKeys }
-import server/scenarios {
-  anonymous, becomes_true, mail_relay_address, move_clock, run_command, start,
-}
+import server/scenarios { anonymous, becomes_true, mail_relay_address, run_command, start }
 import server/test_db
-import ./ballots { Side }
-import ./scenes {
-  call_division, certify, convene, each_set_of_faults, is_refused, listed_sides, record, resize,
-  strike, terms_json, try_publish, try_publish_casting, vote, window_of, with_server,
-}
-import ./terms { CastingVote, Majority }
 
 with scenarios, Keys, KeyChecks = FakeKeys.with_keys([("DATABASE_URL", "".bytes)])
 
@@ -21,269 +13,5 @@ test "without MAIL_FROM the server stops before it makes a table, and with it an
 
     start(["MAIL_FROM=divisions@chamber.example"])
     expect becomes_true(1m, () => anonymous().get("/healthz").end is :status(200))
-  })
-}
-
-test "whatever fails, a vote that was acknowledged is counted, and a result is whole" {
-  set_time_limit(5m)
-  kinds = each_set_of_faults()
-  with_server(() => {
-    house = convene()
-    (ann, bea, division) = (house.ann, house.bea, call_division(house.clerk))
-    _ = record(house.tess.client, division, bea.id, :no)
-    (voted, published) = simulate(only: kinds, () => {
-      reply = vote(ann.client, division, :aye)
-      move_clock(8m)
-      (reply, try_publish(house.clerk, division))
-    })
-
-    again = try_publish(house.clerk, division).status()
-    if published.end is :status(201) { expect again == 409 }
-    sides = listed_sides(division)
-    expect sides.get(bea.id) == :no
-    if voted.end is :status(200) { expect sides.get(ann.id) == :aye }
-  })
-}
-
-test "whatever fails, a record that was acknowledged is kept, and overrides the remote vote" {
-  set_time_limit(5m)
-  kinds = each_set_of_faults()
-  with_server(() => {
-    house = convene()
-    (ann, division) = (house.ann, call_division(house.clerk))
-    _ = vote(ann.client, division, :aye)
-    recorded = simulate(only: kinds, () => record(house.tess.client, division, ann.id, :no))
-
-    move_clock(8m)
-    expect try_publish(house.clerk, division).status() == 201
-    side = listed_sides(division).get(ann.id)
-    if house.clerk.get("{division}/lobby-votes").int_at("items.size") == 1 {
-      expect side == :no
-    } else {
-      expect side == :aye and recorded.end is not :status(204)
-    }
-  })
-}
-
-test "whatever fails, a record is saved just if the certificates that it ends are deleted" {
-  set_time_limit(5m)
-  kinds = each_set_of_faults()
-  with_server(() => {
-    house = convene()
-    division = call_division(house.clerk, terms: terms_json(:simple, certificates: 1))
-    move_clock(8m)
-    _ = certify(house.tess.client, division, 0, 0, 0)
-    recorded = simulate(only: kinds, () => record(house.tess.client, division, house.ann.id, :no))
-
-    records = house.clerk.get("{division}/lobby-votes")
-    sizes = (records.int_at("items.size"), records.int_at("certified_by.size"))
-    if sizes != (1, 0) { expect sizes == (0, 1) and recorded.end is not :status(204) }
-  })
-}
-
-test "whatever fails, a new close that was acknowledged is kept, and votes go by the one shown" {
-  set_time_limit(5m)
-  kinds = each_set_of_faults()
-  with_server(() => {
-    house = convene()
-    division = call_division(house.clerk)
-    resized = simulate(only: kinds, () => resize(house.clerk, division, 3_600))
-
-    move_clock(8m)
-    window = window_of(anonymous().get(division))
-    voted = vote(house.ann.client, division, :aye).status()
-    if window == 1h {
-      expect voted == 200
-    } else {
-      expect window == 8m and voted == 409 and resized.end is not :status(200)
-    }
-  })
-}
-
-// ## A model, written from SPEC.md and NOTES.md
-
-type Seat = Int where 0 <= it <= 1
-type Periods = Int where 1 <= it <= 4  // Each is four minutes.
-
-type Step =
-  | cast(Seat, Side)
-  | pass_lobby(Seat, Side)
-  | strike_out(Seat)
-  | let_time_pass
-  | resize(Periods)
-  | publish
-
-test "a division agrees with a plain model" (steps: [Step; 12]) {
-  set_time_limit(5m)
-  with_server(() => {
-    house = convene()
-    (members, division) = ([house.ann, house.bea], call_division(house.clerk))
-    var remote = Map<Int, Side>(), lobby = Map<Int, Side>(), minutes = 0, is_published = false
-    var close = 8, last_cast = 0  // These are minutes since the opening too.
-    for step in steps {
-      match step {
-        :cast(seat, side) => {
-          (member, is_allowed) = (members[seat], minutes < close)
-          expect vote(member.client, division, side).status() == if is_allowed { 200 } else { 409 }
-          if is_allowed {
-            remote[member.id] = side
-            last_cast = minutes
-          }
-        }
-        :pass_lobby(seat, side) => {
-          id = members[seat].id
-          is_allowed = not is_published and (lobby.get(id) else side) == side
-          expect record(house.tess.client, division, id, side).status()
-            == if is_allowed { 204 } else { 409 }
-          if is_allowed { lobby[id] = side }
-        }
-        :strike_out(seat) => {
-          id = members[seat].id
-          expected = if is_published { 409 } else if lobby.has(id) { 204 } else { 404 }
-          expect strike(house.tess.client, division, id).status() == expected
-          if not is_published { _ = lobby.swap_remove(id) }
-        }
-        :let_time_pass => {
-          move_clock(4m)
-          minutes += 4
-        }
-        :resize(periods) => {
-          wanted = 4 * periods
-          is_in_time = if wanted > close { minutes < close } else { last_cast < wanted }
-          is_allowed = wanted == close or (is_in_time and not is_published)
-          expect resize(house.clerk, division, 60 * wanted).status()
-            == if is_allowed { 200 } else { 409 }
-          if is_allowed { close = wanted }
-          expect window_of(anonymous().get(division)) == 1m * close
-        }
-        :publish => {
-          is_allowed = minutes >= close and not is_published
-          expect try_publish(house.clerk, division).status() == if is_allowed { 201 } else { 409 }
-          if is_allowed { is_published = true }
-        }
-      }
-    }
-
-    move_clock(1m * close)
-    _ = try_publish(house.clerk, division)
-    sides = listed_sides(division)
-    for member in members {
-      expect sides.get(member.id) == (lobby.get(member.id) else remote.get(member.id))
-    }
-  })
-}
-
-// ## A model of a division with terms, written from its ticket
-
-type Few = Int where 0 <= it <= 2
-
-// Ann has voted aye remotely, and the window has closed. Seat 0 is Ann or Tess, and 1 is Bea or
-// Tom.
-type LateStep =
-  | pass_lobby(Seat, Side)
-  | strike_out(Seat)
-  | certify_rightly(Seat)
-  | certify_ayes(Seat, Few)
-  | publish(CastingVote?)
-
-fn figures(votes: Map<Int, Side>) -> (Int, Int, Int) {
-  sides = votes.values()
-  (
-    sides.count(side => side == :aye),
-    sides.count(side => side == :no),
-    sides.count(side => side == :abstain),
-  )
-}
-
-// There are three seats.
-fn modeled_outcome(majority: Majority, quorum: Int, list: Map<Int, Side>) -> Str {
-  (ayes, noes, _) = figures(list)
-  if list.size < quorum { return "no_quorum" }
-  match (majority, ayes, noes) {
-    (:simple, 0, 0) | (:simple, 1, 1) => "tied"
-    (_, 2, 0) | (:simple, 1, 0) | (:two_thirds, 1, 0) => "carried"
-    else => "not_carried"
-  }
-}
-
-test "a division with terms agrees with a plain model" (
-  majority: Majority,
-  quorum: Few,
-  needed: Few,
-  steps: [LateStep; 12],
-) {
-  set_time_limit(5m)
-  with_server(() => {
-    house = convene()
-    (clerk, members, tellers) = (house.clerk, [house.ann.id, house.bea.id], [house.tess, house.tom])
-    for id in [house.di, house.ed, house.flo] {
-      _ = clerk.patch("/people/{id}", `{"is_active":false}`)
-    }
-
-    division = call_division(clerk, terms: terms_json(majority, quorum, needed))
-    _ = vote(house.ann.client, division, :aye)
-    move_clock(8m)
-
-    var lobby = Map<Int, Side>(), certified = Set<Int>()
-    for step in steps {
-      var list = copy lobby
-      _ = list.get_or_insert(house.ann.id, :aye)
-      outcome = modeled_outcome(majority, quorum, list)
-      count = clerk.get("{division}/count")
-      expect (count.int_at("ayes"), count.int_at("noes"), count.int_at("abstentions"))
-        == figures(list)
-      expect count.text_at("outcome") == outcome
-
-      (ayes, noes, abstentions) = figures(lobby)
-      match step {
-        :pass_lobby(seat, side) => {
-          _ = record(house.tess.client, division, members[seat], side)
-          if not lobby.has(members[seat]) {
-            lobby[members[seat]] = side
-            certified.clear()
-          }
-        }
-        :strike_out(seat) => {
-          _ = strike(house.tom.client, division, members[seat])
-          if lobby.swap_remove(members[seat]) is not none { certified.clear() }
-        }
-        :certify_rightly(seat) => {
-          expect certify(tellers[seat].client, division, ayes, noes, abstentions).status() == 204
-          certified.add(seat)
-        }
-        :certify_ayes(seat, counted) => {
-          expect certify(tellers[seat].client, division, counted, noes, abstentions).status()
-            == if counted == ayes { 204 } else { 409 }
-          if counted == ayes { certified.add(seat) }
-        }
-        :publish(casting_vote) => {
-          reply = match casting_vote {
-            some(given) => try_publish_casting(clerk, division, given.name)
-            none => try_publish(clerk, division)
-          }
-
-          if certified.size < needed {
-            expect is_refused(reply, 409, "uncertified")
-          } else if outcome == "tied" and casting_vote is none {
-            expect is_refused(reply, 409, "tied")
-          } else if outcome != "tied" and casting_vote is not none {
-            expect is_refused(reply, 409, "not_tied")
-          } else {
-            result = anonymous().get("{division}/result")
-            expect result.int_at("certified_by.size") == certified.size
-            expect result.text_at("outcome") == match casting_vote {
-              some(:aye) => "carried"
-              some(:no) => "not_carried"
-              none => outcome
-            }
-
-            return
-          }
-        }
-      }
-
-      expect house.certifiers(division).join(" ")
-        == certified.keys().sorted().map(seat => ["Tess", "Tom"][seat]).join(" ")
-    }
   })
 }

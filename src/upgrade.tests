@@ -3,8 +3,8 @@ import keys { FakeKeys }
 import sql
 import server/scenarios { anonymous, kill, move_clock, start }
 import ./scenes {
-  House, Joined, Release, call_division, certify, confirmed, is_refused, joined, record, resize,
-  signed_in, try_publish, try_publish_casting, vote, window_of, with_upgraded_server,
+  Joined, Release, call_division, certify, confirmed, is_refused, joined, record, resize, signed_in,
+  try_publish, try_publish_casting, vote, window_of, with_upgraded_server,
 }
 
 with scenarios, Keys, KeyChecks = FakeKeys.with_keys([("DATABASE_URL", "".bytes)])
