@@ -88,7 +88,7 @@ the domain is in punycode or in full-width letters. A second entry for one gets 
 far as it goes: ß isn't ss, İ and ı aren't i, a ligature isn't its letters, a full-width letter before
 the @ isn't the plain one, and an alias such as ann+1@ is another address.
 
-## Correcting a window
+## Moving the close
 
 `PATCH /divisions/:id` with `{"window_seconds":600}` gives the window that length, counted from
 `opened_at`, and returns the division. It may be 1 to 604,800 seconds, and any other field gets 400. If

@@ -113,12 +113,7 @@ fn Ballots.require_terms(self) {
 }
 
 // `seconds` is the window's whole length, from the opening. Returns the close that it had before.
-pub fn Ballots.resize_window(
-  edit self,
-  clerk: Actor,
-  seconds: WindowSeconds,
-  now: Moment,
-) -> Moment {
+pub fn Ballots.move_close(edit self, clerk: Actor, seconds: WindowSeconds, now: Moment) -> Moment {
   // A clerk can always give a window the length that it has. Until publication they can give it any
   // other that has every remote vote in it, if it's shorter or the window has yet to close.
   spec wanted = (old @opening).opened_at + Duration.from_seconds(seconds)

@@ -2,7 +2,7 @@ import keys { FakeKeys }
 import tasks
 import server/scenarios { move_clock, wait }
 import ./scenes {
-  after, call_division, convene, is_refused, record, resize, run_sql_slowly, terms_json,
+  after, call_division, convene, is_refused, move_close, record, run_sql_slowly, terms_json,
   try_publish_casting, vote, window_of, with_server,
 }
 
@@ -61,13 +61,13 @@ test "there's no count while more time is being saved" {
     clerk = convene().clerk
     division = call_division(clerk, 3, terms_json(:simple))
     wait(2s)
-    (_, resized, count) = tasks.all(
+    (_, moved, count) = tasks.all(
       () => hold_up_saving(),
-      () => after(300ms, () => resize(clerk, division, 60)),
+      () => after(300ms, () => move_close(clerk, division, 60)),
       () => after(1.2s, () => clerk.get("{division}/count")),
     )
 
-    expect resized.status() == 200 and is_refused(count, 409, "window_open")
+    expect moved.status() == 200 and is_refused(count, 409, "window_open")
   })
 }
 
@@ -91,8 +91,8 @@ test "once a count has been given, its totals stay as they are, and the window s
       () => after(50ms * change_at, () => match late {
         :vote => vote(house.cy.client, division, :no)
         :change_vote => vote(house.ann.client, division, :abstain)
-        :lengthen => resize(clerk, division, 60)
-        :shorten => resize(clerk, division, 1)
+        :lengthen => move_close(clerk, division, 60)
+        :shorten => move_close(clerk, division, 1)
       }),
       () => after(100ms * count_at, () => clerk.get("{division}/count")),
     )

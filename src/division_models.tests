@@ -4,7 +4,7 @@ import keys { FakeKeys }
 import server/scenarios { anonymous, move_clock }
 import ./ballots { Side }
 import ./scenes {
-  call_division, certify, convene, is_refused, listed_sides, record, resize, strike, terms_json,
+  call_division, certify, convene, is_refused, listed_sides, move_close, record, strike, terms_json,
   try_publish, try_publish_casting, vote, window_of, with_server,
 }
 import ./terms { CastingVote, Majority }
@@ -21,7 +21,7 @@ type Step =
   | pass_lobby(Seat, Side)
   | strike_out(Seat)
   | let_time_pass
-  | resize(Periods)
+  | move_close(Periods)
   | publish
 
 test "a division agrees with a plain model" (steps: [Step; 12]) {
@@ -58,11 +58,11 @@ test "a division agrees with a plain model" (steps: [Step; 12]) {
           move_clock(4m)
           minutes += 4
         }
-        :resize(periods) => {
+        :move_close(periods) => {
           wanted = 4 * periods
           is_in_time = if wanted > close { minutes < close } else { last_cast < wanted }
           is_allowed = wanted == close or (is_in_time and not is_published)
-          expect resize(house.clerk, division, 60 * wanted).status()
+          expect move_close(house.clerk, division, 60 * wanted).status()
             == if is_allowed { 200 } else { 409 }
           if is_allowed { close = wanted }
           expect window_of(anonymous().get(division)) == 1m * close

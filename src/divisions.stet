@@ -1,4 +1,4 @@
-// The routes that open divisions, correct their windows and show them.
+// The routes that open divisions, move their closes and show them.
 import error
 import json { Json }
 import sql { Row }
@@ -22,7 +22,7 @@ pub fn add_routes(edit router: http.Router<Text>) {
     group => group.change("POST /divisions", open_division),
   )
 
-  logged_routes.add(edit router, "PATCH /divisions/:id", correct_window)
+  logged_routes.add(edit router, "PATCH /divisions/:id", move_close)
   router.query("GET /divisions", list_divisions)
   router.query("GET /divisions/:id", show_division)
 }
@@ -81,17 +81,18 @@ fn open_division(clerk: Clerk, edit tx: Tx, new: NewDivision) -> Created<Summary
   Created(row.required(tx.find<Summary>(summaries(), id)))
 }
 
-data Correction is Json { window_seconds: WindowSeconds }
+// A close is given by the length of the whole window, from the opening.
+data NewLength is Json { window_seconds: WindowSeconds }
 
-fn correct_window(
+fn move_close(
   clerk: Clerk,
   edit tx: Tx,
   edit changes: List<Change>,
   id: Int,
-  correction: Correction,
+  new: NewLength,
 ) -> Summary {
   old_close = ledger.update(edit tx, id, clerk.person, (division, actor, now) => {
-    division.resize_window(actor, correction.window_seconds, now)
+    division.move_close(actor, new.window_seconds, now)
   })
 
   summary = row.required(tx.find<Summary>(summaries(), id))

@@ -3,7 +3,7 @@
 import keys { FakeKeys }
 import server/scenarios { anonymous, move_clock }
 import ./scenes {
-  call_division, certify, convene, each_set_of_faults, listed_sides, record, resize, terms_json,
+  call_division, certify, convene, each_set_of_faults, listed_sides, move_close, record, terms_json,
   try_publish, vote, window_of, with_server,
 }
 
@@ -72,7 +72,7 @@ test "whatever fails, a new close that was acknowledged is kept, and votes go by
   with_server(() => {
     house = convene()
     division = call_division(house.clerk)
-    resized = simulate(only: kinds, () => resize(house.clerk, division, 3_600))
+    moved = simulate(only: kinds, () => move_close(house.clerk, division, 3_600))
 
     move_clock(8m)
     window = window_of(anonymous().get(division))
@@ -80,7 +80,7 @@ test "whatever fails, a new close that was acknowledged is kept, and votes go by
     if window == 1h {
       expect voted == 200
     } else {
-      expect window == 8m and voted == 409 and resized.end is not :status(200)
+      expect window == 8m and voted == 409 and moved.end is not :status(200)
     }
   })
 }

@@ -8,7 +8,7 @@ import server/scenarios {
 import server/test_db
 import ./access { Role }
 import ./scenes {
-  House, call_division, convene, each_set_of_faults, email_of, is_refused, record, resize,
+  House, call_division, convene, each_set_of_faults, email_of, is_refused, move_close, record,
   signed_in, strike, try_enrol, try_readdress, window_of, with_server,
 }
 
@@ -20,8 +20,8 @@ test "a new close is logged though the database's answer is lost and the clerk s
     house = convene()
     division = call_division(house.clerk)
     (opened, since) = (anonymous().get(division), checkpoint())
-    _ = simulate(only: [:lost_reply], () => resize(house.clerk, division, 600))
-    again = resize(house.clerk, division, 600)
+    _ = simulate(only: [:lost_reply], () => move_close(house.clerk, division, 600))
+    again = move_close(house.clerk, division, 600)
     expect window_of(again) == 10m
 
     line = "clerk 1 moved the close of division 1 "
@@ -31,11 +31,11 @@ test "a new close is logged though the database's answer is lost and the clerk s
 }
 
 // Every request that has to be logged.
-type Act = resize | strike | readdress | enrol | dismiss
+type Act = move_close | strike | readdress | enrol | dismiss
 
 fn Act.send(self, house: House, division: Str) -> Reply {
   match self {
-    :resize => resize(house.clerk, division, 600)
+    :move_close => move_close(house.clerk, division, 600)
     :strike => strike(house.tess.client, division, house.ann.id)
     :readdress => try_readdress(house.clerk, house.bea.id, email_of("heir"))
     :enrol => try_enrol(house.clerk, "Gil", email_of("gil"), :member)
@@ -47,7 +47,7 @@ fn Act.send(self, house: House, division: Str) -> Reply {
 fn Act.words(self, house: House) -> Text {
   (tess, ann, bea) = (house.tess.id, house.ann.id, house.bea.id)
   match self {
-    :resize => "clerk 1 moved the close of division 1 from"
+    :move_close => "clerk 1 moved the close of division 1 from"
     :strike => "teller {tess} struck out member {ann} in division 1, recorded as no"
     :readdress => "clerk 1 changed the address of entry {bea} "
       + `from "bea@chamber.example" to "heir@chamber.example"`
@@ -88,13 +88,13 @@ fn check_log_under_faults(act: Act, kinds: [sim.FaultKind]) {
 
 test "whatever fails, a new close is in the log within a minute just if it was saved" {
   set_time_limit(5m)
-  check_log_under_faults(:resize, each_set_of_faults())
+  check_log_under_faults(:move_close, each_set_of_faults())
 }
 
 // They all share the code that saves and writes their lines.
 test "so is every other change, if an answer is lost or the server is killed" {
   set_time_limit(5m)
-  act = each(Act.all.filter(other => other != :resize))
+  act = each(Act.all.filter(other => other != :move_close))
   check_log_under_faults(act, [each(sim.FaultKind.lost_reply, sim.FaultKind.crash)])
 }
 

@@ -5,7 +5,7 @@ import server/scenarios { anonymous, checkpoint, move_clock, wait }
 import ./ballots { Side }
 import ./scenes {
   after, call_division, certify, convene, email_of, enrol, is_refused, listed_sides, mailed_code,
-  password_of, record, resize, run_sql, run_sql_slowly, seated, signed_in, strike, terms_json,
+  move_close, password_of, record, run_sql, run_sql_slowly, seated, signed_in, strike, terms_json,
   try_enrol, try_join, try_login, try_publish, try_readdress, vote, window_of, with_server,
 }
 
@@ -391,16 +391,16 @@ test "a vote that races a close in the past either stops it or is refused" {
     house = convene()
     division = call_division(house.clerk)
     move_clock(2m)
-    (voted, resized) = race(
+    (voted, moved) = race(
       lead,
       () => vote(house.ann.client, division, :aye),
-      () => resize(house.clerk, division, 60),
+      () => move_close(house.clerk, division, 60),
     )
 
     if voted.status() == 200 {
-      expect is_refused(resized, 409, "voted_later")
+      expect is_refused(moved, 409, "voted_later")
     } else {
-      expect is_refused(voted, 409, "window_closed") and resized.status() == 200
+      expect is_refused(voted, 409, "window_closed") and moved.status() == 200
     }
   })
 }
@@ -411,9 +411,9 @@ test "a longer window that races the close and the publication either stops them
     second = seated([("second", :clerk)])[0].client
     first = signed_in("clerk")
     division = call_division(first)
-    (resized, published) = race(
+    (moved, published) = race(
       lead,
-      () => resize(second, division, 3_600),
+      () => move_close(second, division, 3_600),
       () => {
         move_clock(8m)
         try_publish(first, division)
@@ -421,10 +421,10 @@ test "a longer window that races the close and the publication either stops them
     )
 
     window = window_of(anonymous().get(division))
-    if resized.status() == 200 {
+    if moved.status() == 200 {
       expect is_refused(published, 409, "window_open") and window == 1h
     } else {
-      expect is_refused(resized, 409, "window_closed") or is_refused(resized, 409, "published")
+      expect is_refused(moved, 409, "window_closed") or is_refused(moved, 409, "published")
       expect published.status() == 201 and window == 8m
     }
   })
@@ -437,8 +437,8 @@ test "when two clerks give a window the same length at once, one change is logge
     (division, since) = (call_division(first), checkpoint())
     windows = race(
       lead,
-      () => window_of(resize(first, division, 600)),
-      () => window_of(resize(second, division, 600)),
+      () => window_of(move_close(first, division, 600)),
+      () => window_of(move_close(second, division, 600)),
     )
 
     expect windows == (10m, 10m)

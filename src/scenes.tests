@@ -148,7 +148,7 @@ pub fn call_division(clerk: TestClient, seconds: Int = 480, terms: Str? = none) 
   "/divisions/{try_open(clerk, seconds, terms).int_at("id")}"
 }
 
-pub fn resize(clerk: TestClient, division: Str, window_seconds: Int) -> Reply {
+pub fn move_close(clerk: TestClient, division: Str, window_seconds: Int) -> Reply {
   clerk.patch(division, json.object().put("window_seconds", window_seconds).finish())
 }
 

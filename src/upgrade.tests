@@ -3,8 +3,8 @@ import keys { FakeKeys }
 import sql
 import server/scenarios { anonymous, kill, move_clock, start }
 import ./scenes {
-  Joined, Release, call_division, certify, confirmed, is_refused, joined, record, resize, signed_in,
-  try_publish, try_publish_casting, vote, window_of, with_upgraded_server,
+  Joined, Release, call_division, certify, confirmed, is_refused, joined, move_close, record,
+  signed_in, try_publish, try_publish_casting, vote, window_of, with_upgraded_server,
 }
 
 with scenarios, Keys, KeyChecks = FakeKeys.with_keys([("DATABASE_URL", "".bytes)])
@@ -86,11 +86,11 @@ test "a window that an earlier release opened can be lengthened, and stays so af
 
   // The rows are added an hour before the scene begins, so it opened a minute ago.
   with_upgraded_server([two_members, division], release: each(Release.all), () => {
-    resized = resize(signed_in("clerk"), "/divisions/1", 7_200)
-    expect resized.text_at("state") == "open" and window_of(resized) == 2h
+    moved = move_close(signed_in("clerk"), "/divisions/1", 7_200)
+    expect moved.text_at("state") == "open" and window_of(moved) == 2h
     kill()
     start([])
-    expect anonymous().get("/divisions/1").body == resized.body
+    expect anonymous().get("/divisions/1").body == moved.body
   })
 }
 

@@ -1,9 +1,9 @@
-// A clerk correcting the length of a window.
+// A clerk moving a division's close, which makes its window longer or shorter.
 import keys { FakeKeys }
 import tasks
 import server/scenarios { Reply, TestClient, anonymous, checkpoint, move_clock, wait }
 import ./scenes {
-  call_division, certify, convene, enrol, is_refused, joined, record, resize, run_sql_slowly,
+  call_division, certify, convene, enrol, is_refused, joined, move_close, record, run_sql_slowly,
   signed_in, terms_json, try_publish, vote, window_of, with_server,
 }
 
@@ -15,10 +15,10 @@ test "a longer window takes votes until its new close, and is published only the
     (clerk, division) = (house.clerk, call_division(house.clerk, 3))
     opened_at = anonymous().get(division).text_at("opened_at")
     _ = vote(house.ann.client, division, :aye)
-    resized = resize(clerk, division, 8)
-    expect resized.status() == 200 and resized.body == anonymous().get(division).body
-    expect resized.text_at("state") == "open" and resized.text_at("opened_at") == opened_at
-    expect window_of(resized) == 8s
+    moved = move_close(clerk, division, 8)
+    expect moved.status() == 200 and moved.body == anonymous().get(division).body
+    expect moved.text_at("state") == "open" and moved.text_at("opened_at") == opened_at
+    expect window_of(moved) == 8s
 
     move_clock(5s)
     expect anonymous().get(division).text_at("state") == "open"
@@ -34,7 +34,7 @@ test "a shorter window takes no vote after its new close, and can be published t
   with_server(() => {
     house = convene()
     (clerk, division) = (house.clerk, call_division(house.clerk, 600))
-    expect resize(clerk, division, 4).status() == 200
+    expect move_close(clerk, division, 4).status() == 200
     move_clock(2s)
     expect vote(house.ann.client, division, :aye).status() == 200
     move_clock(3s)
@@ -57,9 +57,9 @@ test "any clerk may change a window again, and each real change is logged" {
     (division, _other) = (call_division(clerk, 60), call_division(clerk, 60))
     (opened, since) = (clerk.get(division), checkpoint())
     replies = [
-      resize(clerk, division, 120),
-      resize(clerk, division, 120),
-      resize(second.client, division, 90),
+      move_close(clerk, division, 120),
+      move_close(clerk, division, 120),
+      move_close(second.client, division, 90),
     ]
     expect replies.all(reply => reply.status() == 200)
     expect replies.map(reply => window_of(reply)) == [120s, 120s, 90s]
@@ -90,14 +90,14 @@ test "a change needs a clerk, a division, and a length of a second to a week wit
     }
 
     for other in [house.ann, house.tess] {
-      expect resize(other.client, division, 90).status() == 403
+      expect move_close(other.client, division, 90).status() == 403
     }
 
-    expect resize(anonymous(), division, 90).status() == 401
-    expect resize(clerk, "/divisions/99", 90).status() == 404
+    expect move_close(anonymous(), division, 90).status() == 401
+    expect move_close(clerk, "/divisions/99", 90).status() == 404
     expect window_of(anonymous().get(division)) == 60s
-    expect window_of(resize(clerk, division, 604_800)) == 168h
-    expect window_of(resize(clerk, division, 1)) == 1s
+    expect window_of(move_close(clerk, division, 604_800)) == 168h
+    expect window_of(move_close(clerk, division, 1)) == 1s
   })
 }
 
@@ -114,8 +114,8 @@ test "a change keeps the terms, seats and records, and certifying waits for the 
     _ = record(tess, division, house.flo, :aye)
     records = clerk.get("{division}/lobby-votes").body
     gil = enrol(clerk, "gil")
-    resized = resize(clerk, division, 6)
-    expect resized.json_at("terms") == agreed and resized.int_at("seats") == 3
+    moved = move_close(clerk, division, 6)
+    expect moved.json_at("terms") == agreed and moved.int_at("seats") == 3
     expect clerk.get("{division}/lobby-votes").body == records
 
     move_clock(4s)
@@ -133,7 +133,7 @@ test "a change keeps the terms, seats and records, and certifying waits for the 
 
 fn expect_refusal(clerk: TestClient, division: Str, seconds: Int, code: Str) {
   (before, since) = (clerk.get(division).body, checkpoint())
-  expect is_refused(resize(clerk, division, seconds), 409, code)
+  expect is_refused(move_close(clerk, division, seconds), 409, code)
   expect clerk.get(division).body == before and not since.was_logged("moved the close")
 }
 
@@ -142,13 +142,13 @@ test "a window that has closed can't be lengthened, even to a time that has pass
     house = convene()
     (clerk, division) = (house.clerk, call_division(house.clerk, 60))
     move_clock(59s)
-    expect resize(clerk, division, 120).status() == 200
+    expect move_close(clerk, division, 120).status() == 200
     move_clock(61s)
     expect_refusal(clerk, division, 600, "window_closed")
     expect is_refused(vote(house.ann.client, division, :aye), 409, "window_closed")
     move_clock(1m)
     expect_refusal(clerk, division, 121, "window_closed")
-    expect resize(clerk, division, 120).text_at("state") == "closed"
+    expect move_close(clerk, division, 120).text_at("state") == "closed"
   })
 }
 
@@ -164,7 +164,7 @@ test "a close can be moved into the past, but not to before a remote vote" {
     votes = clerk.get("{division}/remote-votes").body
     for seconds in [600, 720] { expect_refusal(clerk, division, seconds, "voted_later") }
 
-    expect resize(clerk, division, 721).text_at("state") == "closed"
+    expect move_close(clerk, division, 721).text_at("state") == "closed"
     expect clerk.get("{division}/remote-votes").body == votes
     expect_refusal(clerk, division, 3_600, "window_closed")
   })
@@ -181,7 +181,7 @@ test "a vote at the very moment of the new close stops the change" {
       """)
 
     expect_refusal(house.clerk, division, 60, "voted_later")
-    expect resize(house.clerk, division, 61).status() == 200
+    expect move_close(house.clerk, division, 61).status() == 200
   })
 }
 
@@ -192,7 +192,7 @@ test "a certified window keeps its certificates if it's shortened, and is never 
       (house.clerk, call_division(house.clerk, terms: terms_json(:two_thirds, certificates: 1)))
     move_clock(8m)
     _ = certify(house.tess.client, division, 0, 0, 0)
-    expect resize(clerk, division, 420).status() == 200
+    expect move_close(clerk, division, 420).status() == 200
     move_clock(-5m)
     expect_refusal(clerk, division, 600, "window_closed")
     expect house.certifiers(division) == ["Tess"]
@@ -208,7 +208,7 @@ test "a published division's window can't be changed, even if the clock is put b
     for change in [0s, -5m] {
       move_clock(change)
       for seconds in [60, 600] { expect_refusal(clerk, division, seconds, "published") }
-      expect resize(clerk, division, 480).text_at("state") == "published"
+      expect move_close(clerk, division, 480).text_at("state") == "published"
     }
   })
 }
@@ -216,12 +216,12 @@ test "a published division's window can't be changed, even if the clock is put b
 // ## Changes that are delayed or repeated
 
 // Another transaction holds the division for two seconds first.
-fn resize_in_turn(clerk: TestClient, division: Str, seconds: Int) -> Reply {
+fn move_close_in_turn(clerk: TestClient, division: Str, seconds: Int) -> Reply {
   (_, reply) = tasks.all(
     () => run_sql_slowly("select id from division for update"),
     () => {
       wait(100ms)
-      resize(clerk, division, seconds)
+      move_close(clerk, division, seconds)
     },
   )
 
@@ -231,14 +231,14 @@ fn resize_in_turn(clerk: TestClient, division: Str, seconds: Int) -> Reply {
 test "a longer window that's still queued at the close is refused" {
   with_server(() => {
     clerk = signed_in("clerk")
-    expect is_refused(resize_in_turn(clerk, call_division(clerk, 1), 60), 409, "window_closed")
+    expect is_refused(move_close_in_turn(clerk, call_division(clerk, 1), 60), 409, "window_closed")
   })
 }
 
 test "the reply shows a window as closed if its new close passed while the change was queued" {
   with_server(() => {
     clerk = signed_in("clerk")
-    expect resize_in_turn(clerk, call_division(clerk, 60), 1).text_at("state") == "closed"
+    expect move_close_in_turn(clerk, call_division(clerk, 60), 1).text_at("state") == "closed"
   })
 }
 
@@ -246,9 +246,9 @@ test "a clerk's retry doesn't undo a later change" {
   with_server(() => {
     clerk = signed_in("clerk")
     (division, retrying) = (call_division(clerk), clerk.with_header("idempotency-key", "k"))
-    first = resize(retrying, division, 600)
-    _ = resize(clerk, division, 900)
-    expect resize(retrying, division, 600).body == first.body
+    first = move_close(retrying, division, 600)
+    _ = move_close(clerk, division, 900)
+    expect move_close(retrying, division, 600).body == first.body
     expect window_of(anonymous().get(division)) == 15m
   })
 }

@@ -325,7 +325,7 @@ def main():
             check_full_division(clerk, tellers[0], members),
             check_certified_division(clerk, tellers, members),
         ]
-        resized_path, resized = check_longer_window(clerk, members[0])
+        moved_path, moved = check_longer_window(clerk, members[0])
         check_vote_that_waits_past_the_close(clerk, members[0])
         check_count_that_waits_for_a_vote(clerk, members[0])
         check_new_addresses(clerk, members[0])
@@ -333,7 +333,7 @@ def main():
 
         for copy in range(len(PORTS)):
             restart(copy)
-            assert call("GET", resized_path, copy=copy) == resized
+            assert call("GET", moved_path, copy=copy) == moved
         for path, sheet in sheets:
             assert call("GET", f"{path}/result.csv") == sheet
     finally:
