@@ -12,7 +12,7 @@ import ./scenes {
 with scenarios, Keys, KeyChecks = FakeKeys.with_keys([("DATABASE_URL", "".bytes)])
 
 fn expect_to_break(rule: Str, statement: Sql) {
-  expect run_sql(statement) fails e and "{e}".contains(rule)
+  expect run_sql(statement) fails e and "{e}" == "it broke the rule {rule}"
 }
 
 test "the database refuses to alter a published result" {
@@ -25,7 +25,10 @@ test "the database refuses to alter a published result" {
     _ = try_publish(clerk, division)
     published = anonymous().get("{division}/result").body
 
-    expect_to_break("division_is_fixed", "update division set question = 'Another'")
+    expect_to_break(
+      "division_is_fixed_but_for_its_close",
+      "update division set question = 'Another'",
+    )
     expect_to_break("result_is_final", "update result set published_at = now() + '1 day'")
     expect_to_break("result_is_final", "update result set member_order = null")
     expect_to_break("listed_vote_is_final", "update listed_vote set name = 'bo'")
@@ -280,8 +283,14 @@ test "the database refuses a certificate that's early, outlasts its records or a
     house.divide(division, 1, 0, 0)
     by_tom: Sql = "insert into certificate values (1, {house.tom.id}, 'Tom')"
     expect_to_break("certificate_is_in_order", by_tom)
-    expect_to_break("division_is_fixed", "update division set seats = 1 where id = 1")
-    expect_to_break("division_is_fixed", "update division set terms = null, seats = null")
+    expect_to_break(
+      "division_is_fixed_but_for_its_close",
+      "update division set seats = 1 where id = 1",
+    )
+    expect_to_break(
+      "division_is_fixed_but_for_its_close",
+      "update division set terms = null, seats = null",
+    )
     move_clock(8m)
     expect_to_break(
       "certificate_is_in_order",
@@ -324,11 +333,12 @@ test "the database lets a window be a second to a week, and keeps the rest of it
     ]
 
     for change in changes {
-      expect_to_break("division_is_fixed", "update division set {change}")
+      expect_to_break("division_is_fixed_but_for_its_close", "update division set {change}")
     }
 
     for length in [999ms, 168h + 1ms] {
-      expect_to_break("a value is invalid", new_length(length))  // A constraint isn't named.
+      // A constraint isn't named.
+      expect run_sql(new_length(length)) fails e and "{e}".contains("a value is invalid")
     }
 
     for length in [168h, 1s] { run_sql(new_length(length)) }
