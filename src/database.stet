@@ -26,9 +26,11 @@ const remote_vote_is_in_order: Literal = """
 pub type Migrations {}
 
 // At startup the server runs any of these that it hasn't run before. To change a table, add a step
-// at the end, and never edit one that has run.
+// at the end, and never edit one that has run. README.md lists the releases.
 pub Migrations is db.Schema {
   steps = [
+    // ## The first release
+
     db.app_id("468a3b83910e9ce0"),
     db.step(
       "create_division",
@@ -210,6 +212,8 @@ pub Migrations is db.Schema {
     db_rules.drop("remote_vote_is_allowed"),
     db_rules.drop("changed_vote_is_allowed"),
 
+    // ## The second release
+
     // A confirmation and an account belong to the address that they were made for.
     db_rules.on_update(
       "new_address_is_unclaimed",
@@ -223,6 +227,8 @@ pub Migrations is db.Schema {
     // An older build would sort a new list its own way, so it mustn't start.
     db.step("add_result_member_order", "alter table result add column member_order jsonb")
       .block_rollback(),
+
+    // ## The third release
 
     // An older build would publish and show a result as if it had no terms, so it mustn't start.
     db.step(
@@ -316,6 +322,8 @@ pub Migrations is db.Schema {
         """,
     ),
 
+    // ## The fourth release
+
     // A division's close may move, and nothing else about it. The rule that's replaced is dropped
     // last, so that no division is unguarded in between.
     db_rules.on_update(
@@ -347,6 +355,8 @@ pub Migrations is db.Schema {
     ),
     db_rules.drop("division_is_fixed"),
 
+    // ## The fifth release
+
     // Changes that have been saved, and may not be in the log yet.
     db.step(
       "create_unlogged_change",
@@ -371,8 +381,8 @@ pub Migrations is db.Schema {
         """,
     ),
 
-    // If an earlier release changed such an address, all that's left of it is the accounts
-    // library's SHA-256 of the setting, with its ASCII letters in lower case.
+    // If one of the first four releases changed such an address, all that's left of it is the
+    // accounts library's SHA-256 of the setting, with its ASCII letters in lower case.
     db.step(
       "create_earlier_setting",
       """

@@ -129,6 +129,8 @@ fn keep_rules<T: Owned>(
   now: Moment,
   change: pure fn(edit Ballots, Actor, Moment) -> T fails Refusal,
 ) -> T {
+  // ## The window
+
   // The opening time, the terms and the seats never change.
   claim ballots.opening == Opening { ..(old ballots).opening, closes_at: ballots.opening.closes_at }
 
@@ -148,6 +150,8 @@ fn keep_rules<T: Owned>(
   claim if now >= (old ballots).opening.closes_at or not (old ballots).certificates.is_empty() {
     ballots.opening.closes_at <= (old ballots).opening.closes_at
   }
+
+  // ## Remote votes
 
   // This starts out true, since a division opens with no votes. So no late vote is ever counted.
   claim if no_remote_vote_is_late(old ballots) { no_remote_vote_is_late(ballots) }
@@ -170,6 +174,8 @@ fn keep_rules<T: Owned>(
     }
   }
 
+  // ## The tellers' records
+
   // Only a teller makes a record, or strikes one out.
   claim every member: Int {
     if ballots.lobby.get(member) != (old ballots).lobby.get(member) { actor.role == :teller }
@@ -185,6 +191,8 @@ fn keep_rules<T: Owned>(
       none => record.teller_id == actor.id and record.recorded_at == now
     }
   }
+
+  // ## Certificates
 
   // Only its own teller gives a certificate, under their name, after the close of a division with
   // terms. It's never altered.
@@ -211,9 +219,13 @@ fn keep_rules<T: Owned>(
   // it keeps every certifier off that.
   claim if no_certifier_has_voted(old ballots) { no_certifier_has_voted(ballots) }
 
+  // ## The result and its list
+
   // A published result never changes, and nor do the votes and certificates behind it.
   claim if (old ballots).publication is not none { ballots == old ballots }
 
+  // This starts out true, since a division opens with no result and no list. So the totals that are
+  // published are those of the list.
   claim if adds_up(old ballots) { adds_up(ballots) }
 
   // A result is published only once the window has closed, and its list is the votes as they stood.
@@ -239,8 +251,10 @@ fn keep_rules<T: Owned>(
       and ballots.certificates.size >= agreed.value.certificates
   }
 
-  // Its outcome is what the terms give for its list. A casting vote decides a tie, and nothing
-  // else.
+  // ## The outcome
+
+  // A result's outcome is what the terms give for its list. A casting vote decides a tie, and
+  // nothing else.
   claim if (old ballots).publication is none and ballots.publication is some(publication) {
     if ballots.opening.terms is some(agreed) {
       ballots.opening.seats is some(seats)
@@ -265,6 +279,8 @@ fn keep_rules<T: Owned>(
         or (publication.totals.ayes == publication.totals.noes
           and publication.casting_vote == :aye))
   }
+
+  // ## The change that these claims judge
 
   // A new table won't compile until it's listed here. Decide what its rules are then.
   Ballots { opening: _, remote: _, lobby: _, certificates: _, publication: _, list: _ } = ballots

@@ -57,7 +57,7 @@ test "a name's 200 characters are counted without the white space around it" {
   })
 }
 
-// The columns are written from the ticket, and don't ask the Unicode library.
+// The columns are written from NOTES.md, and don't ask the Unicode library.
 table Piece      | text: Str   | is_space: Bool | is_banned: Bool | shows: Bool {
   letter         | "a"         | false          | false           | true
   accent         | "\u{301}"   | false          | false           | true
@@ -204,7 +204,7 @@ test "curly apostrophes, other hyphens and spaces, and unseen marks don't put a 
   with_server(() => { expect published_order(names) == names.reversed() })
 }
 
-// What can come between letters, and what the ticket sorts it as. The last three are their
+// What can come between letters, and what README.md says it's sorted as. The last three are their
 // neighbors in Unicode, which stay where they are.
 table Mark            | text: Str   | plain: Str {
   letter              | "m"         | "m"

@@ -18,6 +18,7 @@ import ./terms { Majority }
 
 pub fn with_server(scene: fn()) { start_on(database.Migrations.steps, [], scene) }
 
+// The releases that README.md lists, with the number of migrations that each one had.
 pub table Release | migrations: Size {
   first           | 36
   second          | 39
