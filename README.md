@@ -1,53 +1,112 @@
 # Remote Division Ballots
 
-An HTTP service on Postgres for a chamber that votes partly in person and partly online. A clerk
-opens a division for a set time. Members with confirmed addresses vote remotely, while tellers record
-those in the lobbies, and the in-person vote wins. The clerk then publishes the result and the
-division list, which anyone can download. If the division has terms, the tellers certify their count
-first, and the result gives the outcome. NOTES.md has the rules.
+This is an HTTP service for a chamber that sits partly in person and partly online. It runs the
+chamber's divisions, which are its counted votes on a question, and gives results that its clerks can
+defend. It keeps its data in Postgres 14 or later.
 
-## Running it
+Everyone who takes part is on the chamber's roll, as a member, a teller or a clerk. A clerk opens a
+division for a set time, which is its window. Members who have confirmed their mail address vote
+remotely, while tellers record those who pass through the lobbies. A member who does both counts once,
+with the in-person vote. After the close, a clerk publishes the result and the list of who voted on
+each side. Anyone can download those, and they never change.
 
-It needs Postgres 14 or later. This builds it, and runs it on a development database, with each mail
-printed to the log:
+SPEC.md is the owner's brief. NOTES.md has the rules that must always hold, and the finer points that
+this page leaves out.
+
+## An example
+
+This builds the server, and starts it on a new development database. It writes each mail to
+server.log, and doesn't send it.
 
     stet build
     export CLERK_EMAIL=clerk@chamber.example CLERK_PASSWORD='choose a long one'
-    SMTP=log MAIL_FROM=divisions@chamber.example kit/bin/with-database tmp/main
+    SMTP=log MAIL_FROM=divisions@chamber.example kit/bin/with-database tmp/main 2> server.log
 
-| Setting | |
+Once it says that it's ready, open another shell in the same folder, and define these helpers. `admit`
+has the clerk enrol someone, and then has them join by the code that they're mailed.
+
+    api() { curl -sw '\n' "127.0.0.1:8080$2" -X "$1" -H "Authorization: Bearer $3" ${4:+--json} ${4:+"$4"}; }
+    token() { sed 's/.*"token":"\([^"]*\)".*/\1/'; }
+    last_code() { sleep 2; sed -n 's/.* mail:   \([a-z0-9-]*\)$/\1/p' server.log | tail -n 1; }
+    admit() {
+      api POST /people "$CLERK" '{"name":"'"$1"'","email":"'"$2"'","role":"'"$3"'"}' >&2
+      api POST /join/code '' '{"email":"'"$2"'"}' >&2
+      api POST /join '' '{"email":"'"$2"'","code":"'"$(last_code)"'","password":"their own secret"}' | token
+    }
+
+The clerk signs in, and admits a teller and two members. They get the ids 2, 3 and 4.
+
+    CLERK=$(api POST /login '' '{"email":"clerk@chamber.example","password":"choose a long one"}' | token)
+    TESS=$(admit 'Tess Tate' tess@chamber.example teller)
+    ANN=$(admit 'Ann Abara' ann@chamber.example member)
+    BO=$(admit 'Bo Berg' bo@chamber.example member)
+
+The clerk opens a division for ten seconds, so paste these lines together. Ann votes aye remotely. Bo
+votes no remotely, but then walks through the aye lobby, where Tess records him.
+
+    api POST /divisions "$CLERK" '{"question":"That the Bill be read a second time","window_seconds":10}'
+    api PUT /divisions/1/vote "$ANN" '{"side":"aye"}'
+    api PUT /divisions/1/vote "$BO" '{"side":"no"}'
+    api PUT /divisions/1/lobby-votes/4 "$TESS" '{"side":"aye"}'
+    sleep 10
+    api POST /divisions/1/result "$CLERK"
+    api GET /divisions/1/result.csv
+
+It ends with this sheet, in which only the time will differ:
+
+    Division,1,,
+    Question,That the Bill be read a second time,,
+    Published,2027-03-01T09:00:10.043672Z,,
+    Ayes,2,,
+    Noes,0,,
+    Abstentions,0,,
+    ,,,
+    Side,Name,Member,Voted
+    aye,Ann Abara,3,remotely
+    aye,Bo Berg,4,in person
+
+## Running it for a chamber
+
+The server takes its settings from the environment. Any number of copies may share one database, and
+`GET /healthz` shows that a copy is up.
+
+| Setting | What it gives |
 |-|-|
-| `DATABASE_URL` | The chamber's database, which any number of copies may share |
+| `DATABASE_URL` | The chamber's database |
 | `CLERK_EMAIL`, `CLERK_PASSWORD` | The first clerk, who is added once |
 | `SMTP`, `MAIL_FROM` | The mail relay's HOST:PORT, and the sender's address |
 | `SMTP_LOGIN` | user:password@HOST, if the relay needs a login |
 | `HOST`, `PORT`, `HOSTS` | Where it listens (127.0.0.1:8080), and the names that it answers to |
+| `STET_BEHIND_PROXY` | `https` or `http`, for how clients reach a proxy in front of it. Two proxies are `https,2` |
 
-Stop every copy of a release that had no terms before you start this one. Such a copy would show a
-result without its outcome and certificates. One of the first release would also list names in its own
-order, and wouldn't note when someone stops being a member. A copy of one that had terms can run beside
-this one, but what's said here of the log, the count, addresses and order holds only once it has stopped.
+**Behind a proxy, `STET_BEHIND_PROXY` has to be set,** and the proxy has to add to `x-forwarded-for`.
+Otherwise every caller seems to come from the proxy, so a stranger's guesses at a member's password can
+keep that member from signing in.
 
-In another shell, enrol a member, and have a code mailed to her:
+## Running a division
 
-    api() { curl -s "127.0.0.1:8080$2" -X "$1" -H "Authorization: Bearer $3" ${4:+--json} ${4:+"$4"}; }
-    token() { sed 's/.*"token":"\([^"]*\)".*/\1/'; }
-    CLERK=$(api POST /login '' '{"email":"clerk@chamber.example","password":"choose a long one"}' | token)
-    api POST /people "$CLERK" '{"name":"Ann Abara","email":"ann@chamber.example","role":"member"}'
-    api POST /join/code '' '{"email":"ann@chamber.example"}'
+1. **A clerk enrols each person once,** with a name, an address and a role. They join by a code that's
+   mailed to that address, which confirms it, and they choose their own password.
+2. **A clerk opens the division,** with a question, a window of a second to a week, and any
+   [terms](#terms). The close can be [moved](#moving-the-close) afterward, but nothing else about the
+   division can be changed.
+3. **Members vote aye, no or abstain** while the window is open. They can change a remote vote, but
+   can't withdraw it.
+4. **Tellers record those who vote or abstain in person,** and may go on doing so until the result is
+   published. To mend a mistake, they strike the record out, and then record that member again.
+5. **After the close, a clerk can see the count.** If the division has terms, the tellers certify what
+   they counted in the lobbies.
+6. **A clerk publishes the result.** With terms, it gives the outcome. Without them, it has only the
+   totals and the list, and the chair declares the outcome.
 
-Set `CODE` to the code in the server's log, and hold a division:
-
-    ANN=$(api POST /join '' '{"email":"ann@chamber.example","code":"'"$CODE"'","password":"her own secret"}' | token)
-    api POST /divisions "$CLERK" '{"question":"That the Bill be read a second time","window_seconds":10}'
-    api PUT /divisions/1/vote "$ANN" '{"side":"aye"}'
-    sleep 10
-    api POST /divisions/1/result "$CLERK"
-    curl -s 127.0.0.1:8080/divisions/1/result.csv
+The count has one limit, which is that it saves nothing, and goes by the database's clock. So if that
+clock is put back into the window, members can vote again until the result is published, even after a
+count.
 
 ## Routes
 
-Bodies are JSON. A `side` is `aye`, `no` or `abstain`, and a `role` is `member`, `teller` or `clerk`.
+Bodies are JSON, and a caller sends their `token` as `Authorization: Bearer`. A `side` is `aye`, `no` or
+`abstain`, and a `role` is `member`, `teller` or `clerk`.
 
 | Route | Who | What it does |
 |-|-|-|
@@ -70,56 +129,12 @@ Bodies are JSON. A `side` is `aye`, `no` or `abstain`, and a `role` is `member`,
 | `POST /divisions/:id/result` | clerk | Publishes the result, once the window has closed. A tie needs a `casting_vote` |
 | `GET /divisions/:id/result`, `…/result.csv` | anyone | Shows the totals and the list, as JSON or a sheet |
 
-A refusal has an `error`, and often a `code` such as `window_closed`. A member who is recorded on one
-side has to be struck out before they're recorded on another. The lists of people, members and
-divisions come in pages, so pass a page's `next` as `?after=`. A change to the roll or to a division
-is done only once if it's sent again with the same `idempotency-key` header.
+A refusal has an `error`, and often a `code` such as `window_closed`. A change to the roll or to a
+division is done only once if it's sent again with the same `idempotency-key` header.
 
-Each side's names are in alphabetical order, ignoring case and accents such as those of é and ö, and
-equal names go by id. Ø is sorted as O, Ł as L, Đ and Ð as D, ı as I, Æ as AE, Œ as OE, Þ as TH and ß
-as SS. U+2018, U+2019 and U+02BC are sorted as `'`, U+2010 and U+2011 as `-`, and any white space as a
-space. Unicode's default ignorable characters are skipped, and so is any space that's then at the start.
-That's as far as it goes: other letters and marks, such as Ħ, Ŋ and those of other scripts, come after Z
-in Unicode's order. Names are shown as they were entered. A list keeps the order that it was published
-in, so an earlier release's may still have Ø after Z, or O’Brien after Owen.
-
-Addresses are one address if they differ only in case, in how their accents are encoded, or in whether
-the domain is in punycode or in full-width letters. A second entry for one gets `email_taken`. That's as
-far as it goes: ß isn't ss, İ and ı aren't i, a ligature isn't its letters, a full-width letter before
-the @ isn't the plain one, and an alias such as ann+1@ is another address.
-
-## Moving the close
-
-`PATCH /divisions/:id` with `{"window_seconds":600}` gives the window that length, counted from
-`opened_at`, and returns the division. It may be 1 to 604,800 seconds, and any other field gets 400. If
-the new close has already passed, the window closes at once. Each real change is logged with the clerk,
-the division and both closes, and giving the length that it has changes nothing.
-
-A change that can't be made gets 409, with the first of these codes that applies:
-
-| `code` | Why |
-|-|-|
-| `published` | The result has been published |
-| `window_closed` | The window has closed, and this would lengthen it. Give more time before it runs out |
-| `voted_later` | A remote vote was cast at or after the new close. `GET /divisions/:id/remote-votes` has their times |
-
-## The log
-
-The log goes to standard error. Each of these changes has a line in it, written before the reply by
-the copy that made the change:
-
-    clerk 1 moved the close of division 4 from 2027-03-01T09:01:00.000Z to 2027-03-01T09:10:00.000Z
-    teller 2 struck out member 3 in division 4, recorded as no
-    clerk 1 enrolled entry 5, named Anne, with the address "anm@chamber.example" and the role member
-    clerk 1 changed the name of entry 5 from Anne to "Ann Abara"
-    clerk 1 changed the role of entry 5 from member to teller
-    clerk 1 changed is_active of entry 5 from true to false
-    clerk 1 changed the address of entry 5 from "anm@chamber.example" to "ann@chamber.example"
-
-The line is saved with its change, and kept until it has been written. So after a lost connection or a
-kill, it comes within a minute of any copy's having the database again. It may then be a repeat, or in
-another copy's log, and it follows a line that says when it was saved. Keep every copy's log, and send
-it to a file or to a reader that keeps up, since the server drops lines rather than wait for a full pipe.
+Divisions are listed newest first, in pages of 100. People and members are listed by id, in pages of
+1,000. If there are more, a page has a `next`, which you pass as `?after=` to get the following one.
+`?limit=` asks for a smaller page, and gets 400 unless it's from 1 to that list's full size.
 
 ## Terms
 
@@ -131,7 +146,7 @@ certificate or a casting vote gets `no_terms` before any other 409.
 Between the close and publication, tellers certify what they counted in the lobbies, without the remote
 votes. The refusals are `window_open` or `published`, then `has_voted` for a teller who voted or is
 recorded in that division, and then `count_differs`. A new record or a striking out ends all of the
-division's certificates, and publishing with too few gets `uncertified`.
+division's certificates, even if it's then undone, and publishing with too few gets `uncertified`.
 
 The outcome is `no_quorum` if the list has fewer names than `quorum`, abstentions included. Otherwise
 it's `carried` or `not_carried`:
@@ -151,10 +166,87 @@ The result gains `outcome`, `terms`, `seats`, `certified_by` and any `casting_vo
 the sheet gains the rows Outcome, Majority, Quorum, Seats, any Casting vote, and a Certified by for
 each teller.
 
+## Moving the close
+
+`PATCH /divisions/:id` with `{"window_seconds":600}` gives the window that length, counted from
+`opened_at`, and returns the division. It may be 1 to 604,800 seconds, and any other field gets 400. If
+the new close has already passed, the window closes at once. A window can be shortened until the result
+is published, even if it has closed, and whatever has been recorded or certified. Each real change is
+logged with the clerk, the division and both closes, and giving the length that it has changes nothing.
+
+A change that can't be made gets 409, with the first of these codes that applies:
+
+| `code` | Why |
+|-|-|
+| `published` | The result has been published |
+| `window_closed` | The window has closed, and this would lengthen it. Give more time before it runs out |
+| `voted_later` | A remote vote was cast at or after the new close. `GET /divisions/:id/remote-votes` has their times |
+
+## The list and the sheet
+
+The result comes as JSON, and as a sheet to open in a spreadsheet. The sheet puts `'` before text that a
+spreadsheet would run as a formula or convert, such as the name True, or a line of the question that
+starts with `- `. The JSON is exact, so use that for the very words that were entered.
+
+Each side's names are in alphabetical order, ignoring case and accents such as those of é and ö, and
+equal names go by id. Ø is sorted as O, Ł as L, Đ and Ð as D, ı as I, Æ as AE, Œ as OE, Þ as TH and ß
+as SS. U+2018, U+2019 and U+02BC are sorted as `'`, U+2010 and U+2011 as `-`, and any white space as a
+space. Unicode's default ignorable characters are skipped, and so is any space that's then at the start.
+That's as far as it goes: other letters and marks, such as Ħ, Ŋ and those of other scripts, come after Z
+in Unicode's order. None of that alters a name itself. A list keeps the order that it was
+published in, so an earlier release's may still have Ø after Z, or O’Brien after Owen.
+
+## Addresses
+
+Addresses are one address if they differ only in case, in how their accents are encoded, or in whether
+the domain is in punycode or in full-width letters. A second entry for one gets `email_taken`. That's as
+far as it goes: ß isn't ss, İ and ı aren't i, a ligature isn't its letters, a full-width letter before
+the @ isn't the plain one, and an alias such as ann+1@ is another address.
+
+## The log
+
+The log goes to standard error. Each of these changes has a line in it, written before the reply by
+the copy that made the change:
+
+    clerk 1 moved the close of division 4 from 2027-03-01T09:01:00.000Z to 2027-03-01T09:10:00.000Z
+    teller 2 struck out member 3 in division 4, recorded as no
+    clerk 1 enrolled entry 5, named Anne, with the address "anm@chamber.example" and the role member
+    clerk 1 changed the name of entry 5 from Anne to "Ann Abara"
+    clerk 1 changed the role of entry 5 from member to teller
+    clerk 1 changed is_active of entry 5 from true to false
+    clerk 1 changed the address of entry 5 from "anm@chamber.example" to "ann@chamber.example"
+
+There's no such line for someone's joining, or for adding a clerk from the settings.
+
+A line is saved with its change, and kept until it has been written. So after a lost connection or a
+kill, it comes within a minute of any copy's having the database again. It may then be a repeat, or in
+another copy's log, and it follows a line that says when it was saved. Keep every copy's log, and send
+it to a file or to a reader that keeps up, since the server drops lines rather than wait for a full pipe.
+
+## Upgrading
+
+The server updates its database when it starts, and opens what any earlier release saved. The code and
+NOTES.md refer to the releases by these names:
+
+| Release | What it brought |
+|-|-|
+| first | The roll, divisions, votes and results |
+| second | Changing an address, recording a former member, and saving a list's order |
+| third | Terms, certificates and outcomes |
+| fourth | Moving the close |
+| fifth, which is this one | Log lines that outlast a failure, a count that waits its turn, and today's rules for addresses and for the order of names |
+
+Stop every copy of the first or second release before you start this one. Such a copy would show a
+result without its outcome and certificates. One of the first release would also list names in its own
+order, and wouldn't note when someone stops being a member. A copy of the third or fourth can run beside
+this one, but what's said here of the log, the count, addresses and order holds only once it has stopped.
+
 ## What's proved
 
-These hold for every change that the program makes to a division's votes or window, including those of
-a route that's added later (src/ledger.stet):
+The compiler proves what follows for every input, and `stet prove` checks it again.
+
+These rules hold for every change that the program makes to a division's votes or window, including
+those of a route that's added later (src/ledger.stet):
 
 - The list that's saved has one entry for each member who voted, and no others. It's the tellers'
   record if there is one, and otherwise the remote vote.
@@ -209,10 +301,9 @@ These hold too (src/terms.stet, src/counts.stet, src/access.stet and src/main.st
 - **A change's turn isn't when it was sent, or when it's saved.** A vote or a longer window that's sent
   in time is refused if it queues past the close. One whose turn comes just in time may be saved just
   after the close.
-- **The time is the database's, and a count saves nothing.** So if that clock is put back into the window,
-  members can vote again until the result is published, even after a count.
-- **They don't see SQL, or other programs.** They take as given the caller's entry, the database's time
-  and its locks, and that nothing else has written a division's rows. They trust the accounts library.
+- **The proofs don't see SQL, or other programs.** They take as given the caller's entry, the
+  database's clock and its locks, and that nothing else has written a division's rows. They trust the
+  accounts library.
 - **Signing in and the roll are only tested.** That includes refusing someone who is inactive, who may
   be recorded, that a code is for the address that it confirms, and that nothing else confirms one.
 - **What goes in and comes out is only tested.** That includes a route's passing on the division,
@@ -222,7 +313,7 @@ These hold too (src/terms.stet, src/counts.stet, src/access.stet and src/main.st
 
 ## What the database checks
 
-It checks these at each commit, even another program's or one that's typed by hand
+The database checks these rules at each commit, even another program's or one that's typed by hand
 (src/database.stet):
 
 - A result isn't published before the close. Its list matches the votes, and its totals the list.
@@ -246,39 +337,41 @@ and not at rows that were there before them.
 
 ## What's only tested
 
-- **Routes:** signing in, confirming an address, which roles each route is for, and reading the saved
-  list back as JSON or a sheet. Generated divisions are compared with a plain model.
-- **Terms:** which are accepted, counting the seats, the order of the refusals, and showing the count,
-  the outcome and the certificates. Generated divisions with terms are compared with a plain model.
-- **Windows:** which lengths are accepted, the refusals' codes, the log, and showing the new close. The
-  generated divisions have their windows changed too.
-- **Counts:** one that's asked for at any time around a slow vote or a slow new close is final, or is
-  refused. test/full_chamber.py holds up a vote on one copy, and counts on the other.
-- **The log:** generated changes to an entry are compared with their lines. A new close is logged just if
-  it's saved, under each kind of fault, and so is a record that's struck out, an enrolment, a new address
-  or a dismissal when an answer is lost or the server is killed. test/full_chamber.py kills a copy ten
-  times during a stream of new closes.
-- **Who may be recorded:** generated histories of an entry are compared with a plain model.
-- **Addresses:** no two entries on the roll get different spellings of one address. Each spelling
+`stet test` runs the real server on a simulated network and clock. With `--scripts` it also runs
+test/full_chamber.py, which drives two copies of the built program.
+
+- **Routes.** Tests cover signing in, confirming an address, which roles each route is for, the pages,
+  and reading the saved list back as JSON or a sheet. Generated divisions are compared with a plain model.
+- **Terms.** Tests cover which terms are accepted, counting the seats, the order of the refusals, and
+  showing the count, the outcome and the certificates. Generated divisions with terms are compared with a
+  plain model.
+- **Windows.** Tests cover which lengths are accepted, the refusals' codes, the log, and showing the new
+  close. The generated divisions have their windows changed too.
+- **Counts.** One that's asked for at any time around a slow vote or a slow new close is final, or is
+  refused. The script holds up a vote on one copy, and counts on the other.
+- **The log.** Generated changes to an entry are compared with their lines. A new close is logged just if
+  it's saved, under each kind of fault. So is a record that's struck out, an enrolment, a new address or
+  a dismissal, when an answer is lost or the server is killed. The script kills a copy ten times during a
+  stream of new closes.
+- **Who may be recorded.** Generated histories of an entry are compared with a plain model.
+- **Addresses.** No two entries on the roll get different spellings of one address. Each spelling
   works on every route that takes one, shares the others' limits, and has mail sent to the roll's.
   Generated pairs are one address just if they should be, and every letter is tried in each case. No
   spelling in a set of twenty brings back a clerk from the settings.
-- **Names:** generated names are trimmed and saved, or refused, as NOTES.md says.
-- **Order:** generated lists are compared with a plain model, and lists that earlier releases published
+- **Names.** Generated names are trimmed and saved, or refused, as NOTES.md says.
+- **Order.** Generated lists are compared with a plain model, and lists that earlier releases published
   are compared byte for byte.
-- **Privacy:** before publication, no reply shows a remote vote to anyone but its member and the
+- **Privacy.** Before publication, no reply shows a remote vote to anyone but its member and the
   clerks, or a record to other members or strangers. None tells a stranger who is on the roll.
-- **Races:** twenty scenes, in src/races.tests, each run in over 200 timings by `--thorough`.
-- **Dismissal:** each route that writes refuses a caller who is just then being made inactive, or
+- **Races.** src/races.tests has 21 scenes, and `--thorough` runs each in over 200 timings.
+- **Dismissal.** Each route that writes refuses a caller who is just then being made inactive, or
   given another role. A dismissal waits for a queued record of that teller's, or of that member.
-- **A new address:** no route serves the old sign-in, even for a write that was already admitted, and
-  its password and codes stay ended. test/full_chamber.py changes an address during a flood of its
-  writes.
-- **Faults:** a vote, a record, a new close and a publication each meet every single fault that the
-  simulator offers for them, under `--thorough`. Faults in combination are only sampled.
-- **The lock and the clock:** test/full_chamber.py holds a vote at the lock until after the close. It
-  also changes a window on both copies while the chamber votes, and restarts them.
-- **Size:** test/full_chamber.py takes 650 members through a division with terms and one without, on
-  two copies of the server. Votes take turns, and each loads the whole division. On four cores, 650
-  members voting at once take about 6 seconds, and 3,000 about 75, with a third of them being
-  recorded too.
+- **A new address.** No route serves the old sign-in, even for a write that was already admitted, and
+  its password and codes stay ended. The script changes an address during a flood of its writes.
+- **Faults.** Under `--thorough`, a vote, a record, a new close and a publication each meet every single
+  fault that the simulator offers for them. Faults in combination are only sampled.
+- **The lock and the clock.** The script holds a vote at the lock until after the close. It also changes
+  a window on both copies while the chamber votes, and restarts them.
+- **Size.** The script takes 650 members through a division with terms and one without. Votes take
+  turns, and each loads the whole division. On four cores, 650 members voting at once take about 6
+  seconds, and 3,000 about 75, with a third of them being recorded too.
